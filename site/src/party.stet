@@ -1,0 +1,187 @@
+// Who follows whom, and who is in which door. Only the functions here can change a Party, so its
+// claims hold whatever the rest of the game does.
+import ./compass { Compass }
+
+// People are numbered. The guide comes first, and the tourists count from 1.
+pub const guide = 0
+
+// The number that's marked on a door, which counts the guide like anyone else.
+pub type Capacity = Int where it >= 1
+
+pub data Compartment { door: Int, number: Int }
+pub data Ride { compartment: Compartment, exit: Compass }
+
+// The first person leads, and each of the others follows the one before. A line has a ride from the
+// moment that it starts into a door until its last member is out.
+pub data Line { people: List<Int>, ride: Ride? = none } where not people.is_empty()
+
+pub fn Line.leader(self) -> Int { @people[0] }
+
+pub fn Line.is_in(self, compartment: Compartment) -> Bool {
+  @ride is some(ride) and ride.compartment == compartment
+}
+
+pub type Party {
+  pub readonly tourists: Size,
+  pub readonly lines: List<Line>,
+  pub readonly capacities: List<Capacity>,
+}
+  // The first line is the guide's, and she follows nobody.
+  claim @lines.size >= 1 and @lines[0].people[0] == guide
+  // Everybody stands in exactly one place in exactly one line, and nobody else is in any.
+  claim every person: Int {
+    places_of(person, @lines) == (if 0 <= person <= @tourists { 1 } else { 0 })
+  }
+  // No compartment carries more people than its door's marked number.
+  claim every compartment: Compartment {
+    load_of(compartment, @lines) <= limit_of(compartment, @capacities)
+  }
+
+spec fn places_of(person: Int, lines: [Line]) -> Int {
+  lines.sum(line => line.people.count_of(person))
+}
+
+spec fn load_of(compartment: Compartment, lines: [Line]) -> Int {
+  lines.sum(line => if line.is_in(compartment) { line.people.size } else { 0 })
+}
+
+spec fn limit_of(compartment: Compartment, capacities: [Capacity]) -> Int {
+  if 0 <= compartment.door < capacities.size { capacities[compartment.door] } else { 0 }
+}
+
+// Everyone starts behind the guide, in the order of their numbers.
+pub fn Party.new(tourists: Size, take capacities: List<Capacity>) -> Party {
+  claim result.tourists == tourists and result.capacities == capacities
+  claim result.lines.size == 1 and result.lines[0].ride is none
+
+  var people: List<Int> = [guide]
+  for tourist in 1..=tourists { people.push(tourist) }
+  Party { tourists, lines: [Line { people }], capacities }
+}
+
+pub fn Party.is_with_guide(self, person: Int) -> Bool { @lines[0].people.has(person) }
+
+pub fn Party.is_free(self, compartment: Compartment) -> Bool {
+  not @lines.any(line => line.is_in(compartment))
+}
+
+// Steps a line into an empty compartment. If it doesn't fit, it's cut, and those who are left
+// behind become the last line. Returns their new leader.
+pub fn Party.board(edit self, index: Int, ride: Ride) -> Int? {
+  require 0 <= index < @lines.size, 0 <= ride.compartment.door < @capacities.size
+  require @is_free(ride.compartment)
+  spec queue = old @lines[index].people
+  spec room = old @capacities[ride.compartment.door]
+  claim @tourists == old @tourists and @capacities == old @capacities
+  claim @lines[index].ride == ride and @lines[index].people == queue[..min(room, queue.size)]
+  claim if queue.size <= room { result is none and @lines.size == old @lines.size }
+  claim if queue.size > room {
+    result == queue[room]
+      and @lines.size == old @lines.size + 1
+      and @lines[@lines.size - 1].people == queue[room..]
+  }
+
+  claim every other in 0..old @lines.size { other == index or @lines[other] == old @lines[other] }
+
+  people = copy @lines[index].people
+  fitting = min(@capacities[ride.compartment.door], people.size)
+  @lines[index] = Line { people: people[..fitting], ride }
+  if fitting == people.size { return none }
+  @lines.push(Line { people: people[fitting..] })
+  people[fitting]
+}
+
+pub fn Party.alight(edit self, index: Int) {
+  require 0 <= index < @lines.size
+  claim @tourists == old @tourists and @capacities == old @capacities
+  claim @lines == (old @lines).with_item_at(index, Line { people: old @lines[index].people })
+
+  @lines[index].ride = none
+}
+
+// Splices a stranded line onto the end of the guide's. Neither may be in a door.
+pub fn Party.splice(edit self, index: Int) {
+  require 1 <= index < @lines.size, @lines[0].ride is none, @lines[index].ride is none
+  claim @tourists == old @tourists and @capacities == old @capacities
+  claim @lines[0].people == old @lines[0].people + old @lines[index].people
+  claim @lines[1..] == old @lines[1..index] + old @lines[index + 1..]
+
+  stranded = @lines.remove(index)
+  @lines[0].people.extend(stranded.people)
+}
+
+// Sends the tourist who is right behind the guide to the back of her line, and returns them.
+pub fn Party.send_to_back(edit self) -> Int? {
+  spec queue = old @lines[0].people
+  claim @tourists == old @tourists and @capacities == old @capacities
+  claim (result is none) == (queue.size < 3 or old @lines[0].ride is not none)
+  claim if result is none { identical(self, old self) }
+  claim if result is some(sent) {
+    sent == queue[1] and @lines[0].people == [guide] + queue[2..] + [sent]
+  }
+
+  claim @lines[1..] == old @lines[1..]
+
+  people = copy @lines[0].people
+  if people.size < 3 or @lines[0].ride is not none { return none }
+  @lines[0] = Line { people: people[..1] + people[2..] + people[1..2] }
+  people[1]
+}
+
+// Whether one person is behind another in some line, with any number of people in between.
+spec fn follows(party: Party, follower: Int, followed: Int) -> Bool {
+  any line in party.lines {
+    any behind in 0..line.people.size {
+      any ahead in 0..behind {
+        line.people[behind] == follower and line.people[ahead] == followed
+      }
+    }
+  }
+}
+
+// Together these rule out a circle of any length, since each person in it would follow themselves.
+pub proof fn nobody_follows_their_own_follower(party: Party, a: Int, b: Int, c: Int) {
+  claim not (follows(party, a, b) and follows(party, b, a))
+  claim if follows(party, a, b) and follows(party, b, c) { follows(party, a, c) }
+
+  prove every x in 0..party.lines.size {
+    every y in 0..party.lines.size {
+      every i, one in party.lines[x].people {
+        every j, other in party.lines[y].people {
+          if one == other { x == y and i == j }
+        }
+      }
+    }
+  } by {
+    stands_in_one_place(party, x, i, y, j)
+  }
+}
+
+proof fn stands_in_one_place(party: Party, x: Int, i: Int, y: Int, j: Int) {
+  require 0 <= x < party.lines.size, 0 <= i < party.lines[x].people.size
+  require 0 <= y < party.lines.size, 0 <= j < party.lines[y].people.size
+  claim if party.lines[x].people[i] == party.lines[y].people[j] { x == y and i == j }
+
+  person = party.lines[x].people[i]
+  people = party.lines[x].people
+  prove places_of(person, party.lines) <= 1
+  prove people.count_of(person) >= 1
+  split = max(x, y)
+  proof sum_join(party.lines[..split], party.lines[split..], line => line.people.count_of(person))
+  prove party.lines[..split] + party.lines[split..] == party.lines
+  if x == y {
+    cut = max(i, j)
+    prove people.count_of(person) <= 1
+    prove people == people[..cut] + people[cut..]
+    prove people[..cut].count_of(person) + people[cut..].count_of(person) <= 1
+    prove if i != j and people[j] == person {
+      people[..cut][min(i, j)] == person and people[cut..][0] == person
+    }
+  } else if party.lines[y].people[j] == person {
+    prove party.lines[y].people.count_of(person) >= 1
+    prove party.lines[..split][min(x, y)].people.count_of(person) >= 1
+    prove party.lines[split..][0].people.count_of(person) >= 1
+    prove places_of(person, party.lines[..split]) >= 1
+    prove places_of(person, party.lines[split..]) >= 1
+  }
+}
