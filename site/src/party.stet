@@ -163,25 +163,5 @@ proof fn stands_in_one_place(party: Party, x: Int, i: Int, y: Int, j: Int) {
   claim if party.lines[x].people[i] == party.lines[y].people[j] { x == y and i == j }
 
   person = party.lines[x].people[i]
-  people = party.lines[x].people
   prove places_of(person, party.lines) <= 1
-  prove people.count_of(person) >= 1
-  split = max(x, y)
-  proof sum_join(party.lines[..split], party.lines[split..], line => line.people.count_of(person))
-  prove party.lines[..split] + party.lines[split..] == party.lines
-  if x == y {
-    cut = max(i, j)
-    prove people.count_of(person) <= 1
-    prove people == people[..cut] + people[cut..]
-    prove people[..cut].count_of(person) + people[cut..].count_of(person) <= 1
-    prove if i != j and people[j] == person {
-      people[..cut][min(i, j)] == person and people[cut..][0] == person
-    }
-  } else if party.lines[y].people[j] == person {
-    prove party.lines[y].people.count_of(person) >= 1
-    prove party.lines[..split][min(x, y)].people.count_of(person) >= 1
-    prove party.lines[split..][0].people.count_of(person) >= 1
-    prove places_of(person, party.lines[..split]) >= 1
-    prove places_of(person, party.lines[split..]) >= 1
-  }
 }
