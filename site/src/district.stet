@@ -29,7 +29,7 @@ pub type District {
   pub readonly doors: List<Door>,
   pub readonly start: Vector,
   pub readonly stop: Rect,
-  tiles: List<Terrain>,
+  pub readonly tiles: List<Terrain>,
 }
 
 // The map has a line for each row of tiles. Its symbols are Terrain's, with an @ for the guide.
@@ -87,10 +87,6 @@ fn door_on(plot: Plot, tiles: [Terrain]) -> Door? {
   beside = Tile.under(plot.area.center()).next(:east).next(:east)
   side: Compass = if tiles[beside.index()].height == :open { :east } else { :north }
   Door { capacity: Int(plot.symbol - '0'), area: plot.area, side }
-}
-
-pub fn District.is_open(self, place: Tile) -> Bool {
-  place.is_on_map() and @tiles[place.index()].height == :open
 }
 
 // Whether someone at one point can see the other.
