@@ -14,6 +14,20 @@ const tiles_looked_ahead = 8
 // One passage through a door.
 pub data Crossing { door: Int, exit: Compass }
 
+// Both ways through every door.
+pub fn crossings_of(district: District) -> List<Crossing> {
+  var crossings = List<Crossing>()
+  for index, door in district.doors {
+    for exit in door.sides() { crossings.push(Crossing { door: index, exit }) }
+  }
+
+  crossings
+}
+
+pub fn Crossing.entrance(self, district: District) -> Vector {
+  district.doors[@door].mouth(@exit.opposite())
+}
+
 pub data Route { steps: Int, crossings: List<Crossing> }
 
 // The shortest way from one point to another, through whichever doors it takes.

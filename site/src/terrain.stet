@@ -26,7 +26,7 @@ pub table Terrain | symbol: u8? | height: Height {
 
 // A door is drawn with the number of people that each of its compartments holds.
 pub fn Terrain.of(symbol: u8) -> Terrain? {
-  if symbol is '1'..='9' { return :door }
+  if symbol is '2'..='5' { return :door }
   if Interest.all.any(interest => interest.symbol == symbol) { return :shop }
   Terrain.all.first_where(terrain => terrain.symbol == symbol)
 }

@@ -1,7 +1,11 @@
 // One day's tour as it stands, and the step that moves it on.
 import ./cast { Tourist }
 import ./district { District }
-import ./party { Party, guide }
+import ./errand { Errand, choose_errand }
+import ./party { Compartment, Party, Ride, guide }
+import ./riding
+import ./rotor { Rotor }
+import ./routes { Crossing }
 import ./vector { Vector }
 import ./walker { Walker }
 import ./walking
@@ -9,12 +13,18 @@ import ./walking
 // In a longer step than this, someone in a hurry could pass through the edge of a wall.
 pub const longest_step = 0.025
 
+const dizzy_seconds = 1.7
+
+// What a step can have to report. Each case holds the number of the person that it's about.
+pub type News = cut_off(Int) | sent_back(Int)
+
 pub type Tour {
   pub readonly district: Frozen<District>,
   pub readonly tourists: List<Tourist>,
   pub readonly party: Party,
   // There's a walker for each person, by their number in the party.
   pub readonly walkers: List<Walker>,
+  pub readonly rotors: List<Rotor>,
   pub readonly seconds: F64 = 0.0,
 }
 
@@ -23,6 +33,7 @@ pub fn Tour.new(map: Str, take tourists: List<Tourist>) -> Tour {
   Tour {
     party: Party(tourists.size, district.doors.map(door => door.capacity)),
     walkers: walking.line_up(district.start, tourists.size + 1),
+    rotors: List.filled(district.doors.size, Rotor()),
     district: Frozen.of(district),
     tourists,
   }
@@ -30,9 +41,70 @@ pub fn Tour.new(map: Str, take tourists: List<Tourist>) -> Tour {
 
 pub fn Tour.umbrella(self) -> Vector { @walkers[guide].position }
 
-pub fn Tour.advance(edit self, heading: Vector, seconds: F64) {
+pub fn Tour.tourist(self, person: Int) -> Tourist { @tourists[person - 1] }
+
+pub fn Tour.advance(edit self, heading: Vector, seconds: F64) -> List<News> {
   require 0.0 <= seconds <= longest_step
 
+  var news = List<News>()
+  for index in 0..@party.lines.size { @leave_door(index) }
+  for index in 0..@party.lines.size {
+    if @enter_door(index, heading) is some(leader) { news.push(:cut_off(leader)) }
+  }
+
   @seconds += seconds
+  for edit walker in @walkers { walker.dizziness = max(walker.dizziness - seconds, 0.0) }
   walking.walk(@district, @party, edit @walkers, heading, seconds)
+  riding.ride(@district, @party, edit @rotors, edit @walkers, heading != Vector {}, seconds)
+  news
+}
+
+pub fn Tour.send_to_back(edit self) -> News? { :sent_back(try @party.send_to_back()) }
+
+// The errand that someone would set off on, if they were left behind at this door.
+pub fn Tour.errand_for(self, person: Int, crossing: Crossing) -> Errand {
+  mouth = crossing.entrance(@district)
+  choose_errand(@district, mouth, @tourist(person).interest, @walkers[person].shops_tried)
+}
+
+// Starts a line into a door, if it's at one and there's room. Returns the first one left behind.
+fn Tour.enter_door(edit self, index: Int, heading: Vector) -> Int? {
+  if @party.lines[index].ride is not none { return none }
+  crossing = try @crossing_wanted(@party.lines[index].leader(), heading)
+  number = try @rotors[crossing.door].compartment_facing(crossing.exit.opposite())
+  compartment = Compartment { door: crossing.door, number }
+  if not @party.is_free(compartment) { return none }
+
+  left_behind = try @party.board(index, Ride { compartment, exit: crossing.exit })
+  errand = @errand_for(left_behind, crossing)
+  edit leader = @walkers[left_behind]
+  if not leader.shops_tried.has(errand.shop) { leader.shops_tried.push(errand.shop) }
+  leader.errand = errand
+  left_behind
+}
+
+// The guide takes any door that she walks into, and a tourist only the next one on their errand.
+fn Tour.crossing_wanted(self, leader: Int, heading: Vector) -> Crossing? {
+  wanted = if leader == guide {
+    routes.crossings_of(@district).filter(way => heading.unit().along(way.exit.unit()) > 0.5)
+  } else {
+    errand = try @walkers[leader].errand
+    [try errand.crossings.first()]
+  }
+
+  wanted.first_where(way => riding.is_at_door(@district, way, @walkers[leader].position))
+}
+
+fn Tour.leave_door(edit self, index: Int) {
+  line = copy @party.lines[index]
+  ride = line.ride else return
+  door = ride.compartment.door
+  if not riding.is_through(@district.doors[door], @rotors[door], line, @walkers) { return }
+
+  @party.alight(index)
+  edit leader = @walkers[line.leader()]
+  if edit leader.errand is some(errand) {
+    _ = errand.crossings.remove(0)
+    leader.dizziness = dizzy_seconds
+  }
 }

@@ -12,6 +12,8 @@ pub data Walker {
   errand: Errand? = none,
   shops_tried: List<Int> = [],
   souvenir: Interest? = none,
+  // The seconds until they can see straight again, after leading a line through a door.
+  dizziness: F64 = 0.0,
 }
 
 pub fn Walker.step_toward(edit self, goal: Vector, step: F64) {

@@ -60,8 +60,7 @@ fn run_errand(district: District, edit leader: Walker, seconds: F64) {
   errand = copy (leader.errand else return)
   shop = district.shops[errand.shop]
   if errand.crossings.first() is some(next) {
-    mouth = district.doors[next.door].mouth(next.exit.opposite())
-    approach(district, edit leader, mouth, stroll_speed * seconds)
+    approach(district, edit leader, next.entrance(district), stroll_speed * seconds)
   } else if leader.position.distance_to(shop.front()) > elbow_room {
     approach(district, edit leader, shop.front(), stroll_speed * seconds)
   } else {
