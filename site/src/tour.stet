@@ -6,6 +6,7 @@ import ./party { Compartment, Party, Ride, guide }
 import ./riding
 import ./rotor { Rotor }
 import ./routes { Crossing }
+import ./sight { has_clear_view }
 import ./vector { Vector }
 import ./walker { Walker }
 import ./walking
@@ -16,7 +17,7 @@ pub const longest_step = 0.025
 const dizzy_seconds = 1.7
 
 // What a step can have to report. Each case holds the number of the person that it's about.
-pub type News = cut_off(Int) | sent_back(Int)
+pub type News = cut_off(Int) | rejoined(Int) | sent_back(Int)
 
 pub type Tour {
   pub readonly district: Frozen<District>,
@@ -46,20 +47,58 @@ pub fn Tour.tourist(self, person: Int) -> Tourist { @tourists[person - 1] }
 pub fn Tour.advance(edit self, heading: Vector, seconds: F64) -> List<News> {
   require 0.0 <= seconds <= longest_step
 
+  // Nobody joins the guide's line unless their own line's leader had a clear view of the umbrella.
+  claim every person in @party.lines[0].people { may_be_with_guide(old self, person) }
+
   var news = List<News>()
-  for index in 0..@party.lines.size { @leave_door(index) }
-  for index in 0..@party.lines.size {
-    if @enter_door(index, heading) is some(leader) { news.push(:cut_off(leader)) }
-  }
+  if @rejoin() is some(leader) { news.push(:rejoined(leader)) }
+  for leader in @pass_doors(heading) { news.push(:cut_off(leader)) }
 
   @seconds += seconds
   for edit walker in @walkers { walker.dizziness = max(walker.dizziness - seconds, 0.0) }
   walking.walk(@district, @party, edit @walkers, heading, seconds)
   riding.ride(@district, @party, edit @rotors, edit @walkers, heading != Vector {}, seconds)
+  sight.watch(@district, @party, edit @walkers, seconds)
   news
 }
 
-pub fn Tour.send_to_back(edit self) -> News? { :sent_back(try @party.send_to_back()) }
+spec fn may_be_with_guide(before: Tour, person: Int) -> Bool {
+  before.party.is_with_guide(person) or any index in 1..before.party.lines.size {
+    before.party.lines[index].people.has(person)
+      and has_clear_view(before.district, before.party, before.walkers, index)
+  }
+}
+
+pub fn Tour.send_to_back(edit self) -> News? {
+  claim every person in @party.lines[0].people { (old @party).is_with_guide(person) }
+
+  :sent_back(try @party.send_to_back())
+}
+
+// Splices on one stranded line, if one is ready. Returns the tourist who was leading it.
+fn Tour.rejoin(edit self) -> Int? {
+  claim every person in @party.lines[0].people { may_be_with_guide(old self, person) }
+
+  index = try sight.line_to_rejoin(@district, @party, @walkers)
+  leader = @party.lines[index].leader()
+  @party.splice(index)
+  @walkers[leader].errand = none
+  @walkers[leader].gaze = 0.0
+  leader
+}
+
+// Lets lines out of the doors, and then lets others in. Returns the leaders that this makes.
+fn Tour.pass_doors(edit self, heading: Vector) -> List<Int> {
+  claim every person in @party.lines[0].people { (old @party).is_with_guide(person) }
+
+  var leaders = List<Int>()
+  for index in 0..@party.lines.size { @leave_door(index) }
+  for index in 0..@party.lines.size {
+    if @enter_door(index, heading) is some(leader) { leaders.push(leader) }
+  }
+
+  leaders
+}
 
 // The errand that someone would set off on, if they were left behind at this door.
 pub fn Tour.errand_for(self, person: Int, crossing: Crossing) -> Errand {

@@ -74,3 +74,62 @@ test "walking along the front of a door doesn't enter it" {
   hold(edit tour, Compass.south.unit(), 1.5)
   expect tour.party.lines[0].ride is none and tour.umbrella().y > 300.0
 }
+
+// Mabel is cut off with Walt, and she and the guide are then put down at the given places.
+fn stranded(leader: Vector, umbrella: Vector) -> Tour {
+  var tour = sample_tour([:otto, :priya, :mabel, :walt])
+  hold(edit tour, Compass.east.unit(), 4.0)
+  tour.walkers[0].position = umbrella
+  tour.walkers[3].position = leader
+  tour.walkers[3].errand = none
+  tour
+}
+
+fn rejoins(leader: Vector, umbrella: Vector) -> Bool {
+  var tour = stranded(leader, umbrella)
+  hold(edit tour, Vector {}, 2.0)
+  tour.party.lines.size == 1
+}
+
+test "a leader rejoins across water, but not through a hedge, a wall or a door, or from afar" {
+  expect rejoins(at(22, 5), at(25, 5))
+  expect not rejoins(at(19, 5), at(21, 5))
+  expect not rejoins(at(9, 2), at(11, 2))
+  expect not rejoins(at(8, 5), at(12, 5))
+  expect rejoins(at(13, 2), at(17, 2))
+  expect not rejoins(at(13, 2), at(17, 4))
+}
+
+test "a glimpse isn't enough, and two glimpses don't add up" {
+  var tour = stranded(at(13, 2), at(17, 2))
+  hold(edit tour, Vector {}, 0.3)
+  hold(edit tour, Compass.east.unit(), 0.2)
+  hold(edit tour, Compass.west.unit(), 0.4)
+  expect lines(tour) == [[0, 1, 2], [3, 4]] and tour.walkers[3].gaze > 0.0
+  hold(edit tour, Vector {}, 0.3)
+  expect lines(tour) == [[0, 1, 2, 3, 4]]
+}
+
+test "a leader who has just come through a door is too dizzy to see the umbrella" {
+  var tour = sample_tour([:kofi, :ingrid, :otto])
+  hold(edit tour, Compass.east.unit(), 3.5)
+  while tour.walkers[3].dizziness == 0.0 and tour.seconds < 20.0 {
+    hold(edit tour, Vector {}, step)
+  }
+
+  hold(edit tour, Vector {}, 1.6)
+  expect tour.walkers[3].position.distance_to(tour.umbrella()) < sight.range
+  expect tour.party.lines.size == 2
+  hold(edit tour, Vector {}, 0.7)
+  expect tour.party.lines.size == 1
+}
+
+test "the guide loops back for a piece, and its leader tries another shop the next time" {
+  var tour = sample_tour([:otto, :priya, :mabel, :walt])
+  hold(edit tour, Compass.east.unit(), 3.5)
+  hold(edit tour, Compass.west.unit(), 4.0)
+  hold(edit tour, Vector {}, 1.0)
+  expect lines(tour) == [[0, 1, 2, 3, 4]] and tour.walkers[3].errand is none
+  hold(edit tour, Compass.east.unit(), 3.0)
+  expect tour.walkers[3].errand?.shop == 2
+}

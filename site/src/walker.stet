@@ -14,6 +14,8 @@ pub data Walker {
   souvenir: Interest? = none,
   // The seconds until they can see straight again, after leading a line through a door.
   dizziness: F64 = 0.0,
+  // The seconds for which a stranded leader has had the umbrella in view.
+  gaze: F64 = 0.0,
 }
 
 pub fn Walker.step_toward(edit self, goal: Vector, step: F64) {

@@ -59,7 +59,9 @@ fn steer(district: District, edit walker: Walker, heading: Vector, seconds: F64)
 fn run_errand(district: District, edit leader: Walker, seconds: F64) {
   errand = copy (leader.errand else return)
   shop = district.shops[errand.shop]
-  if errand.crossings.first() is some(next) {
+  if leader.gaze > 0.0 {
+    leader.stand()
+  } else if errand.crossings.first() is some(next) {
     approach(district, edit leader, next.entrance(district), stroll_speed * seconds)
   } else if leader.position.distance_to(shop.front()) > elbow_room {
     approach(district, edit leader, shop.front(), stroll_speed * seconds)

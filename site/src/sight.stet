@@ -1,0 +1,65 @@
+// When a stranded leader can see the umbrella.
+import ./district { District }
+import ./party { Party, guide }
+import ./rect { Pixel, misses }
+import ./walker { Walker }
+
+pub const range = 165.0
+
+// How long a leader has to keep the umbrella in view before they come back to it.
+pub const seconds_to_notice = 0.45
+
+// The rule as the claims state it: the leader and the guide are both out of the doors and close
+// enough, the leader isn't dizzy, and no point between the two is inside anything tall.
+pub spec fn has_clear_view(
+  district: District,
+  party: Party,
+  walkers: [Walker],
+  index: Int,
+) -> Bool {
+  leader = party.lines[index].people[0]
+  if leader < 0 or leader >= walkers.size { return false }
+  (eye, umbrella) = (walkers[leader].position, walkers[guide].position)
+  party.lines[index].ride is none
+    and party.lines[0].ride is none
+    and walkers[leader].dizziness == 0.0
+    and eye.distance_to(umbrella) <= range
+    and every plot in district.plots {
+      plot.terrain.height != :tall or misses(plot.area, Pixel.nearest(eye), Pixel.nearest(umbrella))
+    }
+}
+
+pub fn sees_umbrella(district: District, party: Party, walkers: [Walker], index: Int) -> Bool {
+  require 1 <= index < party.lines.size
+  claim if result { has_clear_view(district, party, walkers, index) }
+
+  if party.lines[0].ride is not none or party.lines[index].ride is not none { return false }
+  leader = walkers[party.lines[index].leader()]
+  umbrella = walkers[guide].position
+  leader.dizziness == 0.0
+    and leader.position.distance_to(umbrella) <= range
+    and district.is_in_view(leader.position, umbrella)
+}
+
+// Adds to the time that each leader has had the umbrella in view. Losing it starts them over.
+pub fn watch(district: District, party: Party, edit walkers: List<Walker>, seconds: F64) {
+  for index in 1..party.lines.size {
+    is_seen = sees_umbrella(district, party, walkers, index)
+    edit leader = walkers[party.lines[index].leader()]
+    leader.gaze = if is_seen { leader.gaze + seconds } else { 0.0 }
+  }
+}
+
+// The first stranded line whose leader has looked for long enough, and can still see the umbrella.
+pub fn line_to_rejoin(district: District, party: Party, walkers: [Walker]) -> Int? {
+  claim if result is some(index) {
+    1 <= index < party.lines.size and has_clear_view(district, party, walkers, index)
+  }
+
+  for index in 1..party.lines.size {
+    has_noticed = walkers[party.lines[index].leader()].gaze >= seconds_to_notice
+    if has_noticed and sees_umbrella(district, party, walkers, index) { return index }
+  }
+
+  none
+}
