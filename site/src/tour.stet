@@ -2,6 +2,7 @@
 import ./cast { Tourist }
 import ./district { District }
 import ./errand { Errand, choose_errand }
+import ./head_count { Ending, ending_of }
 import ./party { Compartment, Party, Ride, guide }
 import ./riding
 import ./rotor { Rotor }
@@ -26,10 +27,12 @@ pub type Tour {
   // There's a walker for each person, by their number in the party.
   pub readonly walkers: List<Walker>,
   pub readonly rotors: List<Rotor>,
+  pub readonly time_allowed: F64,
   pub readonly seconds: F64 = 0.0,
+  pub readonly ending: Ending? = none,
 }
 
-pub fn Tour.new(map: Str, take tourists: List<Tourist>) -> Tour {
+pub fn Tour.new(map: Str, take tourists: List<Tourist>, time_allowed: F64) -> Tour {
   district = District(map)
   Tour {
     party: Party(tourists.size, district.doors.map(door => door.capacity)),
@@ -37,10 +40,13 @@ pub fn Tour.new(map: Str, take tourists: List<Tourist>) -> Tour {
     rotors: List.filled(district.doors.size, Rotor()),
     district: Frozen.of(district),
     tourists,
+    time_allowed,
   }
 }
 
 pub fn Tour.umbrella(self) -> Vector { @walkers[guide].position }
+
+pub fn Tour.seconds_left(self) -> F64 { @time_allowed - @seconds }
 
 pub fn Tour.tourist(self, person: Int) -> Tourist { @tourists[person - 1] }
 
@@ -50,15 +56,22 @@ pub fn Tour.advance(edit self, heading: Vector, seconds: F64) -> List<News> {
   // Nobody joins the guide's line unless their own line's leader had a clear view of the umbrella.
   claim every person in @party.lines[0].people { may_be_with_guide(old self, person) }
 
+  if @ending is not none {
+    @come_to_rest(seconds)
+    return []
+  }
+
   var news = List<News>()
   if @rejoin() is some(leader) { news.push(:rejoined(leader)) }
   for leader in @pass_doors(heading) { news.push(:cut_off(leader)) }
 
-  @seconds += seconds
   for edit walker in @walkers { walker.dizziness = max(walker.dizziness - seconds, 0.0) }
   walking.walk(@district, @party, edit @walkers, heading, seconds)
   riding.ride(@district, @party, edit @rotors, edit @walkers, heading != Vector {}, seconds)
   sight.watch(@district, @party, edit @walkers, seconds)
+
+  @seconds = min(@seconds + seconds, @time_allowed)
+  @ending = ending_of(@party, @district.stop.has(@umbrella()), @seconds_left() == 0.0)
   news
 }
 
@@ -72,7 +85,19 @@ spec fn may_be_with_guide(before: Tour, person: Int) -> Bool {
 pub fn Tour.send_to_back(edit self) -> News? {
   claim every person in @party.lines[0].people { (old @party).is_with_guide(person) }
 
+  if @ending is not none { return none }
   :sent_back(try @party.send_to_back())
+}
+
+// Once the tour is over, those who made it to the bus form up beside it, and the rest stand still.
+fn Tour.come_to_rest(edit self, seconds: F64) {
+  for index, line in @party.lines {
+    if index == 0 and @ending != :missed_the_bus {
+      walking.form_up(@district, line, edit @walkers, seconds)
+    } else {
+      for person in line.people { @walkers[person].stand() }
+    }
+  }
 }
 
 // Splices on one stranded line, if one is ready. Returns the tourist who was leading it.

@@ -3,7 +3,7 @@ import ./fixtures { at, sample_map }
 
 const step = 0.02
 
-fn sample_tour(take tourists: List<Tourist>) -> Tour { Tour(sample_map, tourists) }
+fn sample_tour(take tourists: List<Tourist>) -> Tour { Tour(sample_map, tourists, 60.0) }
 
 fn hold(edit tour: Tour, heading: Vector, seconds: F64) {
   for _ in 0..(seconds / step).round().to_int_clamped() { _ = tour.advance(heading, step) }
@@ -132,4 +132,30 @@ test "the guide loops back for a piece, and its leader tries another shop the ne
   expect lines(tour) == [[0, 1, 2, 3, 4]] and tour.walkers[3].errand is none
   hold(edit tour, Compass.east.unit(), 3.0)
   expect tour.walkers[3].errand?.shop == 2
+}
+
+test "the tour ends as soon as everyone is at the bus, and then the clock and the line stay put" {
+  var tour = sample_tour([:otto, :mabel])
+  hold(edit tour, Vector {}, 1.0)
+  for place, edit walker in tour.walkers { walker.position = at(23 + place, 12) }
+  hold(edit tour, Vector {}, 5.0)
+  expect tour.ending == :all_aboard and tour.seconds.is_near(1.02, 0.001)
+  expect tour.send_to_back() is none
+  expect head_count.counted(tour.party, :all_aboard) == [1, 2]
+}
+
+test "the bus waits for a missing piece until time is up, and counts only the guide's line" {
+  var tour = stranded(at(2, 3), at(23, 12))
+  hold(edit tour, Vector {}, 55.9)
+  expect tour.ending is none
+  hold(edit tour, Vector {}, 0.2)
+  expect tour.ending == :came_up_short and tour.seconds_left() == 0.0
+  expect head_count.counted(tour.party, :came_up_short) == [1, 2]
+}
+
+test "a guide who isn't at the stop when time is up misses the bus" {
+  var tour = sample_tour([:otto])
+  hold(edit tour, Vector {}, 61.0)
+  expect tour.ending == :missed_the_bus
+  expect head_count.counted(tour.party, :missed_the_bus).is_empty()
 }

@@ -45,6 +45,21 @@ pub fn walk(
   make_room(district, afoot, edit walkers, seconds)
 }
 
+// The guide's line forms up along the side of the bus, to be counted.
+pub fn form_up(district: District, line: Line, edit walkers: List<Walker>, seconds: F64) {
+  stop = district.stop
+  for place, person in line.people {
+    spot = if person == guide {
+      Vector { x: stop.center().x, y: F64(stop.top) + 14.0 }
+    } else {
+      share = (F64(place) - 0.5) / F64(line.people.size - 1)
+      Vector { x: F64(stop.left) + F64(stop.width()) * share, y: F64(stop.bottom) - 13.0 }
+    }
+
+    approach(district, edit walkers[person], spot, hurry_speed * seconds)
+  }
+}
+
 pub fn approach(district: District, edit walker: Walker, goal: Vector, step: F64) {
   walker.step_toward(waypoint(district, walker.position, goal), step)
   walker.position = keep_clear(district, walker.position)
