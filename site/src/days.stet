@@ -1,0 +1,37 @@
+// The week's six tours.
+import ./cast { Tourist }
+import ./maps
+import ./tour { Tour }
+
+// The times are in seconds. `par` earns three stars, and the bus leaves at `limit`.
+pub table Day | title: Str  | place: Str         | hotel: Str      | par: F64 | limit: F64 {
+  monday      | "Monday"    | "Checking Out"     | "HOTEL BRISTOL" | 20.0     | 200.0
+  tuesday     | "Tuesday"   | "The Short Cut"    | "THE METROPOLE" | 40.0     | 200.0
+  wednesday   | "Wednesday" | "Canal Street"     | "HOTEL VENEZIA" | 40.0     | 200.0
+  thursday    | "Thursday"  | "The Hedge Garden" | "PARK PALACE"   | 40.0     | 200.0
+  friday      | "Friday"    | "Doors for Two"    | "HOTEL AMOUR"   | 40.0     | 300.0
+  saturday    | "Saturday"  | "The Grand Tour"   | "GRAND HOTEL"   | 40.0     | 400.0
+}
+
+pub fn Day.next(self) -> Day? { Day.all.get(Int(self) + 1) }
+
+pub fn Day.tour(self) -> Tour { Tour(map_of(self), tourists_on(self), @limit) }
+
+table map_of(day: Day) -> Str {
+  :monday    => maps.monday
+  :tuesday   => maps.tuesday
+  :wednesday => maps.wednesday
+  :thursday  => maps.thursday
+  :friday    => maps.friday
+  :saturday  => maps.saturday
+}
+
+// They're listed from the front of the line to the back.
+table tourists_on(day: Day) -> List<Tourist> {
+  :monday    => [:otto, :kofi, :priya, :mabel, :walt]
+  :tuesday   => [:yuki, :otto, :ingrid, :kofi, :priya, :bruno, :mabel]
+  :wednesday => [:amir, :mabel, :otto, :edith, :priya, :kofi, :luz, :walt]
+  :thursday  => [:zora, :amir, :walt, :bruno, :ingrid, :priya, :edith, :yuki, :kofi]
+  :friday    => [:otto, :priya, :mabel, :zora, :walt, :kofi, :bruno]
+  :saturday  => [:mabel, :otto, :yuki, :amir, :kofi, :priya, :bruno, :edith, :ingrid, :walt, :zora, :luz]
+}

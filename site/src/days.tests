@@ -1,0 +1,79 @@
+import ./autopilot
+import ./district { District }
+import ./routes { find_route, keep_clear }
+import ./sight
+import ./tile { Tile }
+import ./tour { longest_step }
+import ./vector { Vector }
+
+// Each tourist who's sent to the back costs the autopilot as long as a quick player would take.
+fn played(day: Day, does_reorder: Bool) -> Tour {
+  var tour = day.tour()
+  while tour.ending is none {
+    if does_reorder and autopilot.wants_to_reorder(tour) {
+      _ = tour.send_to_back()
+      for _ in 0..16 { _ = tour.advance(Vector {}, longest_step) }
+    } else {
+      _ = tour.advance(autopilot.heading(tour), longest_step)
+    }
+  }
+
+  tour
+}
+
+test "each day can be won without ever reordering the line" {
+  day = each(Day.all)
+  expect played(day, false).ending == :all_aboard
+}
+
+test "each day's par can be met" {
+  day = each(Day.all)
+  expect min(played(day, true).seconds, played(day, false).seconds) <= day.par
+}
+
+test "every tourist has a shop on the bus's side of the last door" {
+  day = each(Day.all)
+  tour = day.tour()
+  stop = tour.district.stop.center()
+  nearby = tour.district.shops.filter(
+    shop => find_route(tour.district, stop, shop.front()).crossings.is_empty()
+  )
+  for tourist in tour.tourists { expect nearby.any(shop => shop.interest == tourist.interest) }
+}
+
+fn is_open(district: District, point: Vector) -> Bool {
+  district.tiles[Tile.under(point).index()].height == :open
+}
+
+test "there's room at the start, at each shop and on both sides of each door" {
+  day = each(Day.all)
+  tour = day.tour()
+  expect tour.walkers.all(walker => keep_clear(tour.district, walker.position) == walker.position)
+  expect tour.district.shops.all(shop => is_open(tour.district, shop.front()))
+  for door in tour.district.doors {
+    expect door.area.width() == 120 and door.area.height() == 120
+    for side in door.sides() {
+      expect is_open(tour.district, door.mouth(side))
+      expect is_open(tour.district, door.mouth(side) + side.unit() * 40.0)
+    }
+  }
+}
+
+// A leader who rejoined from beyond a door would have no way to reach the line.
+test "nobody can see the umbrella from the other side of a door" {
+  day = each(Day.all)
+  district = day.tour().district
+  centers = List.filled_by(district.tiles.size, i => Tile { column: i % 30, row: i / 30 }.center())
+  places = centers.filter(point => is_open(district, point))
+  doors_to_bus =
+    places.map(point => find_route(district, point, district.stop.center()).crossings.size)
+  for i, here in places {
+    for j, there in places {
+      if doors_to_bus[i] == doors_to_bus[j] or here.distance_to(there) > sight.range + 60.0 {
+        continue
+      }
+
+      expect not district.is_in_view(here, there)
+    }
+  }
+}
