@@ -15,7 +15,7 @@ pub const monday = """
   ,==,,,,,,,==,W::T::...........
   ,,,,,,,,,,,,,W:::::..______...
   o,,,,RRRR,,,oW*****..______.**
-  WWWWWWWWWWWWWW-------UUUUUU---
+  ##############-------UUUUUU---
   ##############-------UUUUUU---
   """
 
@@ -34,7 +34,7 @@ pub const tuesday = """
   :::::::::W,==,,,==,,W.........
   :T:::::T:W,,,,,,,,,,W..______.
   :::***:::Wo,,RRRR,,oW*.______.
-  ---------WWWWWWWWWWWW--UUUUUU-
+  ---------############--UUUUUU-
   ---------############--UUUUUU-
   """
 
@@ -91,7 +91,7 @@ pub const friday = """
   ::::::::222,,,,,,,,,W.........
   :T:::::::W,,,==,==,,W..______.
   ****:::::Wo,,,,,,,,oW*.______.
-  ---------WWWWWWWWWWWW--UUUUUU-
+  ---------############--UUUUUU-
   ---------############--UUUUUU-
   """
 
