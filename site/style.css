@@ -14,3 +14,6 @@
 .shop-sign { font-size: 16px; letter-spacing: 3px; fill: var(--paper) }
 .stop-sign { font-size: 20px; letter-spacing: 3px; fill: #c79a2e }
 .bus-sign { font-size: 12px; letter-spacing: 2px; fill: var(--paper) }
+.door-number { font-size: 23px; fill: var(--ink) }
+
+.ribbon { fill: none; stroke-width: 9; stroke-linecap: round; stroke-linejoin: round; opacity: 0.6; translate: 0 6px }

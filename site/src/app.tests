@@ -1,8 +1,45 @@
-import test_tabs { css, open_tab }
+import test_tabs { css, open_tab, wait }
+import ./page_helpers { hold, position_of }
+import ./vector { Vector }
 
 with test_tabs
 
-test "Monday's shops are drawn with their signs" {
+test "Monday is drawn with its shops, its door's number, the guide and five tourists" {
   tab = open_tab("/")
   expect tab.texts(css(".shop-sign")) == ["SHOES", "CAKE", "SHOES"]
+  expect tab.texts(css(".door-number")) == ["4"]
+  expect tab.count(css(".figure")) == 6
+  expect position_of(tab, "guide") == Vector { x: 220.0, y: 300.0 }
+  expect position_of(tab, "otto") == Vector { x: 193.0, y: 300.0 }
+}
+
+test "the guide walks while a key is held, and stops when it's let go" {
+  (key, way) = each(
+    ("right", Vector { x: 1.0 }),
+    ("left", Vector { x: -1.0 }),
+    ("up", Vector { y: -1.0 }),
+    ("down", Vector { y: 1.0 }),
+    ("d", Vector { x: 1.0 }),
+    ("a", Vector { x: -1.0 }),
+    ("w", Vector { y: -1.0 }),
+    ("s", Vector { y: 1.0 }),
+  )
+  tab = open_tab("/")
+  start = position_of(tab, "guide")
+  hold(tab, key, 1s)
+  wait(1s)
+  expect position_of(tab, "guide").distance_to(start + way * 150.0) < 6.0
+}
+
+test "the door turns while she pushes it, and she comes out with the line cut in two" {
+  tab = open_tab("/")
+  hold(tab, "right", 2400ms)
+  wait(100ms)
+  stalled = tab.attribute(css(".wings"), "transform")
+  wait(1s)
+  expect tab.attribute(css(".wings"), "transform") == stalled
+  hold(tab, "right", 2s)
+  expect tab.attribute(css(".wings"), "transform") == "rotate(-180.0)"
+  expect tab.count(css(".ribbon")) == 2
+  expect position_of(tab, "priya").x > 600.0 and position_of(tab, "mabel").x < 480.0
 }

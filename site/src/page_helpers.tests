@@ -1,0 +1,16 @@
+import test_tabs { BrowserTab, css, wait }
+import ./vector { Vector }
+
+pub fn hold(tab: BrowserTab, key: Str, time: Duration) {
+  tab.key_down(key)
+  wait(time)
+  tab.key_up(key)
+}
+
+// Where someone is drawn on the map, from a transform of the form "translate(X Y)".
+pub fn position_of(tab: BrowserTab, name: Str) -> Vector {
+  transform = tab.attribute(css(".figure[data-name={name}]"), "transform") else panic("not drawn")
+  numbers = transform.replace("translate(", "").replace(")", "").words().list()
+  [x, y] = numbers.filter_map(word => word.to_float()) else panic("the transform has another form")
+  Vector { x, y }
+}

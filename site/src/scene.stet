@@ -1,0 +1,43 @@
+// Everything on the map that moves.
+import ./doors { RevolvingDoor }
+import ./figures { Figure, guide_color }
+import ./party { Line, guide }
+import ./tour { Tour }
+import ./vector { Vector }
+
+pub view Scene(tour: Tour) {
+  // Whoever is lower down the map is nearer, and so is drawn later.
+  live back_to_front = List
+    .filled_by(tour.walkers.size, person => person)
+    .sorted_by(person => tour.walkers[person].position.y.to_int_clamped())
+
+  for i, door in tour.district.doors key i {
+    <RevolvingDoor door={door} capacity={tour.party.capacities[i]} rotor={tour.rotors[i]}/>
+  }
+  for line in tour.party.lines key line.leader() { <Ribbon tour={tour} line={line}/> }
+  for person in @back_to_front {
+    <Figure
+      walker={tour.walkers[person]}
+      tourist={if person == guide { none } else { tour.tourist(person) }}
+    />
+  }
+}
+
+pub fn points(corners: [Vector]) -> Text {
+  corners.map(corner => "{corner.x.to_fixed(1)},{corner.y.to_fixed(1)}").join(" ")
+}
+
+// A band on the ground that ties a line together, in its leader's color.
+view Ribbon(tour: Tour, line: Line) {
+  live color = if line.leader() == guide {
+    guide_color
+  } else {
+    tour.tourist(line.leader()).interest.color
+  }
+
+  <polyline
+    class="ribbon"
+    stroke={@color}
+    points={points(line.people.map(person => tour.walkers[person].position))}
+  />
+}
