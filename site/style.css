@@ -17,3 +17,4 @@
 .door-number { font-size: 23px; fill: var(--ink) }
 
 .ribbon { fill: none; stroke-width: 9; stroke-linecap: round; stroke-linejoin: round; opacity: 0.6; translate: 0 6px }
+.sight { fill: #fff6c8; fill-opacity: 0.42; stroke: #fff; stroke-width: 2; stroke-linejoin: round }

@@ -1,4 +1,4 @@
-import test_tabs { css, open_tab, wait }
+import test_tabs { becomes_true, css, open_tab, wait }
 import ./page_helpers { hold, position_of }
 import ./vector { Vector }
 
@@ -42,4 +42,17 @@ test "the door turns while she pushes it, and she comes out with the line cut in
   expect tab.attribute(css(".wings"), "transform") == "rotate(-180.0)"
   expect tab.count(css(".ribbon")) == 2
   expect position_of(tab, "priya").x > 600.0 and position_of(tab, "mabel").x < 480.0
+}
+
+test "a stranded leader thinks of their interest, until the guide comes back into view" {
+  tab = open_tab("/")
+  expect tab.count(css(".thought")) == 0
+  hold(tab, "right", 3500ms)
+  expect tab.attribute(css(".thought .goods"), "data-interest") == "shoes"
+  hold(tab, "left", 3500ms)
+  tab.key_down("up")
+  expect becomes_true(2s, () => tab.count(css(".noticing")) == 1)
+  tab.key_up("up")
+  wait(500ms)
+  expect tab.count(css(".thought")) == 0 and tab.count(css(".ribbon")) == 1
 }

@@ -2,6 +2,8 @@
 import ./doors { RevolvingDoor }
 import ./figures { Figure, guide_color }
 import ./party { Line, guide }
+import ./sight_outline { sight_outline }
+import ./thoughts { Thought }
 import ./tour { Tour }
 import ./vector { Vector }
 
@@ -11,6 +13,9 @@ pub view Scene(tour: Tour) {
     .filled_by(tour.walkers.size, person => person)
     .sorted_by(person => tour.walkers[person].position.y.to_int_clamped())
 
+  if tour.party.lines[0].ride is none and tour.ending is none {
+    <polygon class="sight" points={points(sight_outline(tour.district, tour.umbrella()))}/>
+  }
   for i, door in tour.district.doors key i {
     <RevolvingDoor door={door} capacity={tour.party.capacities[i]} rotor={tour.rotors[i]}/>
   }
@@ -20,6 +25,9 @@ pub view Scene(tour: Tour) {
       walker={tour.walkers[person]}
       tourist={if person == guide { none } else { tour.tourist(person) }}
     />
+  }
+  for line in tour.party.lines[1..] key line.leader() {
+    <Thought walker={tour.walkers[line.leader()]} interest={tour.tourist(line.leader()).interest}/>
   }
 }
 

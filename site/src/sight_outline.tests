@@ -1,0 +1,20 @@
+import ./fixtures { at, sample_map }
+
+test "the outline stops at a hedge, and goes on across water to the limit of sight" {
+  umbrella = at(22, 5)
+  outline = sight_outline(District(sample_map), umbrella)
+  (east, west) = (outline[0], outline[ray_count / 2])
+  expect east.distance_to(umbrella).is_near(165.0, 0.01)
+  expect west.x.is_near(840.0, 0.01)
+}
+
+test "the outline agrees with the rule about who has a view" {
+  district = District(sample_map)
+  umbrella = each(at(22, 5), at(12, 3), at(8, 5), at(19, 7))
+  for corner in sight_outline(district, umbrella) {
+    halfway = (umbrella + corner) / 2.0
+    expect district.is_in_view(halfway, umbrella)
+    is_at_limit = corner.distance_to(umbrella).is_near(sight.range, 0.01)
+    expect is_at_limit or not district.is_in_view(corner, umbrella)
+  }
+}
