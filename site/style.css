@@ -4,9 +4,41 @@
 
 :root {
   --ink: #33264a;
+  --night: #241b35;
   --paper: #fffaf0;
+  --dim: #c9bfdc;
+  --gold: #ffe08a;
+  --good: #7fe0b0;
+  --bad: #ff9a8a;
   --font-heading: Georgia, "Noto Serif", "DejaVu Serif", serif;
 }
+
+body { margin: 0; background: var(--night) }
+
+.game {
+  display: grid;
+  grid-template: auto minmax(0, 1fr) auto / minmax(0, 1fr);
+  height: 100dvh;
+  background: var(--night);
+  color: var(--paper);
+  outline: none;
+  user-select: none;
+}
+
+.game > header, .game > footer { box-sizing: border-box; width: 100%; max-width: 90rem; margin: 0 auto; padding: 0.5rem 1.25rem }
+
+.game > header { display: flex; align-items: center; gap: 0.5rem 1.25rem }
+.game h1 { margin: 0 auto 0 0; font-size: 1.3rem; color: var(--gold); white-space: nowrap }
+
+.gauge { display: flex; align-items: center; gap: 0.4rem; margin: 0; color: var(--dim); white-space: nowrap }
+.gauge strong { font-size: 1.3rem; font-variant-numeric: tabular-nums; color: var(--paper) }
+.gauge.urgent, .gauge.urgent strong { color: var(--bad) }
+
+.game > footer { display: grid; grid-template-columns: minmax(0, 1fr) auto; align-items: center; gap: 0.35rem 1rem }
+.advice { grid-column: 1 / -1; margin: 0; font-size: 1.05rem; font-weight: 600; color: var(--gold) }
+
+.stage { position: relative }
+.map { position: absolute; inset: 0; width: 100%; height: 100% }
 
 /* The lettering on the map. */
 .map text { font-weight: 800; text-anchor: middle }

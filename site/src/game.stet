@@ -1,5 +1,6 @@
 // The tour that's on the screen, and the loop that plays it.
 import ./days { Day }
+import ./forecast { Cut }
 import ./steering
 import ./tour { longest_step }
 
@@ -11,6 +12,14 @@ pub type Phase = ready | playing
 pub var day = Day.monday
 pub var tour = Day.monday.tour()
 pub var phase = Phase.ready
+
+pub live door_ahead = forecast.door_ahead(@tour)
+
+pub live cuts: List<Cut> = if @door_ahead is some(door) {
+  forecast.cuts_at(@tour, door)
+} else {
+  []
+}
 
 // The clock waits for the player's first move.
 pub fn set_off() { @phase = :playing }

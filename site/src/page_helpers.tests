@@ -14,3 +14,7 @@ pub fn position_of(tab: BrowserTab, name: Str) -> Vector {
   [x, y] = numbers.filter_map(word => word.to_float()) else panic("the transform has another form")
   Vector { x, y }
 }
+
+pub fn text_of(tab: BrowserTab, selector: Str) -> Text { tab.texts(css(selector)).join(" | ") }
+
+pub fn line_of_guide(tab: BrowserTab) -> List<Text> { tab.texts(css(".line:not(.stranded) .name")) }

@@ -1,0 +1,63 @@
+// The strip that lists every line, and shows where the door ahead will cut the guide's.
+import icons { Icon }
+import ./cast { Tourist }
+import ./faces { Head }
+import ./figures { Umbrella }
+import ./forecast { Cut }
+import ./goods { Goods }
+import ./party { Line, guide }
+import ./tour { Tour }
+import ./wording { whereabouts }
+
+pub view Roster(tour: Tour, cuts: [Cut]) {
+  <div class="roster">
+    for line in tour.party.lines key line.leader() {
+      <section class="line" class.stranded={line.leader() != guide}>
+        <h2>{whereabouts(tour, line)}</h2>
+        <ol>
+          for person in line.people {
+            if person == guide {
+              <li class="person">
+                <svg viewBox="-27 -27 62 62" aria-hidden="true">
+                  <circle r="26.5" fill="#fffaf0"/><Umbrella pole={16}/>
+                </svg>
+                <span class="name">"You"</span>
+              </li>
+            } else {
+              <Person
+                tourist={tour.tourist(person)}
+                cut={cuts.first_where(cut => cut.leader == person)}
+              />
+            }
+          }
+        </ol>
+      </section>
+    }
+  </div>
+}
+
+view Person(tourist: Tourist, cut: Cut?) {
+  <li class="person" class.cut={cut is not none} class.turns-back={cut?.goes_through == false}>
+    if cut is not none {
+      <Icon class="scissors" name={icons.scissors} aria-label="Cut here"/>
+    }
+    <Portrait tourist={tourist}/>
+    <span class="name">{tourist.title}</span>
+  </li>
+}
+
+pub view Portrait(tourist: Tourist) {
+  <svg
+    class="portrait"
+    viewBox="-17 -17 37 37"
+    role="img"
+    aria-label="Likes {tourist.interest.name}"
+  >
+    <circle r="16" fill={tourist.interest.color}/>
+    <g transform="translate(0 1) scale(1.1)"><Head tourist={tourist}/></g>
+    <g transform="translate(12 12) scale(0.56)">
+      <circle r="14" fill="#fffaf0"/>
+      <Goods interest={tourist.interest}/>
+    </g>
+  </svg>
+}

@@ -1,0 +1,32 @@
+import test_tabs { css, open_tab, wait }
+import ./page_helpers { hold, line_of_guide, text_of }
+
+with test_tabs
+
+test "the roster, the count and the advice follow a cut and a splice" {
+  tab = open_tab("/")
+  expect line_of_guide(tab) == ["You", "Otto", "Kofi", "Priya", "Mabel", "Walt"]
+  expect text_of(tab, ".following strong") == "5 of 5"
+  expect text_of(tab, ".advice") == "Everyone is with you. Head for the bus!"
+
+  hold(tab, "right", 1s)
+  expect text_of(tab, ".cut.turns-back .name") == "Mabel"
+  expect text_of(tab, ".advice") == "This door will cut off Mabel, who will turn back for shoes."
+
+  hold(tab, "right", 1s)
+  expect text_of(tab, ".advice") == "Keep holding to push the door round."
+  expect line_of_guide(tab) == ["You", "Otto", "Kofi", "Priya"]
+  expect tab.texts(css(".stranded .name")) == ["Mabel", "Walt"]
+  expect text_of(tab, ".following strong") == "3 of 5"
+  expect text_of(tab, ".stranded h2") == "off to the shoe shop"
+
+  hold(tab, "right", 1500ms)
+  wait(3s)
+  expect text_of(tab, ".advice") == "Mabel is at the shoe shop. Go and show your umbrella."
+
+  hold(tab, "left", 3500ms)
+  hold(tab, "up", 1500ms)
+  wait(1s)
+  expect line_of_guide(tab) == ["You", "Otto", "Kofi", "Priya", "Mabel", "Walt"]
+  expect text_of(tab, ".following strong") == "5 of 5"
+}
