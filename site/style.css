@@ -37,6 +37,10 @@ body { margin: 0; background: var(--night) }
 .game > footer { display: grid; grid-template-columns: minmax(0, 1fr) auto; align-items: center; gap: 0.35rem 1rem }
 .advice { grid-column: 1 / -1; margin: 0; font-size: 1.05rem; font-weight: 600; color: var(--gold) }
 
+.send-back { min-width: 15.5rem; height: 3rem; justify-content: space-between; border: 0; background: var(--gold); color: var(--ink); font-weight: 700 }
+.send-back:hover { background: #fff0c0 }
+.game kbd { border: 1px solid; border-radius: 0.3rem; padding: 0 0.35rem; background: none; color: inherit; font: 600 0.75rem/1.5 var(--font-sans) }
+
 .stage { position: relative }
 .map { position: absolute; inset: 0; width: 100%; height: 100% }
 

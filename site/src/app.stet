@@ -1,4 +1,6 @@
 import icons { Icon }
+import ./commands
+import ./cut_marks { CutMark }
 import ./game
 import ./roster { Roster }
 import ./scene { Scene }
@@ -6,10 +8,22 @@ import ./scenery { Scenery }
 import ./steering
 import ./wording
 
+fn press(key: KeyEvent) {
+  if steering.press(key) {
+    Window.focus("game")
+    game.set_off()
+  } else {
+    commands.press(key)
+  }
+}
+
 view Page() {
   <main
+    id="game"
     class="game dark"
-    on.keydown={if steering.press(event) { game.set_off() }}
+    tabindex="-1"
+    autofocus
+    on.keydown={press(event)}
     on.keyup={steering.release(event)}
   >
     <TopBar/>
@@ -17,11 +31,13 @@ view Page() {
       <svg class="map" viewBox="0 0 1200 640" role="img" aria-label="The hotel district">
         <Scenery district={game.tour.district} hotel={game.day.hotel}/>
         <Scene tour={game.tour}/>
+        for cut in game.cuts key cut.leader { <CutMark tour={game.tour} cut={cut}/> }
       </svg>
     </div>
     <footer>
       <p class="advice" role="status">{wording.advice(game.tour, game.cuts)}</p>
       <Roster tour={game.tour} cuts={game.cuts}/>
+      <SendBackButton/>
     </footer>
   </main>
 }
@@ -42,4 +58,13 @@ view TopBar() {
       <strong role="timer">{wording.countdown(game.tour.seconds_left())}</strong>
     </p>
   </header>
+}
+
+view SendBackButton() {
+  live next = game.tour.party.next_to_send_back().map(person => game.tour.tourist(person).title)
+
+  <button class="send-back" disabled={@next is none} on.click={commands.run(:send_back)}>
+    "Send {@next else "someone"} to the back"
+    <kbd aria-hidden="true">"Space"</kbd>
+  </button>
 }

@@ -24,6 +24,11 @@ pub live cuts: List<Cut> = if @door_ahead is some(door) {
 // The clock waits for the player's first move.
 pub fn set_off() { @phase = :playing }
 
+pub fn send_to_back() {
+  set_off()
+  _ = @tour.send_to_back()
+}
+
 task play {
   run while @phase == :playing
 

@@ -110,6 +110,11 @@ pub fn Party.splice(edit self, index: Int) {
   @lines[0].people.extend(stranded.people)
 }
 
+// The tourist whom `send_to_back` would move. It takes two of them, and there's no room in a door.
+pub fn Party.next_to_send_back(self) -> Int? {
+  if @lines[0].people.size < 3 or @lines[0].ride is not none { none } else { @lines[0].people[1] }
+}
+
 // Sends the tourist who is right behind the guide to the back of her line, and returns them.
 pub fn Party.send_to_back(edit self) -> Int? {
   spec queue = old @lines[0].people
@@ -122,10 +127,10 @@ pub fn Party.send_to_back(edit self) -> Int? {
 
   claim @lines[1..] == old @lines[1..]
 
-  people = copy @lines[0].people
-  if people.size < 3 or @lines[0].ride is not none { return none }
-  @lines[0] = Line { people: people[..1] + people[2..] + people[1..2] }
-  people[1]
+  first = try @next_to_send_back()
+  _ = @lines[0].people.remove(1)
+  @lines[0].people.push(first)
+  first
 }
 
 // Whether one person is behind another in some line, with any number of people in between.

@@ -11,5 +11,5 @@
 .name { font-size: 0.72rem; line-height: 1.3 }
 
 .person.cut { margin-left: 1.4rem; color: var(--good) }
-.person.turns-back { color: var(--bad) }
+.person.wanders { color: var(--bad) }
 .person > .scissors { position: absolute; top: 0.6rem; left: -1.35rem; width: 1.3rem; height: 1.3rem; rotate: -90deg }

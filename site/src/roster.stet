@@ -26,7 +26,8 @@ pub view Roster(tour: Tour, cuts: [Cut]) {
             } else {
               <Person
                 tourist={tour.tourist(person)}
-                cut={cuts.first_where(cut => cut.leader == person)}
+                is_cut={cuts.any(cut => cut.leader == person)}
+                wanders={cuts.any(cut => cut.leader == person and not cut.goes_through)}
               />
             }
           }
@@ -36,9 +37,9 @@ pub view Roster(tour: Tour, cuts: [Cut]) {
   </div>
 }
 
-view Person(tourist: Tourist, cut: Cut?) {
-  <li class="person" class.cut={cut is not none} class.turns-back={cut?.goes_through == false}>
-    if cut is not none {
+view Person(tourist: Tourist, is_cut: Bool, wanders: Bool) {
+  <li class="person" class.cut={is_cut} class.wanders={wanders}>
+    if is_cut {
       <Icon class="scissors" name={icons.scissors} aria-label="Cut here"/>
     }
     <Portrait tourist={tourist}/>

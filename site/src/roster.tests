@@ -10,8 +10,9 @@ test "the roster, the count and the advice follow a cut and a splice" {
   expect text_of(tab, ".advice") == "Everyone is with you. Head for the bus!"
 
   hold(tab, "right", 1s)
-  expect text_of(tab, ".cut.turns-back .name") == "Mabel"
-  expect text_of(tab, ".advice") == "This door will cut off Mabel, who will turn back for shoes."
+  expect text_of(tab, ".cut.wanders .name") == "Mabel"
+  expect text_of(tab, ".advice")
+    == "This door will cut off Mabel, who will wander off to the shoe shop."
 
   hold(tab, "right", 1s)
   expect text_of(tab, ".advice") == "Keep holding to push the door round."

@@ -44,7 +44,7 @@ fn warning(tour: Tour, last_cut: Cut) -> Text {
   }
 
   tourist = tour.tourist(last_cut.leader)
-  "This door will cut off {tourist.title}, who will turn back for {tourist.interest.name}."
+  "This door will cut off {tourist.title}, who will wander off to {tourist.interest.shop}."
 }
 
 expect [60.0, 59.01, 9.0, 0.2, 0.0].map(countdown) == ["1:00", "1:00", "0:09", "0:01", "0:00"]
