@@ -44,6 +44,13 @@ body { margin: 0; background: var(--night) }
 .stage { position: relative }
 .map { position: absolute; inset: 0; width: 100%; height: 100% }
 
+.card-dialog { width: min(26rem, 100vw - 2rem); border: 0; border-radius: 1.2rem; padding: 1.6rem; background: var(--paper); color: var(--ink); text-align: center }
+.card-dialog[open] { display: grid; gap: 0.7rem }
+.card-dialog::backdrop { background: #241b3599; backdrop-filter: none }
+.card-dialog > * { margin: 0 }
+.card-dialog h2 { font-size: 1.6rem }
+.card-dialog > footer { display: flex; flex-wrap: wrap; justify-content: center; gap: 0.6rem; margin-top: 0.6rem }
+
 /* The lettering on the map. */
 .map text { font-weight: 800; text-anchor: middle }
 .hotel-sign { font: 700 19px var(--font-heading); letter-spacing: 4px; fill: #7a4f63 }
@@ -54,3 +61,5 @@ body { margin: 0; background: var(--night) }
 
 .ribbon { fill: none; stroke-width: 9; stroke-linecap: round; stroke-linejoin: round; opacity: 0.6; translate: 0 6px }
 .sight { fill: #fff6c8; fill-opacity: 0.42; stroke: #fff; stroke-width: 2; stroke-linejoin: round }
+.head-number circle { fill: var(--ink); stroke: var(--gold); stroke-width: 1.5 }
+.head-number text { font-size: 12px; fill: var(--gold) }

@@ -2,6 +2,7 @@ import icons { Icon }
 import ./commands
 import ./cut_marks { CutMark }
 import ./game
+import ./result { Result }
 import ./roster { Roster }
 import ./scene { Scene }
 import ./scenery { Scenery }
@@ -30,7 +31,7 @@ view Page() {
     <div class="stage">
       <svg class="map" viewBox="0 0 1200 640" role="img" aria-label="The hotel district">
         <Scenery district={game.tour.district} hotel={game.day.hotel}/>
-        <Scene tour={game.tour}/>
+        <Scene tour={game.tour} heads_counted={game.heads_counted}/>
         for cut in game.cuts key cut.leader { <CutMark tour={game.tour} cut={cut}/> }
       </svg>
     </div>
@@ -39,6 +40,7 @@ view Page() {
       <Roster tour={game.tour} cuts={game.cuts}/>
       <SendBackButton/>
     </footer>
+    if game.phase == :over and game.tour.ending is some(ending) { <Result ending={ending}/> }
   </main>
 }
 
@@ -63,7 +65,11 @@ view TopBar() {
 view SendBackButton() {
   live next = game.tour.party.next_to_send_back().map(person => game.tour.tourist(person).title)
 
-  <button class="send-back" disabled={@next is none} on.click={commands.run(:send_back)}>
+  <button
+    class="send-back"
+    disabled={@next is none or game.tour.ending is not none}
+    on.click={commands.run(:send_back)}
+  >
     "Send {@next else "someone"} to the back"
     <kbd aria-hidden="true">"Space"</kbd>
   </button>

@@ -4,18 +4,18 @@ import ./maps
 import ./tour { Tour }
 
 // The times are in seconds. `par` earns three stars, and the bus leaves at `limit`.
-pub table Day | title: Str  | place: Str         | hotel: Str      | par: F64 | limit: F64 {
-  monday      | "Monday"    | "Checking Out"     | "HOTEL BRISTOL" | 20.0     | 200.0
-  tuesday     | "Tuesday"   | "The Short Cut"    | "THE METROPOLE" | 40.0     | 200.0
-  wednesday   | "Wednesday" | "Canal Street"     | "HOTEL VENEZIA" | 40.0     | 200.0
-  thursday    | "Thursday"  | "The Hedge Garden" | "PARK PALACE"   | 40.0     | 200.0
-  friday      | "Friday"    | "Doors for Two"    | "HOTEL AMOUR"   | 40.0     | 300.0
-  saturday    | "Saturday"  | "The Grand Tour"   | "GRAND HOTEL"   | 40.0     | 400.0
+pub table Day | title: Str  | place: Str         | hotel: Str      | par: Int | limit: Int {
+  monday      | "Monday"    | "Checking Out"     | "HOTEL BRISTOL" | 14       | 60
+  tuesday     | "Tuesday"   | "The Short Cut"    | "THE METROPOLE" | 40       | 200
+  wednesday   | "Wednesday" | "Canal Street"     | "HOTEL VENEZIA" | 40       | 200
+  thursday    | "Thursday"  | "The Hedge Garden" | "PARK PALACE"   | 40       | 200
+  friday      | "Friday"    | "Doors for Two"    | "HOTEL AMOUR"   | 40       | 300
+  saturday    | "Saturday"  | "The Grand Tour"   | "GRAND HOTEL"   | 40       | 400
 }
 
 pub fn Day.next(self) -> Day? { Day.all.get(Int(self) + 1) }
 
-pub fn Day.tour(self) -> Tour { Tour(map_of(self), tourists_on(self), @limit) }
+pub fn Day.tour(self) -> Tour { Tour(map_of(self), tourists_on(self), F64(@limit)) }
 
 table map_of(day: Day) -> Str {
   :monday    => maps.monday

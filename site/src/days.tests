@@ -28,7 +28,7 @@ test "each day can be won without ever reordering the line" {
 
 test "each day's par can be met" {
   day = each(Day.all)
-  expect min(played(day, true).seconds, played(day, false).seconds) <= day.par
+  expect min(played(day, true).seconds, played(day, false).seconds) <= F64(day.par)
 }
 
 test "every tourist has a shop on the bus's side of the last door" {

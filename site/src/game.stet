@@ -1,17 +1,27 @@
 // The tour that's on the screen, and the loop that plays it.
+import storage
 import ./days { Day }
 import ./forecast { Cut }
+import ./head_count
+import ./records { Records, tenths_of }
 import ./steering
 import ./tour { longest_step }
 
 // A frame that takes longer than this is counted as this long, so a stall can't lose the bus.
 const longest_frame = 0.25
 
-pub type Phase = ready | playing
+pub type Phase = ready | playing | counting | over
 
-pub var day = Day.monday
-pub var tour = Day.monday.tour()
+live saved = storage.slot("records", Records {})
+pub live best_times = @saved.value
+
+pub var day = @saved.value.first_day_to_win()
+pub var tour = @day.tour()
 pub var phase = Phase.ready
+
+// The tourists who have been counted so far, in the order that they were.
+pub var heads_counted = List<Int>()
+pub var is_new_best = false
 
 pub live door_ahead = forecast.door_ahead(@tour)
 
@@ -21,8 +31,19 @@ pub live cuts: List<Cut> = if @door_ahead is some(door) {
   []
 }
 
+pub fn begin(chosen: Day) {
+  @day = chosen
+  @tour = chosen.tour()
+  @phase = :ready
+  @heads_counted = []
+  steering.let_go()
+  Window.focus("game")
+}
+
 // The clock waits for the player's first move.
-pub fn set_off() { @phase = :playing }
+pub fn set_off() {
+  if @phase == :ready { @phase = :playing }
+}
 
 pub fn send_to_back() {
   set_off()
@@ -30,7 +51,7 @@ pub fn send_to_back() {
 }
 
 task play {
-  run while @phase == :playing
+  run while @phase is :playing | :counting
 
   var last_frame = await Window.next_frame()
   loop {
@@ -47,6 +68,30 @@ fn pass_time(seconds: F64) {
     _ = @tour.advance(steering.heading(), step)
     left -= step
   }
+
+  if @phase == :playing and @tour.ending is not none { finish() }
+}
+
+// The time is saved at once, so that starting over during the count doesn't lose it.
+fn finish() {
+  @phase = :counting
+  if @tour.ending != :all_aboard { return }
+  (won, time) = (@day, tenths_of(@tour.seconds))
+  @is_new_best = @saved.change(it => it.enter(won, time))
+}
+
+task count_heads {
+  run while @phase == :counting
+
+  ending = @tour.ending else return
+  await sleep(700ms)
+  for person in head_count.counted(@tour.party, ending) {
+    await sleep(220ms)
+    @heads_counted.push(person)
+  }
+
+  await sleep(800ms)
+  @phase = :over
 }
 
 // A key that's let go in another window is never reported.

@@ -18,3 +18,14 @@ pub fn position_of(tab: BrowserTab, name: Str) -> Vector {
 pub fn text_of(tab: BrowserTab, selector: Str) -> Text { tab.texts(css(selector)).join(" | ") }
 
 pub fn line_of_guide(tab: BrowserTab) -> List<Text> { tab.texts(css(".line:not(.stranded) .name")) }
+
+// Puts Walt at the cut, so that he brings the rest through, and meets him at the cake shop.
+pub fn bring_monday_to_the_bus(tab: BrowserTab) {
+  tab.press("space")
+  hold(tab, "right", 4s)
+  hold(tab, "up", 1s)
+  wait(5s)
+  hold(tab, "down", 2s)
+  hold(tab, "right", 2s)
+  hold(tab, "down", 600ms)
+}

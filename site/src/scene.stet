@@ -1,13 +1,13 @@
 // Everything on the map that moves.
 import ./doors { RevolvingDoor }
-import ./figures { Figure, guide_color }
+import ./figures { Figure, guide_color, translate }
 import ./party { Line, guide }
 import ./sight_outline { sight_outline }
 import ./thoughts { Thought }
 import ./tour { Tour }
 import ./vector { Vector }
 
-pub view Scene(tour: Tour) {
+pub view Scene(tour: Tour, heads_counted: [Int]) {
   // Whoever is lower down the map is nearer, and so is drawn later.
   live back_to_front = List
     .filled_by(tour.walkers.size, person => person)
@@ -28,6 +28,12 @@ pub view Scene(tour: Tour) {
   }
   for line in tour.party.lines[1..] key line.leader() {
     <Thought walker={tour.walkers[line.leader()]} interest={tour.tourist(line.leader()).interest}/>
+  }
+  for i, person in heads_counted key person {
+    <g class="head-number" transform={translate(tour.walkers[person].position)}>
+      <circle cy="20" r="10"/>
+      <text y="24.5">{i + 1}</text>
+    </g>
   }
 }
 

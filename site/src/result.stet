@@ -1,0 +1,80 @@
+// The dialog that gives the result of the head count.
+import icons { Icon }
+import widgets/dialog
+import ./game
+import ./head_count { Ending, counted }
+import ./records { format_time, second_par, stars_for, tenths_of }
+import ./roster { Portrait }
+import ./wording { whereabouts }
+
+table headline(ending: Ending) -> Str {
+  :all_aboard     => "All aboard!"
+  :came_up_short  => "Somebody's missing"
+  :missed_the_bus => "The bus left without you"
+}
+
+pub view Result(ending: Ending) {
+  live heads = counted(game.tour.party, ending).size
+
+  <dialog.AlertDialog
+    class="card-dialog light"
+    aria-label="Head count"
+    on.close={game.begin(game.day)}
+  >
+    <h2>{headline(ending)}</h2>
+    <p class="tally">"{@heads} of {game.tour.tourists.size} counted at the bus"</p>
+    if ending == :all_aboard { <Score/> } else { <Missing/> }
+    <footer>
+      if ending != :all_aboard {
+        <button class="primary" autofocus on.click={game.begin(game.day)}>"Try again"</button>
+      } else {
+        <button on.click={game.begin(game.day)}>"Play again"</button>
+        if game.day.next() is some(next) {
+          <button class="primary" autofocus on.click={game.begin(next)}>
+            "On to {next.title}"
+          </button>
+        }
+      }
+    </footer>
+  </dialog.AlertDialog>
+}
+
+view Score() {
+  live time = tenths_of(game.tour.seconds)
+  live stars = stars_for(game.day, @time)
+  live best = game.best_times.best(game.day) else @time
+
+  <Stars count={@stars}/>
+  <p class="time">{format_time(@time)}</p>
+  <p class="verdict">
+    if game.is_new_best { "That's your best time." } else { "Your best is {format_time(@best)}." }
+    match @stars {
+      1 => " Two stars take {second_par(game.day)} s."
+      2 => " Three stars take {game.day.par} s."
+      else => {}
+    }
+  </p>
+}
+
+view Missing() {
+  <ul class="missing">
+    for line in game.tour.party.lines[1..] key line.leader() {
+      tourists = line.people.map(person => game.tour.tourist(person))
+      <li>
+        <Portrait tourist={tourists[0]}/>
+        <span>
+          <strong>{tourists.map(tourist => tourist.title).join(", ")}</strong>
+          <small>{whereabouts(game.tour, line)}</small>
+        </span>
+      </li>
+    }
+  </ul>
+}
+
+pub view Stars(count: Int) {
+  <span class="stars" role="img" aria-label="{count} of 3 stars">
+    for star in 0..3 {
+      <Icon name={icons.star} class={if star < count { "earned" } else { "unearned" }}/>
+    }
+  </span>
+}

@@ -1,0 +1,69 @@
+import test_tabs { css, open_tab, role, wait }
+import ./page_helpers { bring_monday_to_the_bus, hold, text_of }
+
+with test_tabs
+
+test "the clock starts at the first move" {
+  tab = open_tab("/")
+  wait(5s)
+  expect tab.texts(role(:timer)) == ["1:00"]
+  hold(tab, "up", 2500ms)
+  expect tab.texts(role(:timer)) == ["0:58"]
+}
+
+test "a win is counted head by head, earns its stars, and leads on to Tuesday" {
+  tab = open_tab("/")
+  bring_monday_to_the_bus(tab)
+  wait(1800ms)
+  expect tab.texts(css(".head-number")) == ["1", "2", "3", "4", "5"]
+  wait(1s)
+  expect tab.is_visible("All aboard!") and text_of(tab, ".tally") == "5 of 5 counted at the bus"
+
+  // The walk takes 14 seconds to get within 30 pixels of the stop, and those take a fifth more.
+  expect text_of(tab, ".time") == "14.2 s"
+  expect tab.attribute(css(".stars"), "aria-label") == "2 of 3 stars"
+    and tab.count(css(".earned")) == 2
+  expect text_of(tab, ".verdict") == "That's your best time. Three stars take 14 s."
+  tab.click("On to Tuesday")
+  expect text_of(tab, ".following strong") == "7 of 7" and tab.count(css(".head-number")) == 0
+  expect tab.texts(css(".door-number")) == ["4", "3"]
+}
+
+test "a slower win keeps the earlier best, and a reload opens the next day to be won" {
+  tab = open_tab("/")
+  tab.store(:local, "records", `{"best_by_day":{"monday":123}}`)
+  bring_monday_to_the_bus(tab)
+  wait(3s)
+  expect text_of(tab, ".verdict") == "Your best is 12.3 s. Three stars take 14 s."
+  tab.reload()
+  expect text_of(tab, ".hotel-sign") == "THE METROPOLE"
+}
+
+test "arriving without a piece names who is missing, and saves no time" {
+  tab = open_tab("/")
+  tab.set_frame_rate(10)
+  hold(tab, "right", 4s)
+  hold(tab, "down", 800ms)
+  hold(tab, "right", 2s)
+  hold(tab, "down", 800ms)
+  wait(56s)
+  expect tab.is_visible("Somebody's missing")
+    and text_of(tab, ".tally") == "3 of 5 counted at the bus"
+  expect text_of(tab, ".missing strong") == "Mabel, Walt"
+  expect text_of(tab, ".missing small") == "at the shoe shop"
+  expect tab.stored(:local, "records") is none
+  tab.click("Try again")
+  expect tab.texts(role(:timer)) == ["1:00"] and text_of(tab, ".following strong") == "5 of 5"
+}
+
+test "a guide who dawdles misses the bus, and a key held all along doesn't start the next try" {
+  tab = open_tab("/")
+  tab.set_frame_rate(5)
+  tab.key_down("up")
+  wait(63s)
+  expect tab.is_visible("The bus left without you")
+  expect text_of(tab, ".tally") == "0 of 5 counted at the bus"
+  tab.press("escape")
+  wait(2s)
+  expect tab.texts(role(:timer)) == ["1:00"]
+}
