@@ -28,7 +28,11 @@ body { margin: 0; background: var(--night) }
 .game > header, .game > footer { box-sizing: border-box; width: 100%; max-width: 90rem; margin: 0 auto; padding: 0.5rem 1.25rem }
 
 .game > header { display: flex; align-items: center; gap: 0.5rem 1.25rem }
-.game h1 { margin: 0 auto 0 0; font-size: 1.3rem; color: var(--gold); white-space: nowrap }
+.game h1 { margin: 0; font-size: 1.3rem; color: var(--gold); white-space: nowrap }
+
+.day-picker { margin-right: auto; color: var(--paper); background: #ffffff14 }
+.day-picker:hover { background: #ffffff28 }
+.day-picker span { color: var(--dim); font-weight: 400 }
 
 .gauge { display: flex; align-items: center; gap: 0.4rem; margin: 0; color: var(--dim); white-space: nowrap }
 .gauge strong { font-size: 1.3rem; font-variant-numeric: tabular-nums; color: var(--paper) }
@@ -44,7 +48,8 @@ body { margin: 0; background: var(--night) }
 .stage { position: relative }
 .map { position: absolute; inset: 0; width: 100%; height: 100% }
 
-.card-dialog { width: min(26rem, 100vw - 2rem); border: 0; border-radius: 1.2rem; padding: 1.6rem; background: var(--paper); color: var(--ink); text-align: center }
+.card-dialog { width: min(28rem, 100vw - 2rem); border: 0; border-radius: 1.2rem; padding: 1.6rem; background: var(--paper); color: var(--ink); text-align: center }
+.wide-dialog { width: min(52rem, 100vw - 2rem); max-width: none }
 .card-dialog[open] { display: grid; gap: 0.7rem }
 .card-dialog::backdrop { background: #241b3599; backdrop-filter: none }
 .card-dialog > * { margin: 0 }
@@ -52,7 +57,7 @@ body { margin: 0; background: var(--night) }
 .card-dialog > footer { display: flex; flex-wrap: wrap; justify-content: center; gap: 0.6rem; margin-top: 0.6rem }
 
 /* The lettering on the map. */
-.map text { font-weight: 800; text-anchor: middle }
+.drawing text { font-weight: 800; text-anchor: middle }
 .hotel-sign { font: 700 19px var(--font-heading); letter-spacing: 4px; fill: #7a4f63 }
 .shop-sign { font-size: 16px; letter-spacing: 3px; fill: var(--paper) }
 .stop-sign { font-size: 20px; letter-spacing: 3px; fill: #c79a2e }

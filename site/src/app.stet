@@ -5,8 +5,9 @@ import ./game
 import ./result { Result }
 import ./roster { Roster }
 import ./scene { Scene }
-import ./scenery { Scenery }
+import ./scenery { Patterns, Scenery }
 import ./steering
+import ./week { Week }
 import ./wording
 
 fn press(key: KeyEvent) {
@@ -29,7 +30,8 @@ view Page() {
   >
     <TopBar/>
     <div class="stage">
-      <svg class="map" viewBox="0 0 1200 640" role="img" aria-label="The hotel district">
+      <svg class="map drawing" viewBox="0 0 1200 640" role="img" aria-label="The hotel district">
+        <Patterns/>
         <Scenery district={game.tour.district} hotel={game.day.hotel}/>
         <Scene tour={game.tour} heads_counted={game.heads_counted}/>
         for cut in game.cuts key cut.leader { <CutMark tour={game.tour} cut={cut}/> }
@@ -40,8 +42,17 @@ view Page() {
       <Roster tour={game.tour} cuts={game.cuts}/>
       <SendBackButton/>
     </footer>
-    if game.phase == :over and game.tour.ending is some(ending) { <Result ending={ending}/> }
+    <Dialogs/>
   </main>
+}
+
+view Dialogs() {
+  match game.dialog {
+    some(:week) => <Week/>
+    none => {
+      if game.phase == :over and game.tour.ending is some(ending) { <Result ending={ending}/> }
+    }
+  }
 }
 
 view TopBar() {
@@ -49,6 +60,15 @@ view TopBar() {
 
   <header>
     <h1>"Keep the Group Together"</h1>
+    <button
+      class="ghost day-picker"
+      aria-label="{game.day.title}: pick a day"
+      on.click={game.open_dialog(:week)}
+    >
+      <strong>{game.day.title}</strong>
+      <span>{game.day.place}</span>
+      <Icon name={icons.chevron_down}/>
+    </button>
     <p class="gauge following">
       <Icon name={icons.users}/>
       <strong>"{@following} of {game.tour.tourists.size}"</strong>

@@ -12,12 +12,16 @@ const longest_frame = 0.25
 
 pub type Phase = ready | playing | counting | over
 
+// The game stands still while one of these is open.
+pub type Dialog = week
+
 live saved = storage.slot("records", Records {})
 pub live best_times = @saved.value
 
 pub var day = @saved.value.first_day_to_win()
 pub var tour = @day.tour()
 pub var phase = Phase.ready
+pub var dialog: Dialog? = none
 
 // The tourists who have been counted so far, in the order that they were.
 pub var heads_counted = List<Int>()
@@ -37,6 +41,16 @@ pub fn begin(chosen: Day) {
   @phase = :ready
   @heads_counted = []
   steering.let_go()
+  close_dialog()
+}
+
+pub fn open_dialog(chosen: Dialog) {
+  steering.let_go()
+  @dialog = chosen
+}
+
+pub fn close_dialog() {
+  @dialog = none
   Window.focus("game")
 }
 
@@ -51,7 +65,7 @@ pub fn send_to_back() {
 }
 
 task play {
-  run while @phase is :playing | :counting
+  run while @dialog is none and @phase is :playing | :counting
 
   var last_frame = await Window.next_frame()
   loop {

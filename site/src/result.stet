@@ -25,6 +25,12 @@ pub view Result(ending: Ending) {
     <p class="tally">"{@heads} of {game.tour.tourists.size} counted at the bus"</p>
     if ending == :all_aboard { <Score/> } else { <Missing/> }
     <footer>
+      <button
+        autofocus={ending == :all_aboard and game.day.next() is none}
+        on.click={game.open_dialog(:week)}
+      >
+        "All days"
+      </button>
       if ending != :all_aboard {
         <button class="primary" autofocus on.click={game.begin(game.day)}>"Try again"</button>
       } else {

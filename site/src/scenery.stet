@@ -12,7 +12,6 @@ pub view Scenery(district: District, hotel: Str) {
   live buildings = district.plots.filter(plot => plot.terrain == :building)
   live widest = @buildings.max_by(plot => (plot.area.width(), plot.area.top))?.area
 
-  <Patterns/>
   <Area area={tile.bounds} fill="url(#paving)"/>
   for i, plot in district.plots key i {
     if ground_under(plot.terrain) is some(fill) { <Area area={plot.area} fill={fill}/> }
@@ -45,7 +44,8 @@ view Area(area: Rect, ...rect) {
   <rect x={area.left} y={area.top} width={area.width()} height={area.height()} .../>
 }
 
-view Patterns() {
+// The fills that a Scenery refers to. A page draws them once, however many districts it shows.
+pub view Patterns() {
   <defs>
     <pattern id="paving" width="40" height="40" patternUnits="userSpaceOnUse">
       <path fill="#e3d3b8" d="M0 0h40v40h-40z"/>
