@@ -20,53 +20,53 @@ pub const monday = """
   """
 
 pub const tuesday = """
-  ##SSS###########HHH###SSS#CCC#
-  ##SSS###########HHH###SSS#CCC#
-  .........Wo,,,,,,,,,W.........
+  ##SSS#######HHH#######SSS#CCC#
+  ##SSS#######HHH#######SSS#CCC#
+  .........W,,,,,,,,,oW.........
   .........W,,,,,,,,,,W.........
   ........444,,,,,,,,,W.......T.
-  .T......444,,o,,o,,,W..t.t....
-  ........444,,,,,,,,,W.........
-  .........W,,,,,,,,,,W.....HHH.
-  .........W,,,o,,o,,333....HHH.
+  .T......444,,o,,,,,,W..t.t....
+  ........444,,,,,CCC,W.........
+  .........W,,,,,,CCC,W......HHH
+  .........W,,,o,,,,,,W......HHH
   ......@..W,,,,,,,,,333........
   .........W,,,,,,,,,333........
-  :::::::::W,==,,,==,,W.........
-  :T:::::T:W,,,,,,,,,,W..______.
-  :::***:::Wo,,RRRR,,oW*.______.
-  ---------############--UUUUUU-
-  ---------############--UUUUUU-
+  :::::::::W,==,,,,,,333........
+  :T:::::T:W,,,,,,,,,,W...______
+  :::***:::Wo,,RRRR,,oW**.______
+  ---------############---UUUUUU
+  ---------############---UUUUUU
   """
 
 pub const wednesday = """
-  #BBB######CCC######BBB####CCC#
-  #BBB######CCC######BBB####CCC#
+  #BBB######CCC#######BBB###CCC#
+  #BBB######CCC#######BBB###CCC#
   ..............W...............
   .............555..............
-  ....T....T...555..............
-  .............555......T.....T.
+  ....T....T...555.......SSS....
+  .............555.......SSS..T.
   ..~~~~~~~~~~~~W...............
-  ..~~~~~~~~~~~~W~~~~~~~~~..~~~~
-  ..............W~~~~~~~~~..~~~~
-  ..............W....SSS........
-  .............333...SSS......t.
-  ........@....333..............
-  .............333.......______.
-  T............TW*****...______.
-  --------------W--------UUUUUU-
-  --------------W--------UUUUUU-
+  ..~~~~~~~~~~~~W...~~~~~~~~~~..
+  ..............W...~~~~~~~~~~..
+  ..SSS.........W...............
+  ..SSS........333..............
+  .........@...333....t.t.......
+  .............333........______
+  T............TW*****....______
+  --------------W---------UUUUUU
+  --------------W---------UUUUUU
   """
 
 pub const thursday = """
-  ######################HHH#####
-  ######################HHH#####
-  o,,,,,,,,,,,,,W::::::::::::::T
+  #BBB##################HHH#####
+  #BBB##################HHH#####
+  ,,,,,,,,,,,,,oW::::::::::::::T
   ,,,,,,,,,,,,,444:::*::::::::::
   ,,,,,,,@,,,,,444:::*::*****:::
   ,,,,,,,,,,,,,444:::*::::::*:::
-  o,==,,RRRR,,,,W::::***::::*CCC
-  WWWWWWWWWWWWWWWW*:::::::::*CCC
-  #HHH#BBB#CCC#SSS*:::::***:::::
+  o,==,,RRRR,,,,W::::***:CCC*:::
+  WWWWWWWWWWWWWWWW*::::::CCC::::
+  #HHH#BBB#CCC#SSS*:::::::::::**
   #HHH#BBB#CCC#SSS*:444:::::::::
   ................WW444WWWWWWWWW
   ..................444.........
@@ -96,8 +96,8 @@ pub const friday = """
   """
 
 pub const saturday = """
-  #SSS########CCC#########BBB###
-  #SSS########CCC#########BBB###
+  #SSS##########CCC#######BBB###
+  #SSS##########CCC#######BBB###
   .........Wo,,,,,,,,oW:::::::::
   ........555,,,,,,,,444::::::T:
   .....@..555,,o,,o,,444::::::::
@@ -105,8 +105,8 @@ pub const saturday = """
   .........W,,,,,,,,,,W::::*:HHH
   T.......TWo,==,,==,oW::::*:HHH
   WWWWWWWWWWWWWWWWWWWWW:::::::::
-  #HHH#SSS#####CCC#BBB#:444:::::
-  #HHH#SSS#####CCC#BBB#W444WWWWW
+  #HHH#SSS###CCC##BBB##:444:::::
+  #HHH#SSS###CCC##BBB##W444WWWWW
   ......................444.....
   ......______................t.
   T.....______.................T

@@ -22,9 +22,9 @@ pub fn line_of_guide(tab: BrowserTab) -> List<Text> { tab.texts(css(".line:not(.
 // Puts Walt at the cut, so that he brings the rest through, and meets him at the cake shop.
 pub fn bring_monday_to_the_bus(tab: BrowserTab) {
   tab.press("space")
-  hold(tab, "right", 4s)
+  hold(tab, "right", 4500ms)
   hold(tab, "up", 1s)
-  wait(5s)
+  wait(6500ms)
   hold(tab, "down", 2s)
   hold(tab, "right", 2s)
   hold(tab, "down", 600ms)

@@ -19,11 +19,11 @@ test "a win is counted head by head, earns its stars, and leads on to Tuesday" {
   wait(1s)
   expect tab.is_visible("All aboard!") and text_of(tab, ".tally") == "5 of 5 counted at the bus"
 
-  // The walk takes 14 seconds to get within 30 pixels of the stop, and those take a fifth more.
-  expect text_of(tab, ".time") == "14.2 s"
+  // The walk takes 16 seconds to get within 30 pixels of the stop, and those take a fifth more.
+  expect text_of(tab, ".time") == "16.2 s"
   expect tab.attribute(css(".stars"), "aria-label") == "2 of 3 stars"
     and tab.count(css(".earned")) == 2
-  expect text_of(tab, ".verdict") == "That's your best time. Three stars take 14 s."
+  expect text_of(tab, ".verdict") == "That's your best time. Three stars take 16 s."
   tab.click("On to Tuesday")
   expect text_of(tab, ".following strong") == "7 of 7" and tab.count(css(".head-number")) == 0
   expect tab.texts(css(".door-number")) == ["4", "3"]
@@ -34,7 +34,7 @@ test "a slower win keeps the earlier best, and a reload opens the next day to be
   tab.store(:local, "records", `{"best_by_day":{"monday":123}}`)
   bring_monday_to_the_bus(tab)
   wait(3s)
-  expect text_of(tab, ".verdict") == "Your best is 12.3 s. Three stars take 14 s."
+  expect text_of(tab, ".verdict") == "Your best is 12.3 s. Three stars take 16 s."
   tab.reload()
   expect text_of(tab, ".hotel-sign") == "THE METROPOLE"
 }

@@ -15,7 +15,7 @@ import ./walking
 // In a longer step than this, someone in a hurry could pass through the edge of a wall.
 pub const longest_step = 0.025
 
-const dizzy_seconds = 1.7
+const dizzy_seconds = 2.2
 
 // What a step can have to report. Each case holds the number of the person that it's about.
 pub type News = cut_off(Int) | rejoined(Int) | sent_back(Int)

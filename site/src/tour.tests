@@ -117,7 +117,8 @@ test "a leader who has just come through a door is too dizzy to see the umbrella
     hold(edit tour, Vector {}, step)
   }
 
-  hold(edit tour, Vector {}, 1.6)
+  tour.walkers[0].position = at(16, 3)
+  hold(edit tour, Vector {}, 2.1)
   expect tour.walkers[3].position.distance_to(tour.umbrella()) < sight.range
   expect tour.party.lines.size == 2
   hold(edit tour, Vector {}, 0.7)
