@@ -34,6 +34,10 @@ body { margin: 0; background: var(--night) }
 .day-picker:hover { background: #ffffff28 }
 .day-picker span { color: var(--dim); font-weight: 400 }
 
+.tools { display: flex }
+.tools button { color: var(--paper) }
+.tools button:hover { background: #ffffff28 }
+
 .gauge { display: flex; align-items: center; gap: 0.4rem; margin: 0; color: var(--dim); white-space: nowrap }
 .gauge strong { font-size: 1.3rem; font-variant-numeric: tabular-nums; color: var(--paper) }
 .gauge.urgent, .gauge.urgent strong { color: var(--bad) }
@@ -43,7 +47,7 @@ body { margin: 0; background: var(--night) }
 
 .send-back { min-width: 15.5rem; height: 3rem; justify-content: space-between; border: 0; background: var(--gold); color: var(--ink); font-weight: 700 }
 .send-back:hover { background: #fff0c0 }
-.game kbd { border: 1px solid; border-radius: 0.3rem; padding: 0 0.35rem; background: none; color: inherit; font: 600 0.75rem/1.5 var(--font-sans) }
+.send-back kbd, .welcome kbd { border: 1px solid; border-radius: 0.3rem; padding: 0 0.35rem; background: none; color: inherit; font: 600 0.75rem/1.5 var(--font-sans) }
 
 .stage { position: relative }
 .map { position: absolute; inset: 0; width: 100%; height: 100% }
@@ -53,7 +57,7 @@ body { margin: 0; background: var(--night) }
 .card-dialog[open] { display: grid; gap: 0.7rem }
 .card-dialog::backdrop { background: #241b3599; backdrop-filter: none }
 .card-dialog > * { margin: 0 }
-.card-dialog h2 { font-size: 1.6rem }
+.card-dialog h2 { font: 700 1.6rem var(--font-heading) }
 .card-dialog > footer { display: flex; flex-wrap: wrap; justify-content: center; gap: 0.6rem; margin-top: 0.6rem }
 
 /* The lettering on the map. */

@@ -1,5 +1,7 @@
 import icons { Icon }
-import ./commands
+import widgets/tooltips
+import ./commands { CommandButton }
+import ./help { Help, Pause }
 import ./cut_marks { CutMark }
 import ./game
 import ./result { Result }
@@ -43,12 +45,15 @@ view Page() {
       <SendBackButton/>
     </footer>
     <Dialogs/>
+    <tooltips.Tooltips/>
   </main>
 }
 
 view Dialogs() {
   match game.dialog {
     some(:week) => <Week/>
+    some(:pause) => <Pause/>
+    some(:help) => <Help/>
     none => {
       if game.phase == :over and game.tour.ending is some(ending) { <Result ending={ending}/> }
     }
@@ -79,6 +84,11 @@ view TopBar() {
       <span>"leaves in"</span>
       <strong role="timer">{wording.countdown(game.tour.seconds_left())}</strong>
     </p>
+    <div class="tools">
+      <CommandButton action={:start_over} icon={icons.rotate_ccw}/>
+      <CommandButton action={:pause} icon={icons.pause} disabled={game.phase != :playing}/>
+      <CommandButton action={:help} icon={icons.circle_question_mark}/>
+    </div>
   </header>
 }
 

@@ -26,9 +26,9 @@ test "the guide walks while a key is held, and stops when it's let go" {
   )
   tab = open_tab("/")
   start = position_of(tab, "guide")
-  hold(tab, key, 1s)
-  wait(1s)
-  expect position_of(tab, "guide").distance_to(start + way * 150.0) < 6.0
+  hold(tab, key, 400ms)
+  wait(200ms)
+  expect position_of(tab, "guide").distance_to(start + way * 60.0) < 6.0
 }
 
 test "the door turns while she pushes it, and she comes out with the line cut in two" {

@@ -1,11 +1,15 @@
 // The keys that do something once, as opposed to those that are held.
+import icons { Icon }
 import widgets/shortcuts { Command }
 import ./game
 
-pub type Action = send_back
+pub type Action = send_back | start_over | pause | help
 
 pub const commands: List<Command<Action>> = [
   Command { id: :send_back, label: "Send the first tourist to the back", keys: "space" },
+  Command { id: :start_over, label: "Start the day over", keys: "r" },
+  Command { id: :pause, label: "Pause", keys: "p" },
+  Command { id: :help, label: "How to play", keys: "?" },
 ]
 
 var listener = shortcuts.Listener()
@@ -21,5 +25,22 @@ pub fn run(action: Action) {
   Window.focus("game")
   match action {
     :send_back => game.send_to_back()
+    :start_over => game.begin(game.day)
+    :pause => game.pause()
+    :help => game.open_dialog(:help)
   }
+}
+
+pub view CommandButton(action: Action, icon: icons.Drawing, ...button) {
+  command = commands.first_where(command => command.id == action) else return
+  <button
+    class="ghost icon"
+    aria-label={command.label}
+    data-tip={command.label}
+    data-tip-keys={command.keys.upper_ascii()}
+    on.click={run(action)}
+    ...
+  >
+    <Icon name={icon}/>
+  </button>
 }

@@ -1,5 +1,5 @@
-import test_tabs { css, open_tab, wait }
-import ./page_helpers { hold, line_of_guide, text_of }
+import test_tabs { css, open_tab, role, wait }
+import ./page_helpers { hold, line_of_guide, position_of, text_of }
 
 with test_tabs
 
@@ -39,4 +39,50 @@ test "there's no room to reorder the line inside a door" {
   expect tab.is_disabled("Send someone to the back")
   tab.press("space")
   expect line_of_guide(tab) == ["You", "Otto", "Kofi", "Priya"]
+}
+
+test "a pause stops the clock and the guide, and forgets a key that was let go meanwhile" {
+  tab = open_tab("/")
+  tab.key_down("down")
+  wait(500ms)
+  tab.press("p")
+  paused_at = position_of(tab, "guide")
+  tab.key_up("down")
+  wait(10s)
+  expect tab.is_visible("Paused") and tab.texts(role(:timer)) == ["1:00"]
+  tab.press("p")
+  wait(1s)
+  expect not tab.is_visible("Paused") and tab.texts(role(:timer)) == ["0:59"]
+  expect position_of(tab, "guide") == paused_at
+}
+
+test "leaving the window pauses a tour, but not one that hasn't started" {
+  tab = open_tab("/")
+  tab.hide()
+  tab.show()
+  expect not tab.is_visible("Paused")
+  hold(tab, "down", 200ms)
+  tab.hide()
+  tab.show()
+  expect tab.is_visible("Paused")
+}
+
+test "starting over in the middle of a door puts everything back" {
+  tab = open_tab("/")
+  start = position_of(tab, "guide")
+  hold(tab, "right", 2400ms)
+  tab.press("r")
+  wait(2s)
+  expect position_of(tab, "guide") == start and tab.texts(role(:timer)) == ["1:00"]
+  expect line_of_guide(tab) == ["You", "Otto", "Kofi", "Priya", "Mabel", "Walt"]
+}
+
+test "keys don't reach the game while the rules are open" {
+  tab = open_tab("/")
+  start = position_of(tab, "guide")
+  tab.click("How to play")
+  hold(tab, "right", 500ms)
+  tab.click("Got it")
+  wait(1s)
+  expect position_of(tab, "guide") == start and tab.texts(role(:timer)) == ["1:00"]
 }

@@ -13,7 +13,7 @@ const longest_frame = 0.25
 pub type Phase = ready | playing | counting | over
 
 // The game stands still while one of these is open.
-pub type Dialog = week
+pub type Dialog = week | pause | help
 
 live saved = storage.slot("records", Records {})
 pub live best_times = @saved.value
@@ -52,6 +52,10 @@ pub fn open_dialog(chosen: Dialog) {
 pub fn close_dialog() {
   @dialog = none
   Window.focus("game")
+}
+
+pub fn pause() {
+  if @phase == :playing and @dialog is none { open_dialog(:pause) }
 }
 
 // The clock waits for the player's first move.
@@ -108,10 +112,11 @@ task count_heads {
   @phase = :over
 }
 
-// A key that's let go in another window is never reported.
+// The bus waits for a player who goes to another window, where a key that's let go isn't reported.
 task notice_blur {
   loop {
     await Window.wait_for(["blur"])
     steering.let_go()
+    pause()
   }
 }
