@@ -50,7 +50,7 @@ body { margin: 0; background: var(--night) }
 .send-back kbd, .welcome kbd { border: 1px solid; border-radius: 0.3rem; padding: 0 0.35rem; background: none; color: inherit; font: 600 0.75rem/1.5 var(--font-sans) }
 
 .stage { position: relative }
-.map { position: absolute; inset: 0; width: 100%; height: 100% }
+.map { position: absolute; inset: 0; width: 100%; height: 100%; touch-action: none; cursor: pointer }
 
 .card-dialog { width: min(28rem, 100vw - 2rem); border: 0; border-radius: 1.2rem; padding: 1.6rem; background: var(--paper); color: var(--ink); text-align: center }
 .wide-dialog { width: min(52rem, 100vw - 2rem); max-width: none }
@@ -72,3 +72,33 @@ body { margin: 0; background: var(--night) }
 .sight { fill: #fff6c8; fill-opacity: 0.42; stroke: #fff; stroke-width: 2; stroke-linejoin: round }
 .head-number circle { fill: var(--ink); stroke: var(--gold); stroke-width: 1.5 }
 .head-number text { font-size: 12px; fill: var(--gold) }
+
+@media (max-width: 1060px) {
+  .day-picker span, .gauge span { display: none }
+}
+
+@media (max-width: 860px) {
+  .game h1 { position: absolute; clip-path: inset(50%) }
+}
+
+/* An upright phone. The footer's rows have fixed heights, so the map doesn't jump as they fill. */
+@media (max-width: 699px) and (orientation: portrait) {
+  .game > header, .game > footer { padding-inline: 0.6rem }
+  .game > header { flex-wrap: wrap; gap: 0.1rem 0.8rem }
+  .game h1 { position: static; clip-path: none; flex: 1 0 calc(100% - 11rem); order: -2; font-size: 0.9rem; white-space: normal }
+  .tools { order: -1 }
+  .game > footer { grid-template-columns: minmax(0, 1fr) }
+  .advice { height: 2.6em; font-size: 0.95rem; line-height: 1.3 }
+  .send-back { justify-content: center }
+}
+
+/* A phone on its side. */
+@media (max-height: 499px) and (orientation: landscape) {
+  .game > header, .game > footer { padding-block: 0.2rem }
+  .advice { font-size: 0.85rem }
+  .send-back { min-width: 0; height: 2.2rem }
+}
+
+@media (pointer: coarse) {
+  .send-back kbd { display: none }
+}

@@ -2,18 +2,16 @@ import icons { Icon }
 import widgets/tooltips
 import ./commands { CommandButton }
 import ./help { Help, Pause }
-import ./cut_marks { CutMark }
 import ./game
 import ./result { Result }
 import ./roster { Roster }
-import ./scene { Scene }
-import ./scenery { Patterns, Scenery }
+import ./stage { Stage }
 import ./steering
 import ./week { Week }
 import ./wording
 
 fn press(key: KeyEvent) {
-  if steering.press(key) {
+  if steering.press_key(key) {
     Window.focus("game")
     game.set_off()
   } else {
@@ -28,16 +26,11 @@ view Page() {
     tabindex="-1"
     autofocus
     on.keydown={press(event)}
-    on.keyup={steering.release(event)}
+    on.keyup={steering.release_key(event)}
   >
     <TopBar/>
     <div class="stage">
-      <svg class="map drawing" viewBox="0 0 1200 640" role="img" aria-label="The hotel district">
-        <Patterns/>
-        <Scenery district={game.tour.district} hotel={game.day.hotel}/>
-        <Scene tour={game.tour} heads_counted={game.heads_counted}/>
-        for cut in game.cuts key cut.leader { <CutMark tour={game.tour} cut={cut}/> }
-      </svg>
+      <Stage/>
     </div>
     <footer>
       <p class="advice" role="status">{wording.advice(game.tour, game.cuts)}</p>

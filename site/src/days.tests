@@ -1,5 +1,4 @@
 import ./autopilot
-import ./district { District }
 import ./routes { find_route, keep_clear }
 import ./sight
 import ./tile { Tile }
@@ -41,20 +40,16 @@ test "every tourist has a shop on the bus's side of the last door" {
   for tourist in tour.tourists { expect nearby.any(shop => shop.interest == tourist.interest) }
 }
 
-fn is_open(district: District, point: Vector) -> Bool {
-  district.tiles[Tile.under(point).index()].height == :open
-}
-
 test "there's room at the start, at each shop and on both sides of each door" {
   day = each(Day.all)
   tour = day.tour()
   expect tour.walkers.all(walker => keep_clear(tour.district, walker.position) == walker.position)
-  expect tour.district.shops.all(shop => is_open(tour.district, shop.front()))
+  expect tour.district.shops.all(shop => tour.district.is_open(shop.front()))
   for door in tour.district.doors {
     expect door.area.width() == 120 and door.area.height() == 120
     for side in door.sides() {
-      expect is_open(tour.district, door.mouth(side))
-      expect is_open(tour.district, door.mouth(side) + side.unit() * 40.0)
+      expect tour.district.is_open(door.mouth(side))
+      expect tour.district.is_open(door.mouth(side) + side.unit() * 40.0)
     }
   }
 }
@@ -64,7 +59,7 @@ test "nobody can see the umbrella from the other side of a door" {
   day = each(Day.all)
   district = day.tour().district
   centers = List.filled_by(district.tiles.size, i => Tile { column: i % 30, row: i / 30 }.center())
-  places = centers.filter(point => is_open(district, point))
+  places = centers.filter(point => district.is_open(point))
   doors_to_bus =
     places.map(point => find_route(district, point, district.stop.center()).crossings.size)
   for i, here in places {

@@ -89,6 +89,10 @@ fn door_on(plot: Plot, tiles: [Terrain]) -> Door? {
   Door { capacity: Int(plot.symbol - '0'), area: plot.area, side }
 }
 
+pub fn District.is_open(self, point: Vector) -> Bool {
+  @tiles[Tile.under(point).index()].height == :open
+}
+
 // Whether someone at one point can see the other.
 pub fn District.is_in_view(self, from: Vector, to: Vector) -> Bool {
   claim if result {

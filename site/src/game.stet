@@ -1,5 +1,6 @@
 // The tour that's on the screen, and the loop that plays it.
 import storage
+import ./camera { Camera }
 import ./days { Day }
 import ./forecast { Cut }
 import ./head_count
@@ -27,7 +28,10 @@ pub var dialog: Dialog? = none
 pub var heads_counted = List<Int>()
 pub var is_new_best = false
 
-pub live door_ahead = forecast.door_ahead(@tour)
+var window_size = Window.size()
+pub live camera = Camera.following(@tour.umbrella(), @window_size)
+
+live door_ahead = forecast.door_ahead(@tour)
 
 pub live cuts: List<Cut> = if @door_ahead is some(door) {
   forecast.cuts_at(@tour, door)
@@ -83,7 +87,7 @@ fn pass_time(seconds: F64) {
   var left = seconds
   while left > 0.0 {
     step = min(left, longest_step)
-    _ = @tour.advance(steering.heading(), step)
+    _ = @tour.advance(steering.heading(@tour, @camera), step)
     left -= step
   }
 
@@ -118,5 +122,12 @@ task notice_blur {
     await Window.wait_for(["blur"])
     steering.let_go()
     pause()
+  }
+}
+
+task notice_resize {
+  loop {
+    await Window.wait_for(["resize"])
+    @window_size = Window.size()
   }
 }

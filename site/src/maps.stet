@@ -100,10 +100,10 @@ pub const saturday = """
   #SSS##########CCC#######BBB###
   .........Wo,,,,,,,,oW:::::::::
   ........555,,,,,,,,444::::::T:
-  .....@..555,,o,,o,,444::::::::
+  .....@..555,,,,,,,,444::::::::
   ........555,,,,,,,,444::**::::
-  .........W,,,,,,,,,,W::::*:HHH
-  T.......TWo,==,,==,oW::::*:HHH
+  .........W,,,o,,o,,,W::::*:HHH
+  T.......TW==,,,,,,==W::::*:HHH
   WWWWWWWWWWWWWWWWWWWWW:::::::::
   #HHH#SSS###CCC##BBB##:444:::::
   #HHH#SSS###CCC##BBB##W444WWWWW

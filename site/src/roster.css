@@ -13,3 +13,13 @@
 .person.cut { margin-left: 1.4rem; color: var(--good) }
 .person.wanders { color: var(--bad) }
 .person > .scissors { position: absolute; top: 0.6rem; left: -1.35rem; width: 1.3rem; height: 1.3rem; rotate: -90deg }
+
+@media (max-width: 699px), (max-height: 499px) {
+  .roster { gap: 0.3rem; overflow: hidden }
+  .line { position: relative; flex: 0 1 auto; min-width: 2.2rem; padding: 0.2rem 0.25rem }
+  .line h2, .name { position: absolute; clip-path: inset(50%) }
+  .person { width: 1.7rem; min-width: 0; justify-content: center }
+  .person > svg, .portrait { width: 1.8rem; height: 1.8rem }
+  .person.cut { margin-left: 1rem }
+  .person > .scissors { top: 0.35rem; left: -1.05rem; width: 1rem; height: 1rem }
+}

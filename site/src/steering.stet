@@ -1,5 +1,8 @@
-// The keys that the player is holding, and the direction that they add up to.
+// The keys or the pointer that the player is holding, and the direction that they ask for.
+import ./camera { Camera }
 import ./compass { Compass }
+import ./routes { waypoint }
+import ./tour { Tour }
 import ./vector { Vector }
 
 // These are physical keys, so W, A, S and D are in the same place on every layout.
@@ -11,9 +14,26 @@ table direction_of(code: Str) -> Compass? {
   else                   => none
 }
 
-var held_keys = Set<Text>()
+// The guide stops once she's this close to the pointer.
+const close_enough = 10.0
 
-pub fn heading() -> Vector {
+// A press on the map. It's kept in pixels, since the map may scroll under it.
+data Pointer { id: Int, pixel: Vector, frame: Vector }
+
+var held_keys = Set<Text>()
+var pointer: Pointer? = none
+
+pub fn heading(tour: Tour, camera: Camera) -> Vector {
+  held = @pointer else return along_keys()
+  if tour.party.lines[0].ride is some(ride) { return ride.exit.unit() }
+  (here, goal) = (tour.umbrella(), camera.point_under(held.pixel, held.frame))
+  if here.distance_to(goal) <= close_enough { return Vector {} }
+
+  // She finds her way round things to open ground, but walks straight at a door.
+  (if tour.district.is_open(goal) { waypoint(tour.district, here, goal) } else { goal }) - here
+}
+
+fn along_keys() -> Vector {
   var sum = Vector {}
   for side in Compass.all {
     if @held_keys.any(code => direction_of(code) == side) { sum += side.unit() }
@@ -23,13 +43,39 @@ pub fn heading() -> Vector {
 }
 
 // Returns whether it was a key for walking.
-pub fn press(key: KeyEvent) -> Bool {
+pub fn press_key(key: KeyEvent) -> Bool {
   if direction_of(key.code) is none or key.ctrl or key.meta or key.alt { return false }
   key.prevent_default()
   @held_keys.add(key.code)
   true
 }
 
-pub fn release(key: KeyEvent) { _ = @held_keys.swap_remove(key.code) }
+pub fn release_key(key: KeyEvent) { _ = @held_keys.swap_remove(key.code) }
 
-pub fn let_go() { @held_keys = Set<Text>() }
+// Returns whether this press steers. The latest finger to come down takes over.
+pub fn press_pointer(event: PointerEvent) -> Bool {
+  if event.button != 0 { return false }
+  @pointer = pointer_of(event)
+  true
+}
+
+pub fn move_pointer(event: PointerEvent) {
+  if @pointer?.id == event.id { @pointer = pointer_of(event) }
+}
+
+pub fn lift_pointer(event: PointerEvent) {
+  if @pointer?.id == event.id { @pointer = none }
+}
+
+fn pointer_of(event: PointerEvent) -> Pointer {
+  Pointer {
+    id: event.id,
+    pixel: Vector { x: event.x, y: event.y },
+    frame: Vector { x: event.width, y: event.height },
+  }
+}
+
+pub fn let_go() {
+  @held_keys = Set<Text>()
+  @pointer = none
+}

@@ -5,3 +5,8 @@
 .day[aria-current="true"] { border-color: var(--ink) }
 .day .drawing { width: 100%; height: auto; margin-bottom: 0.4rem; border-radius: 0.4rem }
 .heading { display: flex; flex-wrap: wrap; align-items: center; justify-content: space-between }
+
+@media (max-width: 699px) {
+  .day { font-size: 0.85rem }
+  .heading { display: grid; justify-items: start }
+}

@@ -1,0 +1,62 @@
+import test_tabs { BrowserTab, css, open_blank_tab, open_tab, wait }
+import ./page_helpers { position_of }
+import ./vector { Vector }
+
+with test_tabs
+
+const map = ".map"
+
+fn open_phone() -> BrowserTab {
+  tab = open_blank_tab()
+  tab.add_touch_screen()
+  tab.resize(390, 800)
+  tab.visit("/")
+  tab
+}
+
+test "the guide walks to a pointer that's held down, through the door, and ignores one that isn't" {
+  tab = open_tab("/")
+  tab.set_frame_rate(15)
+  tab.point_at(css(map), 720.0, 300.0)
+  wait(300ms)
+  expect position_of(tab, "guide") == Vector { x: 220.0, y: 300.0 }
+  tab.pointer_down()
+  wait(6s)
+  expect position_of(tab, "guide").distance_to(Vector { x: 720.0, y: 300.0 }) < 11.0
+  tab.pointer_up()
+  tab.point_at(css(map), 720.0, 400.0)
+  wait(500ms)
+  expect position_of(tab, "guide").y < 311.0
+}
+
+test "the guide finds her way round a sofa to the pointer" {
+  tab = open_tab("/")
+  tab.set_frame_rate(15)
+  tab.point_at(css(map), 60.0, 505.0)
+  tab.pointer_down()
+  wait(2500ms)
+  expect position_of(tab, "guide").distance_to(Vector { x: 60.0, y: 505.0 }) < 11.0
+}
+
+test "an interrupted touch stops the guide" {
+  tab = open_phone()
+  tab.finger_down(css(map), 220.0, 500.0)
+  wait(300ms)
+  tab.cancel_touch()
+  stopped_at = position_of(tab, "guide")
+  wait(500ms)
+  expect stopped_at.y > 320.0 and position_of(tab, "guide") == stopped_at
+}
+
+test "a phone fits the page, follows the guide, and marks what's off the screen" {
+  tab = open_phone()
+  tab.set_frame_rate(15)
+  expect not tab.overflows_horizontally(css("html"))
+  expect tab.count(css(".edge-marker")) == 1 and tab.count(css(".edge-marker .goods")) == 0
+  tab.key_down("right")
+  wait(6s)
+  expect position_of(tab, "guide").x == 789.0
+  expect tab.attribute(css(map), "viewBox") == "519.0 0.0 540.0 640.0"
+  expect tab.count(css(".edge-marker")) == 1
+  expect tab.attribute(css(".edge-marker .goods"), "data-interest") == "shoes"
+}
