@@ -47,10 +47,12 @@ body { margin: 0; background: var(--night) }
 
 .send-back { min-width: 15.5rem; height: 3rem; justify-content: space-between; border: 0; background: var(--gold); color: var(--ink); font-weight: 700 }
 .send-back:hover { background: #fff0c0 }
-.send-back kbd, .welcome kbd { border: 1px solid; border-radius: 0.3rem; padding: 0 0.35rem; background: none; color: inherit; font: 600 0.75rem/1.5 var(--font-sans) }
+.send-back kbd { border: 1px solid; border-radius: 0.3rem; padding: 0 0.35rem; background: none; color: inherit; font: 600 0.75rem/1.5 var(--font-sans) }
 
 .stage { position: relative }
 .map { position: absolute; inset: 0; width: 100%; height: 100%; touch-action: none; cursor: pointer }
+
+.banner { position: absolute; bottom: 0.8rem; left: 50%; translate: -50% 0; width: max-content; max-width: 85%; margin: 0; padding: 0.4rem 1rem; border-radius: 1.2rem; background: var(--night); text-align: center; pointer-events: none }
 
 .card-dialog { width: min(28rem, 100vw - 2rem); border: 0; border-radius: 1.2rem; padding: 1.6rem; background: var(--paper); color: var(--ink); text-align: center }
 .wide-dialog { width: min(52rem, 100vw - 2rem); max-width: none }

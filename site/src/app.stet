@@ -1,5 +1,6 @@
 import icons { Icon }
 import widgets/tooltips
+import ./briefing { Briefing }
 import ./commands { CommandButton }
 import ./help { Help, Pause }
 import ./game
@@ -31,6 +32,10 @@ view Page() {
     <TopBar/>
     <div class="stage">
       <Stage/>
+      if game.phase == :ready { <Briefing/> }
+      if game.is_demonstration {
+        <p class="banner">"This is a demonstration. Start walking to have your own go."</p>
+      }
     </div>
     <footer>
       <p class="advice" role="status">{wording.advice(game.tour, game.cuts)}</p>
@@ -90,7 +95,7 @@ view SendBackButton() {
 
   <button
     class="send-back"
-    disabled={@next is none or game.tour.ending is not none}
+    disabled={@next is none or game.tour.ending is not none or game.is_demonstration}
     on.click={commands.run(:send_back)}
   >
     "Send {@next else "someone"} to the back"

@@ -11,7 +11,7 @@ fn played(day: Day, does_reorder: Bool) -> Tour {
   while tour.ending is none {
     if does_reorder and autopilot.wants_to_reorder(tour) {
       _ = tour.send_to_back()
-      for _ in 0..16 { _ = tour.advance(Vector {}, longest_step) }
+      for _ in 0..20 { _ = tour.advance(Vector {}, longest_step) }
     } else {
       _ = tour.advance(autopilot.heading(tour), longest_step)
     }
@@ -27,7 +27,7 @@ test "each day can be won without ever reordering the line" {
 
 test "each day's par can be met" {
   day = each(Day.all)
-  expect min(played(day, true).seconds, played(day, false).seconds) <= F64(day.par)
+  expect played(day, true).seconds <= F64(day.par)
 }
 
 test "every tourist has a shop on the bus's side of the last door" {

@@ -1,5 +1,7 @@
 // The tour that's on the screen, and the loop that plays it.
 import storage
+import ./vector { Vector }
+import ./autopilot
 import ./camera { Camera }
 import ./days { Day }
 import ./forecast { Cut }
@@ -28,6 +30,10 @@ pub var dialog: Dialog? = none
 pub var heads_counted = List<Int>()
 pub var is_new_best = false
 
+// In a demonstration the autopilot steers, and stands still while it reorders the line.
+pub var is_demonstration = false
+var is_reordering = false
+
 var window_size = Window.size()
 pub live camera = Camera.following(@tour.umbrella(), @window_size)
 
@@ -40,12 +46,18 @@ pub live cuts: List<Cut> = if @door_ahead is some(door) {
 }
 
 pub fn begin(chosen: Day) {
+  reset(chosen)
+  steering.let_go()
+  close_dialog()
+}
+
+fn reset(chosen: Day) {
   @day = chosen
   @tour = chosen.tour()
   @phase = :ready
   @heads_counted = []
-  steering.let_go()
-  close_dialog()
+  @is_demonstration = false
+  @is_reordering = false
 }
 
 pub fn open_dialog(chosen: Dialog) {
@@ -62,8 +74,15 @@ pub fn pause() {
   if @phase == :playing and @dialog is none { open_dialog(:pause) }
 }
 
-// The clock waits for the player's first move.
+pub fn demonstrate() {
+  begin(@day)
+  @is_demonstration = true
+  @phase = :playing
+}
+
+// The clock waits for the player's first move, which also ends a demonstration.
 pub fn set_off() {
+  if @is_demonstration { reset(@day) }
   if @phase == :ready { @phase = :playing }
 }
 
@@ -87,17 +106,32 @@ fn pass_time(seconds: F64) {
   var left = seconds
   while left > 0.0 {
     step = min(left, longest_step)
-    _ = @tour.advance(steering.heading(@tour, @camera), step)
+    _ = @tour.advance(heading(), step)
     left -= step
   }
 
   if @phase == :playing and @tour.ending is not none { finish() }
 }
 
+fn heading() -> Vector {
+  if not @is_demonstration { return steering.heading(@tour, @camera) }
+  if @is_reordering { Vector {} } else { autopilot.heading(@tour) }
+}
+
+task reorder_in_demonstration {
+  run while @is_demonstration and @dialog is none
+
+  loop {
+    @is_reordering = autopilot.wants_to_reorder(@tour)
+    await sleep(if @is_reordering { 500ms } else { 100ms })
+    if @is_reordering { _ = @tour.send_to_back() }
+  }
+}
+
 // The time is saved at once, so that starting over during the count doesn't lose it.
 fn finish() {
   @phase = :counting
-  if @tour.ending != :all_aboard { return }
+  if @tour.ending != :all_aboard or @is_demonstration { return }
   (won, time) = (@day, tenths_of(@tour.seconds))
   @is_new_best = @saved.change(it => it.enter(won, time))
 }
@@ -113,7 +147,7 @@ task count_heads {
   }
 
   await sleep(800ms)
-  @phase = :over
+  if @is_demonstration { reset(@day) } else { @phase = :over }
 }
 
 // The bus waits for a player who goes to another window, where a key that's let go isn't reported.

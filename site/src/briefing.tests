@@ -1,0 +1,36 @@
+import test_tabs { becomes_true, css, open_tab, role, wait }
+import ./page_helpers { hold, position_of, text_of }
+import ./vector { Vector }
+
+with test_tabs
+
+test "the briefing gives the day's size and par, and goes at the first move" {
+  tab = open_tab("/")
+  expect tab.is_visible("Monday: 5 tourists") and tab.is_visible("Three stars in 16 s")
+  hold(tab, "up", 100ms)
+  expect tab.count(css(".briefing")) == 0
+}
+
+test "a demonstration brings everyone to the bus, earns no record, and hands the day back" {
+  set_time_limit(120s)
+  tab = open_tab("/")
+  tab.set_frame_rate(10)
+  tab.click("Show me how")
+  expect becomes_true(20s, () => tab.count(css(".head-number")) == 5)
+  wait(1s)
+  expect tab.is_visible("Show me how") and tab.stored(:local, "records") is none
+  expect tab.texts(role(:timer)) == ["1:00"]
+}
+
+test "walking during a demonstration starts the player's own go from the beginning" {
+  tab = open_tab("/")
+  tab.set_frame_rate(20)
+  tab.click("Show me how")
+  wait(4s)
+  expect tab.count(css(".banner")) == 1 and text_of(tab, ".following strong") == "3 of 5"
+  hold(tab, "down", 500ms)
+  wait(200ms)
+  expect tab.count(css(".banner")) == 0 and text_of(tab, ".following strong") == "5 of 5"
+  expect position_of(tab, "guide").distance_to(Vector { x: 220.0, y: 375.0 }) < 10.0
+  expect tab.texts(role(:timer)) == ["1:00"]
+}
