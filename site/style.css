@@ -35,7 +35,7 @@ body { margin: 0; background: var(--night) }
 .day-picker span { color: var(--dim); font-weight: 400 }
 
 .tools { display: flex }
-.tools button { color: var(--paper) }
+.tools button { color: var(--paper); background: none }
 .tools button:hover { background: #ffffff28 }
 
 .gauge { display: flex; align-items: center; gap: 0.4rem; margin: 0; color: var(--dim); white-space: nowrap }
@@ -87,7 +87,7 @@ body { margin: 0; background: var(--night) }
 @media (max-width: 699px) and (orientation: portrait) {
   .game > header, .game > footer { padding-inline: 0.6rem }
   .game > header { flex-wrap: wrap; gap: 0.1rem 0.8rem }
-  .game h1 { position: static; clip-path: none; flex: 1 0 calc(100% - 11rem); order: -2; font-size: 0.9rem; white-space: normal }
+  .game h1 { position: static; clip-path: none; flex: 1 0 calc(100% - 12rem); order: -2; font-size: 0.9rem; white-space: normal }
   .tools { order: -1 }
   .game > footer { grid-template-columns: minmax(0, 1fr) }
   .advice { height: 2.6em; font-size: 0.95rem; line-height: 1.3 }

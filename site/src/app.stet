@@ -6,6 +6,7 @@ import ./help { Help, Pause }
 import ./game
 import ./result { Result }
 import ./roster { Roster }
+import ./sound
 import ./stage { Stage }
 import ./steering
 import ./week { Week }
@@ -85,6 +86,11 @@ view TopBar() {
     <div class="tools">
       <CommandButton action={:start_over} icon={icons.rotate_ccw}/>
       <CommandButton action={:pause} icon={icons.pause} disabled={game.phase != :playing}/>
+      <CommandButton
+        action={:mute}
+        icon={if sound.is_muted { icons.volume_x } else { icons.volume_2 }}
+        aria-pressed={sound.is_muted}
+      />
       <CommandButton action={:help} icon={icons.circle_question_mark}/>
     </div>
   </header>

@@ -1,11 +1,11 @@
-import test_tabs { becomes_true, css, open_tab, wait }
-import ./page_helpers { hold, position_of }
+import test_tabs { becomes_true, css, wait }
+import ./page_helpers { open_game, hold, position_of }
 import ./vector { Vector }
 
 with test_tabs
 
 test "Monday is drawn with its shops, its door's number, the guide and five tourists" {
-  tab = open_tab("/")
+  tab = open_game()
   expect tab.texts(css(".shop-sign")) == ["SHOES", "CAKE", "SHOES"]
   expect tab.texts(css(".door-number")) == ["4"]
   expect tab.count(css(".figure")) == 6
@@ -24,7 +24,7 @@ test "the guide walks while a key is held, and stops when it's let go" {
     ("w", Vector { y: -1.0 }),
     ("s", Vector { y: 1.0 }),
   )
-  tab = open_tab("/")
+  tab = open_game()
   start = position_of(tab, "guide")
   hold(tab, key, 400ms)
   wait(200ms)
@@ -32,7 +32,7 @@ test "the guide walks while a key is held, and stops when it's let go" {
 }
 
 test "the door turns while she pushes it, and she comes out with the line cut in two" {
-  tab = open_tab("/")
+  tab = open_game()
   hold(tab, "right", 2400ms)
   wait(100ms)
   stalled = tab.attribute(css(".wings"), "transform")
@@ -45,7 +45,7 @@ test "the door turns while she pushes it, and she comes out with the line cut in
 }
 
 test "a stranded leader thinks of their interest, until the guide comes back into view" {
-  tab = open_tab("/")
+  tab = open_game()
   expect tab.count(css(".thought")) == 0
   hold(tab, "right", 3500ms)
   expect tab.attribute(css(".thought .goods"), "data-interest") == "shoes"
@@ -55,4 +55,13 @@ test "a stranded leader thinks of their interest, until the guide comes back int
   tab.key_up("up")
   wait(500ms)
   expect tab.count(css(".thought")) == 0 and tab.count(css(".ribbon")) == 1
+}
+
+test "a tourist who is cut off says so, for a moment" {
+  tab = open_game()
+  tab.set_frame_rate(20)
+  hold(tab, "right", 2s)
+  expect tab.texts(css(".speech")) == ["Ooh, shoes!"]
+  wait(1500ms)
+  expect tab.count(css(".speech")) == 0
 }

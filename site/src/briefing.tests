@@ -1,11 +1,11 @@
 import test_tabs { becomes_true, css, open_tab, role, wait }
-import ./page_helpers { hold, position_of, text_of }
+import ./page_helpers { open_game, hold, position_of, text_of }
 import ./vector { Vector }
 
 with test_tabs
 
 test "the briefing gives the day's size and par, and goes at the first move" {
-  tab = open_tab("/")
+  tab = open_game()
   expect tab.is_visible("Monday: 5 tourists") and tab.is_visible("Three stars in 16 s")
   hold(tab, "up", 100ms)
   expect tab.count(css(".briefing")) == 0
@@ -13,6 +13,8 @@ test "the briefing gives the day's size and par, and goes at the first move" {
 
 test "a demonstration brings everyone to the bus, earns no record, and hands the day back" {
   set_time_limit(120s)
+
+  // The sound is left on here, so that a real browser plays a whole tour's notes.
   tab = open_tab("/")
   tab.set_frame_rate(10)
   tab.click("Show me how")
@@ -23,7 +25,7 @@ test "a demonstration brings everyone to the bus, earns no record, and hands the
 }
 
 test "walking during a demonstration starts the player's own go from the beginning" {
-  tab = open_tab("/")
+  tab = open_game()
   tab.set_frame_rate(20)
   tab.click("Show me how")
   wait(4s)

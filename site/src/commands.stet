@@ -1,14 +1,16 @@
 // The keys that do something once, as opposed to those that are held.
 import icons { Icon }
 import widgets/shortcuts { Command }
+import ./sound
 import ./game
 
-pub type Action = send_back | start_over | pause | help
+pub type Action = send_back | start_over | pause | mute | help
 
 pub const commands: List<Command<Action>> = [
   Command { id: :send_back, label: "Send the first tourist to the back", keys: "space" },
   Command { id: :start_over, label: "Start the day over", keys: "r" },
   Command { id: :pause, label: "Pause", keys: "p" },
+  Command { id: :mute, label: "Mute", keys: "m" },
   Command { id: :help, label: "How to play", keys: "?" },
 ]
 
@@ -27,6 +29,7 @@ pub fn run(action: Action) {
     :send_back => game.send_to_back()
     :start_over => game.begin(game.day)
     :pause => game.pause()
+    :mute => sound.toggle()
     :help => game.open_dialog(:help)
   }
 }

@@ -1,10 +1,10 @@
 import test_tabs { css, open_tab, role, wait }
-import ./page_helpers { hold, line_of_guide, position_of, text_of }
+import ./page_helpers { open_game, hold, line_of_guide, position_of, text_of }
 
 with test_tabs
 
 test "Space sends one tourist to the back, however long it's held" {
-  tab = open_tab("/")
+  tab = open_game()
   tab.key_down("space")
   tab.key_repeat("space")
   tab.key_up("space")
@@ -12,7 +12,7 @@ test "Space sends one tourist to the back, however long it's held" {
 }
 
 test "the button names who will go, and Space after a click sends just one more" {
-  tab = open_tab("/")
+  tab = open_game()
   tab.click("Send Otto to the back")
   tab.press("space")
   expect line_of_guide(tab) == ["You", "Priya", "Mabel", "Walt", "Otto", "Kofi"]
@@ -21,7 +21,7 @@ test "the button names who will go, and Space after a click sends just one more"
 }
 
 test "reordering the line changes the forecast, and the trail leads to the right shop" {
-  tab = open_tab("/")
+  tab = open_game()
   hold(tab, "right", 1s)
   expect text_of(tab, ".cut.wanders .name") == "Mabel"
   expect (tab.attribute(css(".wanders polyline"), "points") else "").ends_with(" 220.0,106.0")
@@ -33,7 +33,7 @@ test "reordering the line changes the forecast, and the trail leads to the right
 }
 
 test "there's no room to reorder the line inside a door" {
-  tab = open_tab("/")
+  tab = open_game()
   hold(tab, "right", 2200ms)
   wait(1s)
   expect tab.is_disabled("Send someone to the back")
@@ -42,7 +42,7 @@ test "there's no room to reorder the line inside a door" {
 }
 
 test "a pause stops the clock and the guide, and forgets a key that was let go meanwhile" {
-  tab = open_tab("/")
+  tab = open_game()
   tab.key_down("down")
   wait(500ms)
   tab.press("p")
@@ -57,7 +57,7 @@ test "a pause stops the clock and the guide, and forgets a key that was let go m
 }
 
 test "leaving the window pauses a tour, but not one that hasn't started" {
-  tab = open_tab("/")
+  tab = open_game()
   tab.hide()
   tab.show()
   expect not tab.is_visible("Paused")
@@ -68,7 +68,7 @@ test "leaving the window pauses a tour, but not one that hasn't started" {
 }
 
 test "starting over in the middle of a door puts everything back" {
-  tab = open_tab("/")
+  tab = open_game()
   start = position_of(tab, "guide")
   hold(tab, "right", 2400ms)
   tab.press("r")
@@ -78,11 +78,20 @@ test "starting over in the middle of a door puts everything back" {
 }
 
 test "keys don't reach the game while the rules are open" {
-  tab = open_tab("/")
+  tab = open_game()
   start = position_of(tab, "guide")
   tab.click("How to play")
   hold(tab, "right", 500ms)
   tab.click("Got it")
   wait(1s)
   expect position_of(tab, "guide") == start and tab.texts(role(:timer)) == ["1:00"]
+}
+
+test "muting is remembered, and M turns the sound back on" {
+  tab = open_tab("/")
+  tab.click("Mute")
+  tab.reload()
+  expect tab.attribute("Mute", "aria-pressed") == "true"
+  tab.press("m")
+  expect tab.attribute("Mute", "aria-pressed") == "false"
 }

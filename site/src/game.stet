@@ -7,8 +7,10 @@ import ./days { Day }
 import ./forecast { Cut }
 import ./head_count
 import ./records { Records, tenths_of }
+import ./remarks { Remark, remark_on }
+import ./sound
 import ./steering
-import ./tour { longest_step }
+import ./tour { News, longest_step }
 
 // A frame that takes longer than this is counted as this long, so a stall can't lose the bus.
 const longest_frame = 0.25
@@ -29,6 +31,7 @@ pub var dialog: Dialog? = none
 // The tourists who have been counted so far, in the order that they were.
 pub var heads_counted = List<Int>()
 pub var is_new_best = false
+pub var chatter = List<Remark>()
 
 // In a demonstration the autopilot steers, and stands still while it reorders the line.
 pub var is_demonstration = false
@@ -56,6 +59,7 @@ fn reset(chosen: Day) {
   @tour = chosen.tour()
   @phase = :ready
   @heads_counted = []
+  @chatter = []
   @is_demonstration = false
   @is_reordering = false
 }
@@ -88,7 +92,7 @@ pub fn set_off() {
 
 pub fn send_to_back() {
   set_off()
-  _ = @tour.send_to_back()
+  if @tour.send_to_back() is some(news) { report(news) }
 }
 
 task play {
@@ -106,11 +110,20 @@ fn pass_time(seconds: F64) {
   var left = seconds
   while left > 0.0 {
     step = min(left, longest_step)
-    _ = @tour.advance(heading(), step)
+    for news in @tour.advance(heading(), step) { report(news) }
     left -= step
   }
 
+  now = @tour.seconds
+  @chatter.retain(remark => remark.until > now)
   if @phase == :playing and @tour.ending is not none { finish() }
+}
+
+fn report(news: News) {
+  sound.announce(news)
+  remark = remark_on(news, @tour) else return
+  @chatter.retain(earlier => earlier.person != remark.person)
+  @chatter.push(remark)
 }
 
 fn heading() -> Vector {
@@ -124,13 +137,14 @@ task reorder_in_demonstration {
   loop {
     @is_reordering = autopilot.wants_to_reorder(@tour)
     await sleep(if @is_reordering { 500ms } else { 100ms })
-    if @is_reordering { _ = @tour.send_to_back() }
+    if @is_reordering and @tour.send_to_back() is some(news) { report(news) }
   }
 }
 
 // The time is saved at once, so that starting over during the count doesn't lose it.
 fn finish() {
   @phase = :counting
+  @chatter = []
   if @tour.ending != :all_aboard or @is_demonstration { return }
   (won, time) = (@day, tenths_of(@tour.seconds))
   @is_new_best = @saved.change(it => it.enter(won, time))
@@ -143,10 +157,12 @@ task count_heads {
   await sleep(700ms)
   for person in head_count.counted(@tour.party, ending) {
     await sleep(220ms)
+    sound.count(@heads_counted.size)
     @heads_counted.push(person)
   }
 
   await sleep(800ms)
+  sound.conclude(ending)
   if @is_demonstration { reset(@day) } else { @phase = :over }
 }
 

@@ -1,10 +1,10 @@
-import test_tabs { css, open_tab, role, wait }
-import ./page_helpers { bring_monday_to_the_bus, hold, text_of }
+import test_tabs { css, role, wait }
+import ./page_helpers { open_game, bring_monday_to_the_bus, hold, text_of }
 
 with test_tabs
 
 test "the clock starts at the first move" {
-  tab = open_tab("/")
+  tab = open_game()
   wait(5s)
   expect tab.texts(role(:timer)) == ["1:00"]
   hold(tab, "up", 2500ms)
@@ -12,7 +12,7 @@ test "the clock starts at the first move" {
 }
 
 test "a win is counted head by head, earns its stars, and leads on to Tuesday" {
-  tab = open_tab("/")
+  tab = open_game()
   bring_monday_to_the_bus(tab)
   wait(1800ms)
   expect tab.texts(css(".head-number")) == ["1", "2", "3", "4", "5"]
@@ -30,7 +30,7 @@ test "a win is counted head by head, earns its stars, and leads on to Tuesday" {
 }
 
 test "a slower win keeps the earlier best, and a reload opens the next day to be won" {
-  tab = open_tab("/")
+  tab = open_game()
   tab.store(:local, "records", `{"best_by_day":{"monday":123}}`)
   bring_monday_to_the_bus(tab)
   wait(3s)
@@ -40,7 +40,7 @@ test "a slower win keeps the earlier best, and a reload opens the next day to be
 }
 
 test "arriving without a piece names who is missing, and saves no time" {
-  tab = open_tab("/")
+  tab = open_game()
   tab.set_frame_rate(10)
   hold(tab, "right", 4s)
   hold(tab, "down", 800ms)
@@ -57,7 +57,7 @@ test "arriving without a piece names who is missing, and saves no time" {
 }
 
 test "a guide who dawdles misses the bus, and a key held all along doesn't start the next try" {
-  tab = open_tab("/")
+  tab = open_game()
   tab.set_frame_rate(5)
   tab.key_down("up")
   wait(63s)

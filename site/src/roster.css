@@ -3,7 +3,6 @@
 .line { flex: none; padding: 0.2rem 0.5rem; border: 2px solid #d92b3a; border-radius: 0.8rem; background: #ffffff12 }
 .line.stranded { border: 2px dashed #a99cc4; background: none }
 .line h2 { margin: 0; font: 600 0.72rem/1.4 var(--font-sans); color: var(--dim); white-space: nowrap }
-.line h2::first-letter { text-transform: uppercase }
 .line ol { display: flex; margin: 0; padding: 0; list-style: none }
 
 .person { position: relative; display: grid; justify-items: center; width: 2.9rem; margin: 0; transition: margin 0.15s }

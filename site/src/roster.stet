@@ -7,13 +7,13 @@ import ./forecast { Cut }
 import ./goods { Goods }
 import ./party { Line, guide }
 import ./tour { Tour }
-import ./wording { whereabouts }
+import ./wording { capitalized, whereabouts }
 
 pub view Roster(tour: Tour, cuts: [Cut]) {
   <div class="roster">
     for line in tour.party.lines key line.leader() {
       <section class="line" class.stranded={line.leader() != guide}>
-        <h2>{whereabouts(tour, line)}</h2>
+        <h2>{capitalized(whereabouts(tour, line))}</h2>
         <ol>
           for person in line.people {
             if person == guide {

@@ -1,10 +1,10 @@
-import test_tabs { css, open_tab, wait }
-import ./page_helpers { hold, line_of_guide, text_of }
+import test_tabs { css, wait }
+import ./page_helpers { open_game, hold, line_of_guide, text_of }
 
 with test_tabs
 
 test "the roster, the count and the advice follow a cut and a splice" {
-  tab = open_tab("/")
+  tab = open_game()
   expect line_of_guide(tab) == ["You", "Otto", "Kofi", "Priya", "Mabel", "Walt"]
   expect text_of(tab, ".following strong") == "5 of 5"
   expect text_of(tab, ".advice") == "Everyone is with you. Head for the bus!"
@@ -19,7 +19,7 @@ test "the roster, the count and the advice follow a cut and a splice" {
   expect line_of_guide(tab) == ["You", "Otto", "Kofi", "Priya"]
   expect tab.texts(css(".stranded .name")) == ["Mabel", "Walt"]
   expect text_of(tab, ".following strong") == "3 of 5"
-  expect text_of(tab, ".stranded h2") == "off to the shoe shop"
+  expect text_of(tab, ".stranded h2") == "Off to the shoe shop"
 
   hold(tab, "right", 1500ms)
   wait(3s)

@@ -9,6 +9,8 @@ pub fn countdown(seconds: F64) -> Text {
   "{whole / 60}:{(whole % 60).zero_pad(2)}"
 }
 
+pub fn capitalized(phrase: Str) -> Text { phrase[..1].upper_ascii() + phrase[1..] }
+
 // Where a stranded line is, as in "at the cake shop".
 pub fn whereabouts(tour: Tour, line: Line) -> Text {
   leader = tour.walkers[line.leader()]
