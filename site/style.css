@@ -57,7 +57,7 @@ body { margin: 0; background: var(--night) }
 .card-dialog { width: min(28rem, 100vw - 2rem); border: 0; border-radius: 1.2rem; padding: 1.6rem; background: var(--paper); color: var(--ink); text-align: center }
 .wide-dialog { width: min(52rem, 100vw - 2rem); max-width: none }
 .card-dialog[open] { display: grid; gap: 0.7rem }
-.card-dialog::backdrop { background: #241b3599; backdrop-filter: none }
+.card-dialog::backdrop { background: #241b3566; backdrop-filter: none }
 .card-dialog > * { margin: 0 }
 .card-dialog h2 { font: 700 1.6rem var(--font-heading) }
 .card-dialog > footer { display: flex; flex-wrap: wrap; justify-content: center; gap: 0.6rem; margin-top: 0.6rem }
@@ -74,6 +74,17 @@ body { margin: 0; background: var(--night) }
 .sight { fill: #fff6c8; fill-opacity: 0.42; stroke: #fff; stroke-width: 2; stroke-linejoin: round }
 .head-number circle { fill: var(--ink); stroke: var(--gold); stroke-width: 1.5 }
 .head-number text { font-size: 12px; fill: var(--gold) }
+
+/* At the end, whoever was counted climbs aboard, and the bus pulls away. */
+.boarded .figure, .boarded .head-number { animation: climb-aboard 0.5s ease-in forwards }
+.departed .bus { animation: pull-away 1.6s 0.4s ease-in forwards }
+
+@keyframes climb-aboard { to { translate: 0 24px; opacity: 0 } }
+@keyframes pull-away { 60% { opacity: 1 } to { translate: 260px 0; opacity: 0 } }
+
+@media (prefers-reduced-motion: reduce) {
+  .boarded .figure, .boarded .head-number, .departed .bus { animation-duration: 0s }
+}
 
 @media (max-width: 1060px) {
   .day-picker span, .gauge span { display: none }

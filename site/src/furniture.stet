@@ -24,7 +24,7 @@ pub view Furniture(terrain: Terrain, width: Int, height: Int) {
         stroke-width="4"
       />
     }
-    :road => {
+    :road | :bus => {
       <rect width={width} height="6" fill="#b9b2c4"/>
       <path
         d="M10 {height / 2 + 5}H{width}"
@@ -61,7 +61,6 @@ pub view Furniture(terrain: Terrain, width: Int, height: Int) {
     :cafe_table => <CafeTable/>
     :tree => <Tree/>
     :palm => <Palm/>
-    :bus => <Bus/>
     else => {}
   }
 }
@@ -106,7 +105,7 @@ view Palm() {
   </g>
 }
 
-view Bus() {
+pub view Bus() {
   <rect x="4" y="2" width="232" height="68" rx="12" fill="#17a398"/>
   <path d="M4 40v-26q0-12 12-12h208q12 0 12 12v26z" fill="#fffaf0"/>
   for window in 0..6 {

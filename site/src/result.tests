@@ -51,7 +51,7 @@ test "arriving without a piece names who is missing, and saves no time" {
     and text_of(tab, ".tally") == "3 of 5 counted at the bus"
   expect text_of(tab, ".missing strong") == "Mabel, Walt"
   expect text_of(tab, ".missing small") == "at the shoe shop"
-  expect tab.stored(:local, "records") is none
+  expect tab.stored(:local, "records") is none and tab.count(css(".departed")) == 0
   tab.click("Try again")
   expect tab.texts(role(:timer)) == ["1:00"] and text_of(tab, ".following strong") == "5 of 5"
 }
@@ -61,7 +61,7 @@ test "a guide who dawdles misses the bus, and a key held all along doesn't start
   tab.set_frame_rate(5)
   tab.key_down("up")
   wait(63s)
-  expect tab.is_visible("The bus left without you")
+  expect tab.is_visible("The bus left without you") and tab.count(css(".departed .bus")) == 1
   expect text_of(tab, ".tally") == "0 of 5 counted at the bus"
   tab.press("escape")
   wait(2s)

@@ -19,7 +19,9 @@ pub view Scene(tour: Tour, heads_counted: [Int]) {
   for i, door in tour.district.doors key i {
     <RevolvingDoor door={door} capacity={tour.party.capacities[i]} rotor={tour.rotors[i]}/>
   }
-  for line in tour.party.lines key line.leader() { <Ribbon tour={tour} line={line}/> }
+  if tour.ending is none {
+    for line in tour.party.lines key line.leader() { <Ribbon tour={tour} line={line}/> }
+  }
   for person in @back_to_front {
     <Figure
       walker={tour.walkers[person]}

@@ -1,6 +1,6 @@
 // The drawing of a district. Nothing here changes while a tour is being played.
 import ./district { District, Plot, Shop }
-import ./furniture { Furniture }
+import ./furniture { Bus, Furniture }
 import ./goods { Goods }
 import ./rect { Rect }
 import ./terrain { Terrain }
@@ -31,6 +31,9 @@ pub view Scenery(district: District, hotel: Str) {
     </g>
   }
   for i, shop in district.shops key i { <Shopfront shop={shop}/> }
+  <g transform="translate({district.stop.left} {district.stop.bottom})">
+    <g class="bus"><Bus/></g>
+  </g>
 }
 
 table ground_under(terrain: Terrain) -> Literal? {

@@ -11,8 +11,12 @@ import ./steering
 import ./vector { Vector }
 
 pub view Stage() {
+  live has_boarded = game.phase == :over and game.tour.ending == :all_aboard
+
   <svg
     class="map drawing"
+    class.boarded={@has_boarded}
+    class.departed={@has_boarded or game.tour.ending == :missed_the_bus}
     viewBox={game.camera.view_box()}
     role="img"
     aria-label="The hotel district"
