@@ -65,3 +65,11 @@ test "a tourist who is cut off says so, for a moment" {
   wait(1500ms)
   expect tab.count(css(".speech")) == 0
 }
+
+test "random clicks and keys never break the page" {
+  set_time_limit(120s)
+  tab = open_game()
+  tab.set_frame_rate(5)
+  tab.run_random_steps(60)
+  expect tab.count(css(".figure[data-name=guide]")) == 1
+}

@@ -17,7 +17,7 @@ pub fn Day.next(self) -> Day? { Day.all.get(Int(self) + 1) }
 
 pub fn Day.tour(self) -> Tour { Tour(map_of(self), tourists_on(self), F64(@limit)) }
 
-table map_of(day: Day) -> Str {
+pub table map_of(day: Day) -> Str {
   :monday    => maps.monday
   :tuesday   => maps.tuesday
   :wednesday => maps.wednesday

@@ -31,6 +31,8 @@ pub type Tour {
   pub readonly seconds: F64 = 0.0,
   pub readonly ending: Ending? = none,
 }
+  // The party's rules are about all of the day's tourists.
+  claim @party.tourists == @tourists.size
 
 pub fn Tour.new(map: Str, take tourists: List<Tourist>, time_allowed: F64) -> Tour {
   district = District(map)

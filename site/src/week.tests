@@ -1,5 +1,5 @@
 import test_tabs { css, open_tab, role, wait }
-import ./page_helpers { hold, text_of }
+import ./page_helpers { hold, line_of_guide, open_game, text_of }
 
 with test_tabs
 
@@ -37,4 +37,13 @@ test "records that can't be read count as none" {
   tab.reload()
   tab.click("Monday: pick a day")
   expect text_of(tab, ".total") == "0 of 18 stars"
+}
+
+test "after the week is closed, Space reorders the line and doesn't open it again" {
+  tab = open_game()
+  tab.click("Monday: pick a day")
+  tab.press("escape")
+  tab.press("space")
+  expect tab.count(css(".days")) == 0
+  expect line_of_guide(tab) == ["You", "Kofi", "Priya", "Mabel", "Walt", "Otto"]
 }

@@ -1,0 +1,95 @@
+// These play erratically, check the rules against where the bodies are on the map, and then have
+// the autopilot clear up the mess.
+import random
+import ./days { Day }
+import ./district { District }
+import ./sight
+import ./tile { Tile }
+import ./tour { longest_step }
+
+fn is_in_a_door(district: District, point: Vector) -> Bool {
+  district.tiles[Tile.under(point).index()] == :door
+}
+
+// The most people who are standing between any two neighboring wings of a door.
+fn fullest_compartment(tour: Tour, door: Int) -> Int {
+  hub = tour.district.doors[door].area.center()
+  inside =
+    tour.walkers.map(walker => walker.position - hub).filter(offset => offset.length() < 58.0)
+  loads = [0, 1, 2, 3].map(compartment => {
+    middle = Vector.at_angle(tour.rotors[door].angle_of(compartment))
+    inside.count(offset => offset.along(middle) >= offset.across(middle))
+  })
+
+  loads.max() else 0
+}
+
+fn is_anything_tall_between(district: District, from: Vector, to: Vector) -> Bool {
+  for step in 0..=100 {
+    point = from + (to - from) * (F64(step) / 100.0)
+
+    // The rule works in whole pixels, so it may let a line shave a corner by less than one.
+    is_deep_inside = [(-1.0, -1.0), (-1.0, 1.0), (1.0, -1.0), (1.0, 1.0)].all(((x, y)) => {
+      district.tiles[Tile.under(point + Vector { x, y }).index()].height == :tall
+    })
+
+    if is_deep_inside { return true }
+  }
+
+  false
+}
+
+fn advance_checked(edit tour: Tour, way: Vector) {
+  before = tour.walkers.map(walker => walker.position)
+  for news in tour.advance(way, longest_step) {
+    :rejoined(leader) = news else continue
+    expect before[leader].distance_to(before[guide]) <= sight.range
+    expect not is_anything_tall_between(tour.district, before[leader], before[guide])
+  }
+
+  for index, door in tour.district.doors {
+    expect fullest_compartment(tour, index) <= door.capacity
+  }
+
+  for line in tour.party.lines {
+    for place, person in line.people {
+      walker = tour.walkers[person]
+      is_riding = line.ride is not none and is_in_a_door(tour.district, walker.position)
+      expect is_riding or tour.district.is_open(walker.position)
+      expect walker.position.distance_to(before[person]) < 10.0
+      expect (walker.errand is not none) == (place == 0 and person != guide)
+    }
+  }
+}
+
+// Half of the time the guide makes for some door, since a random walk would seldom find one.
+fn blunder(edit tour: Tour, edit rng: random.Rng) {
+  ways = routes.crossings_of(tour.district)
+  door = ways[rng.below(ways.size)]
+  stagger = Vector.at_angle(F64(rng.below(8)) * 45.0)
+  choice = rng.below(6)
+  if choice == 0 { _ = tour.send_to_back() }
+  for _ in 0..rng.below(120) {
+    if tour.ending is not none { return }
+    way = match choice {
+      0 => Vector {}
+      1 | 2 => stagger
+      _ if is_at_door(tour.district, door, tour.umbrella()) => door.exit.unit()
+      else =>
+        waypoint(tour.district, tour.umbrella(), door.entrance(tour.district)) - tour.umbrella()
+    }
+
+    advance_checked(edit tour, way)
+  }
+}
+
+test "no blundering breaks a rule, or leaves a tour that can't be finished" {
+  set_time_limit(120s)
+  day = each(Day.all)
+  var rng = random.new(each(0..10))
+  planned = day.tour()
+  var tour = Tour(days.map_of(day), planned.tourists, 300.0)
+  for _ in 0..30 { blunder(edit tour, edit rng) }
+  while tour.ending is none { advance_checked(edit tour, heading(tour)) }
+  expect tour.ending == :all_aboard
+}
