@@ -10,7 +10,7 @@ pub view Pause() {
     class="card-dialog light"
     aria-label="Paused"
     on.close={game.close_dialog()}
-    on.keydown={if event.key == "p" and not event.repeat { game.close_dialog() }}
+    on.keydown={if event.key is "p" | "P" and not event.repeat { game.close_dialog() }}
   >
     <h2>"Paused"</h2>
     <p>"The driver has kindly stopped his watch."</p>

@@ -41,10 +41,10 @@ pub const tuesday = """
 pub const wednesday = """
   #BBB######CCC#######BBB###CCC#
   #BBB######CCC#######BBB###CCC#
-  ..............W...............
-  .............555..............
-  ....T....T...555.......SSS....
-  .............555.......SSS..T.
+  ::::::::::::::W...............
+  :::::::::::::555..............
+  ::::T::::T:::555.......SSS....
+  :::::::::::::555.......SSS..T.
   ..~~~~~~~~~~~~W...............
   ..~~~~~~~~~~~~W...~~~~~~~~~~..
   ..............W...~~~~~~~~~~..
@@ -53,8 +53,8 @@ pub const wednesday = """
   .........@...333....t.t.......
   .............333........______
   T............TW*****....______
-  --------------W---------UUUUUU
-  --------------W---------UUUUUU
+  ###############---------UUUUUU
+  ###############---------UUUUUU
   """
 
 pub const thursday = """

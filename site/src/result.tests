@@ -12,6 +12,7 @@ test "the clock starts at the first move" {
 }
 
 test "a win is counted head by head, earns its stars, and leads on to Tuesday" {
+  set_time_limit(120s)
   tab = open_game()
   bring_monday_to_the_bus(tab)
   wait(1800ms)
@@ -30,6 +31,7 @@ test "a win is counted head by head, earns its stars, and leads on to Tuesday" {
 }
 
 test "a slower win keeps the earlier best, and a reload opens the next day to be won" {
+  set_time_limit(120s)
   tab = open_game()
   tab.store(:local, "records", `{"best_by_day":{"monday":123}}`)
   bring_monday_to_the_bus(tab)

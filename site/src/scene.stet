@@ -2,12 +2,13 @@
 import ./doors { RevolvingDoor }
 import ./figures { Figure, guide_color, translate }
 import ./party { Line, guide }
+import ./remarks { Remark, Speech }
 import ./sight_outline { sight_outline }
 import ./thoughts { Thought }
 import ./tour { Tour }
 import ./vector { Vector }
 
-pub view Scene(tour: Tour, heads_counted: [Int]) {
+pub view Scene(tour: Tour, chatter: [Remark], heads_counted: [Int]) {
   // Whoever is lower down the map is nearer, and so is drawn later.
   live back_to_front = List
     .filled_by(tour.walkers.size, person => person)
@@ -29,7 +30,11 @@ pub view Scene(tour: Tour, heads_counted: [Int]) {
     />
   }
   for line in tour.party.lines[1..] key line.leader() {
+    if chatter.any(remark => remark.person == line.leader()) { continue }
     <Thought walker={tour.walkers[line.leader()]} interest={tour.tourist(line.leader()).interest}/>
+  }
+  for remark in chatter {
+    <Speech text={remark.text} speaker={tour.walkers[remark.person].position}/>
   }
   for i, person in heads_counted key person {
     <g class="head-number" transform={translate(tour.walkers[person].position)}>

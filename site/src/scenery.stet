@@ -44,7 +44,14 @@ table ground_under(terrain: Terrain) -> Literal? {
 }
 
 view Area(area: Rect, ...rect) {
-  <rect x={area.left} y={area.top} width={area.width()} height={area.height()} .../>
+  <rect
+    x={area.left}
+    y={area.top}
+    width={area.width()}
+    height={area.height()}
+    shape-rendering="crispEdges"
+    ...
+  />
 }
 
 // The fills that a Scenery refers to. A page draws them once, however many districts it shows.

@@ -4,7 +4,6 @@ import ./cut_marks { CutMark }
 import ./figures { translate }
 import ./game
 import ./goods { Goods }
-import ./remarks { Speech }
 import ./scene { Scene }
 import ./scenery { Patterns, Scenery }
 import ./steering
@@ -28,11 +27,8 @@ pub view Stage() {
   >
     <Patterns/>
     <Scenery district={game.tour.district} hotel={game.day.hotel}/>
-    <Scene tour={game.tour} heads_counted={game.heads_counted}/>
+    <Scene tour={game.tour} chatter={game.chatter} heads_counted={game.heads_counted}/>
     for cut in game.cuts key cut.leader { <CutMark tour={game.tour} cut={cut}/> }
-    for remark in game.chatter {
-      <Speech text={remark.text} speaker={game.tour.walkers[remark.person].position}/>
-    }
     <EdgeMarker target={game.tour.district.stop.center()}>
       <Icon name={icons.bus_front} x="-11" y="-11" width="22" height="22" color="#33264a"/>
     </EdgeMarker>
