@@ -25,7 +25,13 @@ body { margin: 0; background: var(--night) }
   user-select: none;
 }
 
-.game > header, .game > footer { box-sizing: border-box; width: 100%; max-width: 90rem; margin: 0 auto; padding: 0.5rem 1.25rem }
+.game > header, .game > footer {
+  box-sizing: border-box;
+  width: 100%;
+  max-width: 90rem;
+  margin: 0 auto;
+  padding: 0.5rem 1.25rem;
+}
 
 .game > header { display: flex; align-items: center; gap: 0.5rem 1.25rem }
 .game h1 { margin: 0; font-size: 1.3rem; color: var(--gold); white-space: nowrap }
@@ -38,29 +44,97 @@ body { margin: 0; background: var(--night) }
 .tools button { color: var(--paper); background: none }
 .tools button:hover { background: #ffffff28 }
 
-.gauge { display: flex; align-items: center; gap: 0.4rem; margin: 0; color: var(--dim); white-space: nowrap }
+.gauge {
+  display: flex;
+  align-items: center;
+  gap: 0.4rem;
+  margin: 0;
+  color: var(--dim);
+  white-space: nowrap;
+}
+
 .gauge strong { font-size: 1.3rem; font-variant-numeric: tabular-nums; color: var(--paper) }
 .gauge.urgent, .gauge.urgent strong { color: var(--bad) }
 
-.game > footer { display: grid; grid-template-columns: minmax(0, 1fr) auto; align-items: center; gap: 0.35rem 1rem }
+.game > footer {
+  display: grid;
+  grid-template-columns: minmax(0, 1fr) auto;
+  align-items: center;
+  gap: 0.35rem 1rem;
+}
+
 .advice { grid-column: 1 / -1; margin: 0; font-size: 1.05rem; font-weight: 600; color: var(--gold) }
 
-.send-back { min-width: 15.5rem; height: 3rem; justify-content: space-between; border: 0; background: var(--gold); color: var(--ink); font-weight: 700 }
+.send-back {
+  min-width: 15.5rem;
+  height: 3rem;
+  justify-content: space-between;
+  border: 0;
+  background: var(--gold);
+  color: var(--ink);
+  font-weight: 700;
+}
+
 .send-back:hover { background: #fff0c0 }
-.send-back kbd { border: 1px solid; border-radius: 0.3rem; padding: 0 0.35rem; background: none; color: inherit; font: 600 0.75rem/1.5 var(--font-sans) }
+
+.send-back kbd {
+  border: 1px solid;
+  border-radius: 0.3rem;
+  padding: 0 0.35rem;
+  background: none;
+  color: inherit;
+  font: 600 0.75rem/1.5 var(--font-sans);
+}
 
 .stage { position: relative }
-.map { position: absolute; inset: 0; width: 100%; height: 100%; touch-action: none; cursor: pointer }
 
-.banner { position: absolute; bottom: 0.8rem; left: 50%; translate: -50% 0; width: max-content; max-width: 85%; margin: 0; padding: 0.4rem 1rem; border-radius: 1.2rem; background: var(--night); text-align: center; pointer-events: none }
+.map {
+  position: absolute;
+  inset: 0;
+  width: 100%;
+  height: 100%;
+  touch-action: none;
+  cursor: pointer;
+}
 
-.card-dialog { width: min(28rem, 100vw - 2rem); border: 0; border-radius: 1.2rem; padding: 1.6rem; background: var(--paper); color: var(--ink); text-align: center }
+.banner {
+  position: absolute;
+  bottom: 0.8rem;
+  left: 50%;
+  translate: -50% 0;
+  width: max-content;
+  max-width: 85%;
+  margin: 0;
+  padding: 0.4rem 1rem;
+  border-radius: 1.2rem;
+  background: var(--night);
+  text-align: center;
+  pointer-events: none;
+}
+
+.card-dialog {
+  width: min(28rem, 100vw - 2rem);
+  border: 0;
+  border-radius: 1.2rem;
+  padding: 1.6rem;
+  background: var(--paper);
+  color: var(--ink);
+  text-align: center;
+}
+
 .wide-dialog { width: min(52rem, 100vw - 2rem); max-width: none }
 .card-dialog[open] { display: grid; gap: 0.7rem }
 .card-dialog::backdrop { background: #241b3566; backdrop-filter: none }
 .card-dialog > * { margin: 0 }
 .card-dialog h2 { font: 700 1.6rem var(--font-heading) }
-.card-dialog > footer { display: flex; flex-wrap: wrap; justify-content: center; gap: 0.6rem; margin-top: 0.6rem }
+
+.card-dialog > footer {
+  display: flex;
+  flex-wrap: wrap;
+  justify-content: center;
+  gap: 0.6rem;
+  margin-top: 0.6rem;
+}
 
 /* The lettering on the map. */
 .drawing text { font-weight: 800; text-anchor: middle }
@@ -70,7 +144,15 @@ body { margin: 0; background: var(--night) }
 .bus-sign { font-size: 12px; letter-spacing: 2px; fill: var(--paper) }
 .door-number { font-size: 23px; fill: var(--ink) }
 
-.ribbon { fill: none; stroke-width: 9; stroke-linecap: round; stroke-linejoin: round; opacity: 0.6; translate: 0 6px }
+.ribbon {
+  fill: none;
+  stroke-width: 9;
+  stroke-linecap: round;
+  stroke-linejoin: round;
+  opacity: 0.6;
+  translate: 0 6px;
+}
+
 .sight { fill: #fff6c8; fill-opacity: 0.42; stroke: #fff; stroke-width: 2; stroke-linejoin: round }
 .head-number circle { fill: var(--ink); stroke: var(--gold); stroke-width: 1.5 }
 .head-number text { font-size: 12px; fill: var(--gold) }
@@ -98,7 +180,16 @@ body { margin: 0; background: var(--night) }
 @media (max-width: 699px) and (orientation: portrait) {
   .game > header, .game > footer { padding-inline: 0.6rem }
   .game > header { flex-wrap: wrap; gap: 0.1rem 0.8rem }
-  .game h1 { position: static; clip-path: none; flex: 1 0 calc(100% - 12rem); order: -2; font-size: 0.9rem; white-space: normal }
+
+  .game h1 {
+    position: static;
+    clip-path: none;
+    flex: 1 0 calc(100% - 12rem);
+    order: -2;
+    font-size: 0.9rem;
+    white-space: normal;
+  }
+
   .tools { order: -1 }
   .game > footer { grid-template-columns: minmax(0, 1fr) }
   .advice { height: 2.6em; font-size: 0.95rem; line-height: 1.3 }

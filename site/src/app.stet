@@ -2,8 +2,8 @@ import icons { Icon }
 import widgets/tooltips
 import ./briefing { Briefing }
 import ./commands { CommandButton }
-import ./help { Help, Pause }
 import ./game
+import ./help { Help, Pause }
 import ./result { Result }
 import ./roster { Roster }
 import ./sound

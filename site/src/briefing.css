@@ -1,4 +1,4 @@
-/* Every tour starts on the left of the map, so the card keeps to the right. A press goes through it. */
+/* Every tour starts on the left, so the card keeps to the right. A press goes through it. */
 .briefing {
   position: absolute;
   top: 45%;
@@ -17,13 +17,38 @@
 }
 
 .briefing > * { margin: 0 }
-.day { font-size: 0.75rem; font-weight: 700; letter-spacing: 0.1em; text-transform: uppercase; color: #b01f2e }
+
+.day {
+  font-size: 0.75rem;
+  font-weight: 700;
+  letter-spacing: 0.1em;
+  text-transform: uppercase;
+  color: #b01f2e;
+}
+
 h2 { font: 700 1.6rem/1.1 var(--font-heading) }
 footer { display: flex; align-items: center; justify-content: space-between }
 button { pointer-events: auto }
 
-.prompt { padding: 0.6rem; border-radius: 0.6rem; background: var(--gold); font-weight: 700; text-align: center }
-kbd { display: inline-block; width: 1.6rem; margin: 0 1px; padding: 0; border: 0; background: var(--ink); color: var(--paper); font: 700 0.95rem/1.6rem var(--font-sans) }
+.prompt {
+  padding: 0.6rem;
+  border-radius: 0.6rem;
+  background: var(--gold);
+  font-weight: 700;
+  text-align: center;
+}
+
+kbd {
+  display: inline-block;
+  width: 1.6rem;
+  margin: 0 1px;
+  padding: 0;
+  border: 0;
+  background: var(--ink);
+  color: var(--paper);
+  font: 700 0.95rem/1.6rem var(--font-sans);
+}
+
 .touch { display: none }
 
 @media (pointer: coarse) {

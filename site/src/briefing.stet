@@ -2,13 +2,22 @@
 import ./days { Day }
 import ./game
 
-table story(day: Day) -> Str {
-  :monday    => "Lead your tourists to the bus. The revolving door will cut your line, and the first one left behind will take the rest shopping. Loop back and show them your umbrella."
-  :tuesday   => "The quickest way is straight through the lobby. Stop short of a door and watch the scissors: send people to the back until they turn green."
-  :wednesday => "The small door is close, and the big one is a walk. An umbrella shows well across water."
-  :thursday  => "Nobody can see an umbrella through a hedge. Fetch the stragglers before you chase the ones ahead."
-  :friday    => "The Amour's front doors take one couple at a time. Try to keep track of who went where."
-  :saturday  => "It's the last day, and everybody has come. The bus is just round the corner, and three doors away."
+fn story(day: Day) -> Text {
+  match day {
+    :monday => "Lead your tourists to the bus. The revolving door will cut your line, and "
+      + "the first one left behind will take the rest shopping. Loop back and show "
+      + "them your umbrella."
+    :tuesday => "The quickest way is straight through the lobby. Stop short of a door and "
+      + "watch the scissors: send people to the back until they turn green."
+    :wednesday => "The small door is close, and the big one is a walk. An umbrella shows well "
+      + "across water."
+    :thursday => "Nobody can see an umbrella through a hedge. Fetch the stragglers before you "
+      + "chase the ones ahead."
+    :friday =>
+      "The Amour's front doors take one couple at a time. Try to keep track of who " + "went where."
+    :saturday => "It's the last day, and everybody has come. The bus is just round the corner, "
+      + "and three doors away."
+  }
 }
 
 pub view Briefing() {

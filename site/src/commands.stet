@@ -1,8 +1,8 @@
 // The keys that do something once, as opposed to those that are held.
 import icons { Icon }
 import widgets/shortcuts { Command }
-import ./sound
 import ./game
+import ./sound
 
 pub type Action = send_back | start_over | pause | mute | help
 

@@ -1,6 +1,5 @@
 // The tour that's on the screen, and the loop that plays it.
 import storage
-import ./vector { Vector }
 import ./autopilot
 import ./camera { Camera }
 import ./days { Day }
@@ -11,6 +10,7 @@ import ./remarks { Remark, remark_on }
 import ./sound
 import ./steering
 import ./tour { News, longest_step }
+import ./vector { Vector }
 
 // A frame that takes longer than this is counted as this long, so a stall can't lose the bus.
 const longest_frame = 0.25
@@ -31,6 +31,8 @@ pub var dialog: Dialog? = none
 // The tourists who have been counted so far, in the order that they were.
 pub var heads_counted = List<Int>()
 pub var is_new_best = false
+
+// What's being said just now, with at most one remark for each tourist.
 pub var chatter = List<Remark>()
 
 // In a demonstration the autopilot steers, and stands still while it reorders the line.

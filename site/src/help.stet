@@ -29,16 +29,21 @@ pub view Help() {
     <h2>"How to play"</h2>
     <div class="rules">
       <Rule icon={icons.footprints} title="Walk and push">
-        "Hold the arrow keys or W, A, S and D, or press on the map. A door that you're in only turns while you keep holding."
+        "Hold the arrow keys or W, A, S and D, or press on the map. A door that you're in only "
+        "turns while you keep holding."
       </Rule>
       <Rule icon={icons.scissors} title="Doors cut the line">
-        "A compartment holds the number on the door's sign, and you count as one. The first tourist left behind leads the rest to the nearest shop that they like and haven't tried."
+        "A compartment holds the number on the door's sign, and you count as one. The first "
+        "tourist left behind leads the rest to the nearest shop that they like and haven't tried."
       </Rule>
       <Rule icon={icons.umbrella} title="Show the umbrella">
-        "Keep a leader in your pool of light for a moment, and their piece joins the end of your line. Walls and hedges block the view, and a leader who's dizzy from a door sees nothing."
+        "Keep a leader in your pool of light for a moment, and their piece joins the end of your "
+        "line. Walls and hedges block the view, and a leader who's dizzy from a door sees "
+        "nothing."
       </Rule>
       <Rule icon={icons.shuffle} title="Choose who leads">
-        "Near a door, scissors show who'll be cut off. Red means that they'll wander away, and green that they'll come through. Send tourists to the back to change who that is."
+        "Near a door, scissors show who'll be cut off. Red means that they'll wander away, and "
+        "green that they'll come through. Send tourists to the back to change who that is."
       </Rule>
     </div>
     <shortcuts.Sheet class="keys" commands={commands.commands}/>
