@@ -62,10 +62,28 @@ test "a guide who dawdles misses the bus, and a key held all along doesn't start
   tab = open_game()
   tab.set_frame_rate(5)
   tab.key_down("up")
-  wait(63s)
+  wait(49s)
+  expect tab.count(css(".urgent")) == 0
+  wait(2s)
+  expect tab.count(css(".urgent")) == 1
+  wait(12s)
   expect tab.is_visible("The bus left without you") and tab.count(css(".departed .bus")) == 1
   expect text_of(tab, ".tally") == "0 of 5 counted at the bus"
   tab.press("escape")
   wait(2s)
   expect tab.texts(role(:timer)) == ["1:00"]
+}
+
+test "a slow win earns one star, and says what the second takes" {
+  set_time_limit(120s)
+  tab = open_game()
+  tab.set_frame_rate(20)
+
+  // Five presses start the clock, and leave the line as it was.
+  for _ in 0..5 { tab.press("space") }
+  wait(10s)
+  bring_monday_to_the_bus(tab)
+  wait(3s)
+  expect tab.count(css(".earned")) == 1
+  expect text_of(tab, ".verdict") == "That's your best time. Two stars take 24 s."
 }
