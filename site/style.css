@@ -194,6 +194,7 @@ body { margin: 0; background: var(--night) }
   .game > footer { grid-template-columns: minmax(0, 1fr) }
   .advice { height: 2.6em; font-size: 0.95rem; line-height: 1.3 }
   .send-back { justify-content: center }
+  .banner { bottom: 0.2rem; font-size: 0.75rem }
 }
 
 /* A phone on its side. */

@@ -29,6 +29,7 @@
 h2 { font: 700 1.6rem/1.1 var(--font-heading) }
 footer { display: flex; align-items: center; justify-content: space-between }
 button { pointer-events: auto }
+.dismiss { position: absolute; top: 0.3rem; right: 0.4rem }
 
 .prompt {
   padding: 0.6rem;
@@ -63,7 +64,7 @@ kbd {
 }
 
 @media (max-width: 699px) and (orientation: portrait) {
-  .briefing { top: auto; bottom: 0.3rem; left: 50%; translate: -50% 0; width: calc(100% - 1.2rem) }
+  .briefing { top: auto; bottom: -2.9rem; left: 50%; translate: -50% 0; width: calc(100% - 1.2rem) }
   .briefing.above { top: 0.3rem; bottom: auto }
   .day { display: none }
 }

@@ -1,4 +1,5 @@
 // The card that introduces a day. It goes away at the player's first move.
+import icons { Icon }
 import ./days { Day }
 import ./game
 
@@ -21,8 +22,23 @@ fn story(day: Day) -> Text {
 }
 
 pub view Briefing() {
+  var is_dismissed = false
+
+  fn dismiss() {
+    @is_dismissed = true
+    Window.focus("game")
+  }
+
+  if @is_dismissed { return }
   <aside class="briefing light" class.above={game.tour.district.start.y > 320.0}>
     <p class="day">"{game.day.title}: {game.tour.tourists.size} tourists"</p>
+    <button
+      class="ghost icon small dismiss"
+      aria-label="Hide this and study the map"
+      on.click={dismiss()}
+    >
+      <Icon name={icons.x}/>
+    </button>
     <h2>{game.day.place}</h2>
     <p>{story(game.day)}</p>
     <p class="prompt keys">

@@ -36,3 +36,13 @@ test "walking during a demonstration starts the player's own go from the beginni
   expect position_of(tab, "guide").distance_to(Vector { x: 220.0, y: 375.0 }) < 10.0
   expect tab.texts(role(:timer)) == ["1:00"]
 }
+
+test "the briefing can be hidden without starting the clock, and the next day has its own" {
+  tab = open_game()
+  tab.click("Hide this and study the map")
+  wait(2s)
+  expect tab.count(css(".briefing")) == 0 and tab.texts(role(:timer)) == ["1:00"]
+  tab.click("Monday: pick a day")
+  tab.click("Play Tuesday")
+  expect tab.is_visible("Tuesday: 7 tourists")
+}

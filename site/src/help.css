@@ -1,3 +1,5 @@
+h2 { outline: none }
+
 .rules {
   display: grid;
   grid-template-columns: repeat(auto-fit, minmax(min(18rem, 100%), 1fr));

@@ -26,7 +26,8 @@ pub view Help() {
     aria-label="Rules"
     on.close={game.close_dialog()}
   >
-    <h2>"How to play"</h2>
+    // The focus starts here, so that a small screen shows the top of the rules.
+    <h2 tabindex="-1" autofocus>"How to play"</h2>
     <div class="rules">
       <Rule icon={icons.footprints} title="Walk and push">
         "Hold the arrow keys or W, A, S and D, or press on the map. A door that you're in only "
@@ -48,7 +49,7 @@ pub view Help() {
     </div>
     <shortcuts.Sheet class="keys" commands={commands.commands}/>
     <footer>
-      <button class="primary" autofocus on.click={game.close_dialog()}>"Got it"</button>
+      <button class="primary" on.click={game.close_dialog()}>"Got it"</button>
     </footer>
   </dialog.Dialog>
 }
