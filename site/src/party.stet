@@ -61,6 +61,28 @@ pub fn Party.new(tourists: Size, take capacities: List<Capacity>) -> Party {
 
 pub fn Party.is_with_guide(self, person: Int) -> Bool { @lines[0].people.has(person) }
 
+pub spec fn Party.is_whole(self) -> Bool {
+  every tourist in 1..=@tourists { @is_with_guide(tourist) }
+}
+
+// Code may count lines or heads, in place of looking for each tourist.
+pub proof fn whole_means_one_line(party: Party) {
+  claim party.is_whole() == (party.lines.size == 1)
+
+  if party.lines.size > 1 {
+    stray = party.lines[1].people[0]
+    prove places_of(stray, party.lines) >= 1
+    prove not party.is_with_guide(stray)
+  }
+}
+
+pub proof fn nobody_is_in_a_line_twice(party: Party, index: Int, person: Int) {
+  require 0 <= index < party.lines.size
+  claim party.lines[index].people.count_of(person) <= 1
+
+  prove places_of(person, party.lines) <= 1
+}
+
 pub fn Party.is_free(self, compartment: Compartment) -> Bool {
   not @lines.any(line => line.is_in(compartment))
 }

@@ -38,7 +38,11 @@ pub fn Rect.nearest_to(self, point: Vector) -> Vector {
   Vector { x: point.x.clamp(F64(@left), F64(@right)), y: point.y.clamp(F64(@top), F64(@bottom)) }
 }
 
-pub fn Rect.has(self, point: Vector) -> Bool { @nearest_to(point) == point }
+pub fn Rect.has(self, point: Vector) -> Bool {
+  claim result == (F64(@left) <= point.x <= F64(@right) and F64(@top) <= point.y <= F64(@bottom))
+
+  @nearest_to(point) == point
+}
 
 // Whether the point that's `part / whole` of the way from one pixel to another is in a rectangle.
 spec fn is_inside_at(rect: Rect, from: Pixel, to: Pixel, part: Int, whole: Int) -> Bool {

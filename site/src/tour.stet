@@ -2,7 +2,7 @@
 import ./cast { Tourist }
 import ./district { District }
 import ./errand { Errand, choose_errand }
-import ./head_count { Ending, ending_of }
+import ./head_count { Ending, ending_of, is_fair }
 import ./party { Compartment, Party, Ride, guide }
 import ./riding
 import ./rotor { Rotor }
@@ -32,9 +32,28 @@ pub type Tour {
   pub readonly ending: Ending? = none,
 }
   // The party's rules are about all of the day's tourists.
-  claim @party.tourists == @tourists.size
+  claim @party.tourists == @tourists.size and @walkers.size == @tourists.size + 1
+  // The bus never leaves as full while somebody is missing, or as short while nobody is.
+  claim if @ending == :all_aboard { @party.is_whole() }
+  claim if @ending == :came_up_short { not @party.is_whole() }
+  // The day itself never changes, and once it's over, neither does its result.
+  claim every method {
+    identical(@district, old @district)
+      and @tourists == old @tourists
+      and identical(@time_allowed, old @time_allowed)
+  }
+  claim every pub method {
+    if old @ending is not none {
+      @ending == old @ending and @party == old @party and identical(@seconds, old @seconds)
+    }
+  }
 
 pub fn Tour.new(map: Str, take tourists: List<Tourist>, time_allowed: F64) -> Tour {
+  claim result.tourists == tourists and result.party.is_whole()
+  claim result.ending is none
+    and result.seconds == 0.0
+    and identical(result.time_allowed, time_allowed)
+
   district = District(map)
   Tour {
     party: Party(tourists.size, district.doors.map(door => door.capacity)),
@@ -58,6 +77,11 @@ pub fn Tour.advance(edit self, heading: Vector, seconds: F64) -> List<News> {
   // Nobody joins the guide's line unless their own line's leader had a clear view of the umbrella.
   claim every person in @party.lines[0].people { may_be_with_guide(old self, person) }
 
+  // The clock runs until time is up, and the tour ends just when and how it should.
+  claim if old @ending is none {
+    identical(@seconds, min(old @seconds + seconds, @time_allowed)) and has_fair_ending(self)
+  }
+
   if @ending is not none {
     @come_to_rest(seconds)
     return []
@@ -75,6 +99,11 @@ pub fn Tour.advance(edit self, heading: Vector, seconds: F64) -> List<News> {
   @seconds = min(@seconds + seconds, @time_allowed)
   @ending = ending_of(@party, @district.stop.has(@umbrella()), @seconds_left() == 0.0)
   news
+}
+
+spec fn has_fair_ending(tour: Tour) -> Bool {
+  is_at_stop = tour.district.stop.has(tour.walkers[guide].position)
+  is_fair(tour.ending, tour.party, is_at_stop, tour.time_allowed - tour.seconds == 0.0)
 }
 
 spec fn may_be_with_guide(before: Tour, person: Int) -> Bool {
@@ -104,6 +133,7 @@ fn Tour.come_to_rest(edit self, seconds: F64) {
 
 // Splices on one stranded line, if one is ready. Returns the tourist who was leading it.
 fn Tour.rejoin(edit self) -> Int? {
+  proved require @ending is none
   claim every person in @party.lines[0].people { may_be_with_guide(old self, person) }
 
   index = try sight.line_to_rejoin(@district, @party, @walkers)
@@ -116,6 +146,7 @@ fn Tour.rejoin(edit self) -> Int? {
 
 // Lets lines out of the doors, and then lets others in. Returns the leaders that this makes.
 fn Tour.pass_doors(edit self, heading: Vector) -> List<Int> {
+  proved require @ending is none
   claim every person in @party.lines[0].people { (old @party).is_with_guide(person) }
 
   var leaders = List<Int>()
@@ -135,6 +166,8 @@ pub fn Tour.errand_for(self, person: Int, crossing: Crossing) -> Errand {
 
 // Starts a line into a door, if it's at one and there's room. Returns the first one left behind.
 fn Tour.enter_door(edit self, index: Int, heading: Vector) -> Int? {
+  proved require @ending is none
+
   if @party.lines[index].ride is not none { return none }
   crossing = try @crossing_wanted(@party.lines[index].leader(), heading)
   number = try @rotors[crossing.door].compartment_facing(crossing.exit.opposite())
@@ -162,6 +195,8 @@ fn Tour.crossing_wanted(self, leader: Int, heading: Vector) -> Crossing? {
 }
 
 fn Tour.leave_door(edit self, index: Int) {
+  proved require @ending is none
+
   line = copy @party.lines[index]
   ride = line.ride else return
   door = ride.compartment.door

@@ -154,6 +154,21 @@ test "the bus waits for a missing piece until time is up, and counts only the gu
   expect head_count.counted(tour.party, :came_up_short) == [1, 2]
 }
 
+test "one missing tourist is enough to come up short" {
+  var tour = sample_tour([:otto, :priya, :mabel])
+  hold(edit tour, Compass.east.unit(), 4.0)
+  tour.walkers[0].position = at(23, 12)
+  hold(edit tour, Vector {}, 57.0)
+  expect lines(tour) == [[0, 1, 2], [3]] and tour.ending == :came_up_short
+}
+
+test "a guide who brings everyone to the stop in the very last step wins" {
+  var tour = Tour(sample_map, [:otto], step)
+  tour.walkers[0].position = at(23, 12)
+  hold(edit tour, Vector {}, step)
+  expect tour.seconds_left() == 0.0 and tour.ending == :all_aboard
+}
+
 test "a guide who isn't at the stop when time is up misses the bus" {
   var tour = sample_tour([:otto])
   hold(edit tour, Vector {}, 61.0)
