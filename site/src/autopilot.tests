@@ -3,6 +3,7 @@
 import random
 import ./days { Day }
 import ./district { District }
+import ./fixtures { tall_symbols }
 import ./sight
 import ./tile { Tile }
 import ./tour { longest_step }
@@ -24,13 +25,16 @@ fn fullest_compartment(tour: Tour, door: Int) -> Int {
   loads.max() else 0
 }
 
-fn is_anything_tall_between(district: District, from: Vector, to: Vector) -> Bool {
+// This reads the map's own text, and so doesn't depend on how the game has read it.
+fn is_anything_tall_between(map: Str, from: Vector, to: Vector) -> Bool {
+  rows = map.lines()
   for step in 0..=100 {
     point = from + (to - from) * (F64(step) / 100.0)
 
     // The rule works in whole pixels, so it may let a line shave a corner by less than one.
     is_deep_inside = [(-1.0, -1.0), (-1.0, 1.0), (1.0, -1.0), (1.0, 1.0)].all(((x, y)) => {
-      district.tiles[Tile.under(point + Vector { x, y }).index()].height == :tall
+      place = Tile.under(point + Vector { x, y })
+      tall_symbols.bytes.has(rows[place.row][place.column])
     })
 
     if is_deep_inside { return true }
@@ -39,12 +43,12 @@ fn is_anything_tall_between(district: District, from: Vector, to: Vector) -> Boo
   false
 }
 
-fn advance_checked(edit tour: Tour, way: Vector) {
+fn advance_checked(edit tour: Tour, map: Str, way: Vector) {
   before = tour.walkers.map(walker => walker.position)
   for news in tour.advance(way, longest_step) {
     :rejoined(leader) = news else continue
     expect before[leader].distance_to(before[guide]) <= sight.range
-    expect not is_anything_tall_between(tour.district, before[leader], before[guide])
+    expect not is_anything_tall_between(map, before[leader], before[guide])
   }
 
   for index, door in tour.district.doors {
@@ -63,7 +67,7 @@ fn advance_checked(edit tour: Tour, way: Vector) {
 }
 
 // Half of the time the guide makes for some door, since a random walk would seldom find one.
-fn blunder(edit tour: Tour, edit rng: random.Rng) {
+fn blunder(edit tour: Tour, map: Str, edit rng: random.Rng) {
   ways = routes.crossings_of(tour.district)
   door = ways[rng.below(ways.size)]
   stagger = Vector.at_angle(F64(rng.below(8)) * 45.0)
@@ -79,7 +83,7 @@ fn blunder(edit tour: Tour, edit rng: random.Rng) {
         waypoint(tour.district, tour.umbrella(), door.entrance(tour.district)) - tour.umbrella()
     }
 
-    advance_checked(edit tour, way)
+    advance_checked(edit tour, map, way)
   }
 }
 
@@ -87,9 +91,9 @@ test "no blundering breaks a rule, or leaves a tour that can't be finished" {
   set_time_limit(120s)
   day = each(Day.all)
   var rng = random.new(each(0..10))
-  planned = day.tour()
-  var tour = Tour(days.map_of(day), planned.tourists, 300.0)
-  for _ in 0..30 { blunder(edit tour, edit rng) }
-  while tour.ending is none { advance_checked(edit tour, heading(tour)) }
+  map = days.map_of(day)
+  var tour = Tour(map, day.tour().tourists, 300.0)
+  for _ in 0..30 { blunder(edit tour, map, edit rng) }
+  while tour.ending is none { advance_checked(edit tour, map, heading(tour)) }
   expect tour.ending == :all_aboard
 }

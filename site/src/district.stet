@@ -31,10 +31,39 @@ pub type District {
   pub readonly stop: Rect,
   pub readonly tiles: List<Terrain>,
 }
+  // Sight goes by the plots, and they have just the terrain of the tiles.
+  claim @tiles.size == tile.rows * tile.columns
+  claim every index in 0..@tiles.size { is_plotted(index, @plots) }
+  claim every plot in @plots { is_all_one_terrain(plot, @tiles) }
+
+// The square of the map that a tile takes up.
+pub spec fn square_of(index: Int) -> Rect {
+  require 0 <= index < tile.rows * tile.columns
+
+  (left, top) = (index % tile.columns * tile.size, index / tile.columns * tile.size)
+  Rect { left, top, right: left + tile.size, bottom: top + tile.size }
+}
+
+spec fn covers(plot: Plot, index: Int) -> Bool {
+  0 <= index < tile.rows * tile.columns and plot.area.encloses(square_of(index))
+}
+
+spec fn is_plotted(index: Int, plots: [Plot]) -> Bool {
+  any plot in plots { covers(plot, index) }
+}
+
+spec fn is_all_one_terrain(plot: Plot, tiles: [Terrain]) -> Bool {
+  every index, terrain in tiles {
+    if covers(plot, index) { terrain == plot.terrain }
+  }
+}
 
 // The map has a line for each row of tiles. Its symbols are Terrain's, with an @ for the guide.
 pub fn District.new(map: Str) -> District {
   require map.lines().size == tile.rows, map.lines().all(row => row.size == tile.columns)
+  claim every index, symbol in map.replace("\n", "").bytes {
+    symbol == '@' or Terrain.of(symbol) == result.tiles[index]
+  }
 
   var symbols = map.replace("\n", "").into_bytes()
   start = symbols.find('@') else panic("the map has no guide")
@@ -54,15 +83,51 @@ pub fn District.new(map: Str) -> District {
 
 // Each plot is made as wide as it can be, and then as deep.
 fn find_plots(take symbols: List<u8>, tiles: [Terrain]) -> List<Plot> {
+  require symbols.size == tile.rows * tile.columns, tiles.size == symbols.size
+  proved require every index, symbol in symbols { Terrain.of(symbol) == tiles[index] }
+  claim every index in 0..tiles.size { is_plotted(index, result) }
+  claim every plot in result { is_all_one_terrain(plot, tiles) }
+
   used: u8 = 0
+  spec drawn = symbols
+  prove every symbol in drawn { symbol != used }
   var plots = List<Plot>()
   for at, terrain in tiles {
+    invariant symbols.size == drawn.size
+    invariant every index in 0..symbols.size {
+      symbols[index] == used or symbols[index] == drawn[index]
+    }
+
+    invariant every index in 0..symbols.size {
+      if symbols[index] == used { is_plotted(index, plots) }
+    }
+
+    invariant every index in 0..at { symbols[index] == used }
+    invariant every plot in plots { is_all_one_terrain(plot, tiles) }
+
     symbol = symbols[at]
     if symbol == used { continue }
     (column, row) = (at % tile.columns, at / tile.columns)
     var width = 1, depth = 0
-    while column + width < tile.columns and symbols[at + width] == symbol { width += 1 }
+    while column + width < tile.columns and symbols[at + width] == symbol {
+      invariant 1 <= width <= tile.columns - column
+      invariant every index in at..at + width { symbols[index] == symbol }
+
+      width += 1
+    }
+
+    spec before = symbols
     while row + depth < tile.rows {
+      invariant symbols.size == before.size and 0 <= depth <= tile.rows - row
+      invariant every index in 0..symbols.size {
+        if column <= index % tile.columns < column + width
+            and row <= index / tile.columns < row + depth {
+          before[index] == symbol and symbols[index] == used
+        } else {
+          symbols[index] == before[index]
+        }
+      }
+
       first = at + depth * tile.columns
       if symbols[first..first + width].any(other => other != symbol) { break }
       symbols[first..first + width].fill(used)
@@ -93,13 +158,24 @@ pub fn District.is_open(self, point: Vector) -> Bool {
   @tiles[Tile.under(point).index()].height == :open
 }
 
+// No point of the straight line between two places is in anything that blocks the view.
+pub spec fn District.is_clear_between(self, from: Vector, to: Vector) -> Bool {
+  every plot in @plots {
+    not plot.terrain.blocks_view() or misses(plot.area, Pixel.nearest(from), Pixel.nearest(to))
+  }
+}
+
+// That holds of the map's own tiles, however they were gathered into plots.
+pub proof fn tall_tiles_block_the_view(district: District, from: Vector, to: Vector, index: Int) {
+  require 0 <= index < district.tiles.size, district.tiles[index].blocks_view()
+  claim if district.is_clear_between(from, to) {
+    misses(square_of(index), Pixel.nearest(from), Pixel.nearest(to))
+  }
+}
+
 // Whether someone at one point can see the other.
 pub fn District.is_in_view(self, from: Vector, to: Vector) -> Bool {
-  claim if result {
-    every plot in @plots {
-      plot.terrain.height != :tall or misses(plot.area, Pixel.nearest(from), Pixel.nearest(to))
-    }
-  }
+  claim if result { @is_clear_between(from, to) }
 
   (eye, target) = (Pixel.nearest(from), Pixel.nearest(to))
   not @plots.any(plot => plot.terrain.height == :tall and plot.area.is_between(eye, target))

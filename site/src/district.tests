@@ -1,4 +1,4 @@
-import ./fixtures { at, sample_map }
+import ./fixtures { at, low_symbols, open_symbols, sample_map, tall_symbols }
 
 test "a map gives the doors, the shops, the start and the bus stop" {
   district = District(sample_map)
@@ -23,4 +23,10 @@ test "walls, hedges and doors block the view, and water doesn't" {
   expect not district.is_in_view(at(19, 5), at(21, 5))
   expect not district.is_in_view(at(8, 5), at(12, 5))
   expect district.is_in_view(at(22, 5), at(25, 5))
+}
+
+test "the tests' lists of symbols have every one that a map can use" {
+  symbol = u8(each(0..256))
+  listed = open_symbols + low_symbols + tall_symbols
+  expect (Terrain.of(symbol) is not none) == listed.bytes.has(symbol)
 }

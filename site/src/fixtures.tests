@@ -21,4 +21,12 @@ pub const sample_map = """
   ---------------------UUUUUU---
   """
 
+// What each symbol of a map does. These are written out, so that no test asks the game's own table.
+pub const open_symbols = ".,:_"
+pub const low_symbols = "-~t=R"
+pub const tall_symbols = "#W*ToUSCHB2345"
+
+// The sample map, with something else in place of the hedge between at(19, 5) and at(21, 5).
+pub fn map_with(symbol: Char) -> Text { sample_map.replace("*", "{symbol}") }
+
 pub fn at(column: Int, row: Int) -> Vector { Tile { column, row }.center() }

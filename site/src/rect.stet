@@ -44,6 +44,10 @@ pub fn Rect.has(self, point: Vector) -> Bool {
   @nearest_to(point) == point
 }
 
+pub spec fn Rect.encloses(self, inner: Rect) -> Bool {
+  @left <= inner.left and inner.right <= @right and @top <= inner.top and inner.bottom <= @bottom
+}
+
 // Whether the point that's `part / whole` of the way from one pixel to another is in a rectangle.
 spec fn is_inside_at(rect: Rect, from: Pixel, to: Pixel, part: Int, whole: Int) -> Bool {
   x = from.x * whole + (to.x - from.x) * part

@@ -1,7 +1,6 @@
 // When a stranded leader can see the umbrella.
 import ./district { District }
 import ./party { Party, guide }
-import ./rect { Pixel, misses }
 import ./walker { Walker }
 
 pub const range = 165.0
@@ -24,9 +23,7 @@ pub spec fn has_clear_view(
     and party.lines[0].ride is none
     and walkers[leader].dizziness == 0.0
     and eye.distance_to(umbrella) <= range
-    and every plot in district.plots {
-      plot.terrain.height != :tall or misses(plot.area, Pixel.nearest(eye), Pixel.nearest(umbrella))
-    }
+    and district.is_clear_between(eye, umbrella)
 }
 
 pub fn sees_umbrella(district: District, party: Party, walkers: [Walker], index: Int) -> Bool {

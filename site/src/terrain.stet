@@ -24,6 +24,15 @@ pub table Terrain | symbol: u8? | height: Height {
   door            | none        | :tall
 }
 
+// What hides the umbrella. The claims about sight go by this list and the code goes by the table
+// above, so a slip in either one fails a proof.
+pub spec fn Terrain.blocks_view(self) -> Bool {
+  match self {
+    :building | :wall | :hedge | :tree | :palm | :bus | :shop | :door => true
+    :paving | :marble | :lawn | :stop | :road | :water | :cafe_table | :sofa | :desk => false
+  }
+}
+
 // A door is drawn with the number of people that each of its compartments holds.
 pub fn Terrain.of(symbol: u8) -> Terrain? {
   if symbol is '2'..='5' { return :door }

@@ -1,5 +1,5 @@
 import ./compass { Compass }
-import ./fixtures { at, sample_map }
+import ./fixtures { at, low_symbols, map_with, open_symbols, sample_map, tall_symbols }
 
 const step = 0.02
 
@@ -76,8 +76,8 @@ test "walking along the front of a door doesn't enter it" {
 }
 
 // Mabel is cut off with Walt, and she and the guide are then put down at the given places.
-fn stranded(leader: Vector, umbrella: Vector) -> Tour {
-  var tour = sample_tour([:otto, :priya, :mabel, :walt])
+fn stranded(leader: Vector, umbrella: Vector, map: Str = sample_map) -> Tour {
+  var tour = Tour(map, [:otto, :priya, :mabel, :walt], 60.0)
   hold(edit tour, Compass.east.unit(), 4.0)
   tour.walkers[0].position = umbrella
   tour.walkers[3].position = leader
@@ -85,8 +85,8 @@ fn stranded(leader: Vector, umbrella: Vector) -> Tour {
   tour
 }
 
-fn rejoins(leader: Vector, umbrella: Vector) -> Bool {
-  var tour = stranded(leader, umbrella)
+fn rejoins(leader: Vector, umbrella: Vector, map: Str = sample_map) -> Bool {
+  var tour = stranded(leader, umbrella, map)
   hold(edit tour, Vector {}, 2.0)
   tour.party.lines.size == 1
 }
@@ -98,6 +98,26 @@ test "a leader rejoins across water, but not through a hedge, a wall or a door, 
   expect not rejoins(at(8, 5), at(12, 5))
   expect rejoins(at(13, 2), at(17, 2))
   expect not rejoins(at(13, 2), at(17, 4))
+}
+
+test "a palm, a tree or anything else that's tall hides the umbrella" {
+  symbol = each(tall_symbols.chars.list())
+  expect not rejoins(at(19, 5), at(21, 5), map_with(symbol))
+}
+
+test "water, furniture and open ground don't hide the umbrella" {
+  symbol = each((low_symbols + open_symbols).chars.list())
+  expect rejoins(at(19, 5), at(21, 5), map_with(symbol))
+}
+
+test "the guide can walk on open ground or into a door, and nowhere else" {
+  symbol = each((open_symbols + low_symbols + tall_symbols).chars.list())
+  var tour = Tour(map_with(symbol), [], 60.0)
+  tour.walkers[0].position = at(21, 5)
+  hold(edit tour, Compass.west.unit(), 0.4)
+  is_in_door = tour.party.lines[0].ride is not none
+  expect is_in_door == symbol.is_digit()
+  expect is_in_door or (tour.umbrella().x < 840.0) == open_symbols.chars.has(symbol)
 }
 
 test "a glimpse isn't enough, and two glimpses don't add up" {
