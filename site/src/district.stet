@@ -175,7 +175,7 @@ pub proof fn tall_tiles_block_the_view(district: District, from: Vector, to: Vec
 
 // Whether someone at one point can see the other.
 pub fn District.is_in_view(self, from: Vector, to: Vector) -> Bool {
-  claim if result { @is_clear_between(from, to) }
+  claim result == @is_clear_between(from, to)
 
   (eye, target) = (Pixel.nearest(from), Pixel.nearest(to))
   not @plots.any(plot => plot.terrain.height == :tall and plot.area.is_between(eye, target))

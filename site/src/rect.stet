@@ -62,9 +62,13 @@ pub spec fn misses(rect: Rect, from: Pixel, to: Pixel) -> Bool {
   }
 }
 
+spec fn touches_at(rect: Rect, from: Pixel, to: Pixel, part: Int, whole: Int) -> Bool {
+  0 <= part <= whole and whole > 0 and is_inside_at(rect, from, to, part, whole)
+}
+
 // A line misses a rectangle if it stops short of it, or passes all four corners on the same side.
 pub fn Rect.is_between(self, from: Pixel, to: Pixel) -> Bool {
-  claim result or misses(self, from, to)
+  claim result == not misses(self, from, to)
 
   if max(from.x, to.x) < @left or min(from.x, to.x) > @right { return false }
   if max(from.y, to.y) < @top or min(from.y, to.y) > @bottom { return false }
@@ -72,7 +76,20 @@ pub fn Rect.is_between(self, from: Pixel, to: Pixel) -> Bool {
   b = side_of(from, to, @right, @top)
   c = side_of(from, to, @left, @bottom)
   d = side_of(from, to, @right, @bottom)
-  min(min(a, b), min(c, d)) <= 0 <= max(max(a, b), max(c, d))
+  parts_the_corners = min(min(a, b), min(c, d)) <= 0 <= max(max(a, b), max(c, d))
+
+  // Any other line starts inside the rectangle, or comes in by one of its four sides.
+  prove if parts_the_corners {
+    touches_at(self, from, to, 0, 1)
+      or touches_at(self, from, to, @left - from.x, to.x - from.x)
+      or touches_at(self, from, to, from.x - @right, from.x - to.x)
+      or touches_at(self, from, to, @top - from.y, to.y - from.y)
+      or touches_at(self, from, to, from.y - @bottom, from.y - to.y)
+  } by {
+    cases from.x < to.x, from.y < to.y
+  }
+
+  parts_the_corners
 }
 
 // This is positive on one side of the line, negative on the other, and zero on the line itself.

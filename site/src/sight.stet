@@ -28,7 +28,7 @@ pub spec fn has_clear_view(
 
 pub fn sees_umbrella(district: District, party: Party, walkers: [Walker], index: Int) -> Bool {
   require 1 <= index < party.lines.size
-  claim if result { has_clear_view(district, party, walkers, index) }
+  claim result == has_clear_view(district, party, walkers, index)
 
   if party.lines[0].ride is not none or party.lines[index].ride is not none { return false }
   leader = walkers[party.lines[index].leader()]
@@ -47,15 +47,32 @@ pub fn watch(district: District, party: Party, edit walkers: List<Walker>, secon
   }
 }
 
-// The first stranded line whose leader has looked for long enough, and can still see the umbrella.
+// A stranded leader has looked for long enough, and can still see the umbrella.
+pub spec fn has_noticed(district: District, party: Party, walkers: [Walker], index: Int) -> Bool {
+  1 <= index < party.lines.size
+    and has_clear_view(district, party, walkers, index)
+    and walkers[party.lines[index].people[0]].gaze >= seconds_to_notice
+}
+
+// `found` is the first line whose leader has noticed, and is none only if there's no such line.
+pub spec fn is_first_to_notice(
+  found: Int?,
+  district: District,
+  party: Party,
+  walkers: [Walker],
+) -> Bool {
+  (found is none or has_noticed(district, party, walkers, found else 0))
+    and every earlier in 1..(found else party.lines.size) {
+      not has_noticed(district, party, walkers, earlier)
+    }
+}
+
 pub fn line_to_rejoin(district: District, party: Party, walkers: [Walker]) -> Int? {
-  claim if result is some(index) {
-    1 <= index < party.lines.size and has_clear_view(district, party, walkers, index)
-  }
+  claim is_first_to_notice(result, district, party, walkers)
 
   for index in 1..party.lines.size {
-    has_noticed = walkers[party.lines[index].leader()].gaze >= seconds_to_notice
-    if has_noticed and sees_umbrella(district, party, walkers, index) { return index }
+    has_looked = walkers[party.lines[index].leader()].gaze >= seconds_to_notice
+    if has_looked and sees_umbrella(district, party, walkers, index) { return index }
   }
 
   none

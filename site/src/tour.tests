@@ -100,6 +100,19 @@ test "a leader rejoins across water, but not through a hedge, a wall or a door, 
   expect not rejoins(at(13, 2), at(17, 4))
 }
 
+test "the umbrella can be seen from 165 pixels, and no further" {
+  expect rejoins(at(13, 2), at(13, 2) + Vector { x: 165.0 })
+  expect not rejoins(at(13, 2), at(13, 2) + Vector { x: 165.5 })
+}
+
+test "it takes a leader about half a second to notice" {
+  var tour = stranded(at(13, 2), at(15, 2))
+  hold(edit tour, Vector {}, 0.44)
+  expect lines(tour) == [[0, 1, 2], [3, 4]]
+  hold(edit tour, Vector {}, 0.06)
+  expect lines(tour) == [[0, 1, 2, 3, 4]]
+}
+
 test "a palm, a tree or anything else that's tall hides the umbrella" {
   symbol = each(tall_symbols.chars.list())
   expect not rejoins(at(19, 5), at(21, 5), map_with(symbol))
