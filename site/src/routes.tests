@@ -1,4 +1,5 @@
-import ./fixtures { at, sample_map }
+import ./days { Day }
+import ./fixtures { at, open_symbols, sample_map }
 
 test "a route lists its doors in order, with the side that it leaves each by" {
   district = District(sample_map)
@@ -7,6 +8,47 @@ test "a route lists its doors in order, with the side that it leaves each by" {
   back = find_route(district, at(25, 12), at(5, 5))
   expect back.crossings == [Crossing { door: 1, exit: :north }, Crossing { door: 0, exit: :west }]
   expect find_route(district, at(1, 3), at(4, 7)) == Route { steps: 7, crossings: [] }
+}
+
+// A plain model, from the map's own text. A door is a block of digits, and is crossed by its
+// middle.
+fn can_stand_on(rows: [Str], column: Int, row: Int) -> Bool {
+  symbol_at = rows.get(row)?.bytes.get(column) else return false
+  if not symbol_at.is_digit() { return symbol_at == '@' or open_symbols.has(symbol_at) }
+  is_in_middle_row = rows[row - 1][column].is_digit() and rows[row + 1][column].is_digit()
+  is_in_middle_column = rows[row][column - 1].is_digit() and rows[row][column + 1].is_digit()
+  is_at_wall = Compass.all.any(side => rows[row + side.dy][column + side.dx] == 'W')
+  (is_in_middle_row or is_in_middle_column) and not is_at_wall
+}
+
+fn steps_to_each_tile(map: Str, from: Tile) -> Map<Tile, Int> {
+  rows = map.lines()
+  var steps = Map<Tile, Int>(), reached: List<Tile> = [from], count = 0
+  while not reached.is_empty() {
+    for place in reached { steps[place] = count }
+    around = reached.flat_map(place => Compass.all.map(side => place.next(side)))
+    reached = []
+    for place in around {
+      is_new = not steps.has(place) and not reached.has(place)
+      if is_new and can_stand_on(rows, place.column, place.row) { reached.push(place) }
+    }
+
+    count += 1
+  }
+
+  steps
+}
+
+test "each day's routes to the shops, from the doors and the bus, are as short as can be" {
+  map = days.map_of(each(Day.all))
+  district = District(map)
+  starts = crossings_of(district).map(way => way.entrance(district)) + [district.stop.center()]
+  for start in starts {
+    steps = steps_to_each_tile(map, Tile.under(start))
+    for shop in district.shops {
+      expect find_route(district, start, shop.front()).steps == steps.get(Tile.under(shop.front()))
+    }
+  }
 }
 
 type YardColumn = Int where 12 <= it <= 29

@@ -1,4 +1,5 @@
 import ./compass { Compass }
+import ./days { Day }
 import ./fixtures { at, low_symbols, map_with, open_symbols, sample_map, tall_symbols }
 
 const step = 0.02
@@ -54,6 +55,33 @@ test "a leader whose shop is beyond the door takes their line through, and it's 
   hold(edit tour, Vector {}, 8.0)
   expect lines(tour) == [[0, 1, 2], [3, 4, 5], [6]]
   expect is_at_shop(tour, 3, 1) and is_at_shop(tour, 6, 0)
+}
+
+test "from either side of every door of the week, a leader gets to each of the day's shops" {
+  set_time_limit(120s)
+  map = days.map_of(each(Day.all))
+  district = District(map)
+  for way in routes.crossings_of(district) {
+    for goal, shop in district.shops {
+      tourist =
+        Tourist.all.first_where(it => it.interest == shop.interest) else panic("no such tourist")
+
+      // With the guide, these are one too many for the door.
+      leader = district.doors[way.door].capacity
+      var tour = Tour(map, List.filled(leader, tourist), 30.0)
+      for edit walker in tour.walkers { walker.position = way.entrance(district) }
+      tour.walkers[leader].shops_tried =
+        List.filled_by(district.shops.size, i => i).filter(i => i != goal)
+      while tour.walkers[leader].souvenir is none and tour.ending is none {
+        // The guide pushes on to the far side, and the leader is kept from seeing her.
+        is_through = tour.party.lines.size == 2 and tour.party.lines[0].ride is none
+        tour.walkers[leader].dizziness = 1.0
+        hold(edit tour, if is_through { Vector {} } else { way.exit.unit() }, step)
+      }
+
+      expect is_at_shop(tour, leader, goal) and tour.walkers[leader].souvenir == shop.interest
+    }
+  }
 }
 
 test "the door turns only while the guide pushes" {
