@@ -30,6 +30,11 @@ test "each day's par can be met" {
   expect played(day, true).seconds <= F64(day.par)
 }
 
+test "each day's doors hold the numbers that are drawn on its map" {
+  expect Day.all.map(day => day.tour().party.capacities)
+    == [[4], [4, 3], [5, 3], [4, 4], [2, 4, 2], [5, 4, 4]]
+}
+
 test "every tourist has a shop on the bus's side of the last door" {
   day = each(Day.all)
   tour = day.tour()

@@ -61,6 +61,11 @@ pub fn Party.new(tourists: Size, take capacities: List<Capacity>) -> Party {
 
 pub fn Party.is_with_guide(self, person: Int) -> Bool { @lines[0].people.has(person) }
 
+// Whether someone is at the front of a stranded line.
+pub spec fn Party.is_leader(self, person: Int) -> Bool {
+  any index in 1..@lines.size { @lines[index].people[0] == person }
+}
+
 pub spec fn Party.is_whole(self) -> Bool {
   every tourist in 1..=@tourists { @is_with_guide(tourist) }
 }
@@ -104,11 +109,23 @@ pub fn Party.board(edit self, index: Int, ride: Ride) -> Int? {
   }
 
   claim every other in 0..old @lines.size { other == index or @lines[other] == old @lines[other] }
+  claim every person: Int {
+    @is_leader(person) == ((old self).is_leader(person) or result == person)
+  }
+
+  claim if result is some(leader) {
+    1 <= leader <= @tourists and not (old self).is_leader(leader)
+  }
 
   people = copy @lines[index].people
   fitting = min(@capacities[ride.compartment.door], people.size)
   @lines[index] = Line { people: people[..fitting], ride }
   if fitting == people.size { return none }
+  prove places_of(people[fitting], old @lines) == 1
+  prove every other in 0..old @lines.size { old @lines[other].people[0] != people[fitting] } by {
+    stands_in_one_place(old self, index, fitting, other, 0)
+  }
+
   @lines.push(Line { people: people[fitting..] })
   people[fitting]
 }
@@ -127,6 +144,9 @@ pub fn Party.splice(edit self, index: Int) {
   claim @tourists == old @tourists and @capacities == old @capacities
   claim @lines[0].people == old @lines[0].people + old @lines[index].people
   claim @lines[1..] == old @lines[1..index] + old @lines[index + 1..]
+  claim every person: Int {
+    @is_leader(person) == ((old self).is_leader(person) and person != old @lines[index].people[0])
+  }
 
   stranded = @lines.remove(index)
   @lines[0].people.extend(stranded.people)

@@ -4,7 +4,7 @@ import ./party { Line, Party, Ride, guide }
 import ./rotor { Rotor }
 import ./routes { Crossing }
 import ./vector { Vector }
-import ./walker { Walker }
+import ./walker { Walker, keeps_minds }
 import ./walking { approach, guide_speed, hurry_speed }
 
 // These are in quarter turns a second. The guide leans on a door harder than her tourists do.
@@ -29,6 +29,8 @@ pub fn ride(
   is_pushing: Bool,
   seconds: F64,
 ) {
+  claim keeps_minds(old walkers, walkers)
+
   for index, door in district.doors {
     edit rotor = rotors[index]
     lines = party.lines.filter(line => line.ride?.compartment.door == index)

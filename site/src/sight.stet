@@ -1,7 +1,7 @@
 // When a stranded leader can see the umbrella.
 import ./district { District }
 import ./party { Party, guide }
-import ./walker { Walker }
+import ./walker { Walker, keeps_errands }
 
 pub const range = 165.0
 
@@ -40,6 +40,11 @@ pub fn sees_umbrella(district: District, party: Party, walkers: [Walker], index:
 
 // Adds to the time that each leader has had the umbrella in view. Losing it starts them over.
 pub fn watch(district: District, party: Party, edit walkers: List<Walker>, seconds: F64) {
+  claim keeps_errands(old walkers, walkers)
+  claim every person in 0..walkers.size {
+    party.is_leader(person) or identical(walkers[person].gaze, old walkers[person].gaze)
+  }
+
   for index in 1..party.lines.size {
     is_seen = sees_umbrella(district, party, walkers, index)
     edit leader = walkers[party.lines[index].leader()]

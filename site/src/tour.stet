@@ -1,7 +1,7 @@
 // One day's tour as it stands, and the step that moves it on.
 import ./cast { Tourist }
 import ./district { District }
-import ./errand { Errand, choose_errand }
+import ./errand { Errand, choose_errand, sells }
 import ./head_count { Ending, ending_of, is_fair }
 import ./party { Compartment, Party, Ride, guide }
 import ./riding
@@ -33,6 +33,19 @@ pub type Tour {
 }
   // The party's rules are about all of the day's tourists.
   claim @party.tourists == @tourists.size and @walkers.size == @tourists.size + 1
+  // The numbers that the party keeps to are the ones on the map's doors.
+  claim @party.capacities == @district.doors.map(door => door.capacity)
+  // Each stranded leader is bound for a shop of their own interest. Nobody else has an errand, or
+  // any time spent looking that could count later.
+  claim every person, walker in @walkers {
+    if @party.is_leader(person) {
+      person >= 1
+        and walker.errand is some(errand)
+        and sells(@district, errand.shop, @tourists[person - 1].interest)
+    } else {
+      walker.errand is none and walker.gaze == 0.0
+    }
+  }
   // The bus never leaves as full while somebody is missing, or as short while nobody is.
   claim if @ending == :all_aboard { @party.is_whole() }
   claim if @ending == :came_up_short { not @party.is_whole() }
@@ -160,8 +173,11 @@ fn Tour.pass_doors(edit self, heading: Vector) -> List<Int> {
 
 // The errand that someone would set off on, if they were left behind at this door.
 pub fn Tour.errand_for(self, person: Int, crossing: Crossing) -> Errand {
-  mouth = crossing.entrance(@district)
-  choose_errand(@district, mouth, @tourist(person).interest, @walkers[person].shops_tried)
+  errand_from(@district, crossing, @tourist(person), @walkers[person])
+}
+
+fn errand_from(district: District, crossing: Crossing, tourist: Tourist, walker: Walker) -> Errand {
+  choose_errand(district, crossing.entrance(district), tourist.interest, walker.shops_tried)
 }
 
 // Starts a line into a door, if it's at one and there's room. Returns the first one left behind.
@@ -175,8 +191,8 @@ fn Tour.enter_door(edit self, index: Int, heading: Vector) -> Int? {
   if not @party.is_free(compartment) { return none }
 
   left_behind = try @party.board(index, Ride { compartment, exit: crossing.exit })
-  errand = @errand_for(left_behind, crossing)
   edit leader = @walkers[left_behind]
+  errand = errand_from(@district, crossing, @tourists[left_behind - 1], leader)
   if not leader.shops_tried.has(errand.shop) { leader.shops_tried.push(errand.shop) }
   leader.errand = errand
   left_behind

@@ -109,13 +109,21 @@ fn stranded(leader: Vector, umbrella: Vector, map: Str = sample_map) -> Tour {
   hold(edit tour, Compass.east.unit(), 4.0)
   tour.walkers[0].position = umbrella
   tour.walkers[3].position = leader
-  tour.walkers[3].errand = none
   tour
+}
+
+// Like `hold`, but Mabel is put back after each step that she takes toward her shop.
+fn hold_with_mabel_still(edit tour: Tour, heading: Vector, seconds: F64) {
+  place = tour.walkers[3].position
+  for _ in 0..(seconds / step).round().to_int_clamped() {
+    _ = tour.advance(heading, step)
+    tour.walkers[3].position = place
+  }
 }
 
 fn rejoins(leader: Vector, umbrella: Vector, map: Str = sample_map) -> Bool {
   var tour = stranded(leader, umbrella, map)
-  hold(edit tour, Vector {}, 2.0)
+  hold_with_mabel_still(edit tour, Vector {}, 2.0)
   tour.party.lines.size == 1
 }
 
@@ -129,8 +137,8 @@ test "a leader rejoins across water, but not through a hedge, a wall or a door, 
 }
 
 test "the umbrella can be seen from 165 pixels, and no further" {
-  expect rejoins(at(13, 2), at(13, 2) + Vector { x: 165.0 })
-  expect not rejoins(at(13, 2), at(13, 2) + Vector { x: 165.5 })
+  expect rejoins(at(17, 2), at(17, 2) - Vector { x: 165.0 })
+  expect not rejoins(at(17, 2), at(17, 2) - Vector { x: 165.5 })
 }
 
 test "it takes a leader about half a second to notice" {
@@ -163,11 +171,11 @@ test "the guide can walk on open ground or into a door, and nowhere else" {
 
 test "a glimpse isn't enough, and two glimpses don't add up" {
   var tour = stranded(at(13, 2), at(17, 2))
-  hold(edit tour, Vector {}, 0.3)
-  hold(edit tour, Compass.east.unit(), 0.2)
-  hold(edit tour, Compass.west.unit(), 0.4)
+  hold_with_mabel_still(edit tour, Vector {}, 0.3)
+  hold_with_mabel_still(edit tour, Compass.east.unit(), 0.2)
+  hold_with_mabel_still(edit tour, Compass.west.unit(), 0.4)
   expect lines(tour) == [[0, 1, 2], [3, 4]] and tour.walkers[3].gaze > 0.0
-  hold(edit tour, Vector {}, 0.3)
+  hold_with_mabel_still(edit tour, Vector {}, 0.3)
   expect lines(tour) == [[0, 1, 2, 3, 4]]
 }
 

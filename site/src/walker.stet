@@ -18,6 +18,22 @@ pub data Walker {
   gaze: F64 = 0.0,
 }
 
+// Nobody's plans have changed, though they may have moved, or bought something.
+pub spec fn keeps_errands(before: [Walker], after: [Walker]) -> Bool {
+  after.size == before.size and every person in 0..before.size {
+    after[person].errand == before[person].errand
+      and after[person].shops_tried == before[person].shops_tried
+  }
+}
+
+// Nor has anything else that's on their minds.
+pub spec fn keeps_minds(before: [Walker], after: [Walker]) -> Bool {
+  keeps_errands(before, after) and every person in 0..before.size {
+    identical(after[person].gaze, before[person].gaze)
+      and identical(after[person].dizziness, before[person].dizziness)
+  }
+}
+
 pub fn Walker.step_toward(edit self, goal: Vector, step: F64) {
   next = @position.moved_toward(goal, step)
   distance = @position.distance_to(next)

@@ -3,7 +3,7 @@ import ./district { District }
 import ./party { Line, Party, guide }
 import ./routes { keep_clear, waypoint }
 import ./vector { Vector }
-import ./walker { Walker }
+import ./walker { Walker, keeps_minds }
 
 pub const guide_speed = 150.0
 pub const hurry_speed = 215.0
@@ -30,6 +30,8 @@ pub fn walk(
   heading: Vector,
   seconds: F64,
 ) {
+  claim keeps_minds(old walkers, walkers)
+
   for line in party.lines {
     if line.ride is not none { continue }
     if line.leader() == guide {
@@ -47,6 +49,8 @@ pub fn walk(
 
 // The guide's line forms up along the side of the bus, to be counted.
 pub fn form_up(district: District, line: Line, edit walkers: List<Walker>, seconds: F64) {
+  claim keeps_minds(old walkers, walkers)
+
   stop = district.stop
   for place, person in line.people {
     spot = if person == guide {
