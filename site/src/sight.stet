@@ -59,21 +59,18 @@ pub spec fn has_noticed(district: District, party: Party, walkers: [Walker], ind
     and walkers[party.lines[index].people[0]].gaze >= seconds_to_notice
 }
 
-// `found` is the first line whose leader has noticed, and is none only if there's no such line.
-pub spec fn is_first_to_notice(
-  found: Int?,
-  district: District,
-  party: Party,
-  walkers: [Walker],
-) -> Bool {
-  (found is none or has_noticed(district, party, walkers, found else 0))
-    and every earlier in 1..(found else party.lines.size) {
-      not has_noticed(district, party, walkers, earlier)
-    }
+pub spec fn first_to_notice(district: District, party: Party, walkers: [Walker]) -> Int? {
+  claim if result is some(index) { has_noticed(district, party, walkers, index) }
+
+  for index in 1..party.lines.size {
+    if has_noticed(district, party, walkers, index) { return index }
+  }
+
+  none
 }
 
 pub fn line_to_rejoin(district: District, party: Party, walkers: [Walker]) -> Int? {
-  claim is_first_to_notice(result, district, party, walkers)
+  claim result == first_to_notice(district, party, walkers)
 
   for index in 1..party.lines.size {
     has_looked = walkers[party.lines[index].leader()].gaze >= seconds_to_notice

@@ -8,6 +8,7 @@ import ./riding
 import ./rotor { Rotor }
 import ./routes { Crossing }
 import ./sight { has_clear_view }
+import ./step_rules { is_cuts, is_left_whole, is_splice, is_splice_and_cuts, is_taken_by_a_door }
 import ./vector { Vector }
 import ./walker { Walker }
 import ./walking
@@ -90,6 +91,9 @@ pub fn Tour.advance(edit self, heading: Vector, seconds: F64) -> List<News> {
   // Nobody joins the guide's line unless their own line's leader had a clear view of the umbrella.
   claim every person in @party.lines[0].people { may_be_with_guide(old self, person) }
 
+  // A line changes only by a splice or a cut, and each goes by its rule.
+  claim if old @ending is none { is_splice_and_cuts(old self, self) }
+
   // The clock runs until time is up, and the tour ends just when and how it should.
   claim if old @ending is none {
     identical(@seconds, min(old @seconds + seconds, @time_allowed)) and has_fair_ending(self)
@@ -102,6 +106,7 @@ pub fn Tour.advance(edit self, heading: Vector, seconds: F64) -> List<News> {
 
   var news = List<News>()
   if @rejoin() is some(leader) { news.push(:rejoined(leader)) }
+  spec joined = @party
   for leader in @pass_doors(heading) { news.push(:cut_off(leader)) }
 
   for edit walker in @walkers { walker.dizziness = max(walker.dizziness - seconds, 0.0) }
@@ -111,6 +116,7 @@ pub fn Tour.advance(edit self, heading: Vector, seconds: F64) -> List<News> {
 
   @seconds = min(@seconds + seconds, @time_allowed)
   @ending = ending_of(@party, @district.stop.has(@umbrella()), @seconds_left() == 0.0)
+  prove is_splice(old self, joined) and is_cuts(old self, joined, self)
   news
 }
 
@@ -148,6 +154,7 @@ fn Tour.come_to_rest(edit self, seconds: F64) {
 fn Tour.rejoin(edit self) -> Int? {
   proved require @ending is none
   claim every person in @party.lines[0].people { may_be_with_guide(old self, person) }
+  claim is_splice(old self, @party)
 
   index = try sight.line_to_rejoin(@district, @party, @walkers)
   leader = @party.lines[index].leader()
@@ -161,10 +168,31 @@ fn Tour.rejoin(edit self) -> Int? {
 fn Tour.pass_doors(edit self, heading: Vector) -> List<Int> {
   proved require @ending is none
   claim every person in @party.lines[0].people { (old @party).is_with_guide(person) }
+  claim is_cuts(old self, old @party, self)
 
   var leaders = List<Int>()
-  for index in 0..@party.lines.size { @leave_door(index) }
+  spec lines = @party.lines
   for index in 0..@party.lines.size {
+    invariant @party.lines.size == lines.size
+    invariant every other, line in lines { is_left_whole(line, @party.lines[other]) }
+    invariant every person, walker in @walkers {
+      identical(walker.position, old @walkers[person].position)
+    }
+
+    @leave_door(index)
+  }
+
+  for index in 0..@party.lines.size {
+    invariant @party.lines.size >= lines.size
+    invariant every other, line in lines {
+      is_left_whole(line, @party.lines[other])
+        or (other < index and is_taken_by_a_door(old self, old @party, self, other))
+    }
+
+    invariant every person, walker in @walkers {
+      identical(walker.position, old @walkers[person].position)
+    }
+
     if @enter_door(index, heading) is some(leader) { leaders.push(leader) }
   }
 
@@ -183,6 +211,9 @@ fn errand_from(district: District, crossing: Crossing, tourist: Tourist, walker:
 // Starts a line into a door, if it's at one and there's room. Returns the first one left behind.
 fn Tour.enter_door(edit self, index: Int, heading: Vector) -> Int? {
   proved require @ending is none
+  claim identical(self, old self) or is_taken_by_a_door(old self, old @party, self, index)
+  claim @party.lines.size >= old @party.lines.size
+  claim every other, line in old @party.lines { other == index or @party.lines[other] == line }
 
   if @party.lines[index].ride is not none { return none }
   crossing = try @crossing_wanted(@party.lines[index].leader(), heading)

@@ -179,6 +179,23 @@ test "a glimpse isn't enough, and two glimpses don't add up" {
   expect lines(tour) == [[0, 1, 2, 3, 4]]
 }
 
+test "two pieces that notice her at once join the end one after the other, and both are reported" {
+  var tour = sample_tour([:kofi, :ingrid, :otto, :priya, :walt, :mabel, :kofi])
+  hold(edit tour, Compass.east.unit(), 3.5)
+  expect tour.party.lines[0].ride is none
+  tour.walkers[0].position = at(28, 2)
+  hold(edit tour, Vector {}, 12.0)
+  expect tour.send_to_back() == :sent_back(1)
+  expect lines(tour) == [[0, 2, 1], [3, 4, 5], [6, 7]]
+
+  tour.walkers[3].position = at(27, 3)
+  tour.walkers[6].position = at(29, 3)
+  var news = List<News>()
+  for _ in 0..50 { news += tour.advance(Vector {}, step) }
+  expect news == [:rejoined(3), :rejoined(6)]
+  expect lines(tour) == [[0, 2, 1, 3, 4, 5, 6, 7]]
+}
+
 test "a leader who has just come through a door is too dizzy to see the umbrella" {
   var tour = sample_tour([:kofi, :ingrid, :otto])
   hold(edit tour, Compass.east.unit(), 3.5)
