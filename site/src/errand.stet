@@ -13,19 +13,24 @@ pub spec fn sells(district: District, shop: Int, interest: Interest) -> Bool {
 
 // The rule for `choose_errand`, as the claims state it. How far a shop is goes by `find_route`,
 // which is only tested.
-pub spec fn is_right_shop(
+pub spec fn is_right_errand(
   district: District,
-  shop: Int,
+  errand: Errand,
   from: Vector,
   interest: Interest,
   tried: [Int],
 ) -> Bool {
-  shops = district.shops
+  opaque
+
+  claim if result { sells(district, errand.shop, interest) }
+
+  (shop, shops) = (errand.shop, district.shops)
   has_tried_all = every other in 0..shops.size {
     tried.has(other) or shops[other].interest != interest
   }
 
   sells(district, shop, interest)
+    and errand.crossings == route_to(district, from, shop).crossings
     and (has_tried_all or not tried.has(shop))
     and every other in 0..shops.size {
       shops[other].interest != interest
@@ -46,8 +51,7 @@ spec fn is_as_near(district: District, from: Vector, shop: Int, other: Int) -> B
 // Picks the nearest shop of this interest that hasn't been tried. When they all have, it picks the
 // one that's nearest to the bus, so that nobody turns back at the same door forever.
 pub fn choose_errand(district: District, from: Vector, interest: Interest, tried: [Int]) -> Errand {
-  claim is_right_shop(district, result.shop, from, interest, tried)
-  claim result.crossings == route_to(district, from, result.shop).crossings
+  claim is_right_errand(district, result, from, interest, tried)
 
   var suitable = List<Int>()
   for index, shop in district.shops {

@@ -81,6 +81,15 @@ pub proof fn whole_means_one_line(party: Party) {
   }
 }
 
+pub proof fn follower_is_no_leader(party: Party, index: Int, place: Int) {
+  require 0 <= index < party.lines.size, 1 <= place < party.lines[index].people.size
+  claim not party.is_leader(party.lines[index].people[place])
+
+  prove every other, line in party.lines { line.people[0] != party.lines[index].people[place] } by {
+    stands_in_one_place(party, index, place, other, 0)
+  }
+}
+
 pub proof fn nobody_is_in_a_line_twice(party: Party, index: Int, person: Int) {
   require 0 <= index < party.lines.size
   claim party.lines[index].people.count_of(person) <= 1
@@ -122,10 +131,7 @@ pub fn Party.board(edit self, index: Int, ride: Ride) -> Int? {
   @lines[index] = Line { people: people[..fitting], ride }
   if fitting == people.size { return none }
   prove places_of(people[fitting], old @lines) == 1
-  prove every other in 0..old @lines.size { old @lines[other].people[0] != people[fitting] } by {
-    stands_in_one_place(old self, index, fitting, other, 0)
-  }
-
+  proof follower_is_no_leader(old self, index, fitting)
   @lines.push(Line { people: people[fitting..] })
   people[fitting]
 }

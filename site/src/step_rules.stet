@@ -1,7 +1,7 @@
 // What one step of a tour does to its lines, in the words of `Tour.advance`'s claims. None of this
 // is ever run, and it's kept apart from the code so that one slip can't change both.
-import ./errand { is_right_shop }
-import ./party { Line, Party, Ride }
+import ./errand { is_right_errand }
+import ./party { Line, Party, follower_is_no_leader }
 import ./riding { is_at_door }
 import ./routes { Crossing }
 import ./sight { first_to_notice }
@@ -26,10 +26,12 @@ pub spec fn is_splice(before: Tour, joined: Party) -> Bool {
 }
 
 pub spec fn is_cuts(before: Tour, joined: Party, after: Tour) -> Bool {
-  after.party.lines.size >= joined.lines.size and every index, line in joined.lines {
-    is_left_whole(line, after.party.lines[index])
-      or is_taken_by_a_door(before, joined, after, index)
-  }
+  after.party.lines.size >= joined.lines.size
+    and keeps_plans(before, joined, after)
+    and every index, line in joined.lines {
+      is_left_whole(line, after.party.lines[index])
+        or is_taken_by_a_door(before, joined, after, index)
+    }
 }
 
 // A line that doesn't start into a door stays as it is, though it may come out of one.
@@ -38,7 +40,7 @@ pub spec fn is_left_whole(was: Line, now: Line) -> Bool {
 }
 
 // The door that a line's leader is at takes the front of it, as many as the door's number. The rest
-// become one new line in the same order, outside the door.
+// become one new line in the same order, outside the door, and its leader sets off.
 pub spec fn is_taken_by_a_door(before: Tour, joined: Party, after: Tour, index: Int) -> Bool {
   was = joined.lines.get(index) else return false
   now = after.party.lines.get(index) else return false
@@ -49,7 +51,70 @@ pub spec fn is_taken_by_a_door(before: Tour, joined: Party, after: Tour, index: 
   room = door.capacity
   if not is_at_door(before.district, way, leader.position) { return false }
   if was.people.size <= room { return now.people == was.people }
-  now.people == was.people[..room] and any added in joined.lines.size..after.party.lines.size {
-    after.party.lines[added].people == was.people[room..] and after.party.lines[added].ride is none
+  now.people == was.people[..room]
+    and sets_off(before, after, was.people[room], way)
+    and any added in joined.lines.size..after.party.lines.size {
+      after.party.lines[added].people == was.people[room..]
+        and after.party.lines[added].ride is none
+    }
+}
+
+// A new leader picks a shop by their own interest and the shops that they had tried, measuring from
+// the door that cut them off. It then counts as tried.
+pub spec fn sets_off(before: Tour, after: Tour, leader: Int, way: Crossing) -> Bool {
+  tourist = before.tourists.get(leader - 1) else return false
+  was = before.walkers.get(leader) else return false
+  now = after.walkers.get(leader) else return false
+  errand = now.errand else return false
+  tried = was.shops_tried
+  is_right_errand(before.district, errand, way.entrance(before.district), tourist.interest, tried)
+    and now.shops_tried == if tried.has(errand.shop) { tried } else { tried + [errand.shop] }
+}
+
+// Only a new leader picks a shop. The others keep theirs, and nobody forgets one that they've
+// tried.
+pub spec fn keeps_plans(before: Tour, joined: Party, after: Tour) -> Bool {
+  after.walkers.size == before.walkers.size and every person, now in after.walkers {
+    if joined.is_leader(person) {
+      now.errand?.shop == before.walkers[person].errand?.shop
+        and now.shops_tried == before.walkers[person].shops_tried
+    } else {
+      after.party.is_leader(person) or now.shops_tried == before.walkers[person].shops_tried
+    }
+  }
+}
+
+pub proof fn cut_stays_made(before: Tour, so_far: Tour, after: Tour, index: Int) {
+  require is_taken_by_a_door(before, before.party, so_far, index)
+  require after.party.lines.size >= so_far.party.lines.size,
+    after.walkers.size == so_far.walkers.size
+  require after.party.lines[index] == so_far.party.lines[index]
+  require every added in before.party.lines.size..so_far.party.lines.size {
+    after.party.lines[added] == so_far.party.lines[added]
+  }
+
+  require every person, walker in so_far.walkers {
+    if so_far.party.is_leader(person) { identical(after.walkers[person], walker) }
+  }
+
+  claim is_taken_by_a_door(before, before.party, after, index)
+}
+
+pub proof fn cut_is_from_the_start(before: Tour, so_far: Tour, after: Tour, index: Int) {
+  require 0 <= index < before.party.lines.size <= so_far.party.lines.size
+  require identical(before.district, so_far.district), before.tourists == so_far.tourists
+  require so_far.party.lines[index].people == before.party.lines[index].people
+  require keeps_plans(before, before.party, so_far)
+  require every person, walker in so_far.walkers {
+    identical(walker.position, before.walkers[person].position)
+  }
+
+  claim if is_taken_by_a_door(so_far, so_far.party, after, index) {
+    is_taken_by_a_door(before, before.party, after, index)
+  }
+
+  people = so_far.party.lines[index].people
+  prove every place in 1..people.size { not so_far.party.is_leader(people[place]) } by {
+    follower_is_no_leader(so_far.party, index, place)
   }
 }

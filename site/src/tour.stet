@@ -8,7 +8,10 @@ import ./riding
 import ./rotor { Rotor }
 import ./routes { Crossing }
 import ./sight { has_clear_view }
-import ./step_rules { is_cuts, is_left_whole, is_splice, is_splice_and_cuts, is_taken_by_a_door }
+import ./step_rules {
+  cut_is_from_the_start, cut_stays_made, is_cuts, is_left_whole, is_splice, is_splice_and_cuts,
+  is_taken_by_a_door, keeps_plans,
+}
 import ./vector { Vector }
 import ./walker { Walker }
 import ./walking
@@ -173,7 +176,7 @@ fn Tour.pass_doors(edit self, heading: Vector) -> List<Int> {
   var leaders = List<Int>()
   spec lines = @party.lines
   for index in 0..@party.lines.size {
-    invariant @party.lines.size == lines.size
+    invariant @party.lines.size == lines.size and keeps_plans(old self, old @party, self)
     invariant every other, line in lines { is_left_whole(line, @party.lines[other]) }
     invariant every person, walker in @walkers {
       identical(walker.position, old @walkers[person].position)
@@ -183,7 +186,7 @@ fn Tour.pass_doors(edit self, heading: Vector) -> List<Int> {
   }
 
   for index in 0..@party.lines.size {
-    invariant @party.lines.size >= lines.size
+    invariant @party.lines.size >= lines.size and keeps_plans(old self, old @party, self)
     invariant every other, line in lines {
       is_left_whole(line, @party.lines[other])
         or (other < index and is_taken_by_a_door(old self, old @party, self, other))
@@ -193,7 +196,17 @@ fn Tour.pass_doors(edit self, heading: Vector) -> List<Int> {
       identical(walker.position, old @walkers[person].position)
     }
 
+    spec so_far = self
     if @enter_door(index, heading) is some(leader) { leaders.push(leader) }
+    prove every other in 0..index {
+      if is_taken_by_a_door(old self, old @party, so_far, other) {
+        is_taken_by_a_door(old self, old @party, self, other)
+      }
+    } by {
+      cut_stays_made(old self, so_far, self, other)
+    }
+
+    proof cut_is_from_the_start(old self, so_far, self, index)
   }
 
   leaders
@@ -213,6 +226,11 @@ fn Tour.enter_door(edit self, index: Int, heading: Vector) -> Int? {
   proved require @ending is none
   claim identical(self, old self) or is_taken_by_a_door(old self, old @party, self, index)
   claim @party.lines.size >= old @party.lines.size
+  claim every person, walker in @walkers {
+    identical(walker, old @walkers[person])
+      or (@party.is_leader(person) and not (old @party).is_leader(person))
+  }
+
   claim every other, line in old @party.lines { other == index or @party.lines[other] == line }
 
   if @party.lines[index].ride is not none { return none }
