@@ -210,7 +210,7 @@ pub proof fn nobody_follows_their_own_follower(party: Party, a: Int, b: Int, c: 
   }
 }
 
-proof fn stands_in_one_place(party: Party, x: Int, i: Int, y: Int, j: Int) {
+pub proof fn stands_in_one_place(party: Party, x: Int, i: Int, y: Int, j: Int) {
   require 0 <= x < party.lines.size, 0 <= i < party.lines[x].people.size
   require 0 <= y < party.lines.size, 0 <= j < party.lines[y].people.size
   claim if party.lines[x].people[i] == party.lines[y].people[j] { x == y and i == j }

@@ -1,7 +1,7 @@
 // When a stranded leader can see the umbrella.
 import ./district { District }
-import ./party { Party, guide }
-import ./walker { Walker, keeps_errands }
+import ./party { Party, guide, stands_in_one_place }
+import ./walker { Walker }
 
 pub const range = 165.0
 
@@ -38,14 +38,58 @@ pub fn sees_umbrella(district: District, party: Party, walkers: [Walker], index:
     and district.is_in_view(leader.position, umbrella)
 }
 
+spec fn has_watched(
+  district: District,
+  party: Party,
+  before: [Walker],
+  after: [Walker],
+  index: Int,
+  seconds: F64,
+) -> Bool {
+  require 1 <= index < party.lines.size, after.size == before.size
+
+  leader = party.lines[index].people[0]
+  0 <= leader < before.size
+    and identical(
+      after[leader].gaze,
+      if has_clear_view(district, party, before, index) {
+        before[leader].gaze + seconds
+      } else {
+        0.0
+      },
+    )
+}
+
 // Adds to the time that each leader has had the umbrella in view. Losing it starts them over.
 pub fn watch(district: District, party: Party, edit walkers: List<Walker>, seconds: F64) {
-  claim keeps_errands(old walkers, walkers)
-  claim every person in 0..walkers.size {
-    party.is_leader(person) or identical(walkers[person].gaze, old walkers[person].gaze)
+  claim walkers.size == (old walkers).size
+  claim every person, walker in walkers {
+    identical(walker, Walker { ..old walkers[person], gaze: walker.gaze })
+      and (party.is_leader(person) or identical(walker.gaze, old walkers[person].gaze))
+  }
+
+  claim every index in 1..party.lines.size {
+    has_watched(district, party, old walkers, walkers, index, seconds)
   }
 
   for index in 1..party.lines.size {
+    invariant walkers.size == (old walkers).size
+    invariant every person, walker in walkers {
+      identical(walker, Walker { ..old walkers[person], gaze: walker.gaze })
+        and (identical(walker.gaze, old walkers[person].gaze)
+          or any done in 1..index { party.lines[done].people[0] == person })
+    }
+
+    invariant every done in 1..index {
+      has_watched(district, party, old walkers, walkers, done, seconds)
+    }
+
+    prove every done in 1..index {
+      party.lines[done].people[0] != party.lines[index].people[0]
+    } by {
+      stands_in_one_place(party, done, 0, index, 0)
+    }
+
     is_seen = sees_umbrella(district, party, walkers, index)
     edit leader = walkers[party.lines[index].leader()]
     leader.gaze = if is_seen { leader.gaze + seconds } else { 0.0 }

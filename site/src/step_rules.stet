@@ -4,7 +4,7 @@ import ./errand { is_right_errand }
 import ./party { Line, Party, follower_is_no_leader }
 import ./riding { is_at_door }
 import ./routes { Crossing }
-import ./sight { first_to_notice }
+import ./sight { first_to_notice, has_clear_view }
 import ./tour { Tour }
 import ./walker { Walker }
 
@@ -81,6 +81,31 @@ pub spec fn keeps_plans(before: Tour, joined: Party, after: Tour) -> Bool {
     } else {
       after.party.is_leader(person) or now.shops_tried == before.walkers[person].shops_tried
     }
+  }
+}
+
+// A leader's gaze grows by just the time that has passed, and only while they have a clear view. It
+// starts over when they lose that, or rejoin.
+pub spec fn counts_gazes(before: Tour, after: Tour, seconds: F64) -> Bool {
+  after.walkers.size == before.walkers.size and every index in 1..after.party.lines.size {
+    leader = after.party.lines[index].people[0]
+    0 <= leader < after.walkers.size
+      and if has_clear_view(after.district, after.party, after.walkers, index) {
+        identical(after.walkers[leader].gaze, gaze_kept(before, leader) + seconds)
+      } else {
+        after.walkers[leader].gaze == 0.0
+      }
+  }
+}
+
+pub spec fn gaze_kept(before: Tour, person: Int) -> F64 {
+  require 0 <= person < before.walkers.size
+
+  joining = first_to_notice(before.district, before.party, before.walkers)
+  if joining is some(index) and before.party.lines[index].people[0] == person {
+    0.0
+  } else {
+    before.walkers[person].gaze
   }
 }
 

@@ -9,8 +9,8 @@ import ./rotor { Rotor }
 import ./routes { Crossing }
 import ./sight { has_clear_view }
 import ./step_rules {
-  cut_is_from_the_start, cut_stays_made, is_cuts, is_left_whole, is_splice, is_splice_and_cuts,
-  is_taken_by_a_door, keeps_plans,
+  counts_gazes, gaze_kept, cut_is_from_the_start, cut_stays_made, is_cuts, is_left_whole, is_splice,
+  is_splice_and_cuts, is_taken_by_a_door, keeps_plans,
 }
 import ./vector { Vector }
 import ./walker { Walker }
@@ -97,6 +97,9 @@ pub fn Tour.advance(edit self, heading: Vector, seconds: F64) -> List<News> {
   // A line changes only by a splice or a cut, and each goes by its rule.
   claim if old @ending is none { is_splice_and_cuts(old self, self) }
 
+  // The time for which a leader has looked is time for which they really had a view.
+  claim if old @ending is none { counts_gazes(old self, self, seconds) }
+
   // The clock runs until time is up, and the tour ends just when and how it should.
   claim if old @ending is none {
     identical(@seconds, min(old @seconds + seconds, @time_allowed)) and has_fair_ending(self)
@@ -158,6 +161,7 @@ fn Tour.rejoin(edit self) -> Int? {
   proved require @ending is none
   claim every person in @party.lines[0].people { may_be_with_guide(old self, person) }
   claim is_splice(old self, @party)
+  claim every person, walker in @walkers { identical(walker.gaze, gaze_kept(old self, person)) }
 
   index = try sight.line_to_rejoin(@district, @party, @walkers)
   leader = @party.lines[index].leader()
@@ -172,6 +176,7 @@ fn Tour.pass_doors(edit self, heading: Vector) -> List<Int> {
   proved require @ending is none
   claim every person in @party.lines[0].people { (old @party).is_with_guide(person) }
   claim is_cuts(old self, old @party, self)
+  claim every person, walker in @walkers { identical(walker.gaze, old @walkers[person].gaze) }
 
   var leaders = List<Int>()
   spec lines = @party.lines
