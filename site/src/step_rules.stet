@@ -5,8 +5,10 @@ import ./party { Line, Party, follower_is_no_leader }
 import ./riding { is_at_door }
 import ./routes { Crossing }
 import ./sight { first_to_notice, has_clear_view }
-import ./tour { Tour }
-import ./walker { Walker }
+import ./tour { Tour, dizzy_seconds, longest_step }
+import ./walker { Walker, keeps_errands }
+
+part proofs/step_rules
 
 // First a piece may rejoin, which gives the party `joined`, and then the doors may cut its lines.
 pub spec fn is_splice_and_cuts(before: Tour, after: Tour) -> Bool {
@@ -15,7 +17,7 @@ pub spec fn is_splice_and_cuts(before: Tour, after: Tour) -> Bool {
 
 // The first piece whose leader has noticed the umbrella joins the end of the guide's line, whole
 // and in order. No other line changes.
-pub spec fn is_splice(before: Tour, joined: Party) -> Bool {
+spec fn is_splice(before: Tour, joined: Party) -> Bool {
   lines = before.party.lines
   match first_to_notice(before.district, before.party, before.walkers) {
     none => joined.lines == lines
@@ -25,9 +27,10 @@ pub spec fn is_splice(before: Tour, joined: Party) -> Bool {
   }
 }
 
-pub spec fn is_cuts(before: Tour, joined: Party, after: Tour) -> Bool {
+spec fn is_cuts(before: Tour, joined: Party, after: Tour) -> Bool {
   after.party.lines.size >= joined.lines.size
     and keeps_plans(before, joined, after)
+    and comes_out_dizzy(joined, after, 2.0)
     and every index, line in joined.lines {
       is_left_whole(line, after.party.lines[index])
         or is_taken_by_a_door(before, joined, after, index)
@@ -35,13 +38,13 @@ pub spec fn is_cuts(before: Tour, joined: Party, after: Tour) -> Bool {
 }
 
 // A line that doesn't start into a door stays as it is, though it may come out of one.
-pub spec fn is_left_whole(was: Line, now: Line) -> Bool {
+spec fn is_left_whole(was: Line, now: Line) -> Bool {
   now.people == was.people and (now.ride is none or now.ride == was.ride)
 }
 
 // The door that a line's leader is at takes the front of it, as many as the door's number. The rest
 // become one new line in the same order, outside the door, and its leader sets off.
-pub spec fn is_taken_by_a_door(before: Tour, joined: Party, after: Tour, index: Int) -> Bool {
+spec fn is_taken_by_a_door(before: Tour, joined: Party, after: Tour, index: Int) -> Bool {
   was = joined.lines.get(index) else return false
   now = after.party.lines.get(index) else return false
   ride = now.ride else return false
@@ -61,7 +64,7 @@ pub spec fn is_taken_by_a_door(before: Tour, joined: Party, after: Tour, index: 
 
 // A new leader picks a shop by their own interest and the shops that they had tried, measuring from
 // the door that cut them off. It then counts as tried.
-pub spec fn sets_off(before: Tour, after: Tour, leader: Int, way: Crossing) -> Bool {
+spec fn sets_off(before: Tour, after: Tour, leader: Int, way: Crossing) -> Bool {
   tourist = before.tourists.get(leader - 1) else return false
   was = before.walkers.get(leader) else return false
   now = after.walkers.get(leader) else return false
@@ -73,13 +76,23 @@ pub spec fn sets_off(before: Tour, after: Tour, leader: Int, way: Crossing) -> B
 
 // Only a new leader picks a shop. The others keep theirs, and nobody forgets one that they've
 // tried.
-pub spec fn keeps_plans(before: Tour, joined: Party, after: Tour) -> Bool {
+spec fn keeps_plans(before: Tour, joined: Party, after: Tour) -> Bool {
   after.walkers.size == before.walkers.size and every person, now in after.walkers {
     if joined.is_leader(person) {
       now.errand?.shop == before.walkers[person].errand?.shop
         and now.shops_tried == before.walkers[person].shops_tried
     } else {
       after.party.is_leader(person) or now.shops_tried == before.walkers[person].shops_tried
+    }
+  }
+}
+
+// A tourist who leads a line out of a door has at least so many seconds of dizziness to come.
+spec fn comes_out_dizzy(joined: Party, after: Tour, at_least: F64) -> Bool {
+  every index in 1..min(joined.lines.size, after.party.lines.size) {
+    if joined.lines[index].ride is not none and after.party.lines[index].ride is none {
+      after.walkers.get(joined.lines[index].people[0]) is some(leader)
+        and leader.dizziness >= at_least
     }
   }
 }
@@ -98,7 +111,7 @@ pub spec fn counts_gazes(before: Tour, after: Tour, seconds: F64) -> Bool {
   }
 }
 
-pub spec fn gaze_kept(before: Tour, person: Int) -> F64 {
+spec fn gaze_kept(before: Tour, person: Int) -> F64 {
   require 0 <= person < before.walkers.size
 
   joining = first_to_notice(before.district, before.party, before.walkers)
@@ -109,37 +122,10 @@ pub spec fn gaze_kept(before: Tour, person: Int) -> F64 {
   }
 }
 
-pub proof fn cut_stays_made(before: Tour, so_far: Tour, after: Tour, index: Int) {
-  require is_taken_by_a_door(before, before.party, so_far, index)
-  require after.party.lines.size >= so_far.party.lines.size,
-    after.walkers.size == so_far.walkers.size
-  require after.party.lines[index] == so_far.party.lines[index]
-  require every added in before.party.lines.size..so_far.party.lines.size {
-    after.party.lines[added] == so_far.party.lines[added]
-  }
-
-  require every person, walker in so_far.walkers {
-    if so_far.party.is_leader(person) { identical(after.walkers[person], walker) }
-  }
-
-  claim is_taken_by_a_door(before, before.party, after, index)
-}
-
-pub proof fn cut_is_from_the_start(before: Tour, so_far: Tour, after: Tour, index: Int) {
-  require 0 <= index < before.party.lines.size <= so_far.party.lines.size
-  require identical(before.district, so_far.district), before.tourists == so_far.tourists
-  require so_far.party.lines[index].people == before.party.lines[index].people
-  require keeps_plans(before, before.party, so_far)
-  require every person, walker in so_far.walkers {
-    identical(walker.position, before.walkers[person].position)
-  }
-
-  claim if is_taken_by_a_door(so_far, so_far.party, after, index) {
-    is_taken_by_a_door(before, before.party, after, index)
-  }
-
-  people = so_far.party.lines[index].people
-  prove every place in 1..people.size { not so_far.party.is_leader(people[place]) } by {
-    follower_is_no_leader(so_far.party, index, place)
+// Dizziness wears off as fast as time passes, unless a door has just started it again.
+pub spec fn counts_dizziness(before: Tour, after: Tour, seconds: F64) -> Bool {
+  after.walkers.size == before.walkers.size and every person, now in after.walkers {
+    identical(now.dizziness, max(before.walkers[person].dizziness - seconds, 0.0))
+      or identical(now.dizziness, max(dizzy_seconds - seconds, 0.0))
   }
 }

@@ -8,10 +8,7 @@ import ./riding
 import ./rotor { Rotor }
 import ./routes { Crossing }
 import ./sight { has_clear_view }
-import ./step_rules {
-  counts_gazes, gaze_kept, cut_is_from_the_start, cut_stays_made, is_cuts, is_left_whole, is_splice,
-  is_splice_and_cuts, is_taken_by_a_door, keeps_plans,
-}
+import ./step_rules
 import ./vector { Vector }
 import ./walker { Walker }
 import ./walking
@@ -19,7 +16,7 @@ import ./walking
 // In a longer step than this, someone in a hurry could pass through the edge of a wall.
 pub const longest_step = 0.025
 
-const dizzy_seconds = 2.2
+pub const dizzy_seconds = 2.2
 
 // What a step can have to report. Each case holds the number of the person that it's about.
 pub type News = cut_off(Int) | rejoined(Int) | sent_back(Int)
@@ -95,10 +92,11 @@ pub fn Tour.advance(edit self, heading: Vector, seconds: F64) -> List<News> {
   claim every person in @party.lines[0].people { may_be_with_guide(old self, person) }
 
   // A line changes only by a splice or a cut, and each goes by its rule.
-  claim if old @ending is none { is_splice_and_cuts(old self, self) }
+  claim if old @ending is none { step_rules.is_splice_and_cuts(old self, self) }
 
-  // The time for which a leader has looked is time for which they really had a view.
-  claim if old @ending is none { counts_gazes(old self, self, seconds) }
+  // A leader has looked, or been dizzy, for as long as they seem to have.
+  claim if old @ending is none { step_rules.counts_gazes(old self, self, seconds) }
+  claim if old @ending is none { step_rules.counts_dizziness(old self, self, seconds) }
 
   // The clock runs until time is up, and the tour ends just when and how it should.
   claim if old @ending is none {
@@ -112,8 +110,9 @@ pub fn Tour.advance(edit self, heading: Vector, seconds: F64) -> List<News> {
 
   var news = List<News>()
   if @rejoin() is some(leader) { news.push(:rejoined(leader)) }
-  spec joined = @party
+  spec joined = self
   for leader in @pass_doors(heading) { news.push(:cut_off(leader)) }
+  spec passed = self
 
   for edit walker in @walkers { walker.dizziness = max(walker.dizziness - seconds, 0.0) }
   walking.walk(@district, @party, edit @walkers, heading, seconds)
@@ -122,7 +121,7 @@ pub fn Tour.advance(edit self, heading: Vector, seconds: F64) -> List<News> {
 
   @seconds = min(@seconds + seconds, @time_allowed)
   @ending = ending_of(@party, @district.stop.has(@umbrella()), @seconds_left() == 0.0)
-  prove is_splice(old self, joined) and is_cuts(old self, joined, self)
+  proof step_rules.parts_make_a_step(old self, joined, passed, self, seconds)
   news
 }
 
@@ -160,8 +159,7 @@ fn Tour.come_to_rest(edit self, seconds: F64) {
 fn Tour.rejoin(edit self) -> Int? {
   proved require @ending is none
   claim every person in @party.lines[0].people { may_be_with_guide(old self, person) }
-  claim is_splice(old self, @party)
-  claim every person, walker in @walkers { identical(walker.gaze, gaze_kept(old self, person)) }
+  claim step_rules.is_rejoining(old self, self)
 
   index = try sight.line_to_rejoin(@district, @party, @walkers)
   leader = @party.lines[index].leader()
@@ -175,43 +173,22 @@ fn Tour.rejoin(edit self) -> Int? {
 fn Tour.pass_doors(edit self, heading: Vector) -> List<Int> {
   proved require @ending is none
   claim every person in @party.lines[0].people { (old @party).is_with_guide(person) }
-  claim is_cuts(old self, old @party, self)
-  claim every person, walker in @walkers { identical(walker.gaze, old @walkers[person].gaze) }
+  claim step_rules.is_cuts_up_to(old self, self, old @party.lines.size)
 
   var leaders = List<Int>()
-  spec lines = @party.lines
   for index in 0..@party.lines.size {
-    invariant @party.lines.size == lines.size and keeps_plans(old self, old @party, self)
-    invariant every other, line in lines { is_left_whole(line, @party.lines[other]) }
-    invariant every person, walker in @walkers {
-      identical(walker.position, old @walkers[person].position)
-    }
+    invariant step_rules.is_cuts_up_to(old self, self, 0)
+      and @party.lines.size == old @party.lines.size
 
     @leave_door(index)
   }
 
   for index in 0..@party.lines.size {
-    invariant @party.lines.size >= lines.size and keeps_plans(old self, old @party, self)
-    invariant every other, line in lines {
-      is_left_whole(line, @party.lines[other])
-        or (other < index and is_taken_by_a_door(old self, old @party, self, other))
-    }
-
-    invariant every person, walker in @walkers {
-      identical(walker.position, old @walkers[person].position)
-    }
+    invariant step_rules.is_cuts_up_to(old self, self, index)
 
     spec so_far = self
     if @enter_door(index, heading) is some(leader) { leaders.push(leader) }
-    prove every other in 0..index {
-      if is_taken_by_a_door(old self, old @party, so_far, other) {
-        is_taken_by_a_door(old self, old @party, self, other)
-      }
-    } by {
-      cut_stays_made(old self, so_far, self, other)
-    }
-
-    proof cut_is_from_the_start(old self, so_far, self, index)
+    proof step_rules.one_more_line(old self, so_far, self, index)
   }
 
   leaders
@@ -229,14 +206,7 @@ fn errand_from(district: District, crossing: Crossing, tourist: Tourist, walker:
 // Starts a line into a door, if it's at one and there's room. Returns the first one left behind.
 fn Tour.enter_door(edit self, index: Int, heading: Vector) -> Int? {
   proved require @ending is none
-  claim identical(self, old self) or is_taken_by_a_door(old self, old @party, self, index)
-  claim @party.lines.size >= old @party.lines.size
-  claim every person, walker in @walkers {
-    identical(walker, old @walkers[person])
-      or (@party.is_leader(person) and not (old @party).is_leader(person))
-  }
-
-  claim every other, line in old @party.lines { other == index or @party.lines[other] == line }
+  claim step_rules.is_one_entry(old self, self, index)
 
   if @party.lines[index].ride is not none { return none }
   crossing = try @crossing_wanted(@party.lines[index].leader(), heading)
