@@ -26,6 +26,8 @@ pub fn Records.stars(self, day: Day) -> Int { @best(day).map(time => stars_for(d
 // Returns whether the time is a new best.
 pub fn Records.enter(edit self, day: Day, time: Tenths) -> Bool {
   claim @best(day) == min(time, old @best(day) else time)
+  claim result == (@best(day) != old @best(day))
+  claim every other: Day { other == day or @best(other) == old @best(other) }
 
   if @best(day) is some(best) and best <= time { return false }
   @best_by_day[day.name] = time

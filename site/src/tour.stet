@@ -50,6 +50,10 @@ pub type Tour {
   // The bus never leaves as full while somebody is missing, or as short while nobody is.
   claim if @ending == :all_aboard { @party.is_whole() }
   claim if @ending == :came_up_short { not @party.is_whole() }
+  // Nobody joins the guide's line unless their own line's leader had a clear view of the umbrella.
+  claim every method {
+    every person in @party.lines[0].people { may_be_with_guide(old self, person) }
+  }
   // The day itself never changes, and once it's over, neither does its result.
   claim every method {
     identical(@district, old @district)
@@ -87,9 +91,6 @@ pub fn Tour.tourist(self, person: Int) -> Tourist { @tourists[person - 1] }
 
 pub fn Tour.advance(edit self, heading: Vector, seconds: F64) -> List<News> {
   require 0.0 <= seconds <= longest_step
-
-  // Nobody joins the guide's line unless their own line's leader had a clear view of the umbrella.
-  claim every person in @party.lines[0].people { may_be_with_guide(old self, person) }
 
   // A line changes only by a splice or a cut, and each goes by its rule.
   claim if old @ending is none { step_rules.is_splice_and_cuts(old self, self) }
@@ -138,7 +139,19 @@ spec fn may_be_with_guide(before: Tour, person: Int) -> Bool {
 }
 
 pub fn Tour.send_to_back(edit self) -> News? {
+  spec queue = old @party.lines[0].people
   claim every person in @party.lines[0].people { (old @party).is_with_guide(person) }
+  claim (result is none)
+    == (old @ending is not none or queue.size < 3 or old @party.lines[0].ride is not none)
+  claim if result is none {
+    identical(self, old self)
+  } else {
+    result == :sent_back(queue[1]) and @party.lines[0].people == [guide] + queue[2..] + [queue[1]]
+  }
+
+  // It takes no time, and changes nothing else.
+  claim @party.lines[1..] == old @party.lines[1..]
+    and identical(self, Tour { ..old self, party: @party })
 
   if @ending is not none { return none }
   :sent_back(try @party.send_to_back())
@@ -158,7 +171,6 @@ fn Tour.come_to_rest(edit self, seconds: F64) {
 // Splices on one stranded line, if one is ready. Returns the tourist who was leading it.
 fn Tour.rejoin(edit self) -> Int? {
   proved require @ending is none
-  claim every person in @party.lines[0].people { may_be_with_guide(old self, person) }
   claim step_rules.is_rejoining(old self, self)
 
   index = try sight.line_to_rejoin(@district, @party, @walkers)
