@@ -43,12 +43,18 @@ fn is_anything_tall_between(map: Str, from: Vector, to: Vector) -> Bool {
   false
 }
 
-fn advance_checked(edit tour: Tour, map: Str, way: Vector) {
+fn advance_checked(edit tour: Tour, map: Str, way: Vector, seconds: F64) {
   before = tour.walkers.map(walker => walker.position)
-  for news in tour.advance(way, longest_step) {
+  wings = tour.rotors.map(rotor => rotor.angle_of(0))
+  for news in tour.advance(way, seconds) {
     :rejoined(leader) = news else continue
     expect before[leader].distance_to(before[guide]) <= sight.range
     expect not is_anything_tall_between(map, before[leader], before[guide])
+  }
+
+  // A door that she's in waits for her to push, whoever else is in it.
+  if way == Vector {} and tour.party.lines[0].ride is some(ride) {
+    expect tour.rotors[ride.compartment.door].angle_of(0) == wings[ride.compartment.door]
   }
 
   for index, door in tour.district.doors {
@@ -67,13 +73,13 @@ fn advance_checked(edit tour: Tour, map: Str, way: Vector) {
 }
 
 // Half of the time the guide makes for some door, since a random walk would seldom find one.
-fn blunder(edit tour: Tour, map: Str, edit rng: random.Rng) {
+fn blunder(edit tour: Tour, map: Str, edit rng: random.Rng, steps: [F64]) {
   ways = routes.crossings_of(tour.district)
   door = ways[rng.below(ways.size)]
   stagger = Vector.at_angle(F64(rng.below(8)) * 45.0)
   choice = rng.below(6)
   if choice == 0 { _ = tour.send_to_back() }
-  for _ in 0..rng.below(120) {
+  for turn in 0..rng.below(120) {
     if tour.ending is not none { return }
     way = match choice {
       0 => Vector {}
@@ -83,17 +89,37 @@ fn blunder(edit tour: Tour, map: Str, edit rng: random.Rng) {
         waypoint(tour.district, tour.umbrella(), door.entrance(tour.district)) - tour.umbrella()
     }
 
-    advance_checked(edit tour, map, way)
+    advance_checked(edit tour, map, way, steps[turn % steps.size])
   }
+}
+
+fn blunder_and_recover(day: Day, seed: u32, steps: [F64]) -> Tour {
+  var rng = random.new(seed)
+  map = days.map_of(day)
+  var tour = Tour(map, day.tour().tourists, 300.0), turn = 0
+  for _ in 0..30 { blunder(edit tour, map, edit rng, steps) }
+  while tour.ending is none {
+    advance_checked(edit tour, map, heading(tour), steps[turn % steps.size])
+    turn += 1
+  }
+
+  tour
 }
 
 test "no blundering breaks a rule, or leaves a tour that can't be finished" {
   set_time_limit(120s)
-  day = each(Day.all)
-  var rng = random.new(each(0..10))
-  map = days.map_of(day)
-  var tour = Tour(map, day.tour().tourists, 300.0)
-  for _ in 0..30 { blunder(edit tour, map, edit rng) }
-  while tour.ending is none { advance_checked(edit tour, map, heading(tour)) }
-  expect tour.ending == :all_aboard
+  expect blunder_and_recover(each(Day.all), u32(each(0..10)), [longest_step]).ending == :all_aboard
+}
+
+// A page's steps are a frame long, or else the longest step and then whatever is left of the frame.
+table Screen | steps: [F64] {
+  fast       | [0.007]
+  usual      | [0.0167]
+  slow       | [0.025, 0.0083]
+  uneven     | [0.025, 0.025, 0.0001, 0.011]
+}
+
+test "nor does it at other frame rates" (day: Day, seed: u32, screen: Screen) {
+  set_time_limit(120s)
+  expect blunder_and_recover(day, seed, screen.steps).ending == :all_aboard
 }
