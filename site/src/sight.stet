@@ -105,6 +105,9 @@ pub spec fn has_noticed(district: District, party: Party, walkers: [Walker], ind
 
 pub spec fn first_to_notice(district: District, party: Party, walkers: [Walker]) -> Int? {
   claim if result is some(index) { has_noticed(district, party, walkers, index) }
+  claim every earlier in 1..(result else party.lines.size) {
+    not has_noticed(district, party, walkers, earlier)
+  }
 
   for index in 1..party.lines.size {
     if has_noticed(district, party, walkers, index) { return index }
@@ -117,6 +120,8 @@ pub fn line_to_rejoin(district: District, party: Party, walkers: [Walker]) -> In
   claim result == first_to_notice(district, party, walkers)
 
   for index in 1..party.lines.size {
+    invariant every earlier in 1..index { not has_noticed(district, party, walkers, earlier) }
+
     has_looked = walkers[party.lines[index].leader()].gaze >= seconds_to_notice
     if has_looked and sees_umbrella(district, party, walkers, index) { return index }
   }
