@@ -35,6 +35,10 @@ test "each day's doors hold the numbers that are drawn on its map" {
     == [[4], [4, 3], [5, 3], [4, 4], [2, 4, 2], [5, 4, 4]]
 }
 
+test "each day has its own time limit" {
+  expect Day.all.map(day => day.tour().seconds_left()) == [60.0, 75.0, 75.0, 80.0, 90.0, 120.0]
+}
+
 test "every tourist has a shop on the bus's side of the last door" {
   day = each(Day.all)
   tour = day.tour()

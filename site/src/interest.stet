@@ -5,3 +5,5 @@ pub table Interest | symbol: u8 | shop: Str       | sign: Str | color: Literal {
   hats             | 'H'        | "the hat shop"  | "HATS"    | "#f0a020"
   books            | 'B'        | "the bookshop"  | "BOOKS"   | "#8b63d6"
 }
+
+expect Interest.all.all(it => it.shop.contains(it.name[..3]) and it.sign == it.name.upper_ascii())

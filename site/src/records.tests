@@ -14,4 +14,10 @@ test "only a faster time replaces a day's best, and other days keep theirs" {
   expect records.first_day_to_win() == :tuesday
 }
 
+test "once every day is won, the week starts again" {
+  var records = Records {}
+  for day in Day.all { _ = records.enter(day, 300) }
+  expect records.first_day_to_win() == :monday
+}
+
 expect format_time(tenths_of(19.96)) == "20.0 s"

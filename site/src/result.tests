@@ -11,6 +11,14 @@ test "the clock starts at the first move" {
   expect tab.texts(role(:timer)) == ["0:58"]
 }
 
+test "a frame that stalls for a second costs only a quarter of one" {
+  tab = open_game()
+  tab.set_frame_rate(1)
+  tab.press("space")
+  wait(19s)
+  expect tab.texts(role(:timer)) == ["0:56"]
+}
+
 test "a win is counted head by head, earns its stars, and leads on to Tuesday" {
   set_time_limit(120s)
   tab = open_game()
@@ -30,6 +38,31 @@ test "a win is counted head by head, earns its stars, and leads on to Tuesday" {
   expect tab.texts(css(".door-number")) == ["4", "3"]
 }
 
+test "a win on Wednesday is saved as Wednesday's, and Monday is still to be won" {
+  set_time_limit(120s)
+  tab = open_game()
+  tab.set_frame_rate(20)
+  tab.click("Monday: pick a day")
+  tab.click("Play Wednesday")
+
+  // With Otto at the back, both pieces come through the small door and pass her at the canal.
+  tab.press("space")
+  hold(tab, "right", 3200ms)
+  hold(tab, "up", 1200ms)
+  wait(5s)
+  hold(tab, "down", 850ms)
+  hold(tab, "right", 2200ms)
+  hold(tab, "down", 800ms)
+  wait(4s)
+  expect text_of(tab, ".tally") == "8 of 8 counted at the bus" and tab.count(css(".earned")) == 3
+  expect text_of(tab, ".verdict") == "That's your best time."
+  time = text_of(tab, ".time")
+  tab.reload()
+  tab.click("Monday: pick a day")
+  expect tab.texts(css(".day small"))[..3]
+    == ["5 tourists", "7 tourists", "8 tourists, best {time}"]
+}
+
 test "a slower win keeps the earlier best, and a reload opens the next day to be won" {
   set_time_limit(120s)
   tab = open_game()
@@ -37,6 +70,8 @@ test "a slower win keeps the earlier best, and a reload opens the next day to be
   bring_monday_to_the_bus(tab)
   wait(3s)
   expect text_of(tab, ".verdict") == "Your best is 12.3 s. Three stars take 16 s."
+  tab.click("Play again")
+  expect tab.is_visible("Monday: 5 tourists")
   tab.reload()
   expect text_of(tab, ".hotel-sign") == "THE METROPOLE"
 }
@@ -69,6 +104,7 @@ test "a guide who dawdles misses the bus, and a key held all along doesn't start
   wait(12s)
   expect tab.is_visible("The bus left without you") and tab.count(css(".departed .bus")) == 1
   expect text_of(tab, ".tally") == "0 of 5 counted at the bus"
+    and tab.count(css(".head-number")) == 0
   tab.press("escape")
   wait(2s)
   expect tab.texts(role(:timer)) == ["1:00"]

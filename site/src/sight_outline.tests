@@ -1,4 +1,4 @@
-import ./fixtures { at, sample_map }
+import ./fixtures { at, low_symbols, map_with, open_symbols, sample_map, tall_symbols }
 
 test "the outline stops at a hedge, and goes on across water to the limit of sight" {
   umbrella = at(22, 5)
@@ -6,6 +6,12 @@ test "the outline stops at a hedge, and goes on across water to the limit of sig
   (east, west) = (outline[0], outline[ray_count / 2])
   expect east.distance_to(umbrella).is_near(165.0, 0.01)
   expect west.x.is_near(840.0, 0.01)
+}
+
+test "the outline stops at everything that's tall, and at nothing else" {
+  symbol = each((open_symbols + low_symbols + tall_symbols).chars.list())
+  west = sight_outline(District(map_with(symbol)), at(22, 5))[ray_count / 2]
+  expect west.x.is_near(if tall_symbols.chars.has(symbol) { 840.0 } else { 735.0 }, 0.1)
 }
 
 test "the outline agrees with the rule about who has a view" {

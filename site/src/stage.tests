@@ -38,6 +38,17 @@ test "the guide finds her way round a sofa to the pointer" {
   expect position_of(tab, "guide").distance_to(Vector { x: 60.0, y: 505.0 }) < 11.0
 }
 
+test "the guide follows a pointer that's dragged" {
+  tab = open_tab("/")
+  tab.set_frame_rate(15)
+  tab.point_at(css(map), 320.0, 300.0)
+  tab.pointer_down()
+  wait(300ms)
+  tab.point_at(css(map), 220.0, 420.0)
+  wait(1500ms)
+  expect position_of(tab, "guide").distance_to(Vector { x: 220.0, y: 420.0 }) < 11.0
+}
+
 test "an interrupted touch stops the guide" {
   tab = open_phone()
   tab.finger_down(css(map), 220.0, 500.0)
