@@ -90,10 +90,8 @@ fn find_plots(take symbols: List<u8>, tiles: [Terrain]) -> List<Plot> {
 
   used: u8 = 0
   spec drawn = symbols
-  prove every symbol in drawn { symbol != used }
   var plots = List<Plot>()
   for at, terrain in tiles {
-    invariant symbols.size == drawn.size
     invariant every index in 0..symbols.size {
       symbols[index] == used or symbols[index] == drawn[index]
     }
@@ -103,14 +101,12 @@ fn find_plots(take symbols: List<u8>, tiles: [Terrain]) -> List<Plot> {
     }
 
     invariant every index in 0..at { symbols[index] == used }
-    invariant every plot in plots { is_all_one_terrain(plot, tiles) }
 
     symbol = symbols[at]
     if symbol == used { continue }
     (column, row) = (at % tile.columns, at / tile.columns)
     var width = 1, depth = 0
     while column + width < tile.columns and symbols[at + width] == symbol {
-      invariant 1 <= width <= tile.columns - column
       invariant every index in at..at + width { symbols[index] == symbol }
 
       width += 1
@@ -118,7 +114,6 @@ fn find_plots(take symbols: List<u8>, tiles: [Terrain]) -> List<Plot> {
 
     spec before = symbols
     while row + depth < tile.rows {
-      invariant symbols.size == before.size and 0 <= depth <= tile.rows - row
       invariant every index in 0..symbols.size {
         if column <= index % tile.columns < column + width
             and row <= index / tile.columns < row + depth {

@@ -86,6 +86,7 @@ pub fn Rect.is_between(self, from: Pixel, to: Pixel) -> Bool {
       or touches_at(self, from, to, @top - from.y, to.y - from.y)
       or touches_at(self, from, to, from.y - @bottom, from.y - to.y)
   } by {
+    // The way that the line runs decides which two sides it can come in by.
     cases from.x < to.x, from.y < to.y
   }
 

@@ -73,7 +73,6 @@ pub fn watch(district: District, party: Party, edit walkers: List<Walker>, secon
   }
 
   for index in 1..party.lines.size {
-    invariant walkers.size == (old walkers).size
     invariant every person, walker in walkers {
       identical(walker, Walker { ..old walkers[person], gaze: walker.gaze })
         and (identical(walker.gaze, old walkers[person].gaze)

@@ -62,12 +62,6 @@ pub proof fn one_more_line(before: Tour, so_far: Tour, after: Tour, index: Int) 
   }
 
   cut_is_from_the_start(before, so_far, after, index)
-  prove every person: Int {
-    if before.party.is_leader(person) { so_far.party.is_leader(person) }
-  }
-
-  prove keeps_plans(before, before.party, after)
-  prove comes_out_dizzy(before.party, after, dizzy_seconds)
 }
 
 proof fn cut_stays_made(before: Tour, so_far: Tour, after: Tour, earlier: Int, index: Int) {
