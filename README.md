@@ -39,32 +39,63 @@ only been tried in Chromium.
 
 ## The rules that it keeps
 
-These are **proved**, for every input:
+These are **proved**, for every input. Each says where its proof stops, and what lies beyond is only
+tested.
 
 - **Every tourist is in exactly one line,** in exactly one place (`party.stet`).
 - **Nobody follows their own follower,** directly or through other people (`party.stet`).
-- **No compartment carries more people than its door's number** (`party.stet`). That's about who has
-  boarded. That the bodies on the map stand where the party says is only tested.
-- **A door takes the front of a line,** as many as fit, and the rest become one new line in the same
-  order, led by the first one left behind (`party.stet`).
+- **No compartment carries more people than its door's number** (`party.stet` and `tour.stet`).
+  That's about who has boarded. Reading the number from the map, drawing it, and that the bodies
+  stand where the party says are only tested.
 - **A stranded line rejoins only if its leader has a clear view of the umbrella** (`tour.stet` and
   `sight.stet`): in range, not dizzy, neither of them in a door, and with no point of the straight
   line between them inside anything tall. Positions are rounded to whole pixels for that last part.
-  Reading the walls from a map is only tested, and so is that a leader with a view does rejoin.
-- **The shop that's picked for an interest sells that thing** (`errand.stet`). That it's the nearest,
-  and that the leader gets there, is only tested.
-- **The head count says "all aboard" only if every tourist is in the guide's line**
-  (`head_count.stet`).
+  The rounding, the measuring and the range of 165 pixels are only tested.
+- **Buildings, walls, hedges, trees, palms, shops, doors and the bus block the view,** and water,
+  furniture and the ground don't (`terrain.stet`). No tall tile of a map is left out of that
+  (`district.stet`). Which symbol stands for which thing, and that a thing reaches no further than
+  its tiles, are only tested.
+- **A leader has to keep the umbrella in view for long enough, and then does rejoin**
+  (`step_rules.stet`). Only unbroken time with a clear view counts, as judged once in each step. One
+  piece rejoins in a step, the first that's ready, and it joins the end of the guide's line, whole
+  and in order. That long enough is about half a second is only tested.
+- **A tourist who leads a line out of a door is dizzy for at least two seconds** of the tour's clock
+  (`step_rules.stet`). That nothing else makes anyone dizzy is only tested.
+- **A door takes the front of a line,** as many as its number, and the rest become one new line in
+  the same order, led by the first one left behind (`step_rules.stet`). Nothing else in a step
+  changes who follows whom. That's only for a line whose leader is at the door, but telling whether
+  they are is only tested. So is that a line does go in, and comes out only once it's through.
+- **A new leader sets off for a shop of their own interest,** the nearest that they haven't tried,
+  or else the one nearest the bus, and keeps to it until they rejoin (`step_rules.stet` and
+  `errand.stet`). Measuring the way to a shop, and that the leader gets there, are only tested.
+- **Sending someone to the back** moves just the first tourist of the guide's line, and is refused
+  only in a door, with fewer than two tourists, or once the tour is over (`tour.stet`).
+- **A tour ends "all aboard" just when the guide is at the stop with every tourist in her line**
+  (`tour.stet` and `head_count.stet`). Otherwise it goes on until time is up, and then comes up
+  short if she's at the stop, or misses the bus if she isn't. After that, its ending, its time and
+  its lines never change. Finding the stop on the map is only tested.
+- **The head count takes each tourist in the guide's line once,** and nobody else, or nobody at all
+  if the bus was missed (`head_count.stet`).
+- **Entering a time keeps the better one for that day,** and changes no other day's
+  (`records.stet`). That the page enters only the player's own wins, each under its own day, is only
+  tested.
 
-The proofs are about calls that return. They don't show that the code never panics.
+The proofs are about calls that return. They don't show that the code never panics. A map's size, a
+step's length and the like are checked as the game runs. No proof says what the page draws, or that
+it hands a tour the right keys and the right time.
 
 Everything else is **only tested**, including:
 
-- Walking, finding the way, how the doors turn, and the forecast of a cut.
+- Walking, how the doors turn, and the forecast of a cut.
+- Finding the way. Routes are compared with a plain search of each map's text, and a leader is
+  walked from both sides of every door to every shop.
+- What each symbol of a map does to eyes and feet, against lists that the tests write out.
 - That each day can be won, and within its three-star time. An autopilot plays them all.
-- That erratic play, from 60 fixed seeds and days, never puts too many bodies between two wings of a
-  door, puts anyone in a wall, or leaves a tour that the autopilot can't finish.
-- The page: keys, the pointer and touch, pausing, the roster, the clock, the results and the records.
+- That erratic play never puts too many bodies between two wings of a door, puts anyone in a wall,
+  turns the guide's door while she isn't pushing, or leaves a tour that the autopilot can't finish.
+  That's tried from 60 fixed seeds and days, and from generated ones at four frame rates.
+- The page: keys, the pointer and touch, pausing, the roster, the clock, the results and the
+  records.
 
 No test listens to the sounds. One only checks that a real browser plays a tour with them on. The
 game needs sight: its status is in text, but its map isn't described to a screen reader.
@@ -76,6 +107,7 @@ All of the code is in site/src.
 | | |
 |-|-|
 | The rules | `party` has the lines, `sight` the view, and `head_count` the ending. `tour` steps them all |
+| What's claimed of a step | `step_rules`, whose lemmas are in `proofs/step_rules` |
 | Movement | `walking`, `riding`, `rotor`, `routes` and `errand` |
 | The week | `days`, `maps`, `cast` and `district`, which reads a map |
 | Helping the player | `forecast`, `wording` and `autopilot` |

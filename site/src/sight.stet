@@ -102,6 +102,7 @@ pub spec fn has_noticed(district: District, party: Party, walkers: [Walker], ind
     and walkers[party.lines[index].people[0]].gaze >= seconds_to_notice
 }
 
+// When several are ready at once, they rejoin one at a time, in the order of their lines.
 pub spec fn first_to_notice(district: District, party: Party, walkers: [Walker]) -> Int? {
   claim if result is some(index) { has_noticed(district, party, walkers, index) }
   claim every earlier in 1..(result else party.lines.size) {
