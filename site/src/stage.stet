@@ -12,6 +12,7 @@ import ./vector { Vector }
 pub view Stage() {
   live has_boarded = game.phase == :over and game.tour.ending == :all_aboard
 
+  // A phone asks for a context menu in the middle of every long press, which has to go on steering.
   <svg
     class="map drawing"
     class.boarded={@has_boarded}
@@ -23,7 +24,7 @@ pub view Stage() {
     on.pointermove={steering.move_pointer(event)}
     on.pointerup={steering.lift_pointer(event)}
     on.pointercancel={steering.lift_pointer(event)}
-    on.contextmenu.prevent={steering.let_go()}
+    on.contextmenu={event.prevent_default()}
   >
     <Patterns/>
     <Scenery district={game.tour.district} hotel={game.day.hotel}/>

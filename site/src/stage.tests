@@ -76,20 +76,20 @@ test "a phone fits the page, follows the guide, and marks what's off the screen"
 test "a long press goes on steering" {
   tab = open_phone()
   tab.set_frame_rate(15)
-  tab.finger_down(css(map), 220.0, 540.0)
+  tab.finger_down(css(map), 220.0, 490.0)
   wait(500ms)
   tab.fire_event(css(map), "contextmenu")
   wait(1500ms)
-  expect position_of(tab, "guide").distance_to(Vector { x: 220.0, y: 540.0 }) < 11.0
+  expect position_of(tab, "guide").distance_to(Vector { x: 220.0, y: 490.0 }) < 11.0
 }
 
 test "a finger that's held goes on steering after another has brushed the map" {
   tab = open_phone()
   tab.set_frame_rate(15)
-  tab.finger_down(css(map), 220.0, 540.0)
+  tab.finger_down(css(map), 220.0, 490.0)
   wait(300ms)
   tab.finger_down(css(map), 220.0, 120.0, finger: 2)
   tab.finger_up(finger: 2)
   wait(2s)
-  expect position_of(tab, "guide").distance_to(Vector { x: 220.0, y: 540.0 }) < 11.0
+  expect position_of(tab, "guide").distance_to(Vector { x: 220.0, y: 490.0 }) < 11.0
 }

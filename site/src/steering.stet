@@ -21,10 +21,12 @@ const close_enough = 10.0
 data Pointer { id: Int, pixel: Vector, frame: Vector }
 
 var held_keys = Set<Text>()
-var pointer: Pointer? = none
+
+// The presses that are being held, oldest first. The latest one steers.
+var pointers = List<Pointer>()
 
 pub fn heading(tour: Tour, camera: Camera) -> Vector {
-  held = @pointer else return along_keys()
+  held = @pointers.last() else return along_keys()
   if tour.party.lines[0].ride is some(ride) { return ride.exit.unit() }
   (here, goal) = (tour.umbrella(), camera.point_under(held.pixel, held.frame))
   if here.distance_to(goal) <= close_enough { return Vector {} }
@@ -52,20 +54,22 @@ pub fn press_key(key: KeyEvent) -> Bool {
 
 pub fn release_key(key: KeyEvent) { _ = @held_keys.swap_remove(key.code) }
 
-// Returns whether this press steers. The latest finger to come down takes over.
+// Returns whether this press steers.
 pub fn press_pointer(event: PointerEvent) -> Bool {
   if event.button != 0 { return false }
-  @pointer = pointer_of(event)
+
+  // It replaces any earlier press of the same mouse whose end was never reported.
+  lift_pointer(event)
+  @pointers.push(pointer_of(event))
   true
 }
 
 pub fn move_pointer(event: PointerEvent) {
-  if @pointer?.id == event.id { @pointer = pointer_of(event) }
+  index = @pointers.find_where(held => held.id == event.id) else return
+  @pointers[index] = pointer_of(event)
 }
 
-pub fn lift_pointer(event: PointerEvent) {
-  if @pointer?.id == event.id { @pointer = none }
-}
+pub fn lift_pointer(event: PointerEvent) { @pointers.retain(held => held.id != event.id) }
 
 fn pointer_of(event: PointerEvent) -> Pointer {
   Pointer {
@@ -77,5 +81,5 @@ fn pointer_of(event: PointerEvent) -> Pointer {
 
 pub fn let_go() {
   @held_keys = Set<Text>()
-  @pointer = none
+  @pointers = []
 }
