@@ -1,3 +1,4 @@
+import random
 import test_tabs { css, wait }
 import ./page_helpers { open_game, position_of }
 
@@ -10,17 +11,20 @@ table Finger | place: Vector {
 
 // A finger or the key goes down if it's up, and up if it's down.
 type Gesture = finger(Finger) | up_key | context_menu
-type Gestures = List<Gesture> where it.size <= 8
 
-test "the guide follows the latest finger that's still held, or else the keys" (gestures: Gestures)
-    with test_tabs {
+const gestures: List<Gesture> =
+  Finger.all.map(finger => Gesture.finger(finger)) + [:up_key, :context_menu]
+
+// Each run takes two seconds in Chromium, so this draws a few runs of full length.
+test "the guide follows the latest finger that's still held, or else the keys" with test_tabs {
   set_time_limit(120s)
+  var rng = random.new(u32(each(0..12)))
   tab = open_game()
   tab.set_frame_rate(20)
   map = css(".map")
   var fingers = List<Finger>(), is_key_held = false
-  for gesture in gestures {
-    match gesture {
+  for _ in 0..8 {
+    match gestures[rng.below(gestures.size)] {
       :finger(finger) => if fingers.has(finger) {
         tab.finger_up(finger: Int(finger) + 1)
         fingers.retain(other => other != finger)
