@@ -93,3 +93,15 @@ test "a finger that's held goes on steering after another has brushed the map" {
   wait(2s)
   expect position_of(tab, "guide").distance_to(Vector { x: 220.0, y: 490.0 }) < 11.0
 }
+
+test "the guide walks up to a press at the foot of a wall, and stands still there" {
+  tab = open_tab("/")
+  tab.set_frame_rate(15)
+  tab.point_at(css(map), 246.0, 83.0)
+  tab.pointer_down()
+  wait(2s)
+  arrived_at = position_of(tab, "guide")
+  wait(70ms)
+  expect position_of(tab, "guide") == arrived_at
+  expect arrived_at.distance_to(Vector { x: 246.0, y: 83.0 }) < 21.0
+}
