@@ -1,6 +1,7 @@
 // The keys or the pointer that the player is holding, and the direction that they ask for.
 import ./camera { Camera }
 import ./compass { Compass }
+import ./district { District }
 import ./routes { waypoint }
 import ./tour { Tour }
 import ./vector { Vector }
@@ -28,11 +29,14 @@ var pointers = List<Pointer>()
 pub fn heading(tour: Tour, camera: Camera) -> Vector {
   held = @pointers.last() else return along_keys()
   if tour.party.lines[0].ride is some(ride) { return ride.exit.unit() }
-  (here, goal) = (tour.umbrella(), camera.point_under(held.pixel, held.frame))
+  toward(tour.district, tour.umbrella(), camera.point_under(held.pixel, held.frame))
+}
+
+fn toward(district: District, here: Vector, goal: Vector) -> Vector {
   if here.distance_to(goal) <= close_enough { return Vector {} }
 
   // She finds her way round things to open ground, but walks straight at a door.
-  (if tour.district.is_open(goal) { waypoint(tour.district, here, goal) } else { goal }) - here
+  (if district.is_open(goal) { waypoint(district, here, goal) } else { goal }) - here
 }
 
 fn along_keys() -> Vector {

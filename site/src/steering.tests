@@ -1,6 +1,8 @@
 import random
 import test_tabs { css, wait }
+import ./days { Day }
 import ./page_helpers { open_game, position_of }
+import ./routes { Crossing, find_route }
 
 // Each finger has a place of its own in Monday's lobby, too far off to be reached.
 table Finger | place: Vector {
@@ -44,5 +46,63 @@ test "the guide follows the latest finger that's still held, or else the keys" w
     wanted = fingers.last().map(finger => (finger.place - here).unit()) else by_keys
     wait(150ms)
     expect (position_of(tab, "guide") - here).unit().distance_to(wanted) < 0.1
+  }
+}
+
+// A point of a tile that's anywhere from its very edge to its far side.
+fn random_open_point(district: District, edit rng: random.Rng) -> Vector {
+  offsets = [0.0, 0.5, 4.0, 7.0, 12.0, 20.0, 33.0, 39.5]
+  loop {
+    point = Vector {
+      x: F64(rng.below(30)) * 40.0 + offsets[rng.below(offsets.size)],
+      y: F64(rng.below(16)) * 40.0 + offsets[rng.below(offsets.size)],
+    }
+
+    if district.is_open(point) { return point }
+  }
+}
+
+test "the guide comes to rest at any open ground that she can walk to" (day: Day, seed: u32) {
+  set_time_limit(120s)
+  var rng = random.new(seed)
+  var tour = Tour(days.map_of(day), [], 600.0)
+  district = copy tour.district
+
+  // She goes on from each press to the next, and through the doors if that's where it is.
+  for _ in 0..6 {
+    goal = random_open_point(district, edit rng)
+    if tour.ending is not none { return }
+    for way in find_route(district, tour.umbrella(), goal).crossings {
+      pass_through(edit tour, way)
+    }
+
+    walk_to(edit tour, goal)
+    if tour.ending is not none { return }
+    if tour.party.lines[0].ride is some(ride) {
+      // Only a press that's at a door takes her into it.
+      expect goal.distance_to(district.doors[ride.compartment.door].area.center()) < 110.0
+      return
+    }
+
+    // She stops 10 pixels short, and her body keeps her up to 16 from the very corner of a room.
+    expect toward(district, tour.umbrella(), goal) == Vector {}
+    expect tour.umbrella().distance_to(goal) < 26.0
+  }
+}
+
+// This gives up after 15 seconds, or as soon as she's in a door.
+fn walk_to(edit tour: Tour, goal: Vector) {
+  for _ in 0..750 {
+    way = toward(tour.district, tour.umbrella(), goal)
+    if way == Vector {} or tour.party.lines[0].ride is not none { return }
+    _ = tour.advance(way, 0.02)
+  }
+}
+
+fn pass_through(edit tour: Tour, way: Crossing) {
+  walk_to(edit tour, way.entrance(tour.district))
+  while tour.ending is none {
+    _ = tour.advance(way.exit.unit(), 0.02)
+    if tour.party.lines[0].ride is none { return }
   }
 }
