@@ -2,7 +2,8 @@
 import ./camera { Camera }
 import ./compass { Compass }
 import ./district { District }
-import ./routes { waypoint }
+import ./routes { keep_clear, waypoint }
+import ./tile { Tile }
 import ./tour { Tour }
 import ./vector { Vector }
 
@@ -32,11 +33,18 @@ pub fn heading(tour: Tour, camera: Camera) -> Vector {
   toward(tour.district, tour.umbrella(), camera.point_under(held.pixel, held.frame))
 }
 
-fn toward(district: District, here: Vector, goal: Vector) -> Vector {
+// She finds her way round things to open ground, but walks straight at a door.
+fn toward(district: District, here: Vector, pressed: Vector) -> Vector {
+  is_open = district.is_open(pressed)
+  goal = if is_open { standing_room(district, pressed) } else { pressed }
   if here.distance_to(goal) <= close_enough { return Vector {} }
+  (if is_open { waypoint(district, here, goal) } else { goal }) - here
+}
 
-  // She finds her way round things to open ground, but walks straight at a door.
-  (if district.is_open(goal) { waypoint(district, here, goal) } else { goal }) - here
+// The nearest place to a point of open ground where a body fits. A point that's exactly on a wall's
+// edge has no way out of it, so it's first moved a pixel into its own tile.
+fn standing_room(district: District, point: Vector) -> Vector {
+  keep_clear(district, point.moved_toward(Tile.under(point).center(), 1.0))
 }
 
 fn along_keys() -> Vector {
