@@ -3,6 +3,7 @@ import test_tabs { css, wait }
 import ./days { Day }
 import ./page_helpers { open_game, position_of }
 import ./routes { Crossing, find_route }
+import ./maps
 
 // Each finger has a place of its own in Monday's lobby, too far off to be reached.
 table Finger | place: Vector {
@@ -105,4 +106,13 @@ fn pass_through(edit tour: Tour, way: Crossing) {
     _ = tour.advance(way.exit.unit(), 0.02)
     if tour.party.lines[0].ride is none { return }
   }
+}
+
+test "a press beside the door that the guide has just left doesn't take her back into it" {
+  var tour = Tour(maps.saturday, [], 60.0)
+  pass_through(edit tour, Crossing { door: 0, exit: :east })
+  pass_through(edit tour, Crossing { door: 1, exit: :east })
+  goal = Vector { x: 873.0, y: 91.0 }
+  walk_to(edit tour, goal)
+  expect tour.party.lines[0].ride is none and tour.umbrella().distance_to(goal) < 11.0
 }
