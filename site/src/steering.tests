@@ -116,3 +116,31 @@ test "a press beside the door that the guide has just left doesn't take her back
   walk_to(edit tour, goal)
   expect tour.party.lines[0].ride is none and tour.umbrella().distance_to(goal) < 11.0
 }
+
+test "from the mouth of any door, the guide walks to all the ground near it without going in" {
+  set_time_limit(120s)
+  var start = Tour(days.map_of(each(Day.all)), [], 600.0)
+  district = copy start.district
+  way = each(routes.crossings_of(district))
+  for earlier in find_route(district, start.umbrella(), way.entrance(district)).crossings {
+    pass_through(edit start, earlier)
+  }
+
+  pass_through(edit start, way)
+  hub = district.doors[way.door].area.center()
+  for x in -150..=150 by 20 {
+    for y in -150..=150 by 20 {
+      offset = Vector { x: F64(x), y: F64(y) }
+      (goal, outward) = (hub + offset, way.exit.unit())
+
+      // A press on the doormat does mean going in.
+      is_on_mat = offset.along(outward) < 92.0 and offset.across(outward) < 48.0
+      if is_on_mat or not tile.bounds.has(goal) or not district.is_open(goal) { continue }
+      if not find_route(district, start.umbrella(), goal).crossings.is_empty() { continue }
+      var tour = copy start
+      walk_to(edit tour, goal)
+      expect tour.party.lines[0].ride is none
+      expect tour.ending is not none or tour.umbrella().distance_to(goal) < 26.0
+    }
+  }
+}
