@@ -61,6 +61,11 @@ pub fn waypoint(district: District, from: Vector, goal: Vector) -> Vector {
   ahead.last_where(point => is_way_clear(district, from, point)) else ahead[0]
 }
 
+// Whether there's a way that doesn't go through a door.
+pub fn can_walk(district: District, from: Vector, to: Vector) -> Bool {
+  shortest_path(open_tiles(district), Tile.under(from), Tile.under(to)) is not none
+}
+
 pub fn is_way_clear(district: District, from: Vector, to: Vector) -> Bool {
   (start, end) = (Pixel.nearest(from), Pixel.nearest(to))
   district.plots.all(plot => {

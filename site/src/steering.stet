@@ -2,7 +2,8 @@
 import ./camera { Camera }
 import ./compass { Compass }
 import ./district { District }
-import ./routes { keep_clear, waypoint }
+import ./riding { is_at_door }
+import ./routes { Crossing, can_walk, crossings_of, keep_clear, waypoint }
 import ./tile { Tile }
 import ./tour { Tour }
 import ./vector { Vector }
@@ -38,7 +39,19 @@ fn toward(district: District, here: Vector, pressed: Vector) -> Vector {
   is_open = district.is_open(pressed)
   goal = if is_open { standing_room(district, pressed) } else { pressed }
   if here.distance_to(goal) <= close_enough { return Vector {} }
-  (if is_open { waypoint(district, here, goal) } else { goal }) - here
+  if not is_open { return goal - here }
+  way = waypoint(district, here, goal) - here
+  door = door_being_passed(district, here, goal) else return way
+
+  // The door would take her if she leaned toward it, so she sidesteps until she's past its mouth.
+  inward = door.exit.unit()
+  way - inward * max(way.along(inward), 0.0)
+}
+
+// The door that she's at, if her goal is neither at it nor on the far side of any door.
+fn door_being_passed(district: District, here: Vector, goal: Vector) -> Crossing? {
+  door = try crossings_of(district).first_where(way => is_at_door(district, way, here))
+  if is_at_door(district, door, goal) or not can_walk(district, here, goal) { none } else { door }
 }
 
 // The nearest place to a point of open ground where a body fits. A point that's exactly on a wall's

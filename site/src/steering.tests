@@ -2,7 +2,7 @@ import random
 import test_tabs { css, wait }
 import ./days { Day }
 import ./page_helpers { open_game, position_of }
-import ./routes { Crossing, find_route }
+import ./routes { find_route }
 import ./maps
 
 // Each finger has a place of its own in Monday's lobby, too far off to be reached.
@@ -121,7 +121,7 @@ test "from the mouth of any door, the guide walks to all the ground near it with
   set_time_limit(120s)
   var start = Tour(days.map_of(each(Day.all)), [], 600.0)
   district = copy start.district
-  way = each(routes.crossings_of(district))
+  way = each(crossings_of(district))
   for earlier in find_route(district, start.umbrella(), way.entrance(district)).crossings {
     pass_through(edit start, earlier)
   }
