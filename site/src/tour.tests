@@ -1,6 +1,7 @@
 import ./compass { Compass }
 import ./days { Day }
 import ./fixtures { at, low_symbols, map_with, open_symbols, sample_map, tall_symbols }
+import ./wording
 
 const step = 0.02
 
@@ -260,4 +261,25 @@ test "a guide who isn't at the stop when time is up misses the bus" {
   hold(edit tour, Vector {}, 61.0)
   expect tour.ending == :missed_the_bus
   expect head_count.counted(tour.party, :missed_the_bus).is_empty()
+}
+
+test "a leader who spots the umbrella while waiting for a door rejoins, and doesn't go in" {
+  var tour = sample_tour([:kofi, :ingrid, :otto])
+  hold(edit tour, Compass.east.unit(), 1.0)
+
+  // Otto is cut off, and is held back until the guide is through.
+  while tour.party.lines[0].ride is not none {
+    tour.walkers[3].position = at(5, 5)
+    hold(edit tour, Compass.east.unit(), step)
+  }
+
+  // She's then put down behind him, as he waits for the door to finish a quarter turn.
+  tour.walkers[0].position = at(6, 5)
+  tour.walkers[3].position = at(8, 5)
+  tour.rotors[0].push(0.5)
+  hold(edit tour, Vector {}, 0.3)
+  expect wording.advice(tour, []) == "Otto has spotted the umbrella. Stay in view!"
+  tour.rotors[0].push(0.5)
+  hold(edit tour, Vector {}, 0.3)
+  expect lines(tour) == [[0, 1, 2, 3]]
 }
