@@ -43,7 +43,8 @@ spec fn is_left_whole(was: Line, now: Line) -> Bool {
 }
 
 // The door that a line's leader is at takes the front of it, as many as the door's number. The rest
-// become one new line in the same order, outside the door, and its leader sets off.
+// become one new line in the same order, outside the door, and its leader sets off. It never takes
+// a leader who has spotted the umbrella.
 spec fn is_taken_by_a_door(before: Tour, joined: Party, after: Tour, index: Int) -> Bool {
   was = joined.lines.get(index) else return false
   now = after.party.lines.get(index) else return false
@@ -52,7 +53,7 @@ spec fn is_taken_by_a_door(before: Tour, joined: Party, after: Tour, index: Int)
   leader = before.walkers.get(was.people[0]) else return false
   way = Crossing { door: ride.compartment.door, exit: ride.exit }
   room = door.capacity
-  if not is_at_door(before.district, way, leader.position) { return false }
+  if not is_at_door(before.district, way, leader.position) or leader.gaze > 0.0 { return false }
   if was.people.size <= room { return now.people == was.people }
   now.people == was.people[..room]
     and sets_off(before, after, was.people[room], way)
