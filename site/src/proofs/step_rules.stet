@@ -91,6 +91,7 @@ pub spec fn is_rejoining(before: Tour, joined: Tour) -> Bool {
     and every person, was in before.walkers {
       errand = if joined.party.is_leader(person) { was.errand } else { none }
       identical(joined.walkers[person], Walker { ..was, errand, gaze: gaze_kept(before, person) })
+        and (not joined.party.is_leader(person) or identical(gaze_kept(before, person), was.gaze))
     }
 }
 
