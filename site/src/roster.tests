@@ -1,4 +1,4 @@
-import test_tabs { css, wait }
+import test_tabs { BrowserTab, becomes_true, css, wait }
 import ./page_helpers { open_game, hold, line_of_guide, text_of }
 
 with test_tabs
@@ -30,4 +30,23 @@ test "the roster, the count and the advice follow a cut and a splice" {
   wait(1s)
   expect line_of_guide(tab) == ["You", "Otto", "Kofi", "Priya", "Mabel", "Walt"]
   expect text_of(tab, ".following strong") == "5 of 5"
+}
+
+fn is_last_person_in_view(tab: BrowserTab) -> Bool {
+  strip = tab.bounding_box(css(".roster"))
+  last = tab.bounding_boxes(css(".person")).last() else panic("nobody is listed")
+  last.x + last.width <= strip.x + strip.width + 1.0
+}
+
+test "the arrow keys scroll a roster that's too long for the window, once it has the focus" {
+  tab = open_game()
+  tab.resize(800, 600)
+  tab.click("Monday: pick a day")
+  tab.click("Play Saturday")
+  expect not is_last_person_in_view(tab)
+  tab.press_in("Send Mabel to the back", "shift+tab")
+  expect tab.is_focused(css(".roster"))
+  for _ in 0..8 { tab.press("right") }
+  expect becomes_true(5s, () => is_last_person_in_view(tab))
+  expect tab.is_visible("Saturday: 12 tourists")
 }
