@@ -1,5 +1,5 @@
 import test_tabs { BrowserTab, becomes_true, css, wait }
-import ./page_helpers { open_game, hold, line_of_guide, text_of }
+import ./page_helpers { open_game, hold, line_of_guide, position_of, text_of }
 
 with test_tabs
 
@@ -49,4 +49,26 @@ test "the arrow keys scroll a roster that's too long for the window, once it has
   for _ in 0..8 { tab.press("right") }
   expect becomes_true(5s, () => is_last_person_in_view(tab))
   expect tab.is_visible("Saturday: 12 tourists")
+}
+
+test "in any window, the keys can bring the last piece into view, and a click leaves them walking" {
+  set_time_limit(120s)
+  (width, height) = each((360, 640), (667, 375), (700, 500), (768, 1024), (1000, 700), (1280, 800))
+  tab = open_game()
+  tab.resize(width, height)
+  tab.set_frame_rate(4)
+  tab.click("Monday: pick a day")
+  tab.click("Play Saturday")
+  hold(tab, "right", 8s)
+  expect tab.count(css(".line")) == 3
+  if not is_last_person_in_view(tab) {
+    tab.press_in(css(".send-back"), "shift+tab")
+    for _ in 0..12 { tab.press("right") }
+    expect becomes_true(5s, () => is_last_person_in_view(tab))
+  }
+
+  tab.click(css(".roster"))
+  before = position_of(tab, "guide")
+  hold(tab, "left", 500ms)
+  expect position_of(tab, "guide").x < before.x - 30.0
 }
