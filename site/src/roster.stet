@@ -10,7 +10,13 @@ import ./tour { Tour }
 import ./wording { capitalized, whereabouts }
 
 pub view Roster(tour: Tour, cuts: [Cut]) {
-  <div class="roster">
+  // Tab stops here when the strip is too long to fit, and then these keys scroll it, and don't
+  // walk.
+  <div
+    class="roster"
+    on.keydown.left={event.stop_propagation()}
+    on.keydown.right={event.stop_propagation()}
+  >
     for line in tour.party.lines key line.leader() {
       <section class="line" class.stranded={line.leader() != guide}>
         <h2>{capitalized(whereabouts(tour, line))}</h2>
