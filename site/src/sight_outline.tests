@@ -24,3 +24,8 @@ test "the outline agrees with the rule about who has a view" {
     expect is_at_limit or not district.is_in_view(corner, umbrella)
   }
 }
+
+test "the outline stops at the edge of the map" {
+  east = sight_outline(District(sample_map), at(29, 4))[0]
+  expect east.x.is_near(1200.0, 0.01)
+}
