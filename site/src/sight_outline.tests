@@ -1,4 +1,6 @@
 import ./fixtures { at, low_symbols, map_with, open_symbols, sample_map, tall_symbols }
+import ./days
+import ./tile
 
 test "the outline stops at a hedge, and goes on across water to the limit of sight" {
   umbrella = at(22, 5)
@@ -28,4 +30,20 @@ test "the outline agrees with the rule about who has a view" {
 test "the outline stops at the edge of the map" {
   east = sight_outline(District(sample_map), at(29, 4))[0]
   expect east.x.is_near(1200.0, 0.01)
+}
+
+test "from anywhere on any map, the outline ends just where the map, the range or the view does" {
+  district = each(days.Day.all).tour().district
+  for row in 0..tile.rows {
+    for column in 0..tile.columns {
+      umbrella = at(column, row)
+      if not district.is_open(umbrella) { continue }
+      for corner in sight_outline(district, umbrella) {
+        to_edge = min(min(corner.x, 1200.0 - corner.x), min(corner.y, 640.0 - corner.y))
+        expect to_edge > -0.01 and corner.distance_to(umbrella) < 165.01
+        is_at_limit = to_edge < 0.01 or corner.distance_to(umbrella) > 164.99
+        expect is_at_limit or not district.is_in_view(corner, umbrella)
+      }
+    }
+  }
 }
