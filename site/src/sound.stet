@@ -36,7 +36,7 @@ pub fn conclude(ending: Ending) {
 
 // The notes are in semitones above the C that's over middle C, and a beat is in seconds.
 fn play(notes: [Int], beat: F64 = 0.1) {
-  if @is_muted or not window.supports("AudioContext") { return }
+  if @is_muted or not window.supports("AudioContext") or not is_sound_allowed() { return }
   if @audio is none { @audio = AudioContext() }
   context = @audio else return
   for i, note in notes {
@@ -50,4 +50,10 @@ fn play(notes: [Int], beat: F64 = 0.1) {
     tone.start(start)
     tone.stop(start + 0.35)
   }
+}
+
+// A finger counts only once it's lifted. Until then a browser keeps every note, to play all at
+// once.
+fn is_sound_allowed() -> Bool {
+  not window.supports("UserActivation") or navigator.user_activation.has_been_active
 }
