@@ -106,6 +106,9 @@ pub fn Party.is_free(self, compartment: Compartment) -> Bool {
 pub fn Party.board(edit self, index: Int, ride: Ride) -> Int? {
   require 0 <= index < @lines.size, 0 <= ride.compartment.door < @capacities.size
   require @is_free(ride.compartment)
+
+  // A compartment would seem emptier than it is if its riders moved, or if it had a second number.
+  proved require @lines[index].ride is none, 0 <= ride.compartment.number < 4
   spec queue = old @lines[index].people
   spec room = old @capacities[ride.compartment.door]
   claim @tourists == old @tourists and @capacities == old @capacities
