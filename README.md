@@ -10,9 +10,24 @@ It's written in Stet, and drawn in HTML and SVG. Stet's pages are experimental, 
 only been tried in Chromium.
 
     stet run --watch    # serves it at http://127.0.0.1:8080, and needs Node 22.15 or later
-    stet test
+    stet test           # with --scripts, it also needs Python 3
     stet prove
     stet release        # writes the site to site/dist
+
+## Questions for the owner
+
+The spec doesn't settle these, so each says what the game does today.
+
+1. **Should a press that's held on a door take the guide through just once?** It walks her back and
+   forth for as long as it's held, and each pass can cut the line. She could wait for a new press.
+2. **Should a win wait for the tail of the line?** The clock stops as the guide reaches the stop,
+   when her last tourist can be eight tiles away. Waiting would need new three-star times.
+3. **Should the buttons work while another finger is steering?** A browser sends no click then, so
+   on a phone she has to stop to reorder the line or to pause. They could act on the touch itself.
+4. **Should starting over bring back a briefing that was hidden?** It does only once the tour has
+   begun, and "Show me how" is hidden with it.
+5. **Should R, P and M go by their place on the keyboard, as W, A, S and D do?** They go by letter,
+   so on a Russian layout they do nothing, and on Colemak R walks. Their buttons still work.
 
 ## How to play
 
@@ -33,7 +48,10 @@ only been tried in Chromium.
 - A leader rejoins, at the end of your line, after about half a second in the pool of light around
   the umbrella. Tall things such as walls, doors, hedges and palms block the view, and water and
   furniture don't. A leader is too dizzy to see for about two seconds after a door, and nobody
-  rejoins while either they or the guide is in one.
+  rejoins while either they or the guide is in one. A leader who has spotted the umbrella stands
+  still, even at a door.
+- With several fingers on the map, the latest that's still down steers. The guide walks round things
+  to open ground on her own side of the doors, and straight at anything else.
 - The clock starts at your first move. You win by reaching the stop with everyone in your line.
   When time is up, only your own line is counted, and only if you're at the stop.
 
@@ -45,8 +63,9 @@ tested.
 - **Every tourist is in exactly one line,** in exactly one place (`party.stet`).
 - **Nobody follows their own follower,** directly or through other people (`party.stet`).
 - **No compartment carries more people than its door's number** (`party.stet` and `tour.stet`).
-  That's about who has boarded. Reading the number from the map, drawing it, and that the bodies
-  stand where the party says are only tested.
+  That's about who has boarded: a line boards only from outside, and only into one of the door's
+  four compartments. Reading the number from the map, drawing it, and that the bodies stand where
+  the party says are only tested.
 - **A stranded line rejoins only if its leader has a clear view of the umbrella** (`tour.stet` and
   `sight.stet`): in range, not dizzy, neither of them in a door, and with no point of the straight
   line between them inside anything tall. Positions are rounded to whole pixels for that last part.
@@ -63,8 +82,9 @@ tested.
   (`step_rules.stet`). That nothing else makes anyone dizzy is only tested.
 - **A door takes the front of a line,** as many as its number, and the rest become one new line in
   the same order, led by the first one left behind (`step_rules.stet`). Nothing else in a step
-  changes who follows whom. That's only for a line whose leader is at the door, but telling whether
-  they are is only tested. So is that a line does go in, and comes out only once it's through.
+  changes who follows whom. That's only for a line whose leader is at the door and hasn't spotted
+  the umbrella. Telling whether they're at it is only tested. So is that a line does go in, that
+  it's the door on its leader's way, and that it comes out only once it's through.
 - **A new leader sets off for a shop of their own interest,** the nearest that they haven't tried,
   or else the one nearest the bus, and keeps to it until they rejoin (`step_rules.stet` and
   `errand.stet`). Measuring the way to a shop, and that the leader gets there, are only tested.
@@ -94,11 +114,13 @@ Everything else is **only tested**, including:
 - That erratic play never puts too many bodies between two wings of a door, puts anyone in a wall,
   turns the guide's door while she isn't pushing, or leaves a tour that the autopilot can't finish.
   That's tried from 60 fixed seeds and days, and from generated ones at four frame rates.
+- That the guide comes to rest at a press on open ground, and takes no door that it only leads past.
 - The page: keys, the pointer and touch, pausing, the roster, the clock, the results and the
   records.
 
-No test listens to the sounds. One only checks that a real browser plays a tour with them on. The
-game needs sight: its status is in text, but its map isn't described to a screen reader.
+Of the sounds, test/first_touch.py listens for one note, and checks that none is held back from a
+first touch, which is silent. Another test only checks that a real browser plays a tour with them
+on. The game needs sight: its status is in text, but its map isn't described to a screen reader.
 
 ## Where things are
 
