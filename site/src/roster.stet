@@ -10,8 +10,7 @@ import ./tour { Tour }
 import ./wording { capitalized, whereabouts }
 
 pub view Roster(tour: Tour, cuts: [Cut]) {
-  // Tab stops here when the strip is too long to fit, and then these keys scroll it, and don't
-  // walk.
+  // Tab stops here when the strip is too long to fit, and then these keys scroll it.
   <div
     class="roster"
     on.keydown.left={event.stop_propagation()}

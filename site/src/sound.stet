@@ -52,8 +52,7 @@ fn play(notes: [Int], beat: F64 = 0.1) {
   }
 }
 
-// A finger counts only once it's lifted. Until then a browser keeps every note, to play all at
-// once.
+// Until the first finger is lifted, a browser would keep each note, and then play them all at once.
 fn is_sound_allowed() -> Bool {
   not window.supports("UserActivation") or navigator.user_activation.has_been_active
 }

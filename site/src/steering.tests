@@ -18,7 +18,7 @@ type Gesture = finger(Finger) | up_key | context_menu
 const gestures: List<Gesture> =
   Finger.all.map(finger => Gesture.finger(finger)) + [:up_key, :context_menu]
 
-// Each run takes two seconds in Chromium, so this draws a few runs of full length.
+// Each run takes seconds in Chromium, so this draws a few runs of full length.
 test "the guide follows the latest finger that's still held, or else the keys" with test_tabs {
   set_time_limit(120s)
   var rng = random.new(u32(each(0..12)))
