@@ -1,5 +1,5 @@
-import test_tabs { BrowserTab, css, open_blank_tab, open_tab, wait }
-import ./page_helpers { position_of }
+import test_tabs { BrowserTab, becomes_true, css, open_blank_tab, open_tab, wait }
+import ./page_helpers { line_of_guide, open_game, position_of, text_of }
 import ./vector { Vector }
 
 with test_tabs
@@ -104,4 +104,82 @@ test "the guide walks up to a press at the foot of a wall, and stands still ther
   wait(70ms)
   expect position_of(tab, "guide") == arrived_at
   expect arrived_at.distance_to(Vector { x: 246.0, y: 83.0 }) < 21.0
+}
+
+// Lets time pass, and counts how often the guide crosses each wall, which is given by its x.
+fn passes(tab: BrowserTab, walls: [F64], seconds: Int) -> List<Int> {
+  var counts = List.filled(walls.size, 0), was = position_of(tab, "guide").x
+  for _ in 0..seconds * 2 {
+    wait(500ms)
+    now = position_of(tab, "guide").x
+    for i, wall in walls {
+      if (was < wall) != (now < wall) { counts[i] += 1 }
+    }
+
+    was = now
+  }
+
+  counts
+}
+
+fn resting_place(tab: BrowserTab) -> Vector {
+  place = position_of(tab, "guide")
+  expect not becomes_true(500ms, () => position_of(tab, "guide") != place)
+  place
+}
+
+fn press_at(tab: BrowserTab, x: F64, y: F64) {
+  tab.set_frame_rate(10)
+  tab.point_at(css(map), x, y)
+  tab.pointer_down()
+}
+
+test "a press that's held on a door, its far doormat or the glass takes the guide through once" {
+  set_time_limit(120s)
+  (x, y) = each((540.0, 300.0), (610.0, 300.0), (540.0, 235.0))
+  tab = open_game()
+  press_at(tab, x, y)
+  expect passes(tab, [540.0], 15) == [1]
+  expect resting_place(tab).x > 600.0
+  expect line_of_guide(tab) == ["You", "Otto", "Kofi", "Priya"]
+  expect tab.texts(css(".stranded .name")) == ["Mabel", "Walt"]
+  expect text_of(tab, ".stranded h2") == "At the shoe shop"
+  expect position_of(tab, "mabel").x < 480.0
+}
+
+test "a slip of the mouse doesn't take the guide back through a door, but a new press does" {
+  set_time_limit(120s)
+  tab = open_game()
+  press_at(tab, 540.0, 300.0)
+  expect passes(tab, [540.0], 15) == [1]
+  outside = resting_place(tab)
+  tab.point_at(css(map), 534.0, 305.0)
+  expect resting_place(tab) == outside
+  tab.pointer_up()
+  press_at(tab, 540.0, 300.0)
+  expect passes(tab, [540.0], 10) == [1]
+  expect resting_place(tab).x < 480.0
+}
+
+test "a press that's dragged to the side that the guide left takes her back through the door" {
+  set_time_limit(120s)
+  tab = open_game()
+  press_at(tab, 540.0, 300.0)
+  expect becomes_true(5s, () => position_of(tab, "guide").x > 600.0)
+
+  // She's still stepping out of the door at first, and has been standing outside it by the last.
+  wait(each(0s, 500ms, 3s))
+  tab.point_at(css(map), 300.0, 300.0)
+  expect passes(tab, [540.0], 6) == [1]
+  expect resting_place(tab).distance_to(Vector { x: 300.0, y: 300.0 }) < 11.0
+}
+
+test "a press on open ground two doors away takes the guide through each of them once" {
+  set_time_limit(120s)
+  tab = open_game()
+  tab.click("Monday: pick a day")
+  tab.click("Play Saturday")
+  press_at(tab, 1000.0, 180.0)
+  expect passes(tab, [380.0, 820.0], 12) == [1, 1]
+  expect resting_place(tab).distance_to(Vector { x: 1000.0, y: 180.0 }) < 11.0
 }
