@@ -29,9 +29,13 @@ var held_keys = Set<Text>()
 var pointers = List<Pointer>()
 
 pub fn heading(tour: Tour, camera: Camera) -> Vector {
-  held = @pointers.last() else return along_keys()
+  if @pointers.is_empty() { return along_keys() }
+  @pointers[@pointers.size - 1].steer(tour, camera)
+}
+
+fn Pointer.steer(self, tour: Tour, camera: Camera) -> Vector {
   if tour.party.lines[0].ride is some(ride) { return ride.exit.unit() }
-  toward(tour.district, tour.umbrella(), camera.point_under(held.pixel, held.frame))
+  toward(tour.district, tour.umbrella(), camera.point_under(@pixel, @frame))
 }
 
 // She finds her way round things to open ground, but walks straight at a door.

@@ -144,3 +144,77 @@ test "from the mouth of any door, the guide walks to all the ground near it with
     }
   }
 }
+
+// A phone's map scrolls as the guide walks, so a press that's held still moves over it.
+table Screen | window: (Int, Int) | frame: Vector {
+  large      | (1280, 800)        | Vector { x: 1280.0, y: 620.0 }
+  upright    | (390, 800)         | Vector { x: 390.0, y: 560.0 }
+  sideways   | (800, 390)         | Vector { x: 800.0, y: 270.0 }
+}
+
+fn Screen.camera(self, tour: Tour) -> Camera { Camera.following(tour.umbrella(), @window) }
+
+fn Screen.pixel_of(self, tour: Tour, point: Vector) -> Vector {
+  camera = @camera(tour)
+  scale = min(@frame.x / camera.size.x, @frame.y / camera.size.y)
+  @frame / 2.0 + (point - camera.corner - camera.size / 2.0) * scale
+}
+
+fn Screen.press(self, tour: Tour, point: Vector) -> Pointer {
+  Pointer { id: 1, pixel: @pixel_of(tour, point), frame: @frame }
+}
+
+// Holds a press, and returns the doors that it takes her into, in order.
+fn hold(edit press: Pointer, edit tour: Tour, screen: Screen, seconds: F64) -> List<Int> {
+  var doors = List<Int>()
+  until = tour.seconds + seconds
+  while tour.seconds < until and tour.ending is none {
+    was_outside = tour.party.lines[0].ride is none
+    _ = tour.advance(press.steer(tour, screen.camera(tour)), 0.025)
+    if was_outside and tour.party.lines[0].ride is some(ride) { doors.push(ride.compartment.door) }
+  }
+
+  doors
+}
+
+// The guide stands a few steps short of a door, with nobody behind her.
+fn tour_before(day: Day, way: Crossing, aside: F64 = 0.0) -> Tour {
+  var tour = Tour(days.map_of(day), [], 600.0)
+  district = copy tour.district
+  spot = way.entrance(district)
+    - way.exit.unit() * 30.0
+    + Compass.all[(Int(way.exit) + 1) % 4].unit() * aside
+  for earlier in find_route(district, tour.umbrella(), spot).crossings {
+    pass_through(edit tour, earlier)
+  }
+
+  walk_to(edit tour, spot)
+  tour
+}
+
+fn random_offset(edit rng: random.Rng, reach: F64) -> Vector {
+  Vector { x: rng.float() * 2.0 - 1.0, y: rng.float() * 2.0 - 1.0 } * reach
+}
+
+test "a press that's still, or only trembles, never takes the guide into a door twice" (seed: u32) {
+  set_time_limit(120s)
+  var rng = random.new(seed)
+  (day, screen) = (Day.all[rng.below(Day.all.size)], Screen.all[rng.below(Screen.all.size)])
+  district = District(days.map_of(day))
+  ways = crossings_of(district)
+  way = ways[rng.below(ways.size)]
+  var tour = tour_before(day, way, aside: random_offset(edit rng, 50.0).x)
+
+  // Each press begins where the last left her. Most are near the door, and some are anywhere.
+  for reach in [60.0, 100.0, 100.0, 150.0, 600.0] {
+    point = district.doors[way.door].area.center() + random_offset(edit rng, reach)
+    var press = screen.press(tour, point), doors = List<Int>()
+    (origin, tremble) = (copy press.pixel, [0.0, 3.0][rng.below(2)])
+    for _ in 0..16 {
+      doors.append(hold(edit press, edit tour, screen, 0.5))
+      press.pixel = origin + random_offset(edit rng, tremble)
+    }
+
+    expect Set.of(doors).size == doors.size
+  }
+}
