@@ -18,15 +18,13 @@ only been tried in Chromium.
 
 The spec doesn't settle these, so each says what the game does today.
 
-1. **Should a press that's held on a door take the guide through just once?** It walks her back and
-   forth for as long as it's held, and each pass can cut the line. She could wait for a new press.
-2. **Should a win wait for the tail of the line?** The clock stops as the guide reaches the stop,
+1. **Should a win wait for the tail of the line?** The clock stops as the guide reaches the stop,
    when her last tourist can be eight tiles away. Waiting would need new three-star times.
-3. **Should the buttons work while another finger is steering?** A browser sends no click then, so
+2. **Should the buttons work while another finger is steering?** A browser sends no click then, so
    on a phone she has to stop to reorder the line or to pause. They could act on the touch itself.
-4. **Should starting over bring back a briefing that was hidden?** It does only once the tour has
+3. **Should starting over bring back a briefing that was hidden?** It does only once the tour has
    begun, and "Show me how" is hidden with it.
-5. **Should R, P and M go by their place on the keyboard, as W, A, S and D do?** They go by letter,
+4. **Should R, P and M go by their place on the keyboard, as W, A, S and D do?** They go by letter,
    so on a Russian layout they do nothing, and on Colemak R walks. Their buttons still work.
 
 ## How to play
@@ -52,6 +50,11 @@ The spec doesn't settle these, so each says what the game does today.
   still, even at a door.
 - With several fingers on the map, the latest that's still down steers. The guide walks round things
   to open ground on her own side of the doors, and straight at anything else.
+- A press takes the guide through each door once. Where she would only turn back into it, she stands
+  still on the side that she came out. To go back, lift and press again, or drag the press to open
+  ground on the side that she left, clear of the doormat. A slip of up to 10 pixels of the screen
+  isn't a drag, and nor is a phone's map scrolling under a finger. Each finger is a press of its
+  own, and a door that one has pushed round counts as taken, even if another led her into it.
 - The clock starts at your first move. You win by reaching the stop with everyone in your line.
   When time is up, only your own line is counted, and only if you're at the stop.
 
@@ -115,6 +118,8 @@ Everything else is **only tested**, including:
   turns the guide's door while she isn't pushing, or leaves a tour that the autopilot can't finish.
   That's tried from 60 fixed seeds and days, and from generated ones at four frame rates.
 - That the guide comes to rest at a press on open ground, and takes no door that it only leads past.
+- That a press which is held still never takes her through a door twice. That's tried with generated
+  presses at every door, in a large window and on a phone either way up.
 - The page: keys, the pointer and touch, pausing, the roster, the clock, the results and the
   records.
 

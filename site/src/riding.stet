@@ -63,7 +63,8 @@ fn is_ready_to_turn(door: Door, rotor: Rotor, line: Line, walkers: [Walker]) -> 
 
 fn ride_of(line: Line) -> Ride { line.ride else panic("the line isn't in a door") }
 
-fn is_at_exit(rotor: Rotor, line: Line) -> Bool {
+// Whether the door has brought a line round to the far side, so that it only has to step out.
+pub fn is_at_exit(rotor: Rotor, line: Line) -> Bool {
   rotor.compartment_facing(ride_of(line).exit) == ride_of(line).compartment.number
 }
 

@@ -28,6 +28,8 @@ pub fn Crossing.entrance(self, district: District) -> Vector {
   district.doors[@door].mouth(@exit.opposite())
 }
 
+pub fn Crossing.reversed(self) -> Crossing { Crossing { ..self, exit: @exit.opposite() } }
+
 pub data Route { steps: Int, crossings: List<Crossing> }
 
 // The shortest way from one point to another, through whichever doors it takes.

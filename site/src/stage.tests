@@ -183,3 +183,16 @@ test "a press on open ground two doors away takes the guide through each of them
   expect passes(tab, [380.0, 820.0], 12) == [1, 1]
   expect resting_place(tab).distance_to(Vector { x: 1000.0, y: 180.0 }) < 11.0
 }
+
+test "a finger that has taken the guide through a door doesn't again after another has steered" {
+  tab = open_phone()
+  tab.set_frame_rate(10)
+  tab.finger_down(css(map), 260.0, 300.0)
+  tab.finger_move(css(map), 500.0, 300.0)
+  expect passes(tab, [540.0], 4) == [1]
+  tab.finger_down(css(map), position_of(tab, "guide").x - 250.0, 300.0, finger: 2)
+  expect becomes_true(10s, () => position_of(tab, "guide").x < 400.0)
+  tab.finger_up(finger: 2)
+  expect passes(tab, [540.0], 4) == [0]
+  expect resting_place(tab).x > 440.0
+}

@@ -2,8 +2,9 @@
 import ./camera { Camera }
 import ./compass { Compass }
 import ./district { District }
-import ./riding { is_at_door }
-import ./routes { Crossing, can_walk, crossings_of, keep_clear, waypoint }
+import ./party { guide }
+import ./riding { is_at_door, is_at_exit }
+import ./routes { Crossing, can_walk, crossings_of, find_route, keep_clear, waypoint }
 import ./tile { Tile }
 import ./tour { Tour }
 import ./vector { Vector }
@@ -20,8 +21,27 @@ table direction_of(code: Str) -> Compass? {
 // The guide stops once she's this close to the pointer.
 const close_enough = 10.0
 
+// A press that has moved no more than this many pixels of the screen has only slipped.
+const longest_slip = 10.0
+
+// Where a press was as it took the guide into a door, unless it has been dragged since.
+type Passage = held_at(Vector) | dragged
+
 // A press on the map. It's kept in pixels, since the map may scroll under it.
-data Pointer { id: Int, pixel: Vector, frame: Vector }
+data Pointer {
+  id: Int,
+  pixel: Vector,
+  frame: Vector,
+  // The doors that it has taken the guide through, by their place in the district's list.
+  doors_taken: Map<Int, Passage> = Map(),
+}
+
+fn Pointer.move_to(edit self, pixel: Vector) {
+  @pixel = pixel
+  for _, edit passage in @doors_taken {
+    if passage is :held_at(start) and pixel.distance_to(start) > longest_slip { passage = :dragged }
+  }
+}
 
 var held_keys = Set<Text>()
 
@@ -33,9 +53,38 @@ pub fn heading(tour: Tour, camera: Camera) -> Vector {
   @pointers[@pointers.size - 1].steer(tour, camera)
 }
 
-fn Pointer.steer(self, tour: Tour, camera: Camera) -> Vector {
-  if tour.party.lines[0].ride is some(ride) { return ride.exit.unit() }
-  toward(tour.district, tour.umbrella(), camera.point_under(@pixel, @frame))
+// A press takes her through each door once. After that she stops short of it, unless the press has
+// been dragged to the ground beyond.
+fn Pointer.steer(edit self, tour: Tour, camera: Camera) -> Vector {
+  line = tour.party.lines[0]
+  if line.ride is some(ride) {
+    // A press that begins as she's stepping out hasn't taken her through.
+    door = ride.compartment.door
+    if not @doors_taken.has(door) and not is_at_exit(tour.rotors[door], line) {
+      @doors_taken[door] = :held_at(@pixel)
+    }
+
+    return ride.exit.unit()
+  }
+
+  pressed = camera.point_under(@pixel, @frame)
+  way = toward(tour.district, tour.umbrella(), pressed)
+  crossing = tour.crossing_wanted(guide, way) else return way
+  passage = @doors_taken.get(crossing.door) else return way
+  may_return = passage == :dragged and is_ground_beyond(tour.district, crossing, pressed)
+  if not may_return { return Vector {} }
+  _ = @doors_taken.swap_remove(crossing.door)
+  way
+}
+
+// Whether a point is open ground that a door leads to, clear of its far doormat. That goes by the
+// way on foot and not by the compass, since a street may double back.
+fn is_ground_beyond(district: District, crossing: Crossing, point: Vector) -> Bool {
+  back = crossing.reversed()
+  if not district.is_open(point) or is_at_door(district, back, point) { return false }
+  (near, far) = (crossing.entrance(district), back.entrance(district))
+  if can_walk(district, near, point) { return false }
+  can_walk(district, far, point) or find_route(district, near, point).crossings.has(crossing)
 }
 
 // She finds her way round things to open ground, but walks straight at a door.
@@ -95,7 +144,9 @@ pub fn press_pointer(event: PointerEvent) -> Bool {
 
 pub fn move_pointer(event: PointerEvent) {
   index = @pointers.find_where(held => held.id == event.id) else return
-  @pointers[index] = pointer_of(event)
+  moved = pointer_of(event)
+  @pointers[index].frame = moved.frame
+  @pointers[index].move_to(moved.pixel)
 }
 
 pub fn lift_pointer(event: PointerEvent) { @pointers.retain(held => held.id != event.id) }

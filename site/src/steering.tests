@@ -212,9 +212,110 @@ test "a press that's still, or only trembles, never takes the guide into a door 
     (origin, tremble) = (copy press.pixel, [0.0, 3.0][rng.below(2)])
     for _ in 0..16 {
       doors.append(hold(edit press, edit tour, screen, 0.5))
-      press.pixel = origin + random_offset(edit rng, tremble)
+      press.move_to(origin + random_offset(edit rng, tremble))
     }
 
     expect Set.of(doors).size == doors.size
   }
+}
+
+// The guide has been taken through a door by a press on its middle, which is still held.
+fn after_taking(day: Day, way: Crossing) -> (Tour, Pointer) {
+  var tour = tour_before(day, way)
+  var press = Screen.large.press(tour, tour.district.doors[way.door].area.center())
+  expect hold(edit press, edit tour, :large, 4.0) == [way.door]
+  (tour, press)
+}
+
+test "outside any door, a dragged press takes her back just from clear ground on the other side" {
+  set_time_limit(120s)
+  day = each(Day.all)
+  district = District(days.map_of(day))
+  way = each(crossings_of(district))
+  (outside, held) = after_taking(day, way)
+  (hub, outward) = (district.doors[way.door].area.center(), way.exit.unit())
+  expect (outside.umbrella() - hub).along(outward) > 60.0
+  for x in -130..=130 by 20 {
+    for y in -130..=130 by 20 {
+      offset = Vector { x: F64(x), y: F64(y) }
+      is_on_mat = offset.along(outward).abs() < 92.0 and offset.across(outward) < 48.0
+      is_clear = district.is_open(hub + offset) and not is_on_mat
+      var tour = copy outside, fresh = Screen.large.press(outside, hub + offset)
+      var dragged = copy held
+      dragged.move_to(fresh.pixel)
+      doors = hold(edit dragged, edit tour, :large, 0.5)
+      if is_clear and can_walk(district, way.entrance(district), hub + offset) {
+        var again = copy outside
+        expect doors == hold(edit fresh, edit again, :large, 0.5)
+        expect tour.umbrella() == again.umbrella()
+      } else {
+        expect doors.is_empty()
+      }
+    }
+  }
+}
+
+test "a press that's dragged back across two doors takes her through both, and then on again" {
+  var tour = Tour(maps.saturday, [], 60.0)
+  (garden, lobby) = (Vector { x: 1000.0, y: 180.0 }, Vector { x: 200.0, y: 180.0 })
+  var press = Screen.large.press(tour, garden)
+  for (goal, doors) in [(garden, [0, 1]), (lobby, [1, 0]), (garden, [0, 1])] {
+    press.move_to(Screen.large.pixel_of(tour, goal))
+    expect hold(edit press, edit tour, :large, 10.0) == doors
+    expect tour.umbrella().distance_to(goal) < 11.0
+  }
+}
+
+test "a press that's dragged round through another door can take her through the first again" {
+  var tour = tour_before(:friday, Crossing { door: 0, exit: :east })
+  (hall, street) = (Vector { x: 500.0, y: 180.0 }, Vector { x: 260.0, y: 420.0 })
+  var press = Screen.large.press(tour, hall), doors = List<Int>()
+  for goal in [hall, Vector { x: 500.0, y: 420.0 }, street, Vector { x: 260.0, y: 220.0 }, hall] {
+    press.move_to(Screen.large.pixel_of(tour, goal))
+    doors.append(hold(edit press, edit tour, :large, 4.0))
+  }
+
+  expect doors == [0, 2, 0] and tour.umbrella().distance_to(hall) < 11.0
+}
+
+test "a street that doubles back behind a door isn't the side that she left" {
+  var (tour, press) = after_taking(:saturday, Crossing { door: 1, exit: :east })
+  press.move_to(Screen.large.pixel_of(tour, Vector { x: 200.0, y: 460.0 }))
+  expect hold(edit press, edit tour, :large, 3.0).is_empty()
+}
+
+// find_route panics if there's no way, so this also shows that no open ground is shut in.
+test "all the open ground of each day is beyond a door one way, or else the other" {
+  set_time_limit(120s)
+  district = District(days.map_of(each(Day.all)))
+  way = each(crossings_of(district))
+  for index in 0..district.tiles.size {
+    point = Tile { column: index % tile.columns, row: index / tile.columns }.center()
+    sides = [way, way.reversed()]
+    is_clear = district.is_open(point) and not sides.any(side => is_at_door(district, side, point))
+    if is_clear {
+      expect sides.count(side => is_ground_beyond(district, side, point)) == 1
+    }
+  }
+}
+
+test "a slip off the glass or the doormat onto open ground isn't a drag" {
+  (pressed, slipped) = each(
+    (Vector { x: 526.0, y: 239.0 }, Vector { x: 517.0, y: 239.0 }),
+    (Vector { x: 474.0, y: 256.0 }, Vector { x: 474.0, y: 247.0 }),
+  )
+  var tour = Tour(maps.monday, [], 60.0)
+  var press = Screen.large.press(tour, pressed)
+  expect hold(edit press, edit tour, :large, 6.0) == [0]
+  press.move_to(Screen.large.pixel_of(tour, slipped))
+  expect hold(edit press, edit tour, :large, 3.0).is_empty()
+}
+
+test "a new press takes her back if she was only stepping out, but not if it pushed her round" {
+  (handed_over_at, doors) = each((540.0, List<Int>()), (590.0, [0]))
+  var tour = Tour(maps.monday, [], 60.0)
+  while tour.umbrella().x < handed_over_at { _ = tour.advance(Vector { x: 1.0 }, 0.025) }
+  expect tour.party.lines[0].ride is not none
+  var press = Screen.large.press(tour, Vector { x: 540.0, y: 300.0 })
+  expect hold(edit press, edit tour, :large, 6.0) == doors
 }

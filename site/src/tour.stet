@@ -236,7 +236,7 @@ fn Tour.enter_door(edit self, index: Int, heading: Vector) -> Int? {
 
 // The guide takes any door that she walks into, and a tourist only the next one on their errand,
 // unless they've stopped to look at the umbrella.
-fn Tour.crossing_wanted(self, leader: Int, heading: Vector) -> Crossing? {
+pub fn Tour.crossing_wanted(self, leader: Int, heading: Vector) -> Crossing? {
   if @walkers[leader].gaze > 0.0 { return none }
   wanted = if leader == guide {
     routes.crossings_of(@district).filter(way => heading.unit().along(way.exit.unit()) > 0.5)
