@@ -1,5 +1,6 @@
 import test_tabs { css, open_tab, role, wait }
-import ./page_helpers { open_game, hold, line_of_guide, position_of, text_of }
+import ./page_helpers { open_game, open_phone, hold, line_of_guide, position_of, text_of }
+import ./vector { Vector }
 
 with test_tabs
 
@@ -94,4 +95,38 @@ test "muting is remembered, and M turns the sound back on" {
   expect tab.attribute("Mute", "aria-pressed") == "true"
   tab.press("m")
   expect tab.attribute("Mute", "aria-pressed") == "false"
+}
+
+test "a tap sends one tourist to the back, and a finger that's on the map goes on steering" {
+  is_steering = each(true, false)
+  tab = open_phone()
+  tab.set_frame_rate(15)
+  if is_steering { tab.finger_down(css(".map"), 220.0, 490.0) }
+  wait(300ms)
+  tab.finger_down("Send Otto to the back", 100.0, 20.0, finger: 2)
+  tab.finger_up(finger: 2)
+  wait(2s)
+  expect line_of_guide(tab) == ["You", "Kofi", "Priya", "Mabel", "Walt", "Otto"]
+  goal = Vector { x: 220.0, y: if is_steering { 490.0 } else { 300.0 } }
+  expect position_of(tab, "guide").distance_to(goal) < 11.0
+}
+
+test "a second finger pauses the game, which stays paused when both are lifted" {
+  tab = open_phone()
+  tab.set_frame_rate(15)
+  tab.finger_down(css(".map"), 220.0, 490.0)
+  wait(300ms)
+  tab.finger_down("Pause", 15.0, 15.0, finger: 2)
+  tab.finger_up(finger: 2)
+  tab.finger_up()
+  paused_at = position_of(tab, "guide")
+  wait(3s)
+  expect tab.is_visible("Paused") and tab.texts(role(:timer)) == ["1:00"]
+  tab.tap("Carry on")
+  wait(1s)
+  expect not tab.is_visible("Paused") and tab.texts(role(:timer)) == ["0:59"]
+  expect position_of(tab, "guide") == paused_at
+  tab.finger_down(css(".map"), 220.0, 490.0)
+  wait(300ms)
+  expect position_of(tab, "guide").y > paused_at.y + 20.0
 }

@@ -1,10 +1,18 @@
-import test_tabs { BrowserTab, css, open_tab, wait }
+import test_tabs { BrowserTab, css, open_blank_tab, open_tab, wait }
 import ./vector { Vector }
 
 // A sound would move the test to Chromium, which is slower, so this opens the game muted.
 pub fn open_game() -> BrowserTab {
   tab = open_tab("/")
   tab.store(:local, "muted", "true")
+  tab
+}
+
+pub fn open_phone() -> BrowserTab {
+  tab = open_blank_tab()
+  tab.add_touch_screen()
+  tab.resize(390, 800)
+  tab.visit("/")
   tab
 }
 

@@ -1,18 +1,10 @@
-import test_tabs { BrowserTab, becomes_true, css, open_blank_tab, open_tab, wait }
-import ./page_helpers { line_of_guide, open_game, position_of, text_of }
+import test_tabs { BrowserTab, becomes_true, css, open_tab, wait }
+import ./page_helpers { line_of_guide, open_game, open_phone, position_of, text_of }
 import ./vector { Vector }
 
 with test_tabs
 
 const map = ".map"
-
-fn open_phone() -> BrowserTab {
-  tab = open_blank_tab()
-  tab.add_touch_screen()
-  tab.resize(390, 800)
-  tab.visit("/")
-  tab
-}
 
 test "the guide walks to a pointer that's held down, through the door, and ignores one that isn't" {
   tab = open_tab("/")
