@@ -20,11 +20,9 @@ The spec doesn't settle these, so each says what the game does today.
 
 1. **Should a win wait for the tail of the line?** The clock stops as the guide reaches the stop,
    when her last tourist can be eight tiles away. Waiting would need new three-star times.
-2. **Should the buttons work while another finger is steering?** A browser sends no click then, so
-   on a phone she has to stop to reorder the line or to pause. They could act on the touch itself.
-3. **Should starting over bring back a briefing that was hidden?** It does only once the tour has
+2. **Should starting over bring back a briefing that was hidden?** It does only once the tour has
    begun, and "Show me how" is hidden with it.
-4. **Should R, P and M go by their place on the keyboard, as W, A, S and D do?** They go by letter,
+3. **Should R, P and M go by their place on the keyboard, as W, A, S and D do?** They go by letter,
    so on a Russian layout they do nothing, and on Colemak R walks. Their buttons still work.
 
 ## How to play
@@ -55,6 +53,9 @@ The spec doesn't settle these, so each says what the game does today.
   ground on the side that she left, clear of the doormat. A slip of up to 10 pixels of the screen
   isn't a drag, and nor is a phone's map scrolling under a finger. Each finger is a press of its
   own, and a door that one has pushed round counts as taken, even if another led her into it.
+- A tap on a button acts exactly once, however many fingers are on the map, and not at all if the
+  button is disabled or the finger slides off it. Sending someone back and muting leave the steering
+  finger in charge. The top bar's other buttons end the steering.
 - The clock starts at your first move. You win by reaching the stop with everyone in your line.
   When time is up, only your own line is counted, and only if you're at the stop.
 
@@ -120,6 +121,9 @@ Everything else is **only tested**, including:
 - That the guide comes to rest at a press on open ground, and takes no door that it only leads past.
 - That a press which is held still never takes her through a door twice. That's tried with generated
   presses at every door, in a large window and on a phone either way up.
+- That a tap acts once. Every button is tapped beside a held finger, apart from those of a won day's
+  result, and two are tapped while other fingers land, move and lift. That's in Chromium's emulation
+  of touch, and not on a real phone.
 - The page: keys, the pointer and touch, pausing, the roster, the clock, the results and the
   records.
 
@@ -139,7 +143,7 @@ All of the code is in site/src.
 | The week | `days`, `maps`, `cast` and `district`, which reads a map |
 | Helping the player | `forecast`, `wording` and `autopilot` |
 | The page's state | `game`, `steering`, `commands` and `sound` |
-| The views | `app` has the frame, and `stage` the map, which is made of `scenery` and `scene` |
+| The views | `app` has the frame, and `stage` the map, which is made of `scenery` and `scene`. Every button is a `button.Button`, which hears a second finger |
 
 The page uses Stet's look, icons, dialog, shortcuts and tooltips. It leaves out toasts, because
 advice has to stay for just as long as it's true, and remarks belong over the speaker's head. It

@@ -1,6 +1,7 @@
 import icons { Icon }
 import widgets/tooltips
 import ./briefing { Briefing }
+import ./button { Button }
 import ./commands { CommandButton }
 import ./game
 import ./help { Help, Pause }
@@ -29,6 +30,7 @@ view Page() {
     autofocus
     on.keydown={press(event)}
     on.keyup={steering.release_key(event)}
+    on.touchstart={button.count_fingers(event.handle)}
   >
     <TopBar/>
     <div class="stage">
@@ -64,15 +66,15 @@ view TopBar() {
 
   <header>
     <h1>"Keep the Group Together"</h1>
-    <button
+    <Button
       class="ghost day-picker"
       aria-label="{game.day.title}: pick a day"
-      on.click={game.open_dialog(:week)}
+      on.press={game.open_dialog(:week)}
     >
       <strong>{game.day.title}</strong>
       <span>{game.day.place}</span>
       <Icon name={icons.chevron_down}/>
-    </button>
+    </Button>
     <p class="gauge following">
       <Icon name={icons.users}/>
       <strong>"{@following} of {game.tour.tourists.size}"</strong>
@@ -84,14 +86,14 @@ view TopBar() {
       <strong role="timer">{wording.countdown(game.tour.seconds_left())}</strong>
     </p>
     <div class="tools">
-      <CommandButton action={:start_over} icon={icons.rotate_ccw}/>
-      <CommandButton action={:pause} icon={icons.pause} disabled={game.phase != :playing}/>
-      <CommandButton
-        action={:mute}
-        icon={if sound.is_muted { icons.volume_x } else { icons.volume_2 }}
-        aria-pressed={sound.is_muted}
-      />
-      <CommandButton action={:help} icon={icons.circle_question_mark}/>
+      <CommandButton action={:start_over}><Icon name={icons.rotate_ccw}/></CommandButton>
+      <CommandButton action={:pause} disabled={game.phase != :playing}>
+        <Icon name={icons.pause}/>
+      </CommandButton>
+      <CommandButton action={:mute} aria-pressed={sound.is_muted}>
+        <Icon name={if sound.is_muted { icons.volume_x } else { icons.volume_2 }}/>
+      </CommandButton>
+      <CommandButton action={:help}><Icon name={icons.circle_question_mark}/></CommandButton>
     </div>
   </header>
 }
@@ -99,12 +101,12 @@ view TopBar() {
 view SendBackButton() {
   live next = game.tour.party.next_to_send_back().map(person => game.tour.tourist(person).title)
 
-  <button
+  <Button
     class="send-back"
     disabled={@next is none or game.tour.ending is not none or game.is_demonstration}
-    on.click={commands.run(:send_back)}
+    on.press={commands.run(:send_back)}
   >
     "Send {@next else "someone"} to the back"
     <kbd aria-hidden="true">"Space"</kbd>
-  </button>
+  </Button>
 }

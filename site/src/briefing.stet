@@ -1,5 +1,6 @@
 // The card that introduces a day. It goes away at the player's first move.
 import icons { Icon }
+import ./button { Button }
 import ./days { Day }
 import ./game
 
@@ -32,13 +33,13 @@ pub view Briefing() {
   if @is_dismissed { return }
   <aside class="briefing light" class.above={game.tour.district.start.y > 320.0}>
     <p class="day">"{game.day.title}: {game.tour.tourists.size} tourists"</p>
-    <button
+    <Button
       class="ghost icon small dismiss"
       aria-label="Hide this and study the map"
-      on.click={dismiss()}
+      on.press={dismiss()}
     >
       <Icon name={icons.x}/>
-    </button>
+    </Button>
     <h2>{game.day.place}</h2>
     <p>{story(game.day)}</p>
     <p class="prompt keys">
@@ -47,7 +48,7 @@ pub view Briefing() {
     <p class="prompt touch">"Press and hold on the map to walk"</p>
     <footer>
       <small>"Three stars in {game.day.par} s"</small>
-      <button class="small" on.click={game.demonstrate()}>"Show me how"</button>
+      <Button class="small" on.press={game.demonstrate()}>"Show me how"</Button>
     </footer>
   </aside>
 }

@@ -1,6 +1,6 @@
 // The keys that do something once, as opposed to those that are held.
-import icons { Icon }
 import widgets/shortcuts { Command }
+import ./button { Button }
 import ./game
 import ./sound
 
@@ -34,16 +34,17 @@ pub fn run(action: Action) {
   }
 }
 
-pub view CommandButton(action: Action, icon: icons.Drawing, ...button) {
+pub view CommandButton(action: Action, disabled: Bool = false, children: view(), ...button) {
   command = commands.first_where(command => command.id == action) else return
-  <button
+  <Button
     class="ghost icon"
     aria-label={command.label}
     data-tip={command.label}
     data-tip-keys={command.keys.upper_ascii()}
-    on.click={run(action)}
+    disabled={disabled}
+    on.press={run(action)}
     ...
   >
-    <Icon name={icon}/>
-  </button>
+    children()
+  </Button>
 }

@@ -2,6 +2,7 @@
 import icons { Icon }
 import widgets/dialog
 import widgets/shortcuts
+import ./button { Button }
 import ./commands
 import ./game
 
@@ -15,7 +16,7 @@ pub view Pause() {
     <h2>"Paused"</h2>
     <p>"The driver has kindly stopped his watch."</p>
     <footer>
-      <button class="primary" autofocus on.click={game.close_dialog()}>"Carry on"</button>
+      <Button class="primary" autofocus on.press={game.close_dialog()}>"Carry on"</Button>
     </footer>
   </dialog.Dialog>
 }
@@ -49,7 +50,7 @@ pub view Help() {
     </div>
     <shortcuts.Sheet class="keys" commands={commands.commands}/>
     <footer>
-      <button class="primary" on.click={game.close_dialog()}>"Got it"</button>
+      <Button class="primary" on.press={game.close_dialog()}>"Got it"</Button>
     </footer>
   </dialog.Dialog>
 }

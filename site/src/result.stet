@@ -1,6 +1,7 @@
 // The dialog that gives the result of the head count.
 import icons { Icon }
 import widgets/dialog
+import ./button { Button }
 import ./game
 import ./head_count { Ending, counted }
 import ./records { format_time, second_par, stars_for, tenths_of }
@@ -25,20 +26,20 @@ pub view Result(ending: Ending) {
     <p class="tally">"{@heads} of {game.tour.tourists.size} counted at the bus"</p>
     if ending == :all_aboard { <Score/> } else { <Missing/> }
     <footer>
-      <button
+      <Button
         autofocus={ending == :all_aboard and game.day.next() is none}
-        on.click={game.open_dialog(:week)}
+        on.press={game.open_dialog(:week)}
       >
         "All days"
-      </button>
+      </Button>
       if ending != :all_aboard {
-        <button class="primary" autofocus on.click={game.begin(game.day)}>"Try again"</button>
+        <Button class="primary" autofocus on.press={game.begin(game.day)}>"Try again"</Button>
       } else {
-        <button on.click={game.begin(game.day)}>"Play again"</button>
+        <Button on.press={game.begin(game.day)}>"Play again"</Button>
         if game.day.next() is some(next) {
-          <button class="primary" autofocus on.click={game.begin(next)}>
+          <Button class="primary" autofocus on.press={game.begin(next)}>
             "On to {next.title}"
-          </button>
+          </Button>
         }
       }
     </footer>

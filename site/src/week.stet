@@ -1,5 +1,6 @@
 // The dialog in which the player picks a day.
 import widgets/dialog
+import ./button { Button }
 import ./days { Day }
 import ./doors { RevolvingDoor }
 import ./game
@@ -20,19 +21,19 @@ pub view Week() {
     <div class="days">
       for day in Day.all { <DayCard day={day}/> }
     </div>
-    <footer><button on.click={game.close_dialog()}>"Close"</button></footer>
+    <footer><Button on.press={game.close_dialog()}>"Close"</Button></footer>
   </dialog.Dialog>
 }
 
 view DayCard(day: Day) {
   live tour = day.tour()
 
-  <button
+  <Button
     class="plain day"
     aria-label="Play {day.title}"
     aria-current={day == game.day}
     autofocus={day == game.day}
-    on.click={game.begin(day)}
+    on.press={game.begin(day)}
   >
     <svg class="drawing" viewBox="0 0 1200 640" aria-hidden="true">
       <Scenery district={@tour.district} hotel={day.hotel}/>
@@ -48,5 +49,5 @@ view DayCard(day: Day) {
       "{@tour.tourists.size} tourists"
       if game.best_times.best(day) is some(best) { ", best {format_time(best)}" }
     </small>
-  </button>
+  </Button>
 }

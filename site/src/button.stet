@@ -1,0 +1,64 @@
+// A button that a finger can press while other fingers are down, when a browser sends no click.
+import browser
+
+// Whether two fingers have been down together, since the screen was last untouched.
+var is_crowded = false
+
+// The page calls this for each finger that lands, wherever it is.
+pub fn count_fingers(handle: EventHandle) { @is_crowded = touch_event(handle).touches.size > 1 }
+
+// A lone finger's tap is left to the browser, which can tell it from the end of a scroll.
+pub view Button(on.press, disabled: Bool = false, children: view(), ...button) {
+  // The fingers that landed on it, each with whether it has stayed there.
+  var fingers = Map<Int, Bool>()
+
+  fn land(event: TouchEvent) {
+    for finger in event.changed_touches {
+      if is_over(event, finger) { @fingers[finger.identifier] = true }
+    }
+  }
+
+  fn slide(event: TouchEvent) {
+    for finger in event.changed_touches {
+      if edit @fingers.get(finger.identifier) is some(has_stayed) and not is_over(event, finger) {
+        has_stayed = false
+      }
+    }
+  }
+
+  fn lift(event: TouchEvent) {
+    slide(event)
+    for finger in event.changed_touches {
+      is_tap = @fingers.swap_remove(finger.identifier) else continue
+      if is_tap and not @is_crowded { continue }
+
+      // No click can follow this, to press the button again or to close a dialog that it opens.
+      event.prevent_default()
+      if is_tap and not disabled { on.press() }
+    }
+  }
+
+  // Pointer handlers for the same job would capture the mouse, which then couldn't slide off.
+  <button
+    disabled={disabled}
+    on.click={on.press()}
+    on.touchstart={land(touch_event(event.handle))}
+    on.touchmove={slide(touch_event(event.handle))}
+    on.touchend={lift(touch_event(event.handle))}
+    on.pointercancel={@fingers.clear()}
+    ...
+  >
+    children()
+  </button>
+}
+
+fn touch_event(handle: EventHandle) -> TouchEvent {
+  event_of(handle)?.as<TouchEvent>() else panic("the event isn't a touch")
+}
+
+// Whether a finger is over the element whose handler has the event.
+fn is_over(event: TouchEvent, finger: Touch) -> Bool {
+  element = event.current_target?.as<Element>() else panic("the event has no element")
+  box = element.get_bounding_client_rect()
+  box.left <= finger.client_x <= box.right and box.top <= finger.client_y <= box.bottom
+}
