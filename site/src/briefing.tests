@@ -46,3 +46,15 @@ test "the briefing can be hidden without starting the clock, and the next day ha
   tab.click("Play Tuesday")
   expect tab.is_visible("Tuesday: 7 tourists")
 }
+
+test "a hidden briefing comes back on starting over, and on picking the same day" {
+  tab = open_game()
+  tab.click("Hide this and study the map")
+  tab.press("r")
+  expect tab.is_visible("Show me how") and tab.texts(role(:timer)) == ["1:00"]
+  tab.click("Hide this and study the map")
+  expect not tab.is_visible("Show me how")
+  tab.click("Monday: pick a day")
+  tab.click("Play Monday")
+  expect tab.is_visible("Show me how") and tab.is_visible("Monday: 5 tourists")
+}
