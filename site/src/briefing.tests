@@ -1,4 +1,5 @@
-import test_tabs { becomes_true, css, open_tab, role, wait }
+import test_tabs { BrowserTab, becomes_true, css, open_tab, role, wait }
+import ./days { Day }
 import ./page_helpers { open_game, hold, position_of, text_of }
 import ./vector { Vector }
 
@@ -57,4 +58,51 @@ test "a hidden briefing comes back on starting over, and on picking the same day
   tab.click("Monday: pick a day")
   tab.click("Play Monday")
   expect tab.is_visible("Show me how") and tab.is_visible("Monday: 5 tourists")
+}
+
+type Doing = hide_briefing | walk | send_back | watch | look_at_week
+type Restart = by_key | by_button | by_picking
+
+fn pick(tab: BrowserTab, day: Day) {
+  tab.click(css(".day-picker"))
+  tab.click("Play {day.title}")
+}
+
+fn try_doing(tab: BrowserTab, doing: Doing) {
+  has_briefing = tab.count(css(".briefing")) == 1
+  match doing {
+    :hide_briefing => if has_briefing { tab.click("Hide this and study the map") }
+    :walk => hold(tab, "down", 500ms)
+    :send_back => tab.press("space")
+    :watch => if has_briefing { tab.click("Show me how") }
+    :look_at_week => {
+      tab.click(css(".day-picker"))
+      tab.click("Close")
+      expect (tab.count(css(".briefing")) == 1) == has_briefing
+    }
+  }
+
+  wait(500ms)
+}
+
+test "whatever went before, a day that's begun again looks as it did at first" {
+  set_time_limit(120s)
+  day = each(Day.monday, Day.saturday)
+  tab = open_game()
+  tab.set_frame_rate(4)
+  pick(tab, day)
+  at_first = tab.screen()
+  expect tab.is_visible("Show me how")
+  (first, restart) = (each(Doing.all), each(Restart.all))
+  for second in Doing.all {
+    try_doing(tab, first)
+    try_doing(tab, second)
+    match restart {
+      :by_key => tab.press("r")
+      :by_button => tab.click("Start the day over")
+      :by_picking => pick(tab, day)
+    }
+
+    expect tab.screen() == at_first
+  }
 }
