@@ -20,9 +20,7 @@ The spec doesn't settle these, so each says what the game does today.
 
 1. **Should a win wait for the tail of the line?** The clock stops as the guide reaches the stop,
    when her last tourist can be eight tiles away. Waiting would need new three-star times.
-2. **Should starting over bring back a briefing that was hidden?** It does only once the tour has
-   begun, and "Show me how" is hidden with it.
-3. **Should R, P and M go by their place on the keyboard, as W, A, S and D do?** They go by letter,
+2. **Should R, P and M go by their place on the keyboard, as W, A, S and D do?** They go by letter,
    so on a Russian layout they do nothing, and on Colemak R walks. Their buttons still work.
 
 ## How to play
@@ -56,6 +54,8 @@ The spec doesn't settle these, so each says what the game does today.
 - A tap on a button acts exactly once, however many fingers are on the map, and not at all if the
   button is disabled or the finger slides off it. Sending someone back and muting leave the steering
   finger in charge. The top bar's other buttons end the steering.
+- Starting over, or picking any day, always shows that day's briefing. Hiding it doesn't start the
+  clock.
 - The clock starts at your first move. You win by reaching the stop with everyone in your line.
   When time is up, only your own line is counted, and only if you're at the stop.
 
@@ -124,8 +124,8 @@ Everything else is **only tested**, including:
 - That a tap acts once. Every button is tapped beside a held finger, apart from those of a won day's
   result, and two are tapped while other fingers land, move and lift. That's in Chromium's emulation
   of touch, and not on a real phone.
-- The page: keys, the pointer and touch, pausing, the roster, the clock, the results and the
-  records.
+- The page: keys, the pointer and touch, pausing, the briefing, the roster, the clock, the results
+  and the records.
 
 Of the sounds, test/first_touch.py listens for one note, and checks that none is held back from a
 first touch, which is silent. Another test only checks that a real browser plays a tour with them

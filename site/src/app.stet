@@ -35,7 +35,7 @@ view Page() {
     <TopBar/>
     <div class="stage">
       <Stage/>
-      if game.phase == :ready { <Briefing key={game.day}/> }
+      if game.shows_briefing { <Briefing/> }
       if game.is_demonstration {
         <p class="banner">"This is a demonstration. Start walking to have your own go."</p>
       }

@@ -23,20 +23,12 @@ fn story(day: Day) -> Text {
 }
 
 pub view Briefing() {
-  var is_dismissed = false
-
-  fn dismiss() {
-    @is_dismissed = true
-    Window.focus("game")
-  }
-
-  if @is_dismissed { return }
   <aside class="briefing light" class.above={game.tour.district.start.y > 320.0}>
     <p class="day">"{game.day.title}: {game.tour.tourists.size} tourists"</p>
     <Button
       class="ghost icon small dismiss"
       aria-label="Hide this and study the map"
-      on.press={dismiss()}
+      on.press={game.hide_briefing()}
     >
       <Icon name={icons.x}/>
     </Button>

@@ -28,6 +28,9 @@ pub var tour = @day.tour()
 pub var phase = Phase.ready
 pub var dialog: Dialog? = none
 
+var is_briefing_hidden = false
+pub live shows_briefing = @phase == :ready and not @is_briefing_hidden
+
 // The tourists who have been counted so far, in the order that they were.
 pub var heads_counted = List<Int>()
 pub var is_new_best = false
@@ -60,10 +63,16 @@ fn reset(chosen: Day) {
   @day = chosen
   @tour = chosen.tour()
   @phase = :ready
+  @is_briefing_hidden = false
   @heads_counted = []
   @chatter = []
   @is_demonstration = false
   @is_reordering = false
+}
+
+pub fn hide_briefing() {
+  @is_briefing_hidden = true
+  Window.focus("game")
 }
 
 pub fn open_dialog(chosen: Dialog) {
