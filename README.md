@@ -14,15 +14,6 @@ only been tried in Chromium.
     stet prove
     stet release        # writes the site to site/dist
 
-## Questions for the owner
-
-The spec doesn't settle these, so each says what the game does today.
-
-1. **Should a win wait for the tail of the line?** The clock stops as the guide reaches the stop,
-   when her last tourist can be eight tiles away. Waiting would need new three-star times.
-2. **Should R, P and M go by their place on the keyboard, as W, A, S and D do?** They go by letter,
-   so on a Russian layout they do nothing, and on Colemak R walks. Their buttons still work.
-
 ## How to play
 
 | To | Do this |
@@ -57,7 +48,12 @@ The spec doesn't settle these, so each says what the game does today.
 - Starting over, or picking any day, always shows that day's briefing. Hiding it doesn't start the
   clock.
 - The clock starts at your first move. You win by reaching the stop with everyone in your line.
-  When time is up, only your own line is counted, and only if you're at the stop.
+  Being in the line is what counts, so a win doesn't wait for its tail. When time is up, only your
+  own line is counted, and only if you're at the stop.
+
+One limit: R, P and M go by letter, as their buttons show them, while W, A, S and D go by their place
+on the keyboard. Where a layout puts one of those letters on a walking key, as Colemak does with R,
+it walks, and a layout without them has only the buttons.
 
 ## The rules that it keeps
 
