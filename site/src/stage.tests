@@ -188,3 +188,26 @@ test "a finger that has taken the guide through a door doesn't again after anoth
   expect passes(tab, [540.0], 4) == [0]
   expect resting_place(tab).x > 440.0
 }
+
+test "a still finger doesn't push its door again when another has led the guide into it" {
+  tab = open_game()
+  tab.set_frame_rate(10)
+  tab.finger_down(css(map), 540.0, 300.0)
+  expect becomes_true(5s, () => position_of(tab, "guide").x > 500.0)
+
+  // A finger that brushes the map doesn't keep the first from finishing its own push.
+  tab.finger_down(css(map), 400.0, 400.0, finger: 2)
+  wait(100ms)
+  tab.finger_up(finger: 2)
+  expect becomes_true(3s, () => position_of(tab, "guide").x > 600.0)
+  wait(1s)
+
+  tab.finger_down(css(map), 460.0, 300.0, finger: 2)
+  expect becomes_true(3s, () => tab.is_disabled(css(".send-back")))
+  tab.finger_up(finger: 2)
+  expect passes(tab, [540.0], 3) == [0]
+
+  // Once it's dragged, it's no longer held still.
+  tab.finger_move(css(map), 400.0, 300.0)
+  expect passes(tab, [540.0], 3) == [1]
+}
