@@ -49,8 +49,11 @@ var held_keys = Set<Text>()
 var pointers = List<Pointer>()
 
 pub fn heading(tour: Tour, camera: Camera) -> Vector {
-  if @pointers.is_empty() { return along_keys() }
-  @pointers[@pointers.size - 1].steer(tour, camera)
+  if @pointers.is_empty() { along_keys() } else { by_latest(edit @pointers, tour, camera) }
+}
+
+fn by_latest(edit presses: List<Pointer>, tour: Tour, camera: Camera) -> Vector {
+  presses[presses.size - 1].steer(tour, camera)
 }
 
 // A press takes her through each door once. After that she stops short of it, unless the press has

@@ -166,14 +166,15 @@ fn Screen.press(self, tour: Tour, point: Vector) -> Pointer {
 
 // Holds a press, and returns the doors that it takes her into, in order.
 fn hold(edit press: Pointer, edit tour: Tour, screen: Screen, seconds: F64) -> List<Int> {
-  var doors = List<Int>()
+  var doors = List<Int>(), presses: List<Pointer> = [press]
   until = tour.seconds + seconds
   while tour.seconds < until and tour.ending is none {
     was_outside = tour.party.lines[0].ride is none
-    _ = tour.advance(press.steer(tour, screen.camera(tour)), 0.025)
+    _ = tour.advance(by_latest(edit presses, tour, screen.camera(tour)), 0.025)
     if was_outside and tour.party.lines[0].ride is some(ride) { doors.push(ride.compartment.door) }
   }
 
+  press = copy presses[0]
   doors
 }
 
@@ -217,6 +218,38 @@ test "a press that's still, or only trembles, never takes the guide into a door 
 
     expect Set.of(doors).size == doors.size
   }
+}
+
+test "as other fingers come and go, a still one turns a door for just one ride" (seed: u32) {
+  set_time_limit(120s)
+  var rng = random.new(seed)
+  day = Day.all[rng.below(Day.all.size)]
+  district = District(days.map_of(day))
+  ways = crossings_of(district)
+  way = ways[rng.below(ways.size)]
+  hub = district.doors[way.door].area.center()
+  var tour = tour_before(day, way)
+  var presses: List<Pointer> = [Screen.large.press(tour, hub + random_offset(edit rng, 60.0))]
+  var rides = 0, rides_turned = Set<Int>()
+  for _ in 0..20 {
+    if presses.size == 1 or (presses.size == 2 and rng.below(2) == 0) {
+      presses.push(Screen.large.press(tour, hub + random_offset(edit rng, 100.0)))
+    } else {
+      presses.remove(presses.size - 1)
+    }
+
+    for _ in 0..rng.below(80) {
+      angle = tour.rotors[way.door].angle_of(0)
+      was_outside = tour.party.lines[0].ride is none
+      _ = tour.advance(by_latest(edit presses, tour, Screen.large.camera(tour)), 0.025)
+      if was_outside and tour.party.lines[0].ride is not none { rides += 1 }
+      if presses.size == 1 and tour.rotors[way.door].angle_of(0) != angle {
+        rides_turned.add(rides)
+      }
+    }
+  }
+
+  expect rides_turned.size <= 1
 }
 
 // The guide has been taken through a door by a press on its middle, which is still held.
