@@ -41,7 +41,8 @@ only been tried in Chromium.
   still on the side that she came out. To go back, lift and press again, or drag the press to open
   ground on the side that she left, clear of the doormat. A slip of up to 10 pixels of the screen
   isn't a drag, and nor is a phone's map scrolling under a finger. Each finger is a press of its
-  own, and a door that one has pushed round counts as taken, even if another led her into it.
+  own. One that has pushed a door round, and is held still, won't push it again even if another
+  finger leads her back in.
 - A tap on a button acts exactly once, however many fingers are on the map, and not at all if the
   button is disabled or the finger slides off it. Sending someone back and muting leave the steering
   finger in charge. The top bar's other buttons end the steering.
@@ -116,7 +117,8 @@ Everything else is **only tested**, including:
   That's tried from 60 fixed seeds and days, and from generated ones at four frame rates.
 - That the guide comes to rest at a press on open ground, and takes no door that it only leads past.
 - That a press which is held still never takes her through a door twice. That's tried with generated
-  presses at every door, in a large window and on a phone either way up.
+  presses at every door, in a large window and on a phone either way up, and in the large window
+  with other fingers coming and going.
 - That a tap acts once. Every button is tapped beside a held finger, apart from those of a won day's
   result, and two are tapped while other fingers land, move and lift. That's in Chromium's emulation
   of touch, and not on a real phone.

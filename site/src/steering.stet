@@ -2,7 +2,7 @@
 import ./camera { Camera }
 import ./compass { Compass }
 import ./district { District }
-import ./party { guide }
+import ./party { Ride, guide }
 import ./riding { is_at_door, is_at_exit }
 import ./routes { Crossing, can_walk, crossings_of, find_route, keep_clear, waypoint }
 import ./tile { Tile }
@@ -34,6 +34,8 @@ data Pointer {
   frame: Vector,
   // The doors that it has taken the guide through, by their place in the district's list.
   doors_taken: Map<Int, Passage> = Map(),
+  // Whether it has taken on the ride that she's now in.
+  is_pushing: Bool = false,
 }
 
 fn Pointer.move_to(edit self, pixel: Vector) {
@@ -53,31 +55,34 @@ pub fn heading(tour: Tour, camera: Camera) -> Vector {
 }
 
 fn by_latest(edit presses: List<Pointer>, tour: Tour, camera: Camera) -> Vector {
-  presses[presses.size - 1].steer(tour, camera)
+  latest = presses.size - 1
+  if tour.party.lines[0].ride is some(ride) { return presses[latest].push(tour, ride) }
+  for edit press in presses { press.is_pushing = false }
+  presses[latest].lead(tour, camera)
 }
 
-// A press takes her through each door once. After that she stops short of it, unless the press has
-// been dragged to the ground beyond.
-fn Pointer.steer(edit self, tour: Tour, camera: Camera) -> Vector {
-  line = tour.party.lines[0]
-  if line.ride is some(ride) {
-    // A press that begins as she's stepping out hasn't taken her through.
-    door = ride.compartment.door
-    if not @doors_taken.has(door) and not is_at_exit(tour.rotors[door], line) {
-      @doors_taken[door] = :held_at(@pixel)
-    }
+// A press that's held still pushes each door for one ride, even if another leads her back into it.
+fn Pointer.push(edit self, tour: Tour, ride: Ride) -> Vector {
+  door = ride.compartment.door
 
-    return ride.exit.unit()
+  // A press that begins as she's stepping out hasn't taken her through.
+  if not @is_pushing and not is_at_exit(tour.rotors[door], tour.party.lines[0]) {
+    if @doors_taken.get(door) is some(:held_at(_)) { return Vector {} }
+    @doors_taken[door] = :held_at(@pixel)
+    @is_pushing = true
   }
 
+  ride.exit.unit()
+}
+
+// She stops short of a door that this press has taken, unless it's been dragged to the far side.
+fn Pointer.lead(self, tour: Tour, camera: Camera) -> Vector {
   pressed = camera.point_under(@pixel, @frame)
   way = toward(tour.district, tour.umbrella(), pressed)
   crossing = tour.crossing_wanted(guide, way) else return way
   passage = @doors_taken.get(crossing.door) else return way
   may_return = passage == :dragged and is_ground_beyond(tour.district, crossing, pressed)
-  if not may_return { return Vector {} }
-  _ = @doors_taken.swap_remove(crossing.door)
-  way
+  if may_return { way } else { Vector {} }
 }
 
 // Whether a point is open ground that a door leads to, clear of its far doormat. That goes by the
