@@ -52,9 +52,9 @@ only been tried in Chromium.
   Being in the line is what counts, so a win doesn't wait for its tail. When time is up, only your
   own line is counted, and only if you're at the stop.
 
-One limit: R, P and M go by letter, as their buttons show them, while W, A, S and D go by their place
-on the keyboard. Where a layout puts one of those letters on a walking key, as Colemak does with R,
-it walks, and a layout without them has only the buttons.
+One limit: R, P and M go by letter, as their buttons show them, while W, A, S and D go by their
+place on the keyboard. Where a layout puts one of those letters on a walking key, as Colemak does
+with R, it walks, and a layout without them has only the buttons.
 
 ## The rules that it keeps
 
