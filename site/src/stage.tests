@@ -1,4 +1,5 @@
 import test_tabs { BrowserTab, becomes_true, css, open_tab, wait }
+import ./days { Day }
 import ./page_helpers { line_of_guide, open_game, open_phone, position_of, text_of }
 import ./vector { Vector }
 
@@ -169,8 +170,7 @@ test "a press that's dragged to the side that the guide left takes her back thro
 test "a press on open ground two doors away takes the guide through each of them once" {
   set_time_limit(120s)
   tab = open_game()
-  tab.click("Monday: pick a day")
-  tab.click("Play Saturday")
+  pick_day(tab, :saturday)
   press_at(tab, 1000.0, 180.0)
   expect passes(tab, [380.0, 820.0], 12) == [1, 1]
   expect resting_place(tab).distance_to(Vector { x: 1000.0, y: 180.0 }) < 11.0
@@ -210,4 +210,104 @@ test "a still finger doesn't push its door again when another has led the guide 
   // Once it's dragged, it's no longer held still.
   tab.finger_move(css(map), 400.0, 300.0)
   expect passes(tab, [540.0], 3) == [1]
+}
+
+fn pick_day(tab: BrowserTab, day: Day) {
+  tab.click("Monday: pick a day")
+  tab.click("Play {day.title}")
+}
+
+// Lets time pass, and returns the number on each door that the guide goes into, in order.
+fn doors_entered(tab: BrowserTab, day: Day, seconds: Int) -> List<Int> {
+  doors = copy day.tour().district.doors
+  var numbers = List<Int>(), was_inside = false
+  for _ in 0..seconds * 5 {
+    wait(200ms)
+    here = position_of(tab, "guide")
+    inside = doors.first_where(door => door.area.has(here))
+    if inside is some(door) and not was_inside { numbers.push(door.capacity) }
+    was_inside = inside is not none
+  }
+
+  numbers
+}
+
+test "a press on a door that's off to one side, or on its far doormat, takes the guide through" {
+  set_time_limit(120s)
+  tab = open_game()
+  pick_day(tab, :tuesday)
+  press_at(tab, each(380.0, 450.0), 220.0)
+  expect doors_entered(tab, :tuesday, 10) == [4]
+  expect 440.0 < resting_place(tab).x < 500.0
+  expect line_of_guide(tab) == ["You", "Priya", "Yuki", "Ingrid"]
+  expect tab.texts(css(".stranded .name")) == ["Kofi", "Bruno", "Mabel", "Otto"]
+  expect text_of(tab, ".stranded h2") == "At the shoe shop"
+  expect position_of(tab, "kofi").x < 320.0
+}
+
+test "the guide goes round the canal to a door that's pressed, and not through a nearer one" {
+  set_time_limit(120s)
+  tab = open_game()
+  pick_day(tab, :wednesday)
+  press_at(tab, 580.0, 180.0)
+  expect becomes_true(4s, () => position_of(tab, "guide").x < 80.0)
+  expect doors_entered(tab, :wednesday, 11) == [5]
+  expect resting_place(tab).x > 640.0
+  expect line_of_guide(tab) == ["You", "Otto", "Mabel", "Kofi", "Luz"]
+}
+
+test "the guide passes the mouth of one door on her way to another that's pressed" {
+  set_time_limit(120s)
+  tab = open_game()
+  pick_day(tab, :friday)
+  press_at(tab, 340.0, 500.0)
+  wait(3s)
+  expect resting_place(tab).distance_to(Vector { x: 340.0, y: 500.0 }) < 11.0
+  tab.pointer_up()
+  press_at(tab, 380.0, 180.0)
+  expect doors_entered(tab, :friday, 10) == [2]
+  expect resting_place(tab).distance_to(Vector { x: 470.0, y: 180.0 }) < 11.0
+  expect line_of_guide(tab) == ["You", "Bruno"]
+}
+
+test "a press that's dragged off a door gives it up" {
+  set_time_limit(120s)
+  tab = open_game()
+  pick_day(tab, :wednesday)
+  press_at(tab, 580.0, 180.0)
+  expect doors_entered(tab, :wednesday, 1).is_empty()
+  tab.point_at(css(map), 300.0, 500.0)
+  expect doors_entered(tab, :wednesday, 5).is_empty()
+  expect resting_place(tab).distance_to(Vector { x: 300.0, y: 500.0 }) < 11.0
+  expect line_of_guide(tab).size == 9
+}
+
+test "a still finger goes on meaning its door as a phone's map scrolls under it" {
+  set_time_limit(120s)
+  (width, height) = each((390, 800), (800, 390))
+  tab = open_phone()
+  tab.resize(width, height)
+  pick_day(tab, :tuesday)
+  tab.set_frame_rate(10)
+  tab.finger_down(css(map), 380.0, 220.0)
+  expect doors_entered(tab, :tuesday, 5) == [4]
+  expect position_of(tab, "guide").x > 400.0
+  expect line_of_guide(tab) == ["You", "Priya", "Yuki", "Ingrid"]
+}
+
+test "a press on a door that's straight beyond another takes the guide through each once" {
+  set_time_limit(120s)
+  tab = open_game()
+  pick_day(tab, :saturday)
+  press_at(tab, 820.0, 180.0)
+  expect doors_entered(tab, :saturday, 15) == [5, 4]
+  expect resting_place(tab).distance_to(Vector { x: 910.0, y: 180.0 }) < 11.0
+}
+
+test "a press on open ground beyond a door doesn't choose the door for the player" {
+  set_time_limit(120s)
+  tab = open_game()
+  press_at(tab, 960.0, 520.0)
+  expect doors_entered(tab, :monday, 10).is_empty()
+  expect position_of(tab, "guide").x == 509.0
 }
