@@ -185,11 +185,7 @@ fn tour_before(day: Day, way: Crossing, aside: F64 = 0.0) -> Tour {
   spot = way.entrance(district)
     - way.exit.unit() * 30.0
     + Compass.all[(Int(way.exit) + 1) % 4].unit() * aside
-  for earlier in find_route(district, tour.umbrella(), spot).crossings {
-    pass_through(edit tour, earlier)
-  }
-
-  walk_to(edit tour, spot)
+  go_to(edit tour, spot)
   tour
 }
 
@@ -351,4 +347,67 @@ test "a new press takes her back if she was only stepping out, but not if it pus
   expect tour.party.lines[0].ride is not none
   var press = Screen.large.press(tour, Vector { x: 540.0, y: 300.0 })
   expect hold(edit press, edit tour, :large, 6.0) == doors
+}
+
+// The guide alone, on a day's map whose stop is out of reach, so that no walk ends the tour.
+fn endless_tour(day: Day) -> Tour {
+  Tour("_" + days.map_of(day).replace("_", ".")[1..], [], 3600.0)
+}
+
+fn go_to(edit tour: Tour, goal: Vector) {
+  for way in find_route(tour.district, tour.umbrella(), goal).crossings {
+    pass_through(edit tour, way)
+  }
+
+  walk_to(edit tour, goal)
+}
+
+// Any point of a door's square or of its far doormat, and often one at the very edge.
+fn random_point_on(district: District, way: Crossing, edit rng: random.Rng) -> Vector {
+  (nearest, farthest, half_width) = [(-59.9, 59.9, 59.9), (60.1, 91.9, 47.9)][rng.below(2)]
+  share = random_offset(edit rng, 0.7)
+  along = nearest + (farthest - nearest) * (share.x + 0.5).clamp(0.0, 1.0)
+  aside = half_width * (share.y * 2.0).clamp(-1.0, 1.0)
+  district.doors[way.door].area.center()
+    + way.exit.unit() * along
+    + Compass.all[(Int(way.exit) + 1) % 4].unit() * aside
+}
+
+// Holds a press until she has come out of a door, and returns the way that she went through it.
+fn first_crossing(take press: Pointer, take tour: Tour, screen: Screen) -> Crossing? {
+  var presses: List<Pointer> = [press]
+  for _ in 0..600 {
+    ride = copy tour.party.lines[0].ride
+    _ = tour.advance(by_latest(edit presses, tour, screen.camera(tour)), 0.025)
+    if ride is some(taken) and tour.party.lines[0].ride is none {
+      return Crossing { door: taken.compartment.door, exit: taken.exit }
+    }
+  }
+
+  none
+}
+
+test "from every square that leads to a door, a press on it takes the guide through it first" {
+  set_time_limit(120s)
+  var tour = endless_tour(each(Day.all))
+  district = copy tour.district
+  (way, screen) = (each(crossings_of(district)), each(Screen.all))
+  var rng = random.new(u32(Int(screen)))
+  for index in 0..district.tiles.size {
+    square = Tile { column: index % tile.columns, row: index / tile.columns }.center()
+    if not district.is_open(square) { continue }
+    if not can_walk(district, square, way.entrance(district)) { continue }
+
+    // She's brought to some point of the square, but stopped short of going into a door there.
+    spot = square + random_offset(edit rng, 19.0)
+    if not can_walk(district, tour.umbrella(), spot) { go_to(edit tour, spot) }
+    loop {
+      step = toward(district, tour.umbrella(), spot)
+      if step == Vector {} or tour.crossing_wanted(guide, step) is not none { break }
+      _ = tour.advance(step, 0.025)
+    }
+
+    press = screen.press(tour, random_point_on(district, way, edit rng))
+    expect first_crossing(press, tour, screen) == way
+  }
 }
