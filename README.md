@@ -36,7 +36,15 @@ only been tried in Chromium.
   rejoins while either they or the guide is in one. A leader who has spotted the umbrella stands
   still, even at a door.
 - With several fingers on the map, the latest that's still down steers. The guide walks round things
-  to open ground on her own side of the doors, and straight at anything else.
+  to open ground on her own side of the doors, and to a door that's pressed. She walks straight at
+  anything else, even open ground beyond a door, since choosing the door is your job.
+- A press that's put on a door, or dragged onto one, means that door. That's anywhere in its
+  120-pixel square, or on its far doormat. If she can reach it without another door, she walks round
+  whatever is in the way, goes in from her own side and pushes it round, and enters no other door on
+  the way. While another door lies between, she walks straight at the press.
+- A still finger goes on meaning its door as a phone's map scrolls under it, until she's through.
+  Then it steers by what's under it. Dragging it off the door, or lifting it, gives the door up, and
+  a slip doesn't.
 - A press takes the guide through each door once. Where she would only turn back into it, she stands
   still on the side that she came out. To go back, lift and press again, or drag the press to open
   ground on the side that she left, clear of the doormat. A slip of up to 10 pixels of the screen
@@ -116,6 +124,9 @@ Everything else is **only tested**, including:
   turns the guide's door while she isn't pushing, or leaves a tour that the autopilot can't finish.
   That's tried from 60 fixed seeds and days, and from generated ones at four frame rates.
 - That the guide comes to rest at a press on open ground, and takes no door that it only leads past.
+- That a new press, held still on a door within her reach, takes her through that door and into no
+  other on the way. That's tried for every door from every square of ground that leads to it, in a
+  large window and on a phone either way up.
 - That a press which is held still never takes her through a door twice. That's tried with generated
   presses at every door, in a large window and on a phone either way up, and in the large window
   with other fingers coming and going.

@@ -101,6 +101,13 @@ pub fn set_off() {
   if @phase == :ready { @phase = :playing }
 }
 
+// A press means what the player saw under it, though ending a demonstration moves the camera.
+pub fn press_map(event: PointerEvent) {
+  seen = copy @camera
+  set_off()
+  steering.press_pointer(event, @tour, seen)
+}
+
 pub fn send_to_back() {
   set_off()
   if @tour.send_to_back() is some(news) { report(news) }

@@ -20,8 +20,8 @@ pub view Stage() {
     viewBox={game.camera.view_box()}
     role="img"
     aria-label="The hotel district"
-    on.pointerdown={if steering.press_pointer(event) { game.set_off() }}
-    on.pointermove={steering.move_pointer(event)}
+    on.pointerdown={if event.button == 0 { game.press_map(event) }}
+    on.pointermove={steering.move_pointer(event, game.tour, game.camera)}
     on.pointerup={steering.lift_pointer(event)}
     on.pointercancel={steering.lift_pointer(event)}
     on.contextmenu={event.prevent_default()}

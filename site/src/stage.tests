@@ -311,3 +311,12 @@ test "a press on open ground beyond a door doesn't choose the door for the playe
   expect doors_entered(tab, :monday, 10).is_empty()
   expect position_of(tab, "guide").x == 509.0
 }
+
+test "lifting a press gives its door up" {
+  tab = open_game()
+  pick_day(tab, :wednesday)
+  press_at(tab, 580.0, 180.0)
+  wait(1s)
+  tab.pointer_up()
+  expect 230.0 < resting_place(tab).x < 280.0
+}

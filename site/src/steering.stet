@@ -32,17 +32,54 @@ data Pointer {
   id: Int,
   pixel: Vector,
   frame: Vector,
+  // Where it was put or last dragged to, which is what a slip is measured from.
+  anchor: Vector,
+  // The door that it was put on or dragged onto, until the guide goes through that.
+  door_meant: Int?,
   // The doors that it has taken the guide through, by their place in the district's list.
   doors_taken: Map<Int, Passage> = Map(),
   // Whether it has taken on the ride that she's now in.
   is_pushing: Bool = false,
 }
 
-fn Pointer.move_to(edit self, pixel: Vector) {
+fn Pointer.new(id: Int, pixel: Vector, frame: Vector, tour: Tour, camera: Camera) -> Pointer {
+  door_meant = door_pressed(tour, camera.point_under(pixel, frame))
+  Pointer { id, pixel, frame, anchor: pixel, door_meant }
+}
+
+fn Pointer.move_to(edit self, pixel: Vector, tour: Tour, camera: Camera) {
+  if pixel.distance_to(@anchor) > longest_slip {
+    @anchor = pixel
+    @door_meant = door_pressed(tour, camera.point_under(pixel, @frame))
+  }
+
   @pixel = pixel
   for _, edit passage in @doors_taken {
     if passage is :held_at(start) and pixel.distance_to(start) > longest_slip { passage = :dragged }
   }
+}
+
+// The door that has this point in its square, or on its far doormat.
+fn door_pressed(tour: Tour, point: Vector) -> Int? {
+  district = tour.district
+  if district.doors.find_where(door => door.area.has(point)) is some(door) { return door }
+  way = try crossings_of(district).first_where(way => is_at_door(district, way, point))
+
+  // While she's in a door, her own side is the one that she'll come out on.
+  here = match tour.party.lines[0].ride {
+    some(ride) => district.doors[ride.compartment.door].mouth(ride.exit)
+    none => tour.umbrella()
+  }
+
+  is_far = doors_before(district, here, way) > doors_before(district, here, way.reversed())
+  if is_far { way.door } else { none }
+}
+
+// How many doors lie on the way to an entrance, not counting a short cut to one that's in reach.
+fn doors_before(district: District, here: Vector, crossing: Crossing) -> Int {
+  entrance = crossing.entrance(district)
+  if can_walk(district, here, entrance) { return 0 }
+  find_route(district, here, entrance).crossings.size
 }
 
 var held_keys = Set<Text>()
@@ -56,9 +93,21 @@ pub fn heading(tour: Tour, camera: Camera) -> Vector {
 
 fn by_latest(edit presses: List<Pointer>, tour: Tour, camera: Camera) -> Vector {
   latest = presses.size - 1
-  if tour.party.lines[0].ride is some(ride) { return presses[latest].push(tour, ride) }
+  if tour.party.lines[0].ride is some(ride) {
+    for edit press in presses { press.notice(tour, ride) }
+    return presses[latest].push(tour, ride)
+  }
+
   for edit press in presses { press.is_pushing = false }
   presses[latest].lead(tour, camera)
+}
+
+// A press is done with its door once that's taking the guide round, whichever press led her in.
+fn Pointer.notice(edit self, tour: Tour, ride: Ride) {
+  door = ride.compartment.door
+  if @door_meant == door and not is_at_exit(tour.rotors[door], tour.party.lines[0]) {
+    @door_meant = none
+  }
 }
 
 // A press that's held still pushes each door for one ride, even if another leads her back into it.
@@ -77,12 +126,28 @@ fn Pointer.push(edit self, tour: Tour, ride: Ride) -> Vector {
 
 // She stops short of a door that this press has taken, unless it's been dragged to the far side.
 fn Pointer.lead(self, tour: Tour, camera: Camera) -> Vector {
+  if @crossing_meant(tour) is some(meant) { return into(tour.district, tour.umbrella(), meant) }
   pressed = camera.point_under(@pixel, @frame)
   way = toward(tour.district, tour.umbrella(), pressed)
   crossing = tour.crossing_wanted(guide, way) else return way
   passage = @doors_taken.get(crossing.door) else return way
   may_return = passage == :dragged and is_ground_beyond(tour.district, crossing, pressed)
   if may_return { way } else { Vector {} }
+}
+
+// The way into the door that this press means, unless it has taken that door or another is between.
+fn Pointer.crossing_meant(self, tour: Tour) -> Crossing? {
+  door = try @door_meant
+  if @doors_taken.has(door) { return none }
+  crossings_of(tour.district).first_where(way => {
+    way.door == door and can_walk(tour.district, tour.umbrella(), way.entrance(tour.district))
+  })
+}
+
+// She finds her way to the door's mouth, and then walks squarely in.
+fn into(district: District, here: Vector, crossing: Crossing) -> Vector {
+  if is_at_door(district, crossing, here) { return crossing.exit.unit() }
+  toward(district, here, crossing.entrance(district))
 }
 
 // Whether a point is open ground that a door leads to, clear of its far doormat. That goes by the
@@ -95,7 +160,7 @@ fn is_ground_beyond(district: District, crossing: Crossing, point: Vector) -> Bo
   can_walk(district, far, point) or find_route(district, near, point).crossings.has(crossing)
 }
 
-// She finds her way round things to open ground, but walks straight at a door.
+// She finds her way round things to open ground, but walks straight at anything else.
 fn toward(district: District, here: Vector, pressed: Vector) -> Vector {
   is_open = district.is_open(pressed)
   goal = if is_open { standing_room(district, pressed) } else { pressed }
@@ -140,32 +205,23 @@ pub fn press_key(key: KeyEvent) -> Bool {
 
 pub fn release_key(key: KeyEvent) { _ = @held_keys.swap_remove(key.code) }
 
-// Returns whether this press steers.
-pub fn press_pointer(event: PointerEvent) -> Bool {
-  if event.button != 0 { return false }
-
+pub fn press_pointer(event: PointerEvent, tour: Tour, camera: Camera) {
   // It replaces any earlier press of the same mouse whose end was never reported.
   lift_pointer(event)
-  @pointers.push(pointer_of(event))
-  true
+  @pointers.push(Pointer(event.id, pixel_of(event), frame_of(event), tour, camera))
 }
 
-pub fn move_pointer(event: PointerEvent) {
+pub fn move_pointer(event: PointerEvent, tour: Tour, camera: Camera) {
   index = @pointers.find_where(held => held.id == event.id) else return
-  moved = pointer_of(event)
-  @pointers[index].frame = moved.frame
-  @pointers[index].move_to(moved.pixel)
+  @pointers[index].frame = frame_of(event)
+  @pointers[index].move_to(pixel_of(event), tour, camera)
 }
 
 pub fn lift_pointer(event: PointerEvent) { @pointers.retain(held => held.id != event.id) }
 
-fn pointer_of(event: PointerEvent) -> Pointer {
-  Pointer {
-    id: event.id,
-    pixel: Vector { x: event.x, y: event.y },
-    frame: Vector { x: event.width, y: event.height },
-  }
-}
+fn pixel_of(event: PointerEvent) -> Vector { Vector { x: event.x, y: event.y } }
+
+fn frame_of(event: PointerEvent) -> Vector { Vector { x: event.width, y: event.height } }
 
 pub fn let_go() {
   @held_keys = Set<Text>()

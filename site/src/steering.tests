@@ -161,7 +161,11 @@ fn Screen.pixel_of(self, tour: Tour, point: Vector) -> Vector {
 }
 
 fn Screen.press(self, tour: Tour, point: Vector) -> Pointer {
-  Pointer { id: 1, pixel: @pixel_of(tour, point), frame: @frame }
+  Pointer(1, @pixel_of(tour, point), @frame, tour, @camera(tour))
+}
+
+fn Screen.drag(self, edit press: Pointer, tour: Tour, point: Vector) {
+  press.move_to(@pixel_of(tour, point), tour, @camera(tour))
 }
 
 // Holds a press, and returns the doors that it takes her into, in order.
@@ -209,7 +213,7 @@ test "a press that's still, or only trembles, never takes the guide into a door 
     (origin, tremble) = (copy press.pixel, [0.0, 3.0][rng.below(2)])
     for _ in 0..16 {
       doors.append(hold(edit press, edit tour, screen, 0.5))
-      press.move_to(origin + random_offset(edit rng, tremble))
+      press.move_to(origin + random_offset(edit rng, tremble), tour, screen.camera(tour))
     }
 
     expect Set.of(doors).size == doors.size
@@ -271,7 +275,7 @@ test "outside any door, a dragged press takes her back just from clear ground on
       is_clear = district.is_open(hub + offset) and not is_on_mat
       var tour = copy outside, fresh = Screen.large.press(outside, hub + offset)
       var dragged = copy held
-      dragged.move_to(fresh.pixel)
+      Screen.large.drag(edit dragged, tour, hub + offset)
       doors = hold(edit dragged, edit tour, :large, 0.5)
       if is_clear and can_walk(district, way.entrance(district), hub + offset) {
         var again = copy outside
@@ -289,7 +293,7 @@ test "a press that's dragged back across two doors takes her through both, and t
   (garden, lobby) = (Vector { x: 1000.0, y: 180.0 }, Vector { x: 200.0, y: 180.0 })
   var press = Screen.large.press(tour, garden)
   for (goal, doors) in [(garden, [0, 1]), (lobby, [1, 0]), (garden, [0, 1])] {
-    press.move_to(Screen.large.pixel_of(tour, goal))
+    Screen.large.drag(edit press, tour, goal)
     expect hold(edit press, edit tour, :large, 10.0) == doors
     expect tour.umbrella().distance_to(goal) < 11.0
   }
@@ -300,7 +304,7 @@ test "a press that's dragged round through another door can take her through the
   (hall, street) = (Vector { x: 500.0, y: 180.0 }, Vector { x: 260.0, y: 420.0 })
   var press = Screen.large.press(tour, hall), doors = List<Int>()
   for goal in [hall, Vector { x: 500.0, y: 420.0 }, street, Vector { x: 260.0, y: 220.0 }, hall] {
-    press.move_to(Screen.large.pixel_of(tour, goal))
+    Screen.large.drag(edit press, tour, goal)
     doors.append(hold(edit press, edit tour, :large, 4.0))
   }
 
@@ -309,7 +313,7 @@ test "a press that's dragged round through another door can take her through the
 
 test "a street that doubles back behind a door isn't the side that she left" {
   var (tour, press) = after_taking(:saturday, Crossing { door: 1, exit: :east })
-  press.move_to(Screen.large.pixel_of(tour, Vector { x: 200.0, y: 460.0 }))
+  Screen.large.drag(edit press, tour, Vector { x: 200.0, y: 460.0 })
   expect hold(edit press, edit tour, :large, 3.0).is_empty()
 }
 
@@ -336,7 +340,7 @@ test "a slip off the glass or the doormat onto open ground isn't a drag" {
   var tour = Tour(maps.monday, [], 60.0)
   var press = Screen.large.press(tour, pressed)
   expect hold(edit press, edit tour, :large, 6.0) == [0]
-  press.move_to(Screen.large.pixel_of(tour, slipped))
+  Screen.large.drag(edit press, tour, slipped)
   expect hold(edit press, edit tour, :large, 3.0).is_empty()
 }
 
@@ -409,5 +413,113 @@ test "from every square that leads to a door, a press on it takes the guide thro
 
     press = screen.press(tour, random_point_on(district, way, edit rng))
     expect first_crossing(press, tour, screen) == way
+  }
+}
+
+const canal_door = Vector { x: 580.0, y: 180.0 }
+
+test "a press that's dragged onto a door means it, and slips as the map scrolls don't give it up" {
+  set_time_limit(120s)
+  (screen, side) = (each(Screen.all), each(Compass.all))
+  var tour = endless_tour(:wednesday)
+  var press = screen.press(tour, tour.umbrella())
+  screen.drag(edit press, tour, canal_door + side.unit() * 58.0)
+  origin = copy press.pixel
+  for slip in [9.9, -9.9, 9.9] {
+    expect hold(edit press, edit tour, screen, 1.0).is_empty()
+    press.move_to(origin + side.unit() * slip, tour, screen.camera(tour))
+  }
+
+  expect first_crossing(press, tour, screen) == Crossing { door: 0, exit: :east }
+}
+
+test "a press means a door just on its square and its far doormat, even two doors away" {
+  var tour = endless_tour(:friday)
+  (stand, far_mat) = each((260.0, 456), (700.0, 304), (1000.0, 304))
+  go_to(edit tour, Vector { x: stand, y: 300.0 })
+  for x in 279..=481 by 2 {
+    for y in 109..=251 by 2 {
+      is_on_door =
+        (320 <= x <= 440 and 120 <= y <= 240) or ((x - far_mat).abs() < 16 and 132 < y < 228)
+      meant = door_pressed(tour, Vector { x: F64(x), y: F64(y) })
+      expect meant == if is_on_door { 0 } else { none }
+    }
+  }
+}
+
+// A plain model, which spreads out from the guide by one door at a time.
+fn fewest_doors(district: District, from: Vector, to: Vector) -> Int {
+  var places: List<Vector> = [from], doors = 0
+  while not places.any(place => can_walk(district, place, to)) {
+    places = crossings_of(district)
+      .filter(way => places.any(place => can_walk(district, place, way.entrance(district))))
+      .map(way => way.reversed().entrance(district))
+    doors += 1
+  }
+
+  doors
+}
+
+test "wherever she stands, the far doormat is the one that takes more doors" (day: Day, seed: u32) {
+  set_time_limit(120s)
+  var rng = random.new(seed), tour = endless_tour(day)
+  district = copy tour.district
+  go_to(edit tour, random_open_point(district, edit rng))
+
+  // If that has put her in a door, it goes by where she comes out.
+  var later = copy tour
+  while later.party.lines[0].ride is some(ride) { _ = later.advance(ride.exit.unit(), 0.025) }
+  for way in crossings_of(district) {
+    (mat, other) = (way.entrance(district), way.reversed().entrance(district))
+    here = later.umbrella()
+    is_far = fewest_doors(district, here, mat) > fewest_doors(district, here, other)
+    expect door_pressed(tour, mat) == if is_far { way.door } else { none }
+  }
+}
+
+test "once the guide is through a door that lay between, she finds her way to the one pressed" {
+  var tour = tour_before(:tuesday, Crossing { door: 0, exit: :east })
+  var press = Screen.large.press(tour, Vector { x: each(765.0, 900.0), y: 375.0 })
+  expect hold(edit press, edit tour, :large, 12.0) == [0, 1]
+}
+
+test "once the guide is through its door, a still finger steers by what's under it" {
+  var tour = endless_tour(:tuesday)
+  var press = Screen.upright.press(tour, Vector { x: 380.0, y: 180.0 })
+  expect hold(edit press, edit tour, :upright, 10.0) == [0]
+  expect tour.umbrella().x == 789.0
+}
+
+test "a door that scrolls under a still finger isn't meant by it" {
+  var tour = endless_tour(:wednesday)
+  go_to(edit tour, Vector { x: 300.0, y: 340.0 })
+  var press = Screen.upright.press(tour, Vector { x: 400.0, y: 180.0 })
+  walk_to(edit tour, Vector { x: 490.0, y: 340.0 })
+  camera = Screen.upright.camera(tour)
+  press.move_to(press.pixel + Vector { x: 3.0 }, tour, camera)
+  expect tour.district.doors[0].area.has(camera.point_under(press.pixel, press.frame))
+  expect hold(edit press, edit tour, :upright, 10.0).is_empty()
+}
+
+test "a finger means its door while another steers, until the guide is through that door" {
+  (other_place, way) = each(
+    (Vector { x: 300.0, y: 500.0 }, Crossing { door: 0, exit: :east }),
+    (Vector { x: 700.0, y: 460.0 }, Crossing { door: 0, exit: :west }),
+  )
+  var tour = endless_tour(:wednesday)
+  var presses = [canal_door, other_place].map(place => Screen.large.press(tour, place))
+  steer(edit presses, edit tour, 5)
+  expect first_crossing(presses[0], tour, :large) == way
+
+  // The other takes her through it, and leaves her against the wall.
+  Screen.large.drag(edit presses[1], tour, canal_door)
+  steer(edit presses, edit tour, 12)
+  walk_to(edit tour, Vector { x: 580.0, y: 340.0 } + way.exit.unit() * 40.0)
+  expect first_crossing(presses[0], tour, :large) is none
+}
+
+fn steer(edit presses: List<Pointer>, edit tour: Tour, seconds: Int) {
+  for _ in 0..seconds * 40 {
+    _ = tour.advance(by_latest(edit presses, tour, Screen.large.camera(tour)), 0.025)
   }
 }
