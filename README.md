@@ -44,7 +44,8 @@ only been tried in Chromium.
   the way. While another door lies between, she walks straight at the press.
 - A still finger goes on meaning its door as a phone's map scrolls under it, until she's through.
   Then it steers by what's under it. Dragging it off the door, or lifting it, gives the door up, and
-  a slip doesn't.
+  a slip doesn't. A slip is measured from where the press was put, or where its last drag ended. A
+  drag ends when it turns back, or rests for 0.15 seconds.
 - A press takes the guide through each door once. Where she would only turn back into it, she stands
   still on the side that she came out. To go back, lift and press again, or drag the press to open
   ground on the side that she left, clear of the doormat. A slip of up to 10 pixels of the screen

@@ -24,6 +24,11 @@ const close_enough = 10.0
 // A press that has moved no more than this many pixels of the screen has only slipped.
 const longest_slip = 10.0
 
+// A drag comes in many small moves. It's over once it turns back, or rests for this many seconds.
+const shortest_rest = 0.15
+
+data Drag { direction: Vector, moved_at: F64 }
+
 // Where a press was as it took the guide into a door, unless it has been dragged since.
 type Passage = held_at(Vector) | dragged
 
@@ -34,6 +39,7 @@ data Pointer {
   frame: Vector,
   // Where it was put or last dragged to, which is what a slip is measured from.
   anchor: Vector,
+  drag: Drag? = none,
   // The door that it was put on or dragged onto, until the guide goes through that.
   door_meant: Int?,
   // The doors that it has taken the guide through, by their place in the district's list.
@@ -48,7 +54,7 @@ fn Pointer.new(id: Int, pixel: Vector, frame: Vector, tour: Tour, camera: Camera
 }
 
 fn Pointer.move_to(edit self, pixel: Vector, tour: Tour, camera: Camera) {
-  if pixel.distance_to(@anchor) > longest_slip {
+  if @track_drag(pixel - @anchor, tour.seconds) {
     @anchor = pixel
     @door_meant = door_pressed(tour, camera.point_under(pixel, @frame))
   }
@@ -57,6 +63,16 @@ fn Pointer.move_to(edit self, pixel: Vector, tour: Tour, camera: Camera) {
   for _, edit passage in @doors_taken {
     if passage is :held_at(start) and pixel.distance_to(start) > longest_slip { passage = :dragged }
   }
+}
+
+// Returns whether a move from the anchor begins a drag or carries one on. Any other is a slip.
+fn Pointer.track_drag(edit self, move: Vector, now: F64) -> Bool {
+  if move.length() > longest_slip { @drag = Drag { direction: move.unit(), moved_at: now } }
+  drag = @drag.take() else return false
+  progress = move.along(drag.direction)
+  if progress < 0.0 or now - drag.moved_at >= shortest_rest { return false }
+  @drag = if progress > 0.0 { Drag { ..drag, moved_at: now } } else { drag }
+  progress > 0.0
 }
 
 // The door that has this point in its square, or on its far doormat.

@@ -523,3 +523,48 @@ fn steer(edit presses: List<Pointer>, edit tour: Tour, seconds: Int) {
     _ = tour.advance(by_latest(edit presses, tour, Screen.large.camera(tour)), 0.025)
   }
 }
+
+// A hand drags in many small moves. This leaves the guide where she is.
+fn Screen.slide(self, edit press: Pointer, edit tour: Tour, point: Vector) {
+  pixel = @pixel_of(tour, point)
+  while press.pixel != pixel {
+    press.move_to(press.pixel.moved_toward(pixel, 1.5), tour, @camera(tour))
+    _ = tour.advance(Vector {}, 0.025)
+  }
+}
+
+test "a gradual drag goes by where it ends, however near that is to a door's edge" {
+  (screen, length) = (each(Screen.all), F64(each(20..35)))
+  (side, door) = each((1.0, some(0)), (-1.0, none))
+  edge = Vector { x: 580.0, y: 240.0 }
+  var tour = endless_tour(:wednesday)
+  var press = screen.press(tour, edge + Vector { y: side * length })
+  screen.slide(edit press, edit tour, edge - Vector { y: side })
+  expect press.door_meant == door
+}
+
+test "a slip is measured from where a gradual drag ended" {
+  set_time_limit(120s)
+  (screen, length) = (each(Screen.all), F64(each(20..35)))
+  end = canal_door + Vector { x: -58.0 }
+  var tour = endless_tour(:wednesday)
+  var press = screen.press(tour, end + Vector { x: length })
+  screen.slide(edit press, edit tour, end)
+  expect hold(edit press, edit tour, screen, 1.0).is_empty()
+  press.move_to(press.pixel + Vector { x: -9.9 }, tour, screen.camera(tour))
+  expect first_crossing(press, tour, screen) == Crossing { door: 0, exit: :east }
+}
+
+test "a finger that trembles from the moment that it's dragged onto a door goes on meaning it" {
+  (screen, side) = (each(Screen.all), each(Compass.all))
+  var tour = endless_tour(:wednesday), rng = random.new(1)
+  var press = screen.press(tour, tour.umbrella())
+  screen.slide(edit press, edit tour, canal_door + side.unit() * 54.0)
+  origin = copy press.pixel
+  for _ in 0..80 {
+    expect hold(edit press, edit tour, screen, 0.02).is_empty()
+    press.move_to(origin + random_offset(edit rng, 3.0), tour, screen.camera(tour))
+  }
+
+  expect first_crossing(press, tour, screen) == Crossing { door: 0, exit: :east }
+}
