@@ -48,10 +48,11 @@ only been tried in Chromium.
   drag ends when it turns back, or rests for 0.15 seconds.
 - A press takes the guide through each door once. Where she would only turn back into it, she stands
   still on the side that she came out. To go back, lift and press again, or drag the press to open
-  ground on the side that she left, clear of the doormat. A slip of up to 10 pixels of the screen
-  isn't a drag, and nor is a phone's map scrolling under a finger. Each finger is a press of its
-  own. One that has pushed a door round, and is held still, won't push it again even if another
-  finger leads her back in.
+  ground on the side that she left, clear of the doormat. Dragging it onto the door takes her
+  through again only if she has come round to that side another way. A slip of up to 10 pixels of
+  the screen isn't a drag, and nor is a phone's map scrolling under a finger. Each finger is a press
+  of its own. One that has pushed a door round, and is held still, won't push it again even if
+  another finger leads her back in.
 - A tap on a button acts exactly once, however many fingers are on the map, and not at all if the
   button is disabled or the finger slides off it. Sending someone back and muting leave the steering
   finger in charge. The top bar's other buttons end the steering.

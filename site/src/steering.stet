@@ -29,8 +29,9 @@ const shortest_rest = 0.15
 
 data Drag { direction: Vector, moved_at: F64 }
 
-// Where a press was as it took the guide into a door, unless it has been dragged since.
-type Passage = held_at(Vector) | dragged
+// The way that a press took the guide through a door, and where it was as she went in, unless it
+// has been dragged since.
+data Passage { exit: Compass, held_at: Vector? }
 
 // A press on the map. It's kept in pixels, since the map may scroll under it.
 data Pointer {
@@ -61,7 +62,9 @@ fn Pointer.move_to(edit self, pixel: Vector, tour: Tour, camera: Camera) {
 
   @pixel = pixel
   for _, edit passage in @doors_taken {
-    if passage is :held_at(start) and pixel.distance_to(start) > longest_slip { passage = :dragged }
+    if passage.held_at is some(start) and pixel.distance_to(start) > longest_slip {
+      passage.held_at = none
+    }
   }
 }
 
@@ -132,8 +135,8 @@ fn Pointer.push(edit self, tour: Tour, ride: Ride) -> Vector {
 
   // A press that begins as she's stepping out hasn't taken her through.
   if not @is_pushing and not is_at_exit(tour.rotors[door], tour.party.lines[0]) {
-    if @doors_taken.get(door) is some(:held_at(_)) { return Vector {} }
-    @doors_taken[door] = :held_at(@pixel)
+    if @doors_taken.get(door)?.held_at is not none { return Vector {} }
+    @doors_taken[door] = Passage { exit: ride.exit, held_at: @pixel }
     @is_pushing = true
   }
 
@@ -147,17 +150,20 @@ fn Pointer.lead(self, tour: Tour, camera: Camera) -> Vector {
   way = toward(tour.district, tour.umbrella(), pressed)
   crossing = tour.crossing_wanted(guide, way) else return way
   passage = @doors_taken.get(crossing.door) else return way
-  may_return = passage == :dragged and is_ground_beyond(tour.district, crossing, pressed)
+  may_return = passage.held_at is none and is_ground_beyond(tour.district, crossing, pressed)
   if may_return { way } else { Vector {} }
 }
 
-// The way into the door that this press means, unless it has taken that door or another is between.
+// The way into the door that this press means, unless another door lies between.
 fn Pointer.crossing_meant(self, tour: Tour) -> Crossing? {
   door = try @door_meant
-  if @doors_taken.has(door) { return none }
-  crossings_of(tour.district).first_where(way => {
+  crossing = try crossings_of(tour.district).first_where(way => {
     way.door == door and can_walk(tour.district, tour.umbrella(), way.entrance(tour.district))
   })
+
+  // Dragging a press onto a door that it has taken isn't a way to go back.
+  passage = @doors_taken.get(door) else return crossing
+  if passage.held_at is none and passage.exit == crossing.exit { crossing } else { none }
 }
 
 // She finds her way to the door's mouth, and then walks squarely in.

@@ -568,3 +568,12 @@ test "a finger that trembles from the moment that it's dragged onto a door goes 
 
   expect first_crossing(press, tour, screen) == Crossing { door: 0, exit: :east }
 }
+
+test "a press that has come round by another door can be dragged onto the first again" {
+  var (tour, press) = after_taking(:friday, Crossing { door: 0, exit: :east })
+  (upper, lower) = (Vector { x: 380.0, y: 180.0 }, Vector { x: 380.0, y: 420.0 })
+  for (point, door) in [(lower, 2), (upper, 0), (lower, 2)] {
+    Screen.large.drag(edit press, tour, point)
+    expect hold(edit press, edit tour, :large, 10.0) == [door]
+  }
+}
