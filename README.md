@@ -128,7 +128,7 @@ Everything else is **only tested**, including:
 - That the guide comes to rest at a press on open ground, and takes no door that it only leads past.
 - That a new press, held still on a door within her reach, takes her through that door and into no
   other on the way. That's tried for every door from every square of ground that leads to it, in a
-  large window and on a phone either way up.
+  large window and on a phone either way up, and with her tourists after erratic play.
 - That a press which is held still never takes her through a door twice. That's tried with generated
   presses at every door, in a large window and on a phone either way up, and in the large window
   with other fingers coming and going.

@@ -320,3 +320,14 @@ test "lifting a press gives its door up" {
   tab.pointer_up()
   expect 230.0 < resting_place(tab).x < 280.0
 }
+
+test "a finger that ends a demonstration means the door that it was put on, though the map jumps" {
+  set_time_limit(120s)
+  tab = open_phone()
+  pick_day(tab, :wednesday)
+  tab.set_frame_rate(10)
+  tab.click("Show me how")
+  expect becomes_true(15s, () => position_of(tab, "guide").x > 600.0)
+  tab.finger_down(css(map), 580.0, 180.0)
+  expect doors_entered(tab, :wednesday, 10) == [5]
+}

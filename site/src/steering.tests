@@ -1,5 +1,6 @@
 import random
 import test_tabs { css, wait }
+import ./cast { Tourist }
 import ./days { Day }
 import ./page_helpers { open_game, position_of }
 import ./routes { find_route }
@@ -353,9 +354,10 @@ test "a new press takes her back if she was only stepping out, but not if it pus
   expect hold(edit press, edit tour, :large, 6.0) == doors
 }
 
-// The guide alone, on a day's map whose stop is out of reach, so that no walk ends the tour.
-fn endless_tour(day: Day) -> Tour {
-  Tour("_" + days.map_of(day).replace("_", ".")[1..], [], 3600.0)
+// A day's map with its stop moved into a nook of the north wall, so that no walk ends the tour.
+fn endless_tour(day: Day, tourists: [Tourist] = []) -> Tour {
+  (map, nook) = (days.map_of(day).replace("_", "."), tile.columns + 8)
+  Tour(map[..nook] + "_" + map[nook + 1..], tourists, 3600.0)
 }
 
 fn go_to(edit tour: Tour, goal: Vector) {
@@ -399,7 +401,7 @@ test "from every square that leads to a door, a press on it takes the guide thro
   var rng = random.new(u32(Int(screen)))
   for index in 0..district.tiles.size {
     square = Tile { column: index % tile.columns, row: index / tile.columns }.center()
-    if not district.is_open(square) { continue }
+    if not district.is_open(square) or district.stop.has(square) { continue }
     if not can_walk(district, square, way.entrance(district)) { continue }
 
     // She's brought to some point of the square, but stopped short of going into a door there.
@@ -468,7 +470,7 @@ test "wherever she stands, the far doormat is the one that takes more doors" (da
 
   // If that has put her in a door, it goes by where she comes out.
   var later = copy tour
-  while later.party.lines[0].ride is some(ride) { _ = later.advance(ride.exit.unit(), 0.025) }
+  finish_ride(edit later)
   for way in crossings_of(district) {
     (mat, other) = (way.entrance(district), way.reversed().entrance(district))
     here = later.umbrella()
@@ -576,4 +578,38 @@ test "a press that has come round by another door can be dragged onto the first 
     Screen.large.drag(edit press, tour, point)
     expect hold(edit press, edit tour, :large, 10.0) == [door]
   }
+}
+
+// Keys leave her against walls, on doormats and partway round doors, with tourists using them too.
+test "wherever erratic play leaves her, a press takes her through a door in reach" (
+  day: Day,
+  screen: Screen,
+  seed: u32,
+) {
+  set_time_limit(120s)
+  var rng = random.new(seed), tour = endless_tour(day, tourists: day.tour().tourists)
+  district = copy tour.district
+  for _ in 0..6 {
+    goal = district.doors[rng.below(district.doors.size)].area.center()
+    keys = goal + random_offset(edit rng, 80.0) - tour.umbrella()
+    for _ in 0..rng.below(160) { _ = tour.advance(keys, 0.025) }
+    if tour.ending is not none { return }
+
+    // She has to finish any ride that she's in, so her reach is from the end of it.
+    var outside = copy tour
+    finish_ride(edit outside)
+    ways = crossings_of(district).filter(way => {
+      way.door != tour.party.lines[0].ride?.compartment.door
+        and can_walk(district, outside.umbrella(), way.entrance(district))
+    })
+
+    if ways.is_empty() { continue }
+    way = ways[rng.below(ways.size)]
+    press = screen.press(tour, random_point_on(district, way, edit rng))
+    expect first_crossing(press, outside, screen) == way
+  }
+}
+
+fn finish_ride(edit tour: Tour) {
+  while tour.party.lines[0].ride is some(ride) { _ = tour.advance(ride.exit.unit(), 0.025) }
 }
