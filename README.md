@@ -3,8 +3,8 @@
 A game in a web page. You're a tour guide with a raised umbrella, and you have to get a line of
 tourists across a hotel district to their bus. The revolving doors on the way chop the line into
 pieces, and each piece wanders off behind whoever is now in front, after shoes, cake, hats or books.
-Loop back and splice them together before the head count. There are six days of tours, and the
-browser keeps your best times.
+Loop back and splice them together before the head count. Monday to Saturday have one tour each,
+Sunday has 999, and the browser keeps your best times.
 
 It's written in Stet, and drawn in HTML and SVG. Stet's pages are experimental, and this one has
 only been tried in Chromium.
@@ -60,11 +60,38 @@ only been tried in Chromium.
   clock.
 - The clock starts at your first move. You win by reaching the stop with everyone in your line.
   Being in the line is what counts, so a win doesn't wait for its tail. When time is up, only your
-  own line is counted, and only if you're at the stop.
+  own line is counted, and only if you're at the stop. If you weren't, the result says so.
+- The advice to keep holding shows only while you have a door to push, so not as the guide steps
+  out, and never in a demonstration.
+- A demonstration's banner keeps to the top of the map, clear of the bus. A speech bubble that would
+  hide the umbrella goes below its speaker.
 
 One limit: R, P and M go by letter, as their buttons show them, while W, A, S and D go by their
 place on the keyboard. Where a layout puts one of those letters on a walking key, as Colemak does
 with R, it walks, and a layout without them has only the buttons.
+
+## Sunday
+
+- Tours 1 to 999 are all different, and none is locked. A number always gives the same district,
+  tourists and times. Tours 1 to 3 have seven tourists, 4 to 9 have nine, and the rest twelve.
+- A district has three or four doors, each for two to five people. Every shop and all open ground
+  can be reached, and each tourist has a shop on the bus's side of the last door. Nobody can see the
+  umbrella from ground that takes a door to reach.
+- Two early risers begin as a stranded piece, and from tour 10 there are two such pieces, at
+  different shops. Each waits out of the umbrella's view, at a shop of its leader's interest, which
+  that leader has then tried. The briefing names them. At least one piece is in a dead end: a place
+  with one door, and neither the start nor the stop. So no tour can be won without going back
+  through a door.
+- Three stars take a quarter longer than "Show me how" does, to the nearest second. As on other
+  days, two stars take half as long again, rounded down. The bus leaves at twice the three-star
+  time.
+- Sunday's card opens the lowest tour not yet won, or else tour 1. So does "On to Sunday" after
+  Saturday's win, and so does opening the page with the other six days won. "Next tour" opens the
+  one that's one higher, won or not, and starting over keeps the number.
+- The field beside the card takes the digits of a number, ignoring outer spaces and leading zeros.
+  Anything else, even a plus sign, gets "Pick a tour from 1 to 999." Typing there never steers or
+  runs a command.
+- Each tour has its own best time and stars. Sunday's card totals them, apart from the week's 18.
 
 ## The rules that it keeps
 
