@@ -41,7 +41,9 @@ view Page() {
       }
     </div>
     <footer>
-      <p class="advice" role="status">{wording.advice(game.tour, game.cuts)}</p>
+      <p class="advice" role="status">
+        {wording.advice(game.tour, game.cuts, is_demonstration: game.is_demonstration)}
+      </p>
       <Roster tour={game.tour} cuts={game.cuts}/>
       <SendBackButton/>
     </footer>

@@ -24,6 +24,9 @@ pub view Result(ending: Ending) {
   >
     <h2>{headline(ending)}</h2>
     <p class="tally">"{@heads} of {game.tour.tourists.size} counted at the bus"</p>
+    if ending == :missed_the_bus {
+      <p class="reason">"The guide had to be at the stop for anyone to be counted."</p>
+    }
     if ending == :all_aboard { <Score/> } else { <Missing/> }
     <footer>
       <Button

@@ -87,7 +87,7 @@ test "arriving without a piece names who is missing, and saves no time" {
   expect tab.is_visible("Somebody's missing")
     and text_of(tab, ".tally") == "3 of 5 counted at the bus"
   expect text_of(tab, ".missing strong") == "Mabel, Walt"
-  expect text_of(tab, ".missing small") == "at the shoe shop"
+  expect text_of(tab, ".missing small") == "at the shoe shop" and tab.count(css(".reason")) == 0
   expect tab.stored(:local, "records") is none and tab.count(css(".departed")) == 0
   tab.click("Try again")
   expect tab.texts(role(:timer)) == ["1:00"] and text_of(tab, ".following strong") == "5 of 5"
@@ -105,6 +105,7 @@ test "a guide who dawdles misses the bus, and a key held all along doesn't start
   expect tab.is_visible("The bus left without you") and tab.count(css(".departed .bus")) == 1
   expect text_of(tab, ".tally") == "0 of 5 counted at the bus"
     and tab.count(css(".head-number")) == 0
+  expect text_of(tab, ".reason") == "The guide had to be at the stop for anyone to be counted."
   tab.press("escape")
   wait(2s)
   expect tab.texts(role(:timer)) == ["1:00"]

@@ -32,6 +32,29 @@ test "the roster, the count and the advice follow a cut and a splice" {
   expect text_of(tab, ".following strong") == "5 of 5"
 }
 
+test "the advice to keep holding ends just when the door has no more need of a push" {
+  tab = open_game()
+  tab.set_frame_rate(20)
+  hold(tab, "right", 2s)
+  tab.key_down("right")
+  while tab.attribute(css(".wings"), "transform") != "rotate(-180.0)" {
+    expect text_of(tab, ".advice") == "Keep holding to push the door round."
+    wait(50ms)
+  }
+
+  // She's still stepping out, so there's no room yet to send anyone back.
+  expect tab.is_disabled(css(".send-back"))
+  expect text_of(tab, ".advice") == "Mabel is off to the shoe shop. Go and show your umbrella."
+}
+
+test "a demonstration never tells the player to keep holding" {
+  tab = open_game()
+  tab.set_frame_rate(10)
+  tab.click("Show me how")
+  expect not becomes_true(5s, () => tab.has_text(css(".advice"), "Keep holding"))
+  expect position_of(tab, "guide").x > 600.0
+}
+
 fn is_last_person_in_view(tab: BrowserTab) -> Bool {
   strip = tab.bounding_box(css(".roster"))
   last = tab.bounding_boxes(css(".person")).last() else panic("nobody is listed")

@@ -1,6 +1,7 @@
 // The sentences that describe a tour.
 import ./forecast { Cut }
 import ./party { Line }
+import ./riding { is_at_exit }
 import ./tour { Tour }
 
 // The time that's left, rounded up so that 0:00 only shows once it's gone.
@@ -21,9 +22,9 @@ pub fn whereabouts(tour: Tour, line: Line) -> Text {
 }
 
 // The most useful thing to tell the player now. `cuts` is the forecast for the door ahead.
-pub fn advice(tour: Tour, cuts: [Cut]) -> Text {
+pub fn advice(tour: Tour, cuts: [Cut], is_demonstration: Bool = false) -> Text {
   if tour.ending is not none { return "It's time for the head count." }
-  if tour.party.lines[0].ride is not none { return "Keep holding to push the door round." }
+  if has_door_to_push(tour) and not is_demonstration { return "Keep holding to push the door round." }
   leaders = tour.party.lines[1..].map(line => line.leader())
   if leaders.first_where(leader => tour.walkers[leader].gaze > 0.0) is some(leader) {
     return "{tour.tourist(leader).title} has spotted the umbrella. Stay in view!"
@@ -38,6 +39,11 @@ pub fn advice(tour: Tour, cuts: [Cut]) -> Text {
     }
     else => "The group is in {tour.party.lines.size} pieces. Show your umbrella to each leader."
   }
+}
+
+fn has_door_to_push(tour: Tour) -> Bool {
+  line = tour.party.lines[0]
+  line.ride is some(ride) and not is_at_exit(tour.rotors[ride.compartment.door], line)
 }
 
 fn warning(tour: Tour, last_cut: Cut) -> Text {
