@@ -97,9 +97,10 @@ body { margin: 0; background: var(--night) }
   cursor: pointer;
 }
 
+/* The bus is always at the bottom of the map, so this keeps to the top. */
 .banner {
   position: absolute;
-  bottom: 0.8rem;
+  top: 0.2rem;
   left: 50%;
   translate: -50% 0;
   width: max-content;
@@ -194,13 +195,14 @@ body { margin: 0; background: var(--night) }
   .game > footer { grid-template-columns: minmax(0, 1fr) }
   .advice { height: 2.6em; font-size: 0.95rem; line-height: 1.3 }
   .send-back { justify-content: center }
-  .banner { bottom: 0.2rem; font-size: 0.75rem }
+  .banner { font-size: 0.75rem }
 }
 
 /* A phone on its side. */
 @media (max-height: 499px) and (orientation: landscape) {
   .game > header, .game > footer { padding-block: 0.2rem }
   .advice { font-size: 0.85rem }
+  .banner { font-size: 0.75rem }
   .send-back { min-width: 0; height: 2.2rem }
 }
 

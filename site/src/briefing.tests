@@ -25,6 +25,23 @@ test "a demonstration brings everyone to the bus, earns no record, and hands the
   expect tab.texts(role(:timer)) == ["1:00"]
 }
 
+test "a demonstration's banner is clear of the bus and its marker, on any day and screen" {
+  set_time_limit(120s)
+  (width, height) = each((1280, 800), (390, 800), (360, 560), (800, 390))
+  tab = open_game()
+  tab.resize(width, height)
+  tab.set_frame_rate(4)
+  for day in Day.all {
+    pick(tab, day)
+    tab.click("Show me how")
+    banner = tab.bounding_box(css(".banner"))
+    expect tab.bounding_boxes(css(".bus, .edge-marker")).all(it => banner.y + banner.height < it.y)
+
+    // However the map scrolls, the bus never comes up this far.
+    expect banner.y + banner.height < F64(height) / 3.0
+  }
+}
+
 test "walking during a demonstration starts the player's own go from the beginning" {
   tab = open_game()
   tab.set_frame_rate(20)

@@ -33,7 +33,7 @@ pub view Figure(walker: Walker, tourist: Tourist?) {
         stroke-linejoin="round"
       />
       if tourist is none {
-        <g transform="translate(12 -47) rotate({(@swing * 4.0).to_fixed(0)} 0 40)">
+        <g class="umbrella" transform="translate(12 -47) rotate({(@swing * 4.0).to_fixed(0)} 0 40)">
           <Umbrella pole={42}/>
         </g>
       } else if not is_turned_away(walker.facing) {

@@ -32,6 +32,14 @@ pub fn position_of(tab: BrowserTab, name: Str) -> Vector {
 
 pub fn text_of(tab: BrowserTab, selector: Str) -> Text { tab.texts(css(selector)).join(" | ") }
 
+// Whether anything that one selector finds is drawn over or under anything that the other does.
+pub fn overlap(tab: BrowserTab, one: Str, other: Str) -> Bool {
+  others = tab.bounding_boxes(css(other))
+  tab.bounding_boxes(css(one)).any(a => others.any(b => {
+    a.x < b.x + b.width and b.x < a.x + a.width and a.y < b.y + b.height and b.y < a.y + a.height
+  }))
+}
+
 pub fn line_of_guide(tab: BrowserTab) -> List<Text> { tab.texts(css(".line:not(.stranded) .name")) }
 
 // Puts Walt at the cut, so that he brings the rest through, and meets him at the cake shop.

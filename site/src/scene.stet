@@ -34,7 +34,11 @@ pub view Scene(tour: Tour, chatter: [Remark], heads_counted: [Int]) {
     <Thought walker={tour.walkers[line.leader()]} interest={tour.tourist(line.leader()).interest}/>
   }
   for remark in chatter {
-    <Speech text={remark.text} speaker={tour.walkers[remark.person].position}/>
+    <Speech
+      text={remark.text}
+      speaker={tour.walkers[remark.person].position}
+      guide={tour.umbrella()}
+    />
   }
   for i, person in heads_counted key person {
     <g class="head-number" transform={translate(tour.walkers[person].position)}>

@@ -24,7 +24,10 @@ pub fn whereabouts(tour: Tour, line: Line) -> Text {
 // The most useful thing to tell the player now. `cuts` is the forecast for the door ahead.
 pub fn advice(tour: Tour, cuts: [Cut], is_demonstration: Bool = false) -> Text {
   if tour.ending is not none { return "It's time for the head count." }
-  if has_door_to_push(tour) and not is_demonstration { return "Keep holding to push the door round." }
+  if has_door_to_push(tour) and not is_demonstration {
+    return "Keep holding to push the door round."
+  }
+
   leaders = tour.party.lines[1..].map(line => line.leader())
   if leaders.first_where(leader => tour.walkers[leader].gaze > 0.0) is some(leader) {
     return "{tour.tourist(leader).title} has spotted the umbrella. Stay in view!"
