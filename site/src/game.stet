@@ -1,8 +1,8 @@
 // The tour that's on the screen, and the loop that plays it.
 import storage
-import ./autopilot
 import ./camera { Camera }
 import ./days { Day }
+import ./demonstration { Demonstration }
 import ./forecast { Cut }
 import ./head_count
 import ./records { Records, tenths_of }
@@ -10,7 +10,6 @@ import ./remarks { Remark, remark_on }
 import ./sound
 import ./steering
 import ./tour { News, longest_step }
-import ./vector { Vector }
 
 // A frame that takes longer than this is counted as this long, so a stall can't lose the bus.
 const longest_frame = 0.25
@@ -38,9 +37,8 @@ pub var is_new_best = false
 // What's being said just now, with at most one remark for each tourist.
 pub var chatter = List<Remark>()
 
-// In a demonstration the autopilot steers, and stands still while it reorders the line.
-pub var is_demonstration = false
-var is_reordering = false
+var demonstration: Demonstration? = none
+pub live is_demonstration = @demonstration is not none
 
 var window_size = Window.size()
 pub live camera = Camera.following(@tour.umbrella(), @window_size)
@@ -66,8 +64,7 @@ fn reset(chosen: Day) {
   @is_briefing_hidden = false
   @heads_counted = []
   @chatter = []
-  @is_demonstration = false
-  @is_reordering = false
+  @demonstration = none
 }
 
 pub fn hide_briefing() {
@@ -91,7 +88,7 @@ pub fn pause() {
 
 pub fn demonstrate() {
   begin(@day)
-  @is_demonstration = true
+  @demonstration = Demonstration()
   @phase = :playing
 }
 
@@ -125,11 +122,10 @@ task play {
 }
 
 fn pass_time(seconds: F64) {
-  var left = seconds
-  while left > 0.0 {
-    step = min(left, longest_step)
-    for news in @tour.advance(heading(), step) { report(news) }
-    left -= step
+  if edit @demonstration is some(showing) {
+    for news in showing.play(edit @tour, seconds) { report(news) }
+  } else {
+    follow_player(seconds)
   }
 
   now = @tour.seconds
@@ -137,26 +133,20 @@ fn pass_time(seconds: F64) {
   if @phase == :playing and @tour.ending is not none { finish() }
 }
 
+fn follow_player(seconds: F64) {
+  var left = seconds
+  while left > 0.0 {
+    step = min(left, longest_step)
+    for news in @tour.advance(steering.heading(@tour, @camera), step) { report(news) }
+    left -= step
+  }
+}
+
 fn report(news: News) {
   sound.announce(news)
   remark = remark_on(news, @tour) else return
   @chatter.retain(earlier => earlier.person != remark.person)
   @chatter.push(remark)
-}
-
-fn heading() -> Vector {
-  if not @is_demonstration { return steering.heading(@tour, @camera) }
-  if @is_reordering { Vector {} } else { autopilot.heading(@tour) }
-}
-
-task reorder_in_demonstration {
-  run while @is_demonstration and @dialog is none
-
-  loop {
-    @is_reordering = autopilot.wants_to_reorder(@tour)
-    await sleep(if @is_reordering { 500ms } else { 100ms })
-    if @is_reordering and @tour.send_to_back() is some(news) { report(news) }
-  }
 }
 
 // The time is saved at once, so that starting over during the count doesn't lose it.
