@@ -53,10 +53,33 @@ spec fn limit_of(compartment: Compartment, capacities: [Capacity]) -> Int {
 pub fn Party.new(tourists: Size, take capacities: List<Capacity>) -> Party {
   claim result.tourists == tourists and result.capacities == capacities
   claim result.lines.size == 1 and result.lines[0].ride is none
+  claim result.lines[0].people.size == tourists + 1
+  claim every place, person in result.lines[0].people { person == place }
 
   var people: List<Int> = [guide]
   for tourist in 1..=tourists { people.push(tourist) }
   Party { tourists, lines: [Line { people }], capacities }
+}
+
+// The last two of the guide's line go off by themselves, as the last line. Returns their leader.
+pub fn Party.strand_pair(edit self) -> Int {
+  require @lines[0].people.size >= 3, @lines[0].ride is none
+  spec queue = old @lines[0].people
+  claim @tourists == old @tourists and @capacities == old @capacities
+  claim @lines[0].people == queue[..queue.size - 2] and @lines[0].ride is none
+  claim @lines.size == old @lines.size + 1
+  claim every other in 1..old @lines.size { @lines[other] == old @lines[other] }
+  claim @lines[@lines.size - 1].people == queue[queue.size - 2..]
+  claim result == queue[queue.size - 2]
+  claim every person: Int {
+    @is_leader(person) == ((old self).is_leader(person) or result == person)
+  }
+
+  people = copy @lines[0].people
+  staying = people.size - 2
+  @lines[0] = Line { people: people[..staying] }
+  @lines.push(Line { people: people[staying..] })
+  people[staying]
 }
 
 pub fn Party.is_with_guide(self, person: Int) -> Bool { @lines[0].people.has(person) }

@@ -3,7 +3,7 @@ import ./cast { Tourist }
 import ./district { District }
 import ./errand { Errand, choose_errand, sells }
 import ./head_count { Ending, ending_of, is_fair }
-import ./party { Compartment, Party, Ride, guide }
+import ./party { Compartment, Line, Party, Ride, guide, whole_means_one_line }
 import ./riding
 import ./rotor { Rotor }
 import ./routes { Crossing }
@@ -66,20 +66,73 @@ pub type Tour {
     }
   }
 
-pub fn Tour.new(map: Str, take tourists: List<Tourist>, time_allowed: F64) -> Tour {
-  claim result.tourists == tourists and result.party.is_whole()
+// For each of `early_shops`, the last two tourists who are left begin as a piece at that shop.
+pub fn Tour.new(
+  map: Str,
+  take tourists: List<Tourist>,
+  time_allowed: F64,
+  early_shops: [Int] = [],
+) -> Tour {
+  claim result.tourists == tourists and result.party.is_whole() == early_shops.is_empty()
+  claim result.party.lines.size == 1 + early_shops.size
+  claim every piece, shop in early_shops {
+    waits_at(result.district, result.party.lines[1 + piece], result.walkers, shop)
+  }
+
   claim result.ending is none
     and result.seconds == 0.0
     and identical(result.time_allowed, time_allowed)
 
   district = District(map)
+  var party = Party(tourists.size, district.doors.map(door => door.capacity))
+  var walkers = walking.line_up(district.start, tourists.size + 1)
+  for done, shop in early_shops {
+    invariant party.lines.size == 1 + done
+    invariant party.lines[0].people.size == tourists.size + 1 - 2 * done
+    invariant every place, person in party.lines[0].people { person == place }
+    invariant every piece in 0..done {
+      party.lines[1 + piece].people[0] == tourists.size - 1 - 2 * piece
+        and waits_at(district, party.lines[1 + piece], walkers, early_shops[piece])
+    }
+
+    leader = party.strand_pair()
+    walkers[leader] = early_riser(district, shop, tourists[leader - 1])
+    walkers[leader + 1].position = walkers[leader].position - Vector { x: walking.gap_in_line }
+  }
+
+  proof whole_means_one_line(party)
   Tour {
-    party: Party(tourists.size, district.doors.map(door => door.capacity)),
-    walkers: walking.line_up(district.start, tourists.size + 1),
+    party,
+    walkers,
     rotors: List.filled(district.doors.size, Rotor()),
     district: Frozen.of(district),
     tourists,
     time_allowed,
+  }
+}
+
+// A line of two is at a shop, which is all that its leader has tried. They have no door to go
+// through, and haven't yet seen the umbrella.
+spec fn waits_at(district: District, line: Line, walkers: [Walker], shop: Int) -> Bool {
+  leader = walkers.get(line.people[0]) else return false
+  errand = leader.errand else return false
+  place = district.shops.get(shop) else return false
+  line.people.size == 2
+    and identical(leader.position, place.front())
+    and errand.shop == shop
+    and errand.crossings.is_empty()
+    and leader.shops_tried == [shop]
+    and leader.gaze == 0.0
+}
+
+fn early_riser(district: District, shop: Int, tourist: Tourist) -> Walker {
+  require 0 <= shop < district.shops.size, district.shops[shop].interest == tourist.interest
+
+  Walker {
+    position: district.shops[shop].front(),
+    errand: Errand { shop, crossings: [] },
+    shops_tried: [shop],
+    souvenir: tourist.interest,
   }
 }
 

@@ -283,3 +283,30 @@ test "a leader who spots the umbrella while waiting for a door rejoins, and does
   hold(edit tour, Vector {}, 0.3)
   expect lines(tour) == [[0, 1, 2, 3]]
 }
+
+// Otto and Kofi are at the cake shop in the yard, and Mabel and Walt at the square's shoe shop.
+fn early_tour() -> Tour {
+  Tour(sample_map, [:priya, :mabel, :walt, :otto, :kofi], 60.0, early_shops: [1, 2])
+}
+
+test "early risers begin as pieces of two, and wait at their shops until the bus has gone" {
+  var tour = early_tour()
+  for seconds in [0.0, 61.0] {
+    hold(edit tour, Vector {}, seconds)
+    expect lines(tour) == [[0, 1], [4, 5], [2, 3]]
+    expect is_at_shop(tour, 4, 1) and is_at_shop(tour, 5, 1)
+    expect is_at_shop(tour, 2, 2) and is_at_shop(tour, 3, 2)
+    expect tour.walkers.map(walker => walker.shops_tried) == [[], [], [2], [], [1], []]
+  }
+
+  expect tour.ending == :missed_the_bus
+}
+
+test "an early riser rejoins like any other leader, and has then tried that shop" {
+  var tour = early_tour()
+  way = Crossing { door: 0, exit: :west }
+  hold(edit tour, Compass.east.unit(), 4.2)
+  hold(edit tour, Vector {}, 1.0)
+  expect lines(tour) == [[0, 1, 4, 5], [2, 3]]
+  expect tour.errand_for(1, way).shop == 1 and tour.errand_for(4, way).shop == 3
+}

@@ -9,7 +9,7 @@ pub const guide_speed = 150.0
 pub const hurry_speed = 215.0
 const stroll_speed = 100.0
 
-const gap_in_line = 27.0
+pub const gap_in_line = 27.0
 const elbow_room = 19.0
 const starting_row_size = 7
 
