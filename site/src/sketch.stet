@@ -14,6 +14,19 @@ pub fn Patch.tiles(self) -> List<Tile> {
   })
 }
 
+// The tiles that touch this, in order around it.
+pub fn Patch.ring(self) -> List<Tile> {
+  var ring = List<Tile>(), spot = Tile { column: @column - 1, row: @row + @height }
+  for side in Compass.all {
+    for _ in 0..=(if side is :east | :west { @width } else { @height }) {
+      spot = spot.next(side)
+      ring.push(spot)
+    }
+  }
+
+  ring
+}
+
 // The rows that are just south of this.
 pub fn Patch.below(self, height: Size) -> Patch { Patch { ..self, row: @row + @height, height } }
 
