@@ -72,6 +72,9 @@ data Doorway { square: Patch, approaches: (Patch, Patch) }
 
 fn doorway_at(sketch: Sketch, hub: Tile) -> Doorway? {
   (column, row) = (hub.column, hub.row)
+
+  // Any further east, a door's sign would hang off the map.
+  if column + 3 >= tile.columns { return none }
   square = Patch { column: column - 1, row: row - 1, width: 3, height: 3 }
   if sketch.is_all(Patch { column, row: row - 2, width: 1, height: 5 }, 'W') {
     west = Patch { ..square, column: column - 3, width: 2 }
@@ -84,7 +87,7 @@ fn doorway_at(sketch: Sketch, hub: Tile) -> Doorway? {
 }
 
 fn hang_door(edit sketch: Sketch, doorway: Doorway, symbol: u8) {
-  // A door in a terrace gets a piece of wall on each side, so that its sign covers no shop.
+  // A door in a terrace gets a piece of wall on each side, for its sign to hang on.
   for spot in Patch { ..doorway.square, column: doorway.square.column - 1, width: 5 }.tiles() {
     if sketch.symbol_at(spot) == '#' { sketch.paint(spot, 'W') }
   }
