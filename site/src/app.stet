@@ -70,11 +70,11 @@ view TopBar() {
     <h1>"Keep the Group Together"</h1>
     <Button
       class="ghost day-picker"
-      aria-label="{game.day.title}: pick a day"
+      aria-label="{game.outing.title()}: pick a day"
       on.press={game.open_dialog(:week)}
     >
-      <strong>{game.day.title}</strong>
-      <span>{game.day.place}</span>
+      <strong>{game.outing.title()}</strong>
+      <span>{game.outing.place()}</span>
       <Icon name={icons.chevron_down}/>
     </Button>
     <p class="gauge following">

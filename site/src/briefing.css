@@ -1,8 +1,8 @@
-/* Every tour starts on the left, so the card keeps to the right. A press goes through it. */
+/* The card keeps to the half of the map that the guide isn't in. A press goes through it. */
 .briefing {
   position: absolute;
   top: 45%;
-  left: 74%;
+  left: var(--middle, 74%);
   translate: -50% -50%;
   display: grid;
   gap: 0.55rem;
@@ -16,6 +16,7 @@
   pointer-events: none;
 }
 
+.briefing.west { --middle: 26% }
 .briefing > * { margin: 0 }
 
 .day {

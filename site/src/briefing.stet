@@ -3,6 +3,8 @@ import icons { Icon }
 import ./button { Button }
 import ./days { Day }
 import ./game
+import ./tour { Tour }
+import ./wording { whereabouts }
 
 fn story(day: Day) -> Text {
   match day {
@@ -17,14 +19,25 @@ fn story(day: Day) -> Text {
       + "chase the ones ahead."
     :friday =>
       "The Amour's front doors take one couple at a time. Try to keep track of who " + "went where."
-    :saturday => "It's the last day, and everybody has come. The bus is just round the corner, "
+    :saturday => "It's the weekend, and everybody has come. The bus is just round the corner, "
       + "and three doors away."
   }
 }
 
+fn sunday_story(tour: Tour) -> Text {
+  pieces = tour.party.lines[1..].map(line => {
+    names = line.people.map(person => tour.tourist(person).title)
+    "{names[0]} is {whereabouts(tour, line)} with {names[1]}"
+  })
+
+  "{pieces.join(", and ")}. They were up early, so fetch them before the head count."
+}
+
 pub view Briefing() {
-  <aside class="briefing light" class.above={game.tour.district.start.y > 320.0}>
-    <p class="day">"{game.day.title}: {game.tour.tourists.size} tourists"</p>
+  live start = game.tour.district.start
+
+  <aside class="briefing light" class.above={@start.y > 320.0} class.west={@start.x > 600.0}>
+    <p class="day">"{game.outing.title()}: {game.tour.tourists.size} tourists"</p>
     <Button
       class="ghost icon small dismiss"
       aria-label="Hide this and study the map"
@@ -32,14 +45,22 @@ pub view Briefing() {
     >
       <Icon name={icons.x}/>
     </Button>
-    <h2>{game.day.place}</h2>
-    <p>{story(game.day)}</p>
+    match game.outing {
+      :day(day) => {
+        <h2>{day.place}</h2>
+        <p class="story">{story(day)}</p>
+      }
+      :sunday(number) => {
+        <h2>"Tour {number}: {game.outing.place()}"</h2>
+        <p class="story">{sunday_story(game.tour)}</p>
+      }
+    }
     <p class="prompt keys">
       "Hold " <kbd>"←"</kbd><kbd>"↑"</kbd><kbd>"↓"</kbd><kbd>"→"</kbd> " to walk and push"
     </p>
     <p class="prompt touch">"Press and hold on the map to walk"</p>
     <footer>
-      <small>"Three stars in {game.day.par} s"</small>
+      <small>"Three stars in {game.outing.par()} s"</small>
       <Button class="small" on.press={game.demonstrate()}>"Show me how"</Button>
     </footer>
   </aside>

@@ -27,7 +27,7 @@ pub fn run(action: Action) {
   Window.focus("game")
   match action {
     :send_back => game.send_to_back()
-    :start_over => game.begin(game.day)
+    :start_over => game.begin(game.outing)
     :pause => game.pause()
     :mute => sound.toggle()
     :help => game.open_dialog(:help)

@@ -1,10 +1,10 @@
 // The tour that's on the screen, and the loop that plays it.
 import storage
 import ./camera { Camera }
-import ./days { Day }
 import ./demonstration { Demonstration }
 import ./forecast { Cut }
 import ./head_count
+import ./outing { Outing }
 import ./records { Records, tenths_of }
 import ./remarks { Remark, remark_on }
 import ./sound
@@ -22,8 +22,8 @@ pub type Dialog = week | pause | help
 live saved = storage.slot("records", Records {})
 pub live best_times = @saved.value
 
-pub var day = @saved.value.first_day_to_win()
-pub var tour = @day.tour()
+pub var outing = @saved.value.first_to_win()
+pub var tour = @outing.tour()
 pub var phase = Phase.ready
 pub var dialog: Dialog? = none
 
@@ -51,14 +51,14 @@ pub live cuts: List<Cut> = if @door_ahead is some(door) {
   []
 }
 
-pub fn begin(chosen: Day) {
+pub fn begin(chosen: Outing) {
   reset(chosen)
   steering.let_go()
   close_dialog()
 }
 
-fn reset(chosen: Day) {
-  @day = chosen
+fn reset(chosen: Outing) {
+  @outing = chosen
   @tour = chosen.tour()
   @phase = :ready
   @is_briefing_hidden = false
@@ -87,14 +87,14 @@ pub fn pause() {
 }
 
 pub fn demonstrate() {
-  begin(@day)
+  begin(@outing)
   @demonstration = Demonstration()
   @phase = :playing
 }
 
 // The clock waits for the player's first move, which also ends a demonstration.
 pub fn set_off() {
-  if @is_demonstration { reset(@day) }
+  if @is_demonstration { reset(@outing) }
   if @phase == :ready { @phase = :playing }
 }
 
@@ -154,7 +154,7 @@ fn finish() {
   @phase = :counting
   @chatter = []
   if @tour.ending != :all_aboard or @is_demonstration { return }
-  (won, time) = (@day, tenths_of(@tour.seconds))
+  (won, time) = (@outing, tenths_of(@tour.seconds))
   @is_new_best = @saved.change(it => it.enter(won, time))
 }
 
@@ -171,7 +171,7 @@ task count_heads {
 
   await sleep(800ms)
   sound.conclude(ending)
-  if @is_demonstration { reset(@day) } else { @phase = :over }
+  if @is_demonstration { reset(@outing) } else { @phase = :over }
 }
 
 // The bus waits for a player who goes to another window, where a key that's let go isn't reported.

@@ -1,4 +1,7 @@
-import test_tabs { BrowserTab, css, open_blank_tab, open_tab, wait }
+import test_tabs { BrowserTab, becomes_true, css, open_blank_tab, open_tab, wait }
+import ./autopilot
+import ./compass { Compass }
+import ./outing { Outing }
 import ./vector { Vector }
 
 // A sound would move the test to Chromium, which is slower, so this opens the game muted.
@@ -51,4 +54,43 @@ pub fn bring_monday_to_the_bus(tab: BrowserTab) {
   hold(tab, "down", 2s)
   hold(tab, "right", 2s)
   hold(tab, "down", 600ms)
+}
+
+table key_for(side: Compass) -> Str {
+  :east => "right"
+  :north => "up"
+  :west => "left"
+  :south => "down"
+}
+
+// Plays a tour from its start with the arrow keys, and waits for the result. The autopilot chooses
+// them, by watching a copy of the tour that gets the same keys and frames as the page.
+pub fn win(tab: BrowserTab, outing: Outing) {
+  tab.set_frame_rate(10)
+  var tour = outing.tour(), held = List<Compass>()
+  tab.press("up")
+  wait(250ms)
+  for _ in 0..4 { _ = tour.advance(Vector {}, 0.025) }
+  while tour.ending is none {
+    while autopilot.wants_to_reorder(tour) {
+      _ = tour.send_to_back()
+      tab.press("space")
+    }
+
+    wanted = autopilot.heading(tour).unit()
+    sides = Compass.all.filter(side => wanted.along(side.unit()) > 0.38)
+    var heading = Vector {}
+    for side in Compass.all {
+      if sides.has(side) { heading += side.unit() }
+      if sides.has(side) and not held.has(side) { tab.key_down(key_for(side)) }
+      if held.has(side) and not sides.has(side) { tab.key_up(key_for(side)) }
+    }
+
+    held = sides
+    wait(100ms)
+    for _ in 0..4 { _ = tour.advance(heading, 0.025) }
+  }
+
+  for side in held { tab.key_up(key_for(side)) }
+  expect becomes_true(6s, () => tab.is_visible("All aboard!"))
 }

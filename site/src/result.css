@@ -1,3 +1,4 @@
+.tour-number { font-weight: 700; color: #b01f2e }
 .time { font: 700 2.2rem/1.1 var(--font-heading) }
 
 .stars {

@@ -4,6 +4,7 @@ import widgets/dialog
 import ./button { Button }
 import ./game
 import ./head_count { Ending, counted }
+import ./outing { Outing }
 import ./records { format_time, second_par, stars_for, tenths_of }
 import ./roster { Portrait }
 import ./wording { whereabouts }
@@ -14,14 +15,22 @@ table headline(ending: Ending) -> Str {
   :missed_the_bus => "The bus left without you"
 }
 
+table way_on(won: Outing, next: Outing) -> Text {
+  :sunday(_) | _          => "Next tour"
+  :day(_)    | :sunday(_) => "On to Sunday"
+  :day(_)    | :day(day)  => "On to {day.title}"
+}
+
 pub view Result(ending: Ending) {
   live heads = counted(game.tour.party, ending).size
+  live next = game.best_times.next_after(game.outing)
 
   <dialog.AlertDialog
     class="card-dialog light"
     aria-label="Head count"
-    on.close={game.begin(game.day)}
+    on.close={game.begin(game.outing)}
   >
+    if game.outing is :sunday(number) { <p class="tour-number">"Sunday, tour {number}"</p> }
     <h2>{headline(ending)}</h2>
     <p class="tally">"{@heads} of {game.tour.tourists.size} counted at the bus"</p>
     if ending == :missed_the_bus {
@@ -30,18 +39,18 @@ pub view Result(ending: Ending) {
     if ending == :all_aboard { <Score/> } else { <Missing/> }
     <footer>
       <Button
-        autofocus={ending == :all_aboard and game.day.next() is none}
+        autofocus={ending == :all_aboard and @next is none}
         on.press={game.open_dialog(:week)}
       >
         "All days"
       </Button>
       if ending != :all_aboard {
-        <Button class="primary" autofocus on.press={game.begin(game.day)}>"Try again"</Button>
+        <Button class="primary" autofocus on.press={game.begin(game.outing)}>"Try again"</Button>
       } else {
-        <Button on.press={game.begin(game.day)}>"Play again"</Button>
-        if game.day.next() is some(next) {
+        <Button on.press={game.begin(game.outing)}>"Play again"</Button>
+        if @next is some(next) {
           <Button class="primary" autofocus on.press={game.begin(next)}>
-            "On to {next.title}"
+            {way_on(game.outing, next)}
           </Button>
         }
       }
@@ -51,16 +60,16 @@ pub view Result(ending: Ending) {
 
 view Score() {
   live time = tenths_of(game.tour.seconds)
-  live stars = stars_for(game.day, @time)
-  live best = game.best_times.best(game.day) else @time
+  live stars = stars_for(game.outing, @time)
+  live best = game.best_times.best(game.outing) else @time
 
   <Stars count={@stars}/>
   <p class="time">{format_time(@time)}</p>
   <p class="verdict">
     if game.is_new_best { "That's your best time." } else { "Your best is {format_time(@best)}." }
     match @stars {
-      1 => " Two stars take {second_par(game.day)} s."
-      2 => " Three stars take {game.day.par} s."
+      1 => " Two stars take {second_par(game.outing)} s."
+      2 => " Three stars take {game.outing.par()} s."
       else => {}
     }
   </p>

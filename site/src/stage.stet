@@ -11,6 +11,7 @@ import ./vector { Vector }
 
 pub view Stage() {
   live has_boarded = game.phase == :over and game.tour.ending == :all_aboard
+  live hotel = game.outing.hotel()
 
   // A phone asks for a context menu in the middle of every long press, which has to go on steering.
   <svg
@@ -27,7 +28,7 @@ pub view Stage() {
     on.contextmenu={event.prevent_default()}
   >
     <Patterns/>
-    <Scenery district={game.tour.district} hotel={game.day.hotel}/>
+    <Scenery district={game.tour.district} hotel={@hotel}/>
     <Scene tour={game.tour} chatter={game.chatter} heads_counted={game.heads_counted}/>
     for cut in game.cuts key cut.leader { <CutMark tour={game.tour} cut={cut}/> }
     <EdgeMarker target={game.tour.district.stop.center()}>

@@ -9,7 +9,7 @@ import ./result { Stars }
 import ./scenery { Scenery }
 
 pub view Week() {
-  live stars = Day.all.sum(day => game.best_times.stars(day))
+  live stars = Day.all.sum(day => game.best_times.stars(:day(day)))
 
   <dialog.Dialog
     class="card-dialog wide-dialog light"
@@ -31,9 +31,9 @@ view DayCard(day: Day) {
   <Button
     class="plain day"
     aria-label="Play {day.title}"
-    aria-current={day == game.day}
-    autofocus={day == game.day}
-    on.press={game.begin(day)}
+    aria-current={game.outing == :day(day)}
+    autofocus={game.outing == :day(day)}
+    on.press={game.begin(:day(day))}
   >
     <svg class="drawing" viewBox="0 0 1200 640" aria-hidden="true">
       <Scenery district={@tour.district} hotel={day.hotel}/>
@@ -42,12 +42,12 @@ view DayCard(day: Day) {
       }
     </svg>
     <span class="heading">
-      <strong>{day.title}</strong><Stars count={game.best_times.stars(day)}/>
+      <strong>{day.title}</strong><Stars count={game.best_times.stars(:day(day))}/>
     </span>
     <span>{day.place}</span>
     <small>
       "{@tour.tourists.size} tourists"
-      if game.best_times.best(day) is some(best) { ", best {format_time(best)}" }
+      if game.best_times.best(:day(day)) is some(best) { ", best {format_time(best)}" }
     </small>
   </Button>
 }

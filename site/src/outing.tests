@@ -1,0 +1,53 @@
+import test_tabs { BrowserTab, css, wait }
+import ./page_helpers { open_game, text_of, win }
+
+with test_tabs
+
+const six_days =
+  `"monday":140,"tuesday":300,"wednesday":999,"thursday":240,"friday":281,"saturday":400`
+
+fn open_with(times: Str) -> BrowserTab {
+  tab = open_game()
+  tab.store(:local, "records", `{"best_by_day":{` + times + "}}")
+  tab.reload()
+  tab
+}
+
+test "with the six days won, the page opens on tour 1, and a win there leads to tour 2" {
+  set_time_limit(120s)
+  tab = open_with(six_days)
+  expect text_of(tab, ".day-picker strong") == "Sunday 1"
+  expect text_of(tab, ".briefing h2") == "Tour 1: Early Risers"
+  win(tab, :sunday(1))
+  expect text_of(tab, ".tour-number") == "Sunday, tour 1"
+  expect text_of(tab, ".tally") == "7 of 7 counted at the bus"
+  expect text_of(tab, ".verdict").starts_with("That's your best time.")
+  (time, saved) = (text_of(tab, ".time"), tab.stored(:local, "records"))
+  tenths = time.replace(".", "").replace(" s", "")
+  expect saved == `{"best_by_day":{` + six_days + `,"sunday 1":` + tenths + "}}"
+
+  // Five presses start the clock and leave the line as it was, so this win is slower.
+  tab.click("Play again")
+  for _ in 0..5 { tab.press("space") }
+  wait(5s)
+  win(tab, :sunday(1))
+  expect text_of(tab, ".verdict").starts_with("Your best is {time}.")
+  expect tab.stored(:local, "records") == saved
+  tab.click("Next tour")
+  expect text_of(tab, ".briefing h2") == "Tour 2: Early Risers"
+}
+
+test "with tours 1 and 3 won, Saturday leads on to tour 2, and that to tour 3" {
+  set_time_limit(120s)
+  tab = open_with(`"sunday 1":300,"sunday 3":300`)
+  tab.click("Monday: pick a day")
+  tab.click("Play Saturday")
+  expect text_of(tab, ".story").starts_with("It's the weekend, and everybody has come.")
+  win(tab, :day(:saturday))
+  expect tab.count(css(".tour-number")) == 0
+  tab.click("On to Sunday")
+  expect text_of(tab, ".day-picker strong") == "Sunday 2"
+  win(tab, :sunday(2))
+  tab.click("Next tour")
+  expect text_of(tab, ".day-picker strong") == "Sunday 3"
+}
