@@ -198,6 +198,11 @@ body { margin: 0; background: var(--night) }
   .banner { font-size: 0.75rem }
 }
 
+/* A narrow phone has room for a tour's number only without these icons. */
+@media (max-width: 374px) {
+  .numbered .gauge svg { display: none }
+}
+
 /* A phone on its side. */
 @media (max-height: 499px) and (orientation: landscape) {
   .game > header, .game > footer { padding-block: 0.2rem }

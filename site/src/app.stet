@@ -66,7 +66,7 @@ view Dialogs() {
 view TopBar() {
   live following = game.tour.party.lines[0].people.size - 1
 
-  <header>
+  <header class.numbered={game.outing is :sunday(_)}>
     <h1>"Keep the Group Together"</h1>
     <Button
       class="ghost day-picker"

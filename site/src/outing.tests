@@ -1,5 +1,5 @@
 import test_tabs { BrowserTab, css, wait }
-import ./page_helpers { open_game, text_of, win }
+import ./page_helpers { open_game, pick_tour, text_of, win }
 
 with test_tabs
 
@@ -26,15 +26,36 @@ test "with the six days won, the page opens on tour 1, and a win there leads to 
   tenths = time.replace(".", "").replace(" s", "")
   expect saved == `{"best_by_day":{` + six_days + `,"sunday 1":` + tenths + "}}"
 
-  // Five presses start the clock and leave the line as it was, so this win is slower.
   tab.click("Play again")
-  for _ in 0..5 { tab.press("space") }
-  wait(5s)
-  win(tab, :sunday(1))
+  win(tab, :sunday(1), idle_seconds: 5)
   expect text_of(tab, ".verdict").starts_with("Your best is {time}.")
   expect tab.stored(:local, "records") == saved
   tab.click("Next tour")
   expect text_of(tab, ".briefing h2") == "Tour 2: Early Risers"
+}
+
+test "after wins of tours 1 and 3, the page opens on tour 2, and the six days are as they were" {
+  set_time_limit(120s)
+  tab = open_with(six_days)
+  var stars = 0
+  for number in [1, 3] {
+    pick_tour(tab, number)
+    win(tab, :sunday(number))
+    stars += tab.count(css(".earned"))
+    tab.reload()
+  }
+
+  tab.click("Sunday 2: pick a day")
+  expect text_of(tab, ".total") == "14 of 18 stars" and tab.is_focused("Play Sunday")
+  expect tab.texts(css(".day small")) == [
+    "5 tourists, best 14.0 s",
+    "7 tourists, best 30.0 s",
+    "8 tourists, best 99.9 s",
+    "9 tourists, best 24.0 s",
+    "7 tourists, best 28.1 s",
+    "12 tourists, best 40.0 s",
+    "2 tours won, {stars} stars",
+  ]
 }
 
 test "with tours 1 and 3 won, Saturday leads on to tour 2, and that to tour 3" {
@@ -50,4 +71,17 @@ test "with tours 1 and 3 won, Saturday leads on to tour 2, and that to tour 3" {
   win(tab, :sunday(2))
   tab.click("Next tour")
   expect text_of(tab, ".day-picker strong") == "Sunday 3"
+  tab.click("Sunday 3: pick a day")
+  tab.click("Play Sunday")
+  expect text_of(tab, ".day-picker strong") == "Sunday 4"
+}
+
+test "a win of tour 999 offers no next tour" {
+  set_time_limit(120s)
+  tab = open_game()
+  pick_tour(tab, 999)
+  win(tab, :sunday(999))
+  expect text_of(tab, ".tally") == "12 of 12 counted at the bus"
+  expect tab.texts(css("dialog button")) == ["All days", "Play again"]
+    and tab.is_focused("All days")
 }

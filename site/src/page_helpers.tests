@@ -65,12 +65,15 @@ table key_for(side: Compass) -> Str {
 
 // Plays a tour from its start with the arrow keys, and waits for the result. The autopilot chooses
 // them, by watching a copy of the tour that gets the same keys and frames as the page.
-pub fn win(tab: BrowserTab, outing: Outing) {
+pub fn win(tab: BrowserTab, outing: Outing, idle_seconds: Int = 0) {
   tab.set_frame_rate(10)
   var tour = outing.tour(), held = List<Compass>()
   tab.press("up")
-  wait(250ms)
-  for _ in 0..4 { _ = tour.advance(Vector {}, 0.025) }
+  for _ in 0..idle_seconds {
+    wait(1s)
+    for _ in 0..40 { _ = tour.advance(Vector {}, 0.025) }
+  }
+
   while tour.ending is none {
     while autopilot.wants_to_reorder(tour) {
       _ = tour.send_to_back()
@@ -93,4 +96,12 @@ pub fn win(tab: BrowserTab, outing: Outing) {
 
   for side in held { tab.key_up(key_for(side)) }
   expect becomes_true(6s, () => tab.is_visible("All aboard!"))
+  shown = text_of(tab, ".time").replace(" s", "").to_float() else panic("no time is shown")
+  expect shown.is_near(tour.seconds, 0.051)
+}
+
+pub fn pick_tour(tab: BrowserTab, number: Int) {
+  tab.click(css(".day-picker"))
+  tab.type("Tour number", "{number}")
+  tab.click("Open tour")
 }

@@ -35,6 +35,11 @@ pub fn Records.stars(self, outing: Outing) -> Int {
   @best(outing).map(time => stars_for(outing, time)) else 0
 }
 
+// The stars of each Sunday tour that has been won.
+pub fn Records.sunday_stars(self) -> List<Int> {
+  List.filled_by(last_tour, i => @stars(:sunday(i + 1))).filter(stars => stars > 0)
+}
+
 // Returns whether the time is a new best.
 pub fn Records.enter(edit self, outing: Outing, time: Tenths) -> Bool {
   claim @best(outing) == min(time, old @best(outing) else time)

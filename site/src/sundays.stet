@@ -1,5 +1,6 @@
 // Sunday's numbered tours.
 import random
+import unicode
 import ./planner { Plan, draw_plan }
 import ./timetable
 import ./tour { Tour }
@@ -7,6 +8,10 @@ import ./tour { Tour }
 pub const last_tour = 999
 
 pub type TourNumber = Int where 1 <= it <= last_tour
+
+pub fn read_number(typed: Str) -> TourNumber? {
+  TourNumber.of(try unicode.trim(typed).parse_digits(10))
+}
 
 // How many tourists there are, and how many pieces of early risers.
 table size_of(number: TourNumber) -> (Size, Size) {

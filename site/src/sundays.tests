@@ -46,3 +46,32 @@ test "tours 1 to 20 have their doors in different places, and the bus to the eas
   expect districts.count(district => F64(district.stop.right) < district.start.x) >= 5
   expect Set.of(districts.map(district => district.doors.size)) == Set.of([3, 4])
 }
+
+test "a tour's number may have outer spaces and leading zeros" {
+  for number in 1..=999 {
+    expect read_number("{number}") == number and read_number("  00{number} ") == number
+  }
+
+  expect read_number("\u{a0}" + "0".repeat(50) + "7\t") == 7
+}
+
+test "nothing else is a tour's number" {
+  typed = each(
+    "",
+    " ",
+    "0",
+    "000",
+    "1000",
+    "-3",
+    "+3",
+    "2.5",
+    "2.0",
+    "1e2",
+    "0x10",
+    "4 2",
+    "4_2",
+    "7th",
+    "9".repeat(50),
+  )
+  expect read_number(typed) is none
+}

@@ -1,6 +1,6 @@
 .days {
   display: grid;
-  grid-template-columns: repeat(auto-fill, minmax(min(14rem, 44%), 1fr));
+  grid-template-columns: repeat(auto-fill, minmax(min(11rem, 44%), 1fr));
   gap: 0.8rem;
 }
 
@@ -22,6 +22,15 @@
 .day[aria-current="true"] { border-color: var(--ink) }
 .day .drawing { width: 100%; height: auto; margin-bottom: 0.4rem; border-radius: 0.4rem }
 .heading { display: flex; flex-wrap: wrap; align-items: center; justify-content: space-between }
+
+/* Sunday takes two columns, so that its field is always beside its card. */
+.sunday { grid-column: span 2; display: grid; grid-template-columns: subgrid }
+
+.tour-field { display: grid; gap: 0.5rem; align-content: end; text-align: start }
+
+/* An iPhone would zoom in on a field with smaller text. */
+.tour-field input { min-width: 0; font-size: 16px }
+.tour-field p { margin: 0; color: #b01f2e }
 
 @media (max-width: 699px) {
   .day { font-size: 0.85rem }
