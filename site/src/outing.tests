@@ -1,5 +1,7 @@
-import test_tabs { BrowserTab, css, wait }
-import ./page_helpers { open_game, pick_tour, text_of, win }
+import test_tabs { BrowserTab, becomes_true, css, role, wait }
+import ./demonstration { demonstrated }
+import ./page_helpers { open_game, overlap, pick_tour, position_of, text_of, win }
+import ./planner { dead_end_doors }
 
 with test_tabs
 
@@ -84,4 +86,66 @@ test "a win of tour 999 offers no next tour" {
   expect text_of(tab, ".tally") == "12 of 12 counted at the bus"
   expect tab.texts(css("dialog button")) == ["All days", "Play again"]
     and tab.is_focused("All days")
+}
+
+test "a Sunday demonstration visits the dead end, takes as long as it should, and saves nothing" {
+  set_time_limit(240s)
+  (number, frame_rate) = each((1, 60), (10, 10), (999, 10))
+  tour = sundays.tour_of(number)
+  door = tour.district.doors[dead_end_doors(sundays.plan_of(number).map, tour)[0]]
+  tab = open_game()
+  tab.set_frame_rate(frame_rate)
+  pick_tour(tab, number)
+  at_first = tab.screen()
+  tab.click("Show me how")
+  var tenths = 0, rides = 0, was_inside = false
+  while text_of(tab, ".advice") != "It's time for the head count." {
+    expect not tab.has_text(css(".advice"), "Keep holding")
+    wait(100ms)
+    tenths += 1
+    is_inside = door.area.has(position_of(tab, "guide"))
+    if is_inside and not was_inside { rides += 1 }
+    was_inside = is_inside
+  }
+
+  expect rides == 2 and (F64(tenths) / 10.0).is_near(demonstrated(tour).seconds, 0.11)
+  expect becomes_true(5s, () => tab.count(css(".head-number")) == tour.tourists.size)
+  wait(1s)
+  expect tab.screen() == at_first and tab.stored(:local, "records") is none
+}
+
+test "on tour 10 nobody rejoins a guide who stands still, and trying again puts them all back" {
+  set_time_limit(120s)
+  tab = open_game()
+  tab.set_frame_rate(5)
+  pick_tour(tab, 10)
+  at_first = tab.screen()
+  expect tab.is_visible("Three stars in 27 s") and tab.texts(role(:timer)) == ["0:54"]
+  tab.press("space")
+  wait(53500ms)
+  expect text_of(tab, ".following strong") == "8 of 12" and tab.count(css(".departed")) == 0
+  wait(1s)
+  expect tab.count(css(".departed")) == 1
+  wait(2s)
+  expect tab.is_visible("The bus left without you") and tab.is_visible("Sunday, tour 10")
+  expect text_of(tab, ".tally") == "0 of 12 counted at the bus"
+  expect text_of(tab, ".missing strong") == "Edith, Priya | Luz, Otto"
+  expect text_of(tab, ".reason") == "The guide had to be at the stop for anyone to be counted."
+  tab.click("Try again")
+  expect tab.screen() == at_first
+  expect text_of(tab, ".stranded h2") == "At the bookshop | At the bookshop"
+}
+
+test "wherever a Sunday tour starts, its briefing is clear of the guide, and its banner of the bus" {
+  set_time_limit(120s)
+  (width, height) = each((1280, 800), (390, 800), (800, 390))
+  tab = open_game()
+  tab.resize(width, height)
+  tab.set_frame_rate(4)
+  for number in [1, 2, 3, 4, 10, 999] {
+    pick_tour(tab, number)
+    expect tab.count(css(".briefing")) == 1 and not overlap(tab, ".briefing", "[data-name=guide]")
+    tab.click("Show me how")
+    expect tab.count(css(".banner")) == 1 and not overlap(tab, ".banner", ".bus")
+  }
 }
