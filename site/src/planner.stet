@@ -2,6 +2,7 @@
 import random { Rng }
 import ./cast { Tourist }
 import ./district { District }
+import ./errand { choose_errand }
 import ./floor_plan { draw_floor_plan }
 import ./furnishing { Style, furnish, standing_of }
 import ./interest { Interest }
@@ -23,7 +24,7 @@ pub fn Plan.tour(self, time_allowed: F64) -> Tour {
   Tour(@map, @tourists, time_allowed, early_shops: @early_shops)
 }
 
-// Returns none if what it drew doesn't all fit, as happens five times in six.
+// Returns none if what it drew doesn't all fit, as happens more often than not.
 pub fn draw_plan(tourists: Size, pieces: Size, edit rng: Rng) -> Plan? {
   floor = try draw_floor_plan(edit rng)
   var sketch = copy floor.sketch, places = List<Int>.filled_by(floor.sketch.place_count, it => it)
@@ -37,7 +38,6 @@ pub fn draw_plan(tourists: Size, pieces: Size, edit rng: Rng) -> Plan? {
   _ = try put_guide(edit sketch, at_start, edit rng)
   var first_shops = Map<Int, Patch>()
   for place in places {
-    // The bus has a shop for everybody, so that a leader who has tried the rest ends up there.
     wanted = if place == at_bus { Interest.all.size } else { 1 + rng.below(2) }
     for interest in rng.sample(Interest.all, wanted) {
       match open_shop(edit sketch, place, interest, edit rng) {
@@ -51,7 +51,10 @@ pub fn draw_plan(tourists: Size, pieces: Size, edit rng: Rng) -> Plan? {
   map = sketch.map()
   if not map.contains("#".repeat(sign_width)) or not can_pull_away(sketch, bus) { return none }
 
-  shops = District(map).shops
+  district = District(map)
+  if not leads_everyone_to_the_bus(district) { return none }
+
+  shops = district.shops
   var early_shops = List<Int>()
   for place in early_places[..pieces] {
     corner = (try first_shops.get(place)).tiles()[0].center()
@@ -64,6 +67,15 @@ pub fn draw_plan(tourists: Size, pieces: Size, edit rng: Rng) -> Plan? {
     tourists: invite(tourists, early_shops.map(shop => shops[shop].interest), edit rng),
     early_shops,
   }
+}
+
+// A leader who has tried every shop goes to the one that's nearest the bus. If that were behind a
+// door, they'd turn back there forever.
+fn leads_everyone_to_the_bus(district: District) -> Bool {
+  tried = List<Int>.filled_by(district.shops.size, shop => shop)
+  Interest.all.all(interest => {
+    choose_errand(district, district.stop.center(), interest, tried).crossings.is_empty()
+  })
 }
 
 // The stop is at the edge of the road, with the bus beside it.

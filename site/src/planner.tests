@@ -2,7 +2,7 @@
 import ./compass { Compass }
 import ./district { Door }
 import ./fixtures { low_symbols, open_symbols }
-import ./routes { keep_clear }
+import ./routes { find_route, keep_clear }
 import ./vector { Vector }
 
 // The tiles that can be reached from a point, by steps that stay on the given symbols.
@@ -43,7 +43,12 @@ pub fn expect_sunday_rules(plan: Plan) {
 
   at_bus = ground_around(plan.map, tour.district.stop.center())
   nearby = tour.district.shops.filter(shop => at_bus.has(Tile.under(shop.front())))
-  for tourist in tour.tourists { expect nearby.any(shop => shop.interest == tourist.interest) }
+  for tourist in tour.tourists {
+    suitable = tour.district.shops.filter(shop => shop.interest == tourist.interest)
+    stop = tour.district.stop.center()
+    nearest = suitable.min_by(shop => find_route(tour.district, stop, shop.front()).steps)
+    expect nearby.any(shop => shop == nearest)
+  }
 }
 
 fn expect_sound_district(map: Str, district: District) {
