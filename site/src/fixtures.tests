@@ -1,3 +1,6 @@
+import ./days { Day }
+import ./outing { Outing }
+import ./sundays
 import ./tile { Tile }
 import ./vector { Vector }
 
@@ -30,3 +33,15 @@ pub const tall_symbols = "#W*ToUSCHB2345"
 pub fn map_with(symbol: Char) -> Text { sample_map.replace("*", "{symbol}") }
 
 pub fn at(column: Int, row: Int) -> Vector { Tile { column, row }.center() }
+
+// The six days and a few of Sunday's tours, for the tests that take too long to try all 999.
+pub fn sample_outings() -> List<Outing> {
+  Day.all.map(day => Outing.day(day)) + [1, 2, 4, 10, 37, 999].map(number => Outing.sunday(number))
+}
+
+pub fn map_of(outing: Outing) -> Text {
+  match outing {
+    :day(day) => days.map_of(day)
+    :sunday(number) => sundays.plan_of(number).map
+  }
+}

@@ -1,5 +1,4 @@
-import ./days { Day }
-import ./fixtures { at, open_symbols, sample_map }
+import ./fixtures { at, map_of, open_symbols, sample_map, sample_outings }
 
 test "a route lists its doors in order, with the side that it leaves each by" {
   district = District(sample_map)
@@ -40,7 +39,7 @@ fn steps_to_each_tile(map: Str, from: Tile) -> Map<Tile, Int> {
 }
 
 test "each day's routes to the shops, from the doors and the bus, are as short as can be" {
-  map = days.map_of(each(Day.all))
+  map = map_of(each(sample_outings()))
   district = District(map)
   starts = crossings_of(district).map(way => way.entrance(district)) + [district.stop.center()]
   for start in starts {

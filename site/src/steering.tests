@@ -2,9 +2,12 @@ import random
 import test_tabs { css, wait }
 import ./cast { Tourist }
 import ./days { Day }
+import ./fixtures { map_of, open_symbols, sample_outings }
+import ./outing { Outing }
 import ./page_helpers { open_game, position_of }
 import ./routes { find_route }
 import ./maps
+import ./sundays { TourNumber }
 
 // Each finger has a place of its own in Monday's lobby, too far off to be reached.
 table Finger | place: Vector {
@@ -64,10 +67,15 @@ fn random_open_point(district: District, edit rng: random.Rng) -> Vector {
   }
 }
 
-test "the guide comes to rest at any open ground that she can walk to" (day: Day, seed: u32) {
+test "the guide comes to rest at any open ground that she can walk to" (
+  day: Day,
+  number: TourNumber,
+  seed: u32,
+) {
   set_time_limit(120s)
+  outing = each(Outing.day(day), Outing.sunday(number))
   var rng = random.new(seed)
-  var tour = Tour(days.map_of(day), [], 600.0)
+  var tour = Tour(map_of(outing), [], 600.0)
   district = copy tour.district
 
   // She goes on from each press to the next, and through the doors if that's where it is.
@@ -120,7 +128,7 @@ test "a press beside the door that the guide has just left doesn't take her back
 
 test "from the mouth of any door, the guide walks to all the ground near it without going in" {
   set_time_limit(120s)
-  var start = Tour(days.map_of(each(Day.all)), [], 600.0)
+  var start = Tour(map_of(each(sample_outings())), [], 600.0)
   district = copy start.district
   way = each(crossings_of(district))
   for earlier in find_route(district, start.umbrella(), way.entrance(district)).crossings {
@@ -134,7 +142,9 @@ test "from the mouth of any door, the guide walks to all the ground near it with
       offset = Vector { x: F64(x), y: F64(y) }
       (goal, outward) = (hub + offset, way.exit.unit())
 
-      // A press on the doormat does mean going in.
+      // A press on the doormat does mean going in, and so does one on a neighboring door's.
+      others = crossings_of(district).filter(other => other.door != way.door)
+      if others.any(other => is_at_door(district, other, goal)) { continue }
       is_on_mat = offset.along(outward) < 92.0 and offset.across(outward) < 48.0
       if is_on_mat or not tile.bounds.has(goal) or not district.is_open(goal) { continue }
       if not find_route(district, start.umbrella(), goal).crossings.is_empty() { continue }
@@ -184,8 +194,8 @@ fn hold(edit press: Pointer, edit tour: Tour, screen: Screen, seconds: F64) -> L
 }
 
 // The guide stands a few steps short of a door, with nobody behind her.
-fn tour_before(day: Day, way: Crossing, aside: F64 = 0.0) -> Tour {
-  var tour = Tour(days.map_of(day), [], 600.0)
+fn tour_before(outing: Outing, way: Crossing, aside: F64 = 0.0) -> Tour {
+  var tour = endless_tour(outing)
   district = copy tour.district
   spot = way.entrance(district)
     - way.exit.unit() * 30.0
@@ -202,10 +212,11 @@ test "a press that's still, or only trembles, never takes the guide into a door 
   set_time_limit(120s)
   var rng = random.new(seed)
   (day, screen) = (Day.all[rng.below(Day.all.size)], Screen.all[rng.below(Screen.all.size)])
-  district = District(days.map_of(day))
+  outing = each(Outing.day(day), Outing.sunday(1 + rng.below(999)))
+  district = District(map_of(outing))
   ways = crossings_of(district)
   way = ways[rng.below(ways.size)]
-  var tour = tour_before(day, way, aside: random_offset(edit rng, 50.0).x)
+  var tour = tour_before(outing, way, aside: random_offset(edit rng, 50.0).x)
 
   // Each press begins where the last left her. Most are near the door, and some are anywhere.
   for reach in [60.0, 100.0, 100.0, 150.0, 600.0] {
@@ -225,11 +236,12 @@ test "as other fingers come and go, a still one turns a door for just one ride" 
   set_time_limit(120s)
   var rng = random.new(seed)
   day = Day.all[rng.below(Day.all.size)]
-  district = District(days.map_of(day))
+  outing = each(Outing.day(day), Outing.sunday(1 + rng.below(999)))
+  district = District(map_of(outing))
   ways = crossings_of(district)
   way = ways[rng.below(ways.size)]
   hub = district.doors[way.door].area.center()
-  var tour = tour_before(day, way)
+  var tour = tour_before(outing, way)
   var presses: List<Pointer> = [Screen.large.press(tour, hub + random_offset(edit rng, 60.0))]
   var rides = 0, rides_turned = Set<Int>()
   for _ in 0..20 {
@@ -254,8 +266,8 @@ test "as other fingers come and go, a still one turns a door for just one ride" 
 }
 
 // The guide has been taken through a door by a press on its middle, which is still held.
-fn after_taking(day: Day, way: Crossing) -> (Tour, Pointer) {
-  var tour = tour_before(day, way)
+fn after_taking(outing: Outing, way: Crossing) -> (Tour, Pointer) {
+  var tour = tour_before(outing, way)
   var press = Screen.large.press(tour, tour.district.doors[way.door].area.center())
   expect hold(edit press, edit tour, :large, 4.0) == [way.door]
   (tour, press)
@@ -263,10 +275,10 @@ fn after_taking(day: Day, way: Crossing) -> (Tour, Pointer) {
 
 test "outside any door, a dragged press takes her back just from clear ground on the other side" {
   set_time_limit(120s)
-  day = each(Day.all)
-  district = District(days.map_of(day))
+  outing = each(sample_outings())
+  district = copy endless_tour(outing).district
   way = each(crossings_of(district))
-  (outside, held) = after_taking(day, way)
+  (outside, held) = after_taking(outing, way)
   (hub, outward) = (district.doors[way.door].area.center(), way.exit.unit())
   expect (outside.umbrella() - hub).along(outward) > 60.0
   for x in -130..=130 by 20 {
@@ -301,7 +313,7 @@ test "a press that's dragged back across two doors takes her through both, and t
 }
 
 test "a press that's dragged round through another door can take her through the first again" {
-  var tour = tour_before(:friday, Crossing { door: 0, exit: :east })
+  var tour = tour_before(:day(:friday), Crossing { door: 0, exit: :east })
   (hall, street) = (Vector { x: 500.0, y: 180.0 }, Vector { x: 260.0, y: 420.0 })
   var press = Screen.large.press(tour, hall), doors = List<Int>()
   for goal in [hall, Vector { x: 500.0, y: 420.0 }, street, Vector { x: 260.0, y: 220.0 }, hall] {
@@ -313,7 +325,7 @@ test "a press that's dragged round through another door can take her through the
 }
 
 test "a street that doubles back behind a door isn't the side that she left" {
-  var (tour, press) = after_taking(:saturday, Crossing { door: 1, exit: :east })
+  var (tour, press) = after_taking(:day(:saturday), Crossing { door: 1, exit: :east })
   Screen.large.drag(edit press, tour, Vector { x: 200.0, y: 460.0 })
   expect hold(edit press, edit tour, :large, 3.0).is_empty()
 }
@@ -321,7 +333,7 @@ test "a street that doubles back behind a door isn't the side that she left" {
 // find_route panics if there's no way, so this also shows that no open ground is shut in.
 test "all the open ground of each day is beyond a door one way, or else the other" {
   set_time_limit(120s)
-  district = District(days.map_of(each(Day.all)))
+  district = District(map_of(each(sample_outings())))
   way = each(crossings_of(district))
   for index in 0..district.tiles.size {
     point = Tile { column: index % tile.columns, row: index / tile.columns }.center()
@@ -355,16 +367,21 @@ test "a new press takes her back if she was only stepping out, but not if it pus
 }
 
 // A day's map with its stop moved into a nook of the north wall, so that no walk ends the tour.
-fn endless_tour(day: Day, tourists: [Tourist] = []) -> Tour {
-  (map, nook) = (days.map_of(day).replace("_", "."), tile.columns + 8)
+fn endless_tour(outing: Outing, tourists: [Tourist] = []) -> Tour {
+  map = map_of(outing).replace("_", ".")
+  var nook = tile.columns + 8
+  while map[nook] != '#' or not open_symbols.has(map[nook + tile.columns + 1]) { nook += 1 }
   Tour(map[..nook] + "_" + map[nook + 1..], tourists, 3600.0)
 }
 
-fn go_to(edit tour: Tour, goal: Vector) {
+fn take_doors_toward(edit tour: Tour, goal: Vector) {
   for way in find_route(tour.district, tour.umbrella(), goal).crossings {
     pass_through(edit tour, way)
   }
+}
 
+fn go_to(edit tour: Tour, goal: Vector) {
+  take_doors_toward(edit tour, goal)
   walk_to(edit tour, goal)
 }
 
@@ -395,7 +412,7 @@ fn first_crossing(take press: Pointer, take tour: Tour, screen: Screen) -> Cross
 
 test "from every square that leads to a door, a press on it takes the guide through it first" {
   set_time_limit(120s)
-  var tour = endless_tour(each(Day.all))
+  var tour = endless_tour(each(sample_outings()))
   district = copy tour.district
   (way, screen) = (each(crossings_of(district)), each(Screen.all))
   var rng = random.new(u32(Int(screen)))
@@ -406,7 +423,7 @@ test "from every square that leads to a door, a press on it takes the guide thro
 
     // She's brought to some point of the square, but stopped short of going into a door there.
     spot = square + random_offset(edit rng, 19.0)
-    if not can_walk(district, tour.umbrella(), spot) { go_to(edit tour, spot) }
+    if not can_walk(district, tour.umbrella(), spot) { take_doors_toward(edit tour, spot) }
     loop {
       step = toward(district, tour.umbrella(), spot)
       if step == Vector {} or tour.crossing_wanted(guide, step) is not none { break }
@@ -423,7 +440,7 @@ const canal_door = Vector { x: 580.0, y: 180.0 }
 test "a press that's dragged onto a door means it, and slips as the map scrolls don't give it up" {
   set_time_limit(120s)
   (screen, side) = (each(Screen.all), each(Compass.all))
-  var tour = endless_tour(:wednesday)
+  var tour = endless_tour(:day(:wednesday))
   var press = screen.press(tour, tour.umbrella())
   screen.drag(edit press, tour, canal_door + side.unit() * 58.0)
   origin = copy press.pixel
@@ -436,7 +453,7 @@ test "a press that's dragged onto a door means it, and slips as the map scrolls 
 }
 
 test "a press means a door just on its square and its far doormat, even two doors away" {
-  var tour = endless_tour(:friday)
+  var tour = endless_tour(:day(:friday))
   (stand, far_mat) = each((260.0, 456), (700.0, 304), (1000.0, 304))
   go_to(edit tour, Vector { x: stand, y: 300.0 })
   for x in 279..=481 by 2 {
@@ -462,9 +479,14 @@ fn fewest_doors(district: District, from: Vector, to: Vector) -> Int {
   doors
 }
 
-test "wherever she stands, the far doormat is the one that takes more doors" (day: Day, seed: u32) {
+test "wherever she stands, the far doormat is the one that takes more doors" (
+  day: Day,
+  number: TourNumber,
+  seed: u32,
+) {
   set_time_limit(120s)
-  var rng = random.new(seed), tour = endless_tour(day)
+  outing = each(Outing.day(day), Outing.sunday(number))
+  var rng = random.new(seed), tour = endless_tour(outing)
   district = copy tour.district
   go_to(edit tour, random_open_point(district, edit rng))
 
@@ -480,20 +502,20 @@ test "wherever she stands, the far doormat is the one that takes more doors" (da
 }
 
 test "once the guide is through a door that lay between, she finds her way to the one pressed" {
-  var tour = tour_before(:tuesday, Crossing { door: 0, exit: :east })
+  var tour = tour_before(:day(:tuesday), Crossing { door: 0, exit: :east })
   var press = Screen.large.press(tour, Vector { x: each(765.0, 900.0), y: 375.0 })
   expect hold(edit press, edit tour, :large, 12.0) == [0, 1]
 }
 
 test "once the guide is through its door, a still finger steers by what's under it" {
-  var tour = endless_tour(:tuesday)
+  var tour = endless_tour(:day(:tuesday))
   var press = Screen.upright.press(tour, Vector { x: 380.0, y: 180.0 })
   expect hold(edit press, edit tour, :upright, 10.0) == [0]
   expect tour.umbrella().x == 789.0
 }
 
 test "a door that scrolls under a still finger isn't meant by it" {
-  var tour = endless_tour(:wednesday)
+  var tour = endless_tour(:day(:wednesday))
   go_to(edit tour, Vector { x: 300.0, y: 340.0 })
   var press = Screen.upright.press(tour, Vector { x: 400.0, y: 180.0 })
   walk_to(edit tour, Vector { x: 490.0, y: 340.0 })
@@ -508,7 +530,7 @@ test "a finger means its door while another steers, until the guide is through t
     (Vector { x: 300.0, y: 500.0 }, Crossing { door: 0, exit: :east }),
     (Vector { x: 700.0, y: 460.0 }, Crossing { door: 0, exit: :west }),
   )
-  var tour = endless_tour(:wednesday)
+  var tour = endless_tour(:day(:wednesday))
   var presses = [canal_door, other_place].map(place => Screen.large.press(tour, place))
   steer(edit presses, edit tour, 5)
   expect first_crossing(presses[0], tour, :large) == way
@@ -539,7 +561,7 @@ test "a gradual drag goes by where it ends, however near that is to a door's edg
   (screen, length) = (each(Screen.all), F64(each(20..35)))
   (side, door) = each((1.0, some(0)), (-1.0, none))
   edge = Vector { x: 580.0, y: 240.0 }
-  var tour = endless_tour(:wednesday)
+  var tour = endless_tour(:day(:wednesday))
   var press = screen.press(tour, edge + Vector { y: side * length })
   screen.slide(edit press, edit tour, edge - Vector { y: side })
   expect press.door_meant == door
@@ -549,7 +571,7 @@ test "a slip is measured from where a gradual drag ended" {
   set_time_limit(120s)
   (screen, length) = (each(Screen.all), F64(each(20..35)))
   end = canal_door + Vector { x: -58.0 }
-  var tour = endless_tour(:wednesday)
+  var tour = endless_tour(:day(:wednesday))
   var press = screen.press(tour, end + Vector { x: length })
   screen.slide(edit press, edit tour, end)
   expect hold(edit press, edit tour, screen, 1.0).is_empty()
@@ -559,7 +581,7 @@ test "a slip is measured from where a gradual drag ended" {
 
 test "a finger that trembles from the moment that it's dragged onto a door goes on meaning it" {
   (screen, side) = (each(Screen.all), each(Compass.all))
-  var tour = endless_tour(:wednesday), rng = random.new(1)
+  var tour = endless_tour(:day(:wednesday)), rng = random.new(1)
   var press = screen.press(tour, tour.umbrella())
   screen.slide(edit press, edit tour, canal_door + side.unit() * 54.0)
   origin = copy press.pixel
@@ -572,7 +594,7 @@ test "a finger that trembles from the moment that it's dragged onto a door goes 
 }
 
 test "a press that has come round by another door can be dragged onto the first again" {
-  var (tour, press) = after_taking(:friday, Crossing { door: 0, exit: :east })
+  var (tour, press) = after_taking(:day(:friday), Crossing { door: 0, exit: :east })
   (upper, lower) = (Vector { x: 380.0, y: 180.0 }, Vector { x: 380.0, y: 420.0 })
   for (point, door) in [(lower, 2), (upper, 0), (lower, 2)] {
     Screen.large.drag(edit press, tour, point)
@@ -583,11 +605,13 @@ test "a press that has come round by another door can be dragged onto the first 
 // Keys leave her against walls, on doormats and partway round doors, with tourists using them too.
 test "wherever erratic play leaves her, a press takes her through a door in reach" (
   day: Day,
+  number: TourNumber,
   screen: Screen,
   seed: u32,
 ) {
   set_time_limit(120s)
-  var rng = random.new(seed), tour = endless_tour(day, tourists: day.tour().tourists)
+  outing = each(Outing.day(day), Outing.sunday(number))
+  var rng = random.new(seed), tour = endless_tour(outing, tourists: outing.tour().tourists)
   district = copy tour.district
   for _ in 0..6 {
     goal = district.doors[rng.below(district.doors.size)].area.center()

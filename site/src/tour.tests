@@ -1,6 +1,7 @@
 import ./compass { Compass }
-import ./days { Day }
-import ./fixtures { at, low_symbols, map_with, open_symbols, sample_map, tall_symbols }
+import ./fixtures {
+  at, low_symbols, map_of, map_with, open_symbols, sample_map, sample_outings, tall_symbols,
+}
 import ./wording
 
 const step = 0.02
@@ -60,7 +61,7 @@ test "a leader whose shop is beyond the door takes their line through, and it's 
 
 test "from either side of every door of the week, a leader gets to each of the day's shops" {
   set_time_limit(120s)
-  map = days.map_of(each(Day.all))
+  map = map_of(each(sample_outings()))
   district = District(map)
   for way in routes.crossings_of(district) {
     for goal, shop in district.shops {
