@@ -93,6 +93,10 @@ with R, it walks, and a layout without them has only the buttons.
   runs a command.
 - Each tour has its own best time and stars. Sunday's card totals them, apart from the week's 18.
 
+One known fault: in about one run of erratic play in 2,000, the autopilot alone didn't finish a
+Sunday tour. In the one that was traced, a leader's own followers held them at a hedge's corner,
+short of their shop, until the guide came for them.
+
 ## The rules that it keeps
 
 These are **proved**, for every input. Each says where its proof stops, and what lies beyond is only
@@ -134,9 +138,14 @@ tested.
   its lines never change. Finding the stop on the map is only tested.
 - **The head count takes each tourist in the guide's line once,** and nobody else, or nobody at all
   if the bus was missed (`head_count.stet`).
-- **Entering a time keeps the better one for that day,** and changes no other day's
-  (`records.stet`). That the page enters only the player's own wins, each under its own day, is only
+- **Entering a time keeps the better one for that day or Sunday tour,** and changes no other's
+  (`records.stet`). That the page enters only the player's own wins, each under its own day or tour,
+  is only tested.
+- **Early risers begin as lines of two,** each with its leader at a shop of their interest that they
+  have tried (`tour.stet`), and the rules above hold from that moment. Which shops those are is only
   tested.
+- **The Sunday tour to win next is the lowest without a time,** or else tour 1 (`records.stet`).
+  That the page opens it is only tested.
 
 The proofs are about calls that return. They don't show that the code never panics. A map's size, a
 step's length and the like are checked as the game runs. No proof says what the page draws, or that
@@ -149,6 +158,8 @@ Everything else is **only tested**, including:
   walked from both sides of every door to every shop.
 - What each symbol of a map does to eyes and feet, against lists that the tests write out.
 - That each day can be won, and within its three-star time. An autopilot plays them all.
+- Sunday's districts, dead ends and times. All 999 are checked against their maps' text,
+  demonstrated, and finished after erratic play. The surveys of routes and steering take six.
 - That erratic play never puts too many bodies between two wings of a door, puts anyone in a wall,
   turns the guide's door while she isn't pushing, or leaves a tour that the autopilot can't finish.
   That's tried from 60 fixed seeds and days, and from generated ones at four frame rates.
@@ -179,11 +190,13 @@ All of the code is in site/src.
 | What's claimed of a step | `step_rules`, whose lemmas are in `proofs/step_rules` |
 | Movement | `walking`, `riding`, `rotor`, `routes` and `errand` |
 | The week | `days`, `maps`, `cast` and `district`, which reads a map |
-| Helping the player | `forecast`, `wording` and `autopilot` |
+| Sunday | `sundays` numbers the tours, which `planner` draws with `sketch`, `floor_plan` and `furnishing`. `timetable` has each one's draft and time, and has to be printed afresh if those or the demonstration change. An `outing` is a day or a Sunday tour |
+| Helping the player | `forecast`, `wording`, `autopilot` and `demonstration` |
 | The page's state | `game`, `steering`, `commands` and `sound` |
 | The views | `app` has the frame, and `stage` the map, which is made of `scenery` and `scene`. Every button is a `button.Button`, which hears a second finger |
 
 The page uses Stet's look, icons, dialog, shortcuts and tooltips. It leaves out toasts, because
-advice has to stay for just as long as it's true, and remarks belong over the speaker's head. It
+advice has to stay for just as long as it's true, and remarks belong beside their speaker. It
 leaves out tabs for the days, because the arrow keys would change the day instead of walking. It
 leaves out zoomable for a phone's map, because dragging and the arrow keys already steer the guide.
+A tour's number is typed in a plain field, since there's no list to choose from.
