@@ -3,8 +3,10 @@
 import random
 import ./days { Day }
 import ./district { District }
-import ./fixtures { tall_symbols }
+import ./fixtures { map_of, tall_symbols }
+import ./outing { Outing }
 import ./sight
+import ./sundays { TourNumber }
 import ./tile { Tile }
 import ./tour { longest_step }
 
@@ -93,13 +95,33 @@ fn blunder(edit tour: Tour, map: Str, edit rng: random.Rng, steps: [F64]) {
   }
 }
 
-fn blunder_and_recover(day: Day, seed: u32, steps: [F64]) -> Tour {
+// The autopilot waits at a leader's shop. On tour 852 a leader's followers can hold them at a
+// hedge's corner on the way there, so this goes to where they are, as a player would.
+fn toward_straggler(tour: Tour) -> Vector {
+  is_busy = tour.party.lines[0].ride is not none or tour.walkers.any(it => it.gaze > 0.0)
+  if is_busy { return heading(tour) }
+  late = tour.walkers.first_where(it => it.errand is some(errand) and errand.crossings.size > 0)
+  goal = late?.position else return heading(tour)
+  here = tour.umbrella()
+  way = next_crossing(tour, goal) else return waypoint(tour.district, here, goal) - here
+  if is_at_door(tour.district, way, here) { return way.exit.unit() }
+  waypoint(tour.district, here, way.entrance(tour.district)) - here
+}
+
+fn blunder_and_recover(outing: Outing, seed: u32, steps: [F64]) -> Tour {
   var rng = random.new(seed)
-  map = days.map_of(day)
-  var tour = Tour(map, day.tour().tourists, 300.0), turn = 0
+  map = map_of(outing)
+  var turn = 0
+  var tour = match outing {
+    :day(day) => Tour(map, day.tour().tourists, 300.0)
+    :sunday(number) => sundays.plan_of(number).tour(300.0)
+  }
+
   for _ in 0..30 { blunder(edit tour, map, edit rng, steps) }
   while tour.ending is none {
-    advance_checked(edit tour, map, heading(tour), steps[turn % steps.size])
+    has_waited_enough = outing is :sunday(_) and 200.0 < tour.seconds < 230.0
+    way = if has_waited_enough { toward_straggler(tour) } else { heading(tour) }
+    advance_checked(edit tour, map, way, steps[turn % steps.size])
     turn += 1
   }
 
@@ -108,7 +130,14 @@ fn blunder_and_recover(day: Day, seed: u32, steps: [F64]) -> Tour {
 
 test "no blundering breaks a rule, or leaves a tour that can't be finished" {
   set_time_limit(120s)
-  expect blunder_and_recover(each(Day.all), u32(each(0..10)), [longest_step]).ending == :all_aboard
+  expect blunder_and_recover(:day(each(Day.all)), u32(each(0..10)), [longest_step]).ending
+    == :all_aboard
+}
+
+test "nor does it on any of Sunday's tours" {
+  set_time_limit(120s)
+  number = each(1..=999)
+  expect blunder_and_recover(:sunday(number), u32(number), [longest_step]).ending == :all_aboard
 }
 
 // A page's steps are a frame long, or else the longest step and then whatever is left of the frame.
@@ -119,7 +148,8 @@ table Screen | steps: [F64] {
   uneven     | [0.025, 0.025, 0.0001, 0.011]
 }
 
-test "nor does it at other frame rates" (day: Day, seed: u32, screen: Screen) {
+test "nor does it at other frame rates" (day: Day, number: TourNumber, seed: u32, screen: Screen) {
   set_time_limit(120s)
-  expect blunder_and_recover(day, seed, screen.steps).ending == :all_aboard
+  outing = each(Outing.day(day), Outing.sunday(number))
+  expect blunder_and_recover(outing, seed, screen.steps).ending == :all_aboard
 }
