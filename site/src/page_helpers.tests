@@ -57,9 +57,9 @@ pub fn bring_monday_to_the_bus(tab: BrowserTab) {
 }
 
 table key_for(side: Compass) -> Str {
-  :east => "right"
+  :east  => "right"
   :north => "up"
-  :west => "left"
+  :west  => "left"
   :south => "down"
 }
 
