@@ -14,12 +14,21 @@ only been tried in Chromium.
     stet prove
     stet release        # writes the site to site/dist
 
+## An open question
+
+What should an undo do while the tourist who was sent is stranded? That's easy to come by, since a
+door cuts off the back of the line. The undo ticket has them stand behind the guide again, "however
+long ago" the send was. But SPEC.md lets nobody rejoin without a clear view of the umbrella, and
+that rule is kept. So the undo waits until they've rejoined, and earlier sends wait behind it. It
+could instead pass over that send, and undo the one before.
+
 ## How to play
 
 | To | Do this |
 |-|-|
 | Walk, and push a door | Hold the arrow keys or W, A, S and D, or press and hold on the map |
 | Send the first tourist to the back of the line | Space |
+| Undo the latest send | Backspace |
 | Start over, pause, mute, or read the rules | R, P, M or ? |
 | Watch the day being played | Press "Show me how" before you set off |
 
@@ -30,6 +39,14 @@ only been tried in Chromium.
   that takes them through a door, it cuts their line too.
 - Scissors show where the door ahead will cut: green if that leader will come through it, and red if
   not. Sending people to the back changes who leads.
+- An undo takes back the latest send that hasn't been undone, however long ago it was. That tourist
+  walks to the place right behind the guide, and everyone else keeps their order. Pressing again
+  goes on back to the tour's first send, holding the key acts once, and there's no redo. It's
+  silent, takes no time and gives none back, and never starts the clock or ends a demonstration.
+- An undo does nothing, and its button is disabled, with no send left, in a door, in a
+  demonstration, once the tour is over, or while the tourist who was sent is stranded. Starting over
+  or picking a day or tour forgets the sends, and pausing keeps them. On a phone the button takes no
+  room from the map.
 - A leader rejoins, at the end of your line, after about half a second in the pool of light around
   the umbrella. Tall things such as walls, doors, hedges and palms block the view, and water and
   furniture don't. A leader is too dizzy to see for about two seconds after a door, and nobody
@@ -54,8 +71,8 @@ only been tried in Chromium.
   of its own. One that has pushed a door round, and is held still, won't push it again even if
   another finger leads her back in.
 - A tap on a button acts exactly once, however many fingers are on the map, and not at all if the
-  button is disabled or the finger slides off it. Sending someone back and muting leave the steering
-  finger in charge. The top bar's other buttons end the steering.
+  button is disabled or the finger slides off it. Sending someone back, undoing and muting leave the
+  steering finger in charge. The top bar's other buttons end the steering.
 - Starting over, or picking any day, always shows that day's briefing. Hiding it doesn't start the
   clock.
 - The clock starts at your first move. You win by reaching the stop with everyone in your line.
@@ -64,7 +81,7 @@ only been tried in Chromium.
 - The advice to keep holding shows only while you have a door to push, so not as the guide steps
   out, and never in a demonstration.
 - A demonstration's banner keeps to the top of the map, clear of the bus. A speech bubble that would
-  hide the umbrella goes below its speaker.
+  hide the umbrella goes below its speaker. A thought bubble may overlap the umbrella.
 
 One limit: R, P and M go by letter, as their buttons show them, while W, A, S and D go by their
 place on the keyboard. Where a layout puts one of those letters on a walking key, as Colemak does
