@@ -207,6 +207,19 @@ pub fn Party.send_to_back(edit self) -> Int? {
   first
 }
 
+// Moves a tourist of the guide's line to the place right behind her.
+pub fn Party.bring_to_front(edit self, tourist: Int) {
+  require tourist != guide, @is_with_guide(tourist), @lines[0].ride is none
+  spec queue = old @lines[0].people
+  claim @tourists == old @tourists and @capacities == old @capacities
+  claim @lines[0].people == [guide, tourist] + queue[1..].filter(person => person != tourist)
+  claim @lines[0].ride is none and @lines[1..] == old @lines[1..]
+
+  place = @lines[0].people.find(tourist) else panic("the tourist isn't with the guide")
+  _ = @lines[0].people.remove(place)
+  @lines[0].people.insert(1, tourist)
+}
+
 // Whether one person is behind another in some line, with any number of people in between.
 spec fn follows(party: Party, follower: Int, followed: Int) -> Bool {
   any line in party.lines {

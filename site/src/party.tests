@@ -35,3 +35,10 @@ test "the first tourist can be sent to the back, but not inside a door" {
   _ = party.board(0, ride(0, 0))
   expect party.send_to_back() is none
 }
+
+test "a tourist is brought to the front from any place, and the others keep their order" {
+  (tourist, line) = each((1, [0, 1, 2, 3]), (2, [0, 2, 1, 3]), (3, [0, 3, 1, 2]))
+  var party = Party(3, [4])
+  party.bring_to_front(tourist)
+  expect party.lines[0].people == line
+}

@@ -31,6 +31,8 @@ pub type Tour {
   pub readonly time_allowed: F64,
   pub readonly seconds: F64 = 0.0,
   pub readonly ending: Ending? = none,
+  // Who was sent to the back, oldest first, leaving out the sends that have been undone.
+  pub readonly sends: List<Int> = [],
 }
   // The party's rules are about all of the day's tourists.
   claim @party.tourists == @tourists.size and @walkers.size == @tourists.size + 1
@@ -47,6 +49,8 @@ pub type Tour {
       walker.errand is none and walker.gaze == 0.0
     }
   }
+  // Only tourists are ever sent back, so an undo can't move the guide.
+  claim not @sends.has(guide)
   // The bus never leaves as full while somebody is missing, or as short while nobody is.
   claim if @ending == :all_aboard { @party.is_whole() }
   claim if @ending == :came_up_short { not @party.is_whole() }
@@ -81,6 +85,7 @@ pub fn Tour.new(
 
   claim result.ending is none
     and result.seconds == 0.0
+    and result.sends.is_empty()
     and identical(result.time_allowed, time_allowed)
 
   district = District(map)
@@ -152,6 +157,9 @@ pub fn Tour.advance(edit self, heading: Vector, seconds: F64) -> List<News> {
   claim if old @ending is none { step_rules.counts_gazes(old self, self, seconds) }
   claim if old @ending is none { step_rules.counts_dizziness(old self, self, seconds) }
 
+  // A send is remembered however long ago it was.
+  claim @sends == old @sends
+
   // The clock runs until time is up, and the tour ends just when and how it should.
   claim if old @ending is none {
     identical(@seconds, min(old @seconds + seconds, @time_allowed)) and has_fair_ending(self)
@@ -199,15 +207,61 @@ pub fn Tour.send_to_back(edit self) -> News? {
   claim if result is none {
     identical(self, old self)
   } else {
-    result == :sent_back(queue[1]) and @party.lines[0].people == [guide] + queue[2..] + [queue[1]]
+    result == :sent_back(queue[1])
+      and @party.lines[0].people == [guide] + queue[2..] + [queue[1]]
+      and @sends == old @sends + [queue[1]]
   }
 
   // It takes no time, and changes nothing else.
   claim @party.lines[1..] == old @party.lines[1..]
-    and identical(self, Tour { ..old self, party: @party })
+    and identical(self, Tour { ..old self, party: @party, sends: @sends })
 
   if @ending is not none { return none }
-  :sent_back(try @party.send_to_back())
+  sent = try @party.send_to_back()
+  @sends.push(sent)
+  :sent_back(sent)
+}
+
+// A tourist who has since been cut off has to see the umbrella to rejoin, so their undo waits.
+pub fn Tour.can_undo(self) -> Bool {
+  sent = @sends.last() else return false
+  @ending is none and @party.lines[0].ride is none and @party.is_with_guide(sent)
+}
+
+pub fn Tour.undo_send(edit self) {
+  spec queue = old @party.lines[0].people
+  spec is_allowed = old @ending is none and old @party.lines[0].ride is none
+  claim if is_allowed and old @sends.last() is some(sent) and queue.has(sent) {
+    @party.lines[0].people == [guide, sent] + queue[1..].filter(person => person != sent)
+      and @sends + [sent] == old @sends
+  } else {
+    identical(self, old self)
+  }
+
+  // The button is enabled just when there's something for it to do.
+  claim (old self).can_undo() == not identical(self, old self)
+
+  // Nobody is lost, and nobody is fetched without a walk.
+  claim every person: Int {
+    @party.is_with_guide(person) == (old @party).is_with_guide(person)
+  }
+
+  // It takes no time, gives none back, and changes nothing else.
+  claim @party.lines[1..] == old @party.lines[1..]
+    and @party.lines[0].ride == old @party.lines[0].ride
+    and identical(self, Tour { ..old self, party: @party, sends: @sends })
+
+  if not @can_undo() { return }
+  @party.bring_to_front(@sends.remove(@sends.size - 1))
+}
+
+// An undo straight after a send leaves the whole tour exactly as it was before that send.
+pub proof fn undo_takes_back_a_send(tour: Tour) { claim identical(sent_and_undone(tour), tour) }
+
+spec fn sent_and_undone(before: Tour) -> Tour {
+  var tour = before
+  if tour.send_to_back() is not none { tour.undo_send() }
+  tour
 }
 
 // Once the tour is over, those who made it to the bus form up beside it, and the rest stand still.

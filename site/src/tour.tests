@@ -311,3 +311,66 @@ test "an early riser rejoins like any other leader, and has then tried that shop
   expect lines(tour) == [[0, 1, 4, 5], [2, 3]]
   expect tour.errand_for(1, way).shop == 1 and tour.errand_for(4, way).shop == 3
 }
+
+test "any number of sends are undone one by one, back to the first and no further" (sends: u8) {
+  var tour = sample_tour([:otto, :kofi, :priya, :mabel, :walt]), earlier = List<Tour>()
+  for _ in 0..sends {
+    earlier.push(tour)
+    _ = tour.send_to_back()
+  }
+
+  for before in reverse earlier {
+    expect tour.can_undo()
+    tour.undo_send()
+    expect tour.party == before.party and tour.sends == before.sends
+  }
+
+  expect not tour.can_undo()
+  tour.undo_send()
+  expect lines(tour) == [[0, 1, 2, 3, 4, 5]]
+}
+
+test "after an undo, the tourist walks to the place behind the guide, and no time is given back" {
+  var tour = sample_tour([:mabel, :otto, :kofi])
+  _ = tour.send_to_back()
+  hold(edit tour, Compass.south.unit(), 1.0)
+  before = copy tour
+  tour.undo_send()
+  expect tour.walkers == before.walkers and tour.seconds == before.seconds
+  expect tour.walkers[1].position.distance_to(tour.umbrella()) > 60.0
+  hold(edit tour, Vector {}, 1.0)
+  expect tour.walkers[1].position.distance_to(tour.umbrella()) < 28.0
+}
+
+test "an undo waits for a tourist who has been cut off, and earlier sends wait behind it" {
+  // The one who was sent last is cut off as the leader, or else as a follower.
+  followers = each(0, 1)
+  var tour = sample_tour(List.filled(3 + followers, Tourist.mabel))
+  for _ in 0..3 { _ = tour.send_to_back() }
+  hold(edit tour, Compass.east.unit(), 3.5)
+  cut = lines(tour)
+  expect cut == if followers == 0 { [[0, 1, 2], [3]] } else { [[0, 4, 1], [2, 3]] }
+  expect tour.party.lines[0].ride is none and not tour.can_undo()
+  tour.undo_send()
+  expect lines(tour) == cut and tour.sends == [1, 2, 3]
+
+  hold(edit tour, Compass.west.unit(), 4.0)
+  hold(edit tour, Vector {}, 1.0)
+  tour.undo_send()
+  expect lines(tour) == if followers == 0 { [[0, 3, 1, 2]] } else { [[0, 3, 4, 1, 2]] }
+  expect tour.sends == [1, 2]
+}
+
+test "there's no undo in a door, or once the tour is over" {
+  var tour = sample_tour([:otto, :mabel])
+  _ = tour.send_to_back()
+  hold(edit tour, Compass.east.unit(), 1.5)
+  expect tour.party.lines[0].ride is not none and not tour.can_undo()
+  tour.undo_send()
+  hold(edit tour, Compass.east.unit(), 2.0)
+  expect lines(tour) == [[0, 2, 1]] and tour.can_undo()
+  hold(edit tour, Vector {}, 60.0)
+  expect not tour.can_undo()
+  tour.undo_send()
+  expect lines(tour) == [[0, 2, 1]]
+}
