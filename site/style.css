@@ -65,6 +65,8 @@ body { margin: 0; background: var(--night) }
 
 .advice { grid-column: 1 / -1; margin: 0; font-size: 1.05rem; font-weight: 600; color: var(--gold) }
 
+.reorder { display: flex; align-items: center; gap: 0.4rem }
+
 .send-back {
   min-width: 15.5rem;
   height: 3rem;
@@ -85,6 +87,9 @@ body { margin: 0; background: var(--night) }
   color: inherit;
   font: 600 0.75rem/1.5 var(--font-sans);
 }
+
+.undo { flex: none; border: 0; padding-inline: 0.6rem; background: #ffffff14; color: var(--paper) }
+.undo:hover:enabled { background: #ffffff28 }
 
 .stage { position: relative }
 
@@ -194,7 +199,7 @@ body { margin: 0; background: var(--night) }
   .tools { order: -1 }
   .game > footer { grid-template-columns: minmax(0, 1fr) }
   .advice { height: 2.6em; font-size: 0.95rem; line-height: 1.3 }
-  .send-back { justify-content: center }
+  .send-back { flex: 1; min-width: 0; justify-content: center }
   .banner { font-size: 0.75rem }
 }
 
@@ -203,12 +208,14 @@ body { margin: 0; background: var(--night) }
   .numbered .gauge svg { display: none }
 }
 
-/* A phone on its side. */
+/* A phone on its side. The buttons share a row with the roster, so they're set tight. */
 @media (max-height: 499px) and (orientation: landscape) {
   .game > header, .game > footer { padding-block: 0.2rem }
   .advice { font-size: 0.85rem }
   .banner { font-size: 0.75rem }
-  .send-back { min-width: 0; height: 2.2rem }
+  .game > footer { column-gap: 0.5rem; padding-inline: 0.6rem }
+  .send-back { min-width: 0 }
+  .send-back, .undo { height: 2.2rem; padding-inline: 0.5rem; font-size: 0.85rem }
 }
 
 @media (pointer: coarse) {

@@ -45,7 +45,7 @@ view Page() {
         {wording.advice(game.tour, game.cuts, is_demonstration: game.is_demonstration)}
       </p>
       <Roster tour={game.tour} cuts={game.cuts}/>
-      <SendBackButton/>
+      <div class="reorder"><SendBackButton/><UndoButton/></div>
     </footer>
     <Dialogs/>
     <tooltips.Tooltips/>
@@ -110,5 +110,17 @@ view SendBackButton() {
   >
     "Send {@next else "someone"} to the back"
     <kbd aria-hidden="true">"Space"</kbd>
+  </Button>
+}
+
+view UndoButton() {
+  <Button
+    class="undo"
+    data-tip="Undo the latest send"
+    data-tip-keys="Backspace"
+    disabled={not game.can_undo}
+    on.press={commands.run(:undo)}
+  >
+    "Undo"
   </Button>
 }

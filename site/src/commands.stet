@@ -4,10 +4,11 @@ import ./button { Button }
 import ./game
 import ./sound
 
-pub type Action = send_back | start_over | pause | mute | help
+pub type Action = send_back | undo | start_over | pause | mute | help
 
 pub const commands: List<Command<Action>> = [
   Command { id: :send_back, label: "Send the first tourist to the back", keys: "space" },
+  Command { id: :undo, label: "Undo the latest send", keys: "backspace" },
   Command { id: :start_over, label: "Start the day over", keys: "r" },
   Command { id: :pause, label: "Pause", keys: "p" },
   Command { id: :mute, label: "Mute", keys: "m" },
@@ -27,6 +28,7 @@ pub fn run(action: Action) {
   Window.focus("game")
   match action {
     :send_back => game.send_to_back()
+    :undo => game.undo_send()
     :start_over => game.begin(game.outing)
     :pause => game.pause()
     :mute => sound.toggle()

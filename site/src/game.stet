@@ -110,6 +110,14 @@ pub fn send_to_back() {
   if @tour.send_to_back() is some(news) { report(news) }
 }
 
+// A demonstration's sends aren't the player's to undo.
+pub live can_undo = not @is_demonstration and @tour.can_undo()
+
+// This isn't a move, so it never starts the clock or ends a demonstration.
+pub fn undo_send() {
+  if @can_undo { @tour.undo_send() }
+}
+
 task play {
   run while @dialog is none and @phase is :playing | :counting
 

@@ -45,7 +45,8 @@ pub view Help() {
       </Rule>
       <Rule icon={icons.shuffle} title="Choose who leads">
         "Near a door, scissors show who'll be cut off. Red means that they'll wander away, and "
-        "green that they'll come through. Send tourists to the back to change who that is."
+        "green that they'll come through. Send tourists to the back to change who that is. "
+        "You can undo that while they're in your line."
       </Rule>
     </div>
     <shortcuts.Sheet class="keys" commands={commands.commands}/>
