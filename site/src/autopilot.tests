@@ -3,7 +3,7 @@
 import random
 import ./days { Day }
 import ./district { District }
-import ./fixtures { map_of, tall_symbols }
+import ./fixtures { map_of, sample_outings, tall_symbols }
 import ./outing { Outing }
 import ./sight
 import ./sundays { TourNumber }
@@ -108,7 +108,13 @@ fn toward_straggler(tour: Tour) -> Vector {
   waypoint(tour.district, here, way.entrance(tour.district)) - here
 }
 
-fn blunder_and_recover(outing: Outing, seed: u32, steps: [F64]) -> Tour {
+// Sends that are left over get undone after later cuts and splices, from anywhere in the line.
+fn dither(edit tour: Tour, edit rng: random.Rng) {
+  for _ in 0..rng.below(4) { tour.undo_send() }
+  for _ in 0..rng.below(3) { _ = tour.send_to_back() }
+}
+
+fn blunder_and_recover(outing: Outing, seed: u32, steps: [F64], undoes: Bool = false) -> Tour {
   var rng = random.new(seed)
   map = map_of(outing)
   var turn = 0
@@ -117,7 +123,11 @@ fn blunder_and_recover(outing: Outing, seed: u32, steps: [F64]) -> Tour {
     :sunday(number) => sundays.plan_of(number).tour(300.0)
   }
 
-  for _ in 0..30 { blunder(edit tour, map, edit rng, steps) }
+  for _ in 0..30 {
+    if undoes { dither(edit tour, edit rng) }
+    blunder(edit tour, map, edit rng, steps)
+  }
+
   while tour.ending is none {
     has_waited_enough = outing is :sunday(_) and 200.0 < tour.seconds < 230.0
     way = if has_waited_enough { toward_straggler(tour) } else { heading(tour) }
@@ -138,6 +148,12 @@ test "nor does it on any of Sunday's tours" {
   set_time_limit(120s)
   number = each(1..=999)
   expect blunder_and_recover(:sunday(number), u32(number), [longest_step]).ending == :all_aboard
+}
+
+test "nor does it with undos, which put the line in orders that sends alone can't" {
+  set_time_limit(120s)
+  (outing, seed) = (each(sample_outings()), u32(each(0..10)))
+  expect blunder_and_recover(outing, seed, [longest_step], undoes: true).ending == :all_aboard
 }
 
 // A page's steps are a frame long, or else the longest step and then whatever is left of the frame.
