@@ -216,6 +216,10 @@ pub fn Party.bring_to_front(edit self, tourist: Int) {
   claim @lines[0].ride is none and @lines[1..] == old @lines[1..]
 
   place = @lines[0].people.find(tourist) else panic("the tourist isn't with the guide")
+  proof nobody_is_in_a_line_twice(self, 0, tourist)
+  prove queue[1..] == queue[1..place] + [tourist] + queue[place + 1..]
+  prove queue[1..place].filter(person => person != tourist) == queue[1..place]
+  prove queue[place + 1..].filter(person => person != tourist) == queue[place + 1..]
   _ = @lines[0].people.remove(place)
   @lines[0].people.insert(1, tourist)
 }
