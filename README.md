@@ -149,6 +149,13 @@ tested.
   `errand.stet`). Measuring the way to a shop, and that the leader gets there, are only tested.
 - **Sending someone to the back** moves just the first tourist of the guide's line, and is refused
   only in a door, with fewer than two tourists, or once the tour is over (`tour.stet`).
+- **An undo moves one tourist at most:** the one whose send is the latest not yet undone, to the
+  place right behind the guide (`tour.stet`). Everyone else keeps their order, nobody changes lines,
+  and the clock doesn't move. It's refused only with no send left, in a door, once the tour is over,
+  or while that tourist is stranded. A tour begins with no sends, and time passing forgets none.
+  That the page refuses it in a demonstration, and what the key and the button do, are only tested.
+- **An undo straight after a send** leaves the whole tour exactly as it was before that send
+  (`tour.stet`).
 - **A tour ends "all aboard" just when the guide is at the stop with every tourist in her line**
   (`tour.stet` and `head_count.stet`). Otherwise it goes on until time is up, and then comes up
   short if she's at the stop, or misses the bus if she isn't. After that, its ending, its time and
@@ -179,7 +186,8 @@ Everything else is **only tested**, including:
   demonstrated, and finished after erratic play. The surveys of routes and steering take six.
 - That erratic play never puts too many bodies between two wings of a door, puts anyone in a wall,
   turns the guide's door while she isn't pushing, or leaves a tour that the autopilot can't finish.
-  That's tried from 60 fixed seeds and days, and from generated ones at four frame rates.
+  That's tried from 60 fixed seeds and days, and from generated ones at four frame rates. Another
+  120 runs have undos in them.
 - That the guide comes to rest at a press on open ground, and takes no door that it only leads past.
 - That a new press, held still on a door within her reach, takes her through that door and into no
   other on the way. That's tried for every door from every square of ground that leads to it, in a
