@@ -110,76 +110,70 @@ with R, it walks, and a layout without them has only the buttons.
   runs a command.
 - Each tour has its own best time and stars. Sunday's card totals them, apart from the week's 18.
 
-One known fault: in about one run of erratic play in 2,000, the autopilot alone didn't finish a
-Sunday tour. In the one that was traced, a leader's own followers held them at a hedge's corner,
-short of their shop, until the guide came for them.
+One known fault: on some Sunday tours, a stranded piece can jam at a corner, short of its shop, and
+may stay there until the guide comes for it. That can happen at the first door, even after green
+scissors. REVIEWS.md has the steps.
 
 ## The rules that it keeps
 
-These are **proved**, for every input. Each says where its proof stops, and what lies beyond is only
-tested.
+These rules are **proved**, for every input. A *step* is one tick of the game, a frame long or less.
 
 - **Every tourist is in exactly one line,** in exactly one place (`party.stet`).
 - **Nobody follows their own follower,** directly or through other people (`party.stet`).
-- **No compartment carries more people than its door's number** (`party.stet` and `tour.stet`).
-  That's about who has boarded: a line boards only from outside, and only into one of the door's
-  four compartments. Reading the number from the map, drawing it, and that the bodies stand where
-  the party says are only tested.
+- **No compartment carries more people than its door's number** (`party.stet` and `tour.stet`). That
+  counts those who have boarded it. That they stand inside it, and nobody else does, is only tested.
 - **A stranded line rejoins only if its leader has a clear view of the umbrella** (`tour.stet` and
-  `sight.stet`): in range, not dizzy, neither of them in a door, and with no point of the straight
-  line between them inside anything tall. Positions are rounded to whole pixels for that last part.
-  The rounding, the measuring and the range of 165 pixels are only tested.
+  `sight.stet`). The leader must be in range and not dizzy, neither they nor the guide may be in a
+  door, and nothing tall may lie between them, to the nearest pixel.
 - **Buildings, walls, hedges, trees, palms, shops, doors and the bus block the view,** and water,
-  furniture and the ground don't (`terrain.stet`). No tall tile of a map is left out of that
-  (`district.stet`). Which symbol stands for which thing, and that a thing reaches no further than
-  its tiles, are only tested.
-- **A leader has to keep the umbrella in view for long enough, and then does rejoin**
-  (`step_rules.stet`). Only unbroken time with a clear view counts, as judged once in each step. One
-  piece rejoins in a step, the first that's ready, and it joins the end of the guide's line, whole
-  and in order. That long enough is about half a second is only tested.
-- **A tourist who leads a line out of a door is dizzy for at least two seconds** of the tour's clock
+  furniture and the ground don't (`terrain.stet` and `district.stet`).
+- **A leader rejoins after watching the umbrella for long enough, without a break**
+  (`step_rules.stet`). Their piece joins the end of the guide's line, whole and in order. If several
+  are ready, one joins in each step.
+- **A tourist who leads a line out of a door is dizzy for at least two seconds**
   (`step_rules.stet`). That nothing else makes anyone dizzy is only tested.
-- **A door takes the front of a line,** as many as its number, and the rest become one new line in
-  the same order, led by the first one left behind (`step_rules.stet`). Nothing else in a step
-  changes who follows whom. That's only for a line whose leader is at the door and hasn't spotted
-  the umbrella. Telling whether they're at it is only tested. So is that a line does go in, that
-  it's the door on its leader's way, and that it comes out only once it's through.
-- **A new leader sets off for a shop of their own interest,** the nearest that they haven't tried,
-  or else the one nearest the bus, and keeps to it until they rejoin (`step_rules.stet` and
-  `errand.stet`). Measuring the way to a shop, and that the leader gets there, are only tested.
-- **Sending someone to the back** moves just the first tourist of the guide's line, and is refused
-  only in a door, with fewer than two tourists, or once the tour is over (`tour.stet`).
-- **An undo moves one tourist at most:** the one whose send is the latest not yet undone, to the
-  place right behind the guide (`tour.stet`). Everyone else keeps their order, nobody changes lines,
-  and the clock doesn't move. It's refused only with no send left, in a door, once the tour is over,
-  or while that tourist is stranded. A tour begins with no sends, and time passing forgets none.
-  That the page refuses it in a demonstration, and what the key and the button do, are only tested.
+- **A door takes the front of a line,** as many as its number, and the rest follow the first one
+  left behind, in the same order (`step_rules.stet`). It takes a line only if the leader is at the
+  door, and hasn't spotted the umbrella. As time passes, only a cut or a rejoining changes a line.
+- **A new leader picks a shop of their own interest,** and keeps to it until they rejoin
+  (`step_rules.stet` and `errand.stet`). It's the nearest to the door of those that they haven't
+  tried, or else the one nearest the bus. They don't always get there: see the known fault above.
+- **Sending someone to the back** moves just the first tourist of the guide's line (`tour.stet`).
+  It's refused only in a door, with fewer than two tourists, or once the tour is over.
+- **An undo moves one tourist at most** (`tour.stet`). It takes back the latest send that hasn't
+  been undone, however old, and puts that tourist right behind the guide. Everyone else keeps their
+  line and their order, and the clock doesn't move. It's refused only with no send left, in a door,
+  once the tour is over, or while that tourist is stranded. The page also refuses it in a
+  demonstration, which is only tested.
 - **An undo straight after a send** leaves the whole tour exactly as it was before that send
   (`tour.stet`).
 - **A tour ends "all aboard" just when the guide is at the stop with every tourist in her line**
   (`tour.stet` and `head_count.stet`). Otherwise it goes on until time is up, and then comes up
   short if she's at the stop, or misses the bus if she isn't. After that, its ending, its time and
-  its lines never change. Finding the stop on the map is only tested.
+  its lines never change.
 - **The head count takes each tourist in the guide's line once,** and nobody else, or nobody at all
   if the bus was missed (`head_count.stet`).
 - **Entering a time keeps the better one for that day or Sunday tour,** and changes no other's
-  (`records.stet`). That the page enters only the player's own wins, each under its own day or tour,
-  is only tested.
-- **Early risers begin as lines of two,** each with its leader at a shop of their interest that they
-  have tried (`tour.stet`), and the rules above hold from that moment. Which shops those are is only
-  tested.
+  (`records.stet`).
+- **Early risers begin as lines of two,** each with its leader at a shop of their interest, which
+  counts as tried (`tour.stet`). Which shops those are is only tested.
 - **The Sunday tour to win next is the lowest without a time,** or else tour 1 (`records.stet`).
-  That the page opens it is only tested.
 
-The proofs are about calls that return. They don't show that the code never panics. A map's size, a
-step's length and the like are checked as the game runs. No proof says what the page draws, or that
-it hands a tour the right keys and the right time.
+The proofs don't show that the game never crashes, and they rely on these things, which are only
+tested:
+
+- **Reading a map:** what each symbol is, the room that it takes, a door's number, and the stop.
+- **Measuring:** how far away the umbrella or a shop is, whether a leader is at a door, the range of
+  165 pixels, and the half second of watching.
+- **Using a door:** that a line goes into the door on its way, and comes out only once it's through.
+- **The page:** what it draws, what its keys and buttons do, its clock, and which tour it opens.
+- **Saving:** that the browser keeps the player's own wins and no others, each under its own tour.
 
 Everything else is **only tested**, including:
 
 - Walking, how the doors turn, and the forecast of a cut.
-- Finding the way. Routes are compared with a plain search of each map's text, and a leader is
-  walked from both sides of every door to every shop.
+- Finding the way. Routes are compared with a plain search of each map's text, and a leader with no
+  followers is walked from both sides of every door to every shop.
 - What each symbol of a map does to eyes and feet, against lists that the tests write out.
 - That each day can be won, and within its three-star time. An autopilot plays them all.
 - Sunday's districts, dead ends and times. All 999 are checked against their maps' text,
@@ -187,7 +181,8 @@ Everything else is **only tested**, including:
 - That erratic play never puts too many bodies between two wings of a door, puts anyone in a wall,
   turns the guide's door while she isn't pushing, or leaves a tour that the autopilot can't finish.
   That's tried from 60 fixed seeds and days, and from generated ones at four frame rates. Another
-  120 runs have undos in them.
+  120 runs have undos in them. On Sunday the autopilot gets help, since the tests fetch any leader
+  who has jammed, so they don't catch the known fault.
 - That the guide comes to rest at a press on open ground, and takes no door that it only leads past.
 - That a new press, held still on a door within her reach, takes her through that door and into no
   other on the way. That's tried for every door from every square of ground that leads to it, in a
