@@ -50,3 +50,50 @@ All of this was on the built page in Chromium, with phones emulated.
 - The map's size before and after undo was added, at 23 screen sizes. It's unchanged.
 - Best times: a slower win, starting over during the count, a reload, damaged records and full
   storage. Also dialogs opened over the count and the result, and 15 odd tour numbers.
+
+## 2027-01-09, a second look (91618f7)
+
+The code hasn't changed since the review above, so its jam and its questions are still open.
+
+### One small bug: on a short screen, the briefing hides buttons that still take a tap
+
+- **Input.** Open Monday on a sideways phone that leaves the page 740 by 280. Tap the top of the
+  briefing, just left of its ×.
+- **The right answer.** A tap on the card shouldn't work a button that the player can't see. On a
+  taller screen, the card leaves the top bar's buttons in view.
+- **What it did.** The card covered the clock and all four buttons. The tap went through to Mute,
+  and turned a muted game's sound back on.
+- **Other sizes.** The buttons are covered at 568 by 270 too, but not at 780 by 304 or 568 by 320.
+  At 320 by 256, which is 1280 by 1024 zoomed to 400%, the card's first 101 pixels and its × are
+  above the top of the page.
+
+### For the owner to decide
+
+- **A double click starts the clock.** Double-click Monday's "Show me how". The second click lands
+  on the map, so the demonstration ends at once and the player's own tour begins. A double click on
+  the briefing's × starts the clock too, and one on "On to Tuesday" skips Tuesday's briefing.
+  README.md says that hiding a briefing doesn't start the clock, and that picking a day always shows
+  it. But each click alone does as it should, and R puts things right.
+
+### Tried, with no fault
+
+On the built page in Chromium, with phones emulated:
+
+- "Show me how" on the six days and all 999 tours, with frames stepped by hand. Each won within its
+  three-star time, and none logged an error.
+- Every door's sign on the 999 tours. Each is on the map, and nearest to its own door.
+- Two tabs. A slower win in the older tab kept the other's best time, muting reached both, and
+  leaving a tab paused it. Also the week with everything won.
+- Time running out with a piece stranded, at the stop and away from it. Both counts were right, and
+  neither saved a time.
+- Letting go of the mouse off the map, pausing with it held, Space in a demonstration, turning a
+  phone under a held finger, and walking after a click on the roster or a disabled button.
+
+With the rules and the steering run alone, on every day and tour:
+
+- 13,428 runs of random presses and sends, in a large window at 60 and 144 frames a second. The
+  guide never stalled on the way to a door or to open ground, and entered no door but the one
+  pressed.
+- 3,897 runs in the keys' eight directions, with sends and undos. The guide never stuck in a door,
+  and no follower lagged for ten seconds. Whenever she faced a door as she went in, the forecast was
+  for that door.
