@@ -179,6 +179,17 @@ fn Screen.drag(self, edit press: Pointer, tour: Tour, point: Vector) {
   press.move_to(@pixel_of(tour, point), tour, @camera(tour))
 }
 
+// A mouse that's held down in a large window, for other modules' tests.
+pub type Mouse { presses: List<Pointer> }
+
+pub fn Mouse.new(tour: Tour, point: Vector) -> Mouse {
+  Mouse { presses: [Screen.large.press(tour, point)] }
+}
+
+pub fn Mouse.heading(edit self, tour: Tour) -> Vector {
+  by_latest(edit @presses, tour, Screen.large.camera(tour))
+}
+
 // Holds a press, and returns the doors that it takes her into, in order.
 fn hold(edit press: Pointer, edit tour: Tour, screen: Screen, seconds: F64) -> List<Int> {
   var doors = List<Int>(), presses: List<Pointer> = [press]
