@@ -9,6 +9,7 @@ import ./sight
 import ./sundays { TourNumber }
 import ./tile { Tile }
 import ./tour { longest_step }
+import ./walking { Lookout }
 
 fn is_in_a_door(district: District, point: Vector) -> Bool {
   district.tiles[Tile.under(point).index()] == :door
@@ -45,7 +46,7 @@ fn is_anything_tall_between(map: Str, from: Vector, to: Vector) -> Bool {
   false
 }
 
-fn advance_checked(edit tour: Tour, map: Str, way: Vector, seconds: F64) {
+fn advance_checked(edit tour: Tour, edit lookout: Lookout, map: Str, way: Vector, seconds: F64) {
   before = tour.walkers.map(walker => walker.position)
   wings = tour.rotors.map(rotor => rotor.angle_of(0))
   for news in tour.advance(way, seconds) {
@@ -53,6 +54,8 @@ fn advance_checked(edit tour: Tour, map: Str, way: Vector, seconds: F64) {
     expect before[leader].distance_to(before[guide]) <= sight.range
     expect not is_anything_tall_between(map, before[leader], before[guide])
   }
+
+  lookout.check(tour, seconds)
 
   // A door that she's in waits for her to push, whoever else is in it.
   if way == Vector {} and tour.party.lines[0].ride is some(ride) {
@@ -75,7 +78,7 @@ fn advance_checked(edit tour: Tour, map: Str, way: Vector, seconds: F64) {
 }
 
 // Half of the time the guide makes for some door, since a random walk would seldom find one.
-fn blunder(edit tour: Tour, map: Str, edit rng: random.Rng, steps: [F64]) {
+fn blunder(edit tour: Tour, edit lookout: Lookout, map: Str, edit rng: random.Rng, steps: [F64]) {
   ways = routes.crossings_of(tour.district)
   door = ways[rng.below(ways.size)]
   stagger = Vector.at_angle(F64(rng.below(8)) * 45.0)
@@ -91,21 +94,8 @@ fn blunder(edit tour: Tour, map: Str, edit rng: random.Rng, steps: [F64]) {
         waypoint(tour.district, tour.umbrella(), door.entrance(tour.district)) - tour.umbrella()
     }
 
-    advance_checked(edit tour, map, way, steps[turn % steps.size])
+    advance_checked(edit tour, edit lookout, map, way, steps[turn % steps.size])
   }
-}
-
-// The autopilot waits at a leader's shop. On tour 852 a leader's followers can hold them at a
-// hedge's corner on the way there, so this goes to where they are, as a player would.
-fn toward_straggler(tour: Tour) -> Vector {
-  is_busy = tour.party.lines[0].ride is not none or tour.walkers.any(it => it.gaze > 0.0)
-  if is_busy { return heading(tour) }
-  late = tour.walkers.first_where(it => it.errand is some(errand) and errand.crossings.size > 0)
-  goal = late?.position else return heading(tour)
-  here = tour.umbrella()
-  way = next_crossing(tour, goal) else return waypoint(tour.district, here, goal) - here
-  if is_at_door(tour.district, way, here) { return way.exit.unit() }
-  waypoint(tour.district, here, way.entrance(tour.district)) - here
 }
 
 // Sends that are left over get undone after later cuts and splices, from anywhere in the line.
@@ -123,15 +113,14 @@ fn blunder_and_recover(outing: Outing, seed: u32, steps: [F64], undoes: Bool = f
     :sunday(number) => sundays.plan_of(number).tour(300.0)
   }
 
+  var lookout = Lookout(tour)
   for _ in 0..30 {
     if undoes { dither(edit tour, edit rng) }
-    blunder(edit tour, map, edit rng, steps)
+    blunder(edit tour, edit lookout, map, edit rng, steps)
   }
 
   while tour.ending is none {
-    has_waited_enough = outing is :sunday(_) and 200.0 < tour.seconds < 230.0
-    way = if has_waited_enough { toward_straggler(tour) } else { heading(tour) }
-    advance_checked(edit tour, map, way, steps[turn % steps.size])
+    advance_checked(edit tour, edit lookout, map, heading(tour), steps[turn % steps.size])
     turn += 1
   }
 

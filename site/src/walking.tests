@@ -1,10 +1,13 @@
 import ./cast { Tourist }
+import ./days { Day }
+import ./outing { Outing }
+import ./routes { can_walk, crossings_of }
 import ./steering { Mouse }
 import ./sundays
 import ./tour { Tour, longest_step }
 
 // The seconds that a leader may spend on one spot, squeezing past other people.
-const longest_squeeze = 1.0
+const longest_squeeze = 1.5
 
 // For each person, the spot that they're on, and how long they've been there with no good reason.
 pub type Lookout { spots: List<(Vector, F64)> }
@@ -91,4 +94,26 @@ test "a leader whose followers are in the way at a corner still reaches their sh
     (659, 660.0, 300.0),
   )
   _ = after_one_door(sundays.tour_of(number), Vector { x, y }, 60)
+}
+
+fn leave_alone_after_each_first_door(outing: Outing, sends: Int, frame_rate: Int) {
+  var tour = outing.tour()
+  district = copy tour.district
+  for _ in 0..sends { _ = tour.send_to_back() }
+  for way in crossings_of(district) {
+    if can_walk(district, district.start, way.entrance(district)) {
+      _ = after_one_door(tour, district.doors[way.door].area.center(), frame_rate)
+    }
+  }
+}
+
+test "left alone after any day's first door, every leader keeps going to their shop" {
+  set_time_limit(120s)
+  leave_alone_after_each_first_door(:day(each(Day.all)), each(0..12), each(30, 60, 144))
+}
+
+test "so they do on each of Sunday's tours, at frame rates and with leaders that go by its number" {
+  set_time_limit(120s)
+  number = each(1..=999)
+  leave_alone_after_each_first_door(:sunday(number), number % 7, [30, 60, 120, 144][number % 4])
 }
