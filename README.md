@@ -99,9 +99,11 @@ with R, it walks, and a layout without them has only the buttons.
   that leader has then tried. The briefing names them. At least one piece is in a dead end: a place
   with one door, and neither the start nor the stop. So no tour can be won without going back
   through a door.
-- Three stars take a quarter longer than "Show me how" does, to the nearest second. As on other
-  days, two stars take half as long again, rounded down. The bus leaves at twice the three-star
-  time.
+- The times were set once, and are fixed. Each tour is the first draft for its number that "Show me
+  how" then won in 20 seconds or more, and in at most five for each tourist. Three stars were set at
+  a quarter longer than that took, to the nearest second. A demonstration's time may move with the
+  rules of walking, but it always earns three stars. As on other days, two stars take half as long
+  again, rounded down. The bus leaves at twice the three-star time.
 - Sunday's card opens the lowest tour not yet won, or else tour 1. So does "On to Sunday" after
   Saturday's win, and so does opening the page with the other six days won. "Next tour" opens the
   one that's one higher, won or not, and starting over keeps the number.
@@ -210,7 +212,7 @@ All of the code is in site/src.
 | What's claimed of a step | `step_rules`, whose lemmas are in `proofs/step_rules` |
 | Movement | `walking`, `riding`, `rotor`, `routes` and `errand` |
 | The week | `days`, `maps`, `cast` and `district`, which reads a map |
-| Sunday | `sundays` numbers the tours, which `planner` draws with `sketch`, `floor_plan` and `furnishing`. `timetable` has each one's draft and time, and has to be printed afresh if those or the demonstration change. An `outing` is a day or a Sunday tour |
+| Sunday | `sundays` numbers the tours, which `planner` draws with `sketch`, `floor_plan` and `furnishing`. `timetable` has each one's draft and time, which must never change. An `outing` is a day or a Sunday tour |
 | Helping the player | `forecast`, `wording`, `autopilot` and `demonstration` |
 | The page's state | `game`, `steering`, `commands` and `sound` |
 | The views | `app` has the frame, and `stage` the map, which is made of `scenery` and `scene`. Every button is a `button.Button`, which hears a second finger |

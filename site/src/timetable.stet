@@ -1,6 +1,6 @@
 // For each Sunday tour in order, the draft that's played and the seconds that earn three stars.
-// Working these out takes a whole demonstration of each, which is too slow for a page. `survey` in
-// timetable.tests does it, and says how to print this list afresh.
+// Players' best times depend on these, so they stay as they are even if a demonstration's time
+// moves. README.md says how they were set.
 pub const entries: List<(Int, Int)> = [
   (1, 31), (5, 38), (3, 26), (9, 43), (7, 31), (28, 35), (3, 46), (3, 29), (2, 50),
   (4, 27), (13, 29), (7, 56), (11, 34), (0, 37), (0, 42), (2, 46), (3, 48), (8, 48),

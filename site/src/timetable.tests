@@ -1,24 +1,20 @@
-import ./demonstration { demonstrated }
-import ./sundays { TourNumber, draft_of }
+import codec
+import sha256 { Sha256 }
+import ./sundays { par_of, plan_of, tour_of }
 
-// Takes the first draft whose demonstration is neither over in a moment nor a slog.
-//
-//     stet eval site/src/timetable.stet --for 5m --json 'survey(each(1..=999))'
-fn survey(number: TourNumber) -> (Int, Int) {
-  var draft = 0
-  loop {
-    if draft_of(number, draft) is some(plan) {
-      tour = demonstrated(plan.tour(5.0 * F64(plan.tourists.size)))
-      if tour.ending == :all_aboard and tour.seconds >= 20.0 {
-        return (draft, (tour.seconds * 1.25).round().to_int_clamped())
-      }
-    }
-
-    draft += 1
+// A player's best times are kept by number, so a number must never come to mean another tour.
+test "every number gives the district, tourists and times that it always has" {
+  set_time_limit(120s)
+  var hash = Sha256()
+  for number in 1..=999 {
+    plan = plan_of(number)
+    names = plan.tourists.map(tourist => tourist.name).join(" ")
+    shops = plan.early_shops.map(shop => "{shop}").join(" ")
+    times = "{par_of(number)} {tour_of(number).time_allowed}"
+    hash.add("{plan.map}\n{plan.hotel}\n{names}\n{shops}\n{times}\n")
   }
-}
 
-test "the survey gives the timetable's entries" {
-  number = each(1, 4, 10, 999)
-  expect entries.size == 999 and survey(number) == entries[number - 1]
+  expect entries.size == 999
+  expect codec.hex(hash.digest())
+    == "d6fb9336ffcbd8b90e669b83b7473bc6ce95a09d7dec0a76c2a4363d8d8b440b"
 }
