@@ -37,6 +37,9 @@ could instead pass over that send, and undo the one before.
 - The first tourist who doesn't fit leads the rest to the nearest shop of their interest that they
   haven't set off for today. Once they've tried them all, they go to the one nearest the bus. If
   that takes them through a door, it cuts their line too.
+- A leader keeps going until they reach their shop, and stops only to wait for a door or to watch
+  the umbrella. Tourists jostle each other, but a leader who has been held on one spot for half a
+  second pushes through, as far as their next door or their shop.
 - Scissors show where the door ahead will cut: green if that leader will come through it, and red if
   not. Sending people to the back changes who leads.
 - An undo takes back the latest send that hasn't been undone, however long ago it was. That tourist
@@ -112,10 +115,6 @@ with R, it walks, and a layout without them has only the buttons.
   runs a command.
 - Each tour has its own best time and stars. Sunday's card totals them, apart from the week's 18.
 
-One known fault: on some Sunday tours, a stranded piece can jam at a corner, short of its shop, and
-may stay there until the guide comes for it. That can happen at the first door, even after green
-scissors. REVIEWS.md has the steps.
-
 ## The rules that it keeps
 
 These rules are **proved**, for every input. A *step* is one tick of the game, a frame long or less.
@@ -139,7 +138,7 @@ These rules are **proved**, for every input. A *step* is one tick of the game, a
   door, and hasn't spotted the umbrella. As time passes, only a cut or a rejoining changes a line.
 - **A new leader picks a shop of their own interest,** and keeps to it until they rejoin
   (`step_rules.stet` and `errand.stet`). It's the nearest to the door of those that they haven't
-  tried, or else the one nearest the bus. They don't always get there: see the known fault above.
+  tried, or else the one nearest the bus. That they get there is only tested.
 - **Sending someone to the back** moves just the first tourist of the guide's line (`tour.stet`).
   It's refused only in a door, with fewer than two tourists, or once the tour is over.
 - **An undo moves one tourist at most** (`tour.stet`). It takes back the latest send that hasn't
@@ -179,12 +178,15 @@ Everything else is **only tested**, including:
 - What each symbol of a map does to eyes and feet, against lists that the tests write out.
 - That each day can be won, and within its three-star time. An autopilot plays them all.
 - Sunday's districts, dead ends and times. All 999 are checked against their maps' text,
-  demonstrated, and finished after erratic play. The surveys of routes and steering take six.
+  demonstrated, and finished after erratic play, and a fingerprint shows that none has changed. The
+  surveys of routes and steering take six.
 - That erratic play never puts too many bodies between two wings of a door, puts anyone in a wall,
   turns the guide's door while she isn't pushing, or leaves a tour that the autopilot can't finish.
   That's tried from 60 fixed seeds and days, and from generated ones at four frame rates. Another
-  120 runs have undos in them. On Sunday the autopilot gets help, since the tests fetch any leader
-  who has jammed, so they don't catch the known fault.
+  120 runs have undos in them.
+- That a leader keeps going. None spends 1.5 seconds on one spot without a door to wait for or the
+  umbrella to watch, in any of that erratic play. Everyone is also left alone after each first door
+  of every day and tour, at 30 to 144 frames a second, until each leader has arrived or rejoined.
 - That the guide comes to rest at a press on open ground, and takes no door that it only leads past.
 - That a new press, held still on a door within her reach, takes her through that door and into no
   other on the way. That's tried for every door from every square of ground that leads to it, in a

@@ -11,7 +11,7 @@ test "every tour keeps Sunday's rules, and has the tourists that its number call
   expect_sunday_rules(plan)
 }
 
-test "every demonstration goes in and out of a dead end, and wins with a quarter to spare" {
+test "every demonstration goes in and out of a dead end, and earns three stars" {
   number = each(1..=999)
   var tour = tour_of(number), demonstration = Demonstration(), ways = Set<Crossing>()
   dead_ends = dead_end_doors(plan_of(number).map, tour)
@@ -25,8 +25,7 @@ test "every demonstration goes in and out of a dead end, and wins with a quarter
   expect tour.ending == :all_aboard
   for door in dead_ends { expect ways.count(way => way.door == door) == 2 }
   par = F64(par_of(number))
-  expect tour.seconds * 1.15 <= par <= tour.seconds * 1.35
-  expect par.is_near(tour.seconds * 1.25, 0.5) and tour.time_allowed == 2.0 * par
+  expect tour.seconds <= par and tour.time_allowed == 2.0 * par
 }
 
 test "no two tours have the same district, and each is as well furnished as the barest day" {

@@ -2,6 +2,9 @@ import ./errand { Errand }
 import ./interest { Interest }
 import ./vector { Vector }
 
+// A spot on a leader's way, and the seconds for which they haven't got away from it.
+pub data Holdup { spot: Vector, seconds: F64 = 0.0 }
+
 // One person's body, and what's on their mind.
 pub data Walker {
   position: Vector,
@@ -16,6 +19,7 @@ pub data Walker {
   dizziness: F64 = 0.0,
   // The seconds for which a stranded leader has had the umbrella in view.
   gaze: F64 = 0.0,
+  holdup: Holdup? = none,
 }
 
 // Nobody's plans have changed, though they may have moved, or bought something.

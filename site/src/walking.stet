@@ -1,9 +1,10 @@
 // How people move while they aren't in a door. Speeds are in pixels a second.
 import ./district { District }
 import ./party { Line, Party, guide }
+import ./riding { is_at_door }
 import ./routes { keep_clear, waypoint }
 import ./vector { Vector }
-import ./walker { Walker, keeps_minds }
+import ./walker { Holdup, Walker, keeps_minds }
 
 pub const guide_speed = 150.0
 pub const hurry_speed = 215.0
@@ -12,6 +13,9 @@ const stroll_speed = 100.0
 pub const gap_in_line = 27.0
 const elbow_room = 19.0
 const starting_row_size = 7
+
+// The seconds for which a leader lets other people hold them up.
+const patience = 0.5
 
 // The line starts folded in two behind the guide, so that it fits in a small room.
 pub fn line_up(start: Vector, people: Size) -> List<Walker> {
@@ -104,10 +108,12 @@ fn follow(district: District, line: Line, edit walkers: List<Walker>, seconds: F
   }
 }
 
-// Tourists drift apart when they're too close. Nobody pushes the guide.
+// Tourists drift apart when they're too close. Nobody pushes the guide, or a leader who has lost
+// patience, since at a corner a crowd could push them back as fast as they walk.
 fn make_room(district: District, people: [Int], edit walkers: List<Walker>, seconds: F64) {
   for person in people {
-    if person == guide { continue }
+    note_holdup(district, edit walkers[person], seconds)
+    if person == guide or has_lost_patience(walkers[person]) { continue }
     here = walkers[person].position
     var shove = Vector {}
     for other in people {
@@ -117,5 +123,30 @@ fn make_room(district: District, people: [Int], edit walkers: List<Walker>, seco
 
     if shove == Vector {} { continue }
     walkers[person].position = keep_clear(district, here.moved_toward(here + shove, 60.0 * seconds))
+  }
+}
+
+// Patience that's lost stays lost as far as the next door or the shop, so no crowd gets another go.
+fn note_holdup(district: District, edit walker: Walker, seconds: F64) {
+  if not is_on_the_way(district, walker) {
+    walker.holdup = none
+  } else if edit walker.holdup is some(holdup)
+      and (holdup.seconds >= patience or walker.position.distance_to(holdup.spot) <= elbow_room) {
+    holdup.seconds += seconds
+  } else {
+    walker.holdup = Holdup { spot: walker.position }
+  }
+}
+
+fn has_lost_patience(walker: Walker) -> Bool {
+  walker.holdup is some(holdup) and holdup.seconds >= patience
+}
+
+// Whether someone is a stranded leader who is at neither their next door nor their shop.
+fn is_on_the_way(district: District, walker: Walker) -> Bool {
+  errand = walker.errand else return false
+  match errand.crossings.first() {
+    some(next) => not is_at_door(district, next, walker.position)
+    none => walker.position.distance_to(district.shops[errand.shop].front()) > elbow_room
   }
 }
