@@ -1,6 +1,6 @@
 import test_tabs { BrowserTab, becomes_true, css, open_tab, wait }
 import ./days { Day }
-import ./page_helpers { line_of_guide, open_game, open_phone, position_of, text_of }
+import ./page_helpers { line_of_guide, open_game, open_phone, pick_tour, position_of, text_of }
 import ./vector { Vector }
 
 with test_tabs
@@ -330,4 +330,33 @@ test "a finger that ends a demonstration means the door that it was put on, thou
   expect becomes_true(15s, () => position_of(tab, "guide").x > 600.0)
   tab.finger_down(css(map), 580.0, 180.0)
   expect doors_entered(tab, :wednesday, 10) == [5]
+}
+
+test "a press that's held on Monday's sign takes the guide through its door once" {
+  set_time_limit(120s)
+  tab = open_game()
+  press_at(tab, 540.0, 221.0)
+  expect passes(tab, [540.0], 8) == [1]
+  expect resting_place(tab).x > 600.0
+  expect line_of_guide(tab) == ["You", "Otto", "Kofi", "Priya"]
+  expect tab.texts(css(".stranded .name")) == ["Mabel", "Walt"]
+}
+
+test "so does one on a sign that's to the side of its door" {
+  set_time_limit(120s)
+  tab = open_game()
+  pick_tour(tab, 313)
+  press_at(tab, 186.0, 300.0)
+  wait(8s)
+  expect resting_place(tab).distance_to(Vector { x: 100.0, y: 390.0 }) < 11.0
+}
+
+test "a press on the bare wall beyond a sign walks the guide straight at it" {
+  tab = open_game()
+  press_at(tab, 540.0, 140.0)
+  wait(1s)
+  way = position_of(tab, "guide") - Vector { x: 220.0, y: 300.0 }
+  expect way.unit().distance_to(Vector { x: 320.0, y: -160.0 }.unit()) < 0.01
+  wait(3s)
+  expect position_of(tab, "guide").x == 509.0 and line_of_guide(tab).size == 6
 }
