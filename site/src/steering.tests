@@ -396,8 +396,21 @@ fn go_to(edit tour: Tour, goal: Vector) {
   walk_to(edit tour, goal)
 }
 
-// Any point of a door's square or of its far doormat, and often one at the very edge.
+// A point of a door's sign as it's drawn. Each part of `share` is -1 at one edge and 1 at the
+// other.
+fn point_on_sign(district: District, way: Crossing, share: Vector) -> Vector {
+  middle = if way.exit is :east | :west { Vector { y: -79.0 } } else { Vector { x: 86.0 } }
+  district.doors[way.door].area.center()
+    + middle
+    + Vector { x: share.x.clamp(-1.0, 1.0) * 24.9, y: share.y.clamp(-1.0, 1.0) * 15.9 }
+}
+
+// Any point of a door's square, its sign or its far doormat, and often one at the very edge.
 fn random_point_on(district: District, way: Crossing, edit rng: random.Rng) -> Vector {
+  if rng.below(3) == 0 {
+    return point_on_sign(district, way, random_offset(edit rng, 1.4))
+  }
+
   (nearest, farthest, half_width) = [(-59.9, 59.9, 59.9), (60.1, 91.9, 47.9)][rng.below(2)]
   share = random_offset(edit rng, 0.7)
   along = nearest + (farthest - nearest) * (share.x + 0.5).clamp(0.0, 1.0)
@@ -463,16 +476,39 @@ test "a press that's dragged onto a door means it, and slips as the map scrolls 
   expect first_crossing(press, tour, screen) == Crossing { door: 0, exit: :east }
 }
 
-test "a press means a door just on its square and its far doormat, even two doors away" {
+test "a press means a door just on its square, its sign and its far doormat, even two doors away" {
   var tour = endless_tour(:day(:friday))
   (stand, far_mat) = each((260.0, 456), (700.0, 304), (1000.0, 304))
   go_to(edit tour, Vector { x: stand, y: 300.0 })
   for x in 279..=481 by 2 {
-    for y in 109..=251 by 2 {
-      is_on_door =
-        (320 <= x <= 440 and 120 <= y <= 240) or ((x - far_mat).abs() < 16 and 132 < y < 228)
+    for y in 71..=251 by 2 {
+      is_on_door = (320 <= x <= 440 and 120 <= y <= 240)
+        or (355 <= x <= 405 and 85 <= y <= 117)
+        or ((x - far_mat).abs() < 16 and 132 < y < 228)
       meant = door_pressed(tour, Vector { x: F64(x), y: F64(y) })
       expect meant == if is_on_door { 0 } else { none }
+    }
+  }
+}
+
+// A sign is wider than its wall, so its ends lie over open ground on both sides of the door.
+test "a press on any part of a sign takes her through once, and a drag onto it isn't a way back" {
+  set_time_limit(120s)
+  outing = each(sample_outings())
+  district = copy endless_tour(outing).district
+  way = each(crossings_of(district))
+  (before, (outside, held)) = (tour_before(outing, way), after_taking(outing, way))
+  for x in [-1.0, 0.0, 1.0] {
+    for y in [-1.0, 0.0, 1.0] {
+      point = point_on_sign(district, way, Vector { x, y })
+      var tour = copy before, press = Screen.large.press(before, point)
+      expect hold(edit press, edit tour, :large, 5.0) == [way.door]
+      expect is_at_door(district, way.reversed(), tour.umbrella())
+
+      var later = copy outside, dragged = copy held
+      Screen.large.drag(edit dragged, later, point)
+      expect hold(edit dragged, edit later, :large, 2.0).is_empty()
+      expect later.umbrella() == outside.umbrella()
     }
   }
 }
