@@ -59,9 +59,9 @@ could instead pass over that send, and undo the one before.
   to open ground on her own side of the doors, and to a door that's pressed. She walks straight at
   anything else, even open ground beyond a door, since choosing the door is your job.
 - A press that's put on a door, or dragged onto one, means that door. That's anywhere in its
-  120-pixel square, or on its far doormat. If she can reach it without another door, she walks round
-  whatever is in the way, goes in from her own side and pushes it round, and enters no other door on
-  the way. While another door lies between, she walks straight at the press.
+  120-pixel square, on its sign, or on its far doormat. If she can reach it without another door,
+  she walks round whatever is in the way, goes in from her own side and pushes it round, and enters
+  no other door on the way. While another door lies between, she walks straight at the press.
 - A still finger goes on meaning its door as a phone's map scrolls under it, until she's through.
   Then it steers by what's under it. Dragging it off the door, or lifting it, gives the door up, and
   a slip doesn't. A slip is measured from where the press was put, or where its last drag ended. A
@@ -188,9 +188,10 @@ Everything else is **only tested**, including:
   umbrella to watch, in any of that erratic play. Everyone is also left alone after each first door
   of every day and tour, at 30 to 144 frames a second, until each leader has arrived or rejoined.
 - That the guide comes to rest at a press on open ground, and takes no door that it only leads past.
-- That a new press, held still on a door within her reach, takes her through that door and into no
-  other on the way. That's tried for every door from every square of ground that leads to it, in a
-  large window and on a phone either way up, and with her tourists after erratic play.
+- That a new press, held still on a door within her reach or on its sign, takes her through that
+  door and into no other on the way. That's tried for every door from every square of ground that
+  leads to it, in a large window and on a phone either way up, and with her tourists after erratic
+  play.
 - That a press which is held still never takes her through a door twice. That's tried with generated
   presses at every door, in a large window and on a phone either way up, and in the large window
   with other fingers coming and going.

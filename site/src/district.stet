@@ -23,6 +23,13 @@ pub fn Door.sides(self) -> List<Compass> { [@side, @side.opposite()] }
 // Where someone stands to go in on one side.
 pub fn Door.mouth(self, side: Compass) -> Vector { @area.center() + side.unit() * 76.0 }
 
+// The sign that has the door's number, with its outline. It hangs on the wall beside the door.
+pub fn Door.sign(self) -> Rect {
+  offset = if @side == :east { Vector { y: -79.0 } } else { Vector { x: 86.0 } }
+  Pixel { x, y } = Pixel.nearest(@area.center() + offset)
+  Rect { left: x - 25, top: y - 16, right: x + 25, bottom: y + 16 }
+}
+
 pub type District {
   pub readonly plots: List<Plot>,
   pub readonly shops: List<Shop>,

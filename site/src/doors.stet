@@ -28,7 +28,7 @@ pub view RevolvingDoor(door: Door, capacity: Int, rotor: Rotor) {
       <path d="M-37-37l74 74M-37 37l74-74" stroke="#9fdcec" stroke-width="2.5"/>
     </g>
     <circle r="6" fill="#d3a53c" stroke="#33264a" stroke-width="1.5"/>
-    <g transform={if door.side == :east { "translate(0 -79)" } else { "translate(86 0)" }}>
+    <g transform={translate(door.sign().center() - door.area.center())}>
       <rect
         x="-24"
         y="-15"

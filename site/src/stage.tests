@@ -348,7 +348,8 @@ test "so does one on a sign that's to the side of its door" {
   pick_tour(tab, 313)
   press_at(tab, 186.0, 300.0)
   wait(8s)
-  expect resting_place(tab).distance_to(Vector { x: 100.0, y: 390.0 }) < 11.0
+  outside = resting_place(tab)
+  expect (outside.x - 100.0).abs() < 48.0 and 360.0 < outside.y < 392.0
 }
 
 test "a press on the bare wall beyond a sign walks the guide straight at it" {

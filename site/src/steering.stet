@@ -78,10 +78,11 @@ fn Pointer.track_drag(edit self, move: Vector, now: F64) -> Bool {
   progress > 0.0
 }
 
-// The door that has this point in its square, or on its far doormat.
+// The door that has this point in its square, on its sign, or on its far doormat.
 fn door_pressed(tour: Tour, point: Vector) -> Int? {
   district = tour.district
-  if district.doors.find_where(door => door.area.has(point)) is some(door) { return door }
+  touched = district.doors.find_where(door => door.area.has(point) or door.sign().has(point))
+  if touched is not none { return touched }
   way = try crossings_of(district).first_where(way => is_at_door(district, way, point))
 
   // While she's in a door, her own side is the one that she'll come out on.
@@ -147,7 +148,12 @@ fn Pointer.push(edit self, tour: Tour, ride: Ride) -> Vector {
 fn Pointer.lead(self, tour: Tour, camera: Camera) -> Vector {
   if @crossing_meant(tour) is some(meant) { return into(tour.district, tour.umbrella(), meant) }
   pressed = camera.point_under(@pixel, @frame)
-  way = toward(tour.district, tour.umbrella(), pressed)
+  way = if is_on_a_sign(tour.district, pressed) {
+    straight_at(tour.umbrella(), pressed)
+  } else {
+    toward(tour.district, tour.umbrella(), pressed)
+  }
+
   crossing = tour.crossing_wanted(guide, way) else return way
   passage = @doors_taken.get(crossing.door) else return way
   may_return = passage.held_at is none and is_ground_beyond(tour.district, crossing, pressed)
@@ -172,11 +178,17 @@ fn into(district: District, here: Vector, crossing: Crossing) -> Vector {
   toward(district, here, crossing.entrance(district))
 }
 
+// A sign's ends hang over open ground, but a press there is on the door and not on the ground.
+fn is_on_a_sign(district: District, point: Vector) -> Bool {
+  district.doors.any(door => door.sign().has(point))
+}
+
 // Whether a point is open ground that a door leads to, clear of its far doormat. That goes by the
 // way on foot and not by the compass, since a street may double back.
 fn is_ground_beyond(district: District, crossing: Crossing, point: Vector) -> Bool {
   back = crossing.reversed()
-  if not district.is_open(point) or is_at_door(district, back, point) { return false }
+  is_ground = district.is_open(point) and not is_on_a_sign(district, point)
+  if not is_ground or is_at_door(district, back, point) { return false }
   (near, far) = (crossing.entrance(district), back.entrance(district))
   if can_walk(district, near, point) { return false }
   can_walk(district, far, point) or find_route(district, near, point).crossings.has(crossing)
@@ -184,16 +196,19 @@ fn is_ground_beyond(district: District, crossing: Crossing, point: Vector) -> Bo
 
 // She finds her way round things to open ground, but walks straight at anything else.
 fn toward(district: District, here: Vector, pressed: Vector) -> Vector {
-  is_open = district.is_open(pressed)
-  goal = if is_open { standing_room(district, pressed) } else { pressed }
+  if not district.is_open(pressed) { return straight_at(here, pressed) }
+  goal = standing_room(district, pressed)
   if here.distance_to(goal) <= close_enough { return Vector {} }
-  if not is_open { return goal - here }
   way = waypoint(district, here, goal) - here
   door = door_being_passed(district, here, goal) else return way
 
   // The door would take her if she leaned toward it, so she sidesteps until she's past its mouth.
   inward = door.exit.unit()
   way - inward * max(way.along(inward), 0.0)
+}
+
+fn straight_at(here: Vector, goal: Vector) -> Vector {
+  if here.distance_to(goal) <= close_enough { Vector {} } else { goal - here }
 }
 
 // The door that she's at, if her goal is neither at it nor on the far side of any door.
