@@ -82,7 +82,8 @@ could instead pass over that send, and undo the one before.
   Being in the line is what counts, so a win doesn't wait for its tail. When time is up, only your
   own line is counted, and only if you're at the stop. If you weren't, the result says so.
 - The advice to keep holding shows only while you have a door to push, so not as the guide steps
-  out, and never in a demonstration.
+  out, and never in a demonstration. While the finger that steers is one that won't push that door
+  again, the advice is to lift and press again.
 - A demonstration's banner keeps to the top of the map, clear of the bus. A speech bubble that would
   hide the umbrella goes below its speaker. A thought bubble may overlap the umbrella.
 
@@ -194,7 +195,8 @@ Everything else is **only tested**, including:
   play.
 - That a press which is held still never takes her through a door twice. That's tried with generated
   presses at every door, in a large window and on a phone either way up, and in the large window
-  with other fingers coming and going.
+  with other fingers coming and going. As they do, the advice is checked against whether the door
+  turns.
 - That a tap acts once. Every button is tapped beside a held finger, apart from those of a won day's
   result, and two are tapped while other fingers land, move and lift. That's in Chromium's emulation
   of touch, and not on a real phone.

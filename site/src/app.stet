@@ -41,9 +41,7 @@ view Page() {
       }
     </div>
     <footer>
-      <p class="advice" role="status">
-        {wording.advice(game.tour, game.cuts, is_demonstration: game.is_demonstration)}
-      </p>
+      <Advice/>
       <Roster tour={game.tour} cuts={game.cuts}/>
       <div class="reorder"><SendBackButton/><UndoButton/></div>
     </footer>
@@ -98,6 +96,17 @@ view TopBar() {
       <CommandButton action={:help}><Icon name={icons.circle_question_mark}/></CommandButton>
     </div>
   </header>
+}
+
+view Advice() {
+  live advice = wording.advice(
+    game.tour,
+    game.cuts,
+    is_demonstration: game.is_demonstration,
+    is_press_refused: steering.is_refused(game.tour),
+  )
+
+  <p class="advice" role="status">{@advice}</p>
 }
 
 view SendBackButton() {

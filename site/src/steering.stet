@@ -111,6 +111,12 @@ pub fn heading(tour: Tour, camera: Camera) -> Vector {
   if @pointers.is_empty() { along_keys() } else { by_latest(edit @pointers, tour, camera) }
 }
 
+// Whether the press that steers is one that won't push the door that the guide is in.
+pub fn is_refused(tour: Tour) -> Bool {
+  ride = tour.party.lines[0].ride else return false
+  @pointers.last() is some(press) and press.has_had_its_ride(ride.compartment.door)
+}
+
 fn by_latest(edit presses: List<Pointer>, tour: Tour, camera: Camera) -> Vector {
   latest = presses.size - 1
   if tour.party.lines[0].ride is some(ride) {
@@ -136,12 +142,17 @@ fn Pointer.push(edit self, tour: Tour, ride: Ride) -> Vector {
 
   // A press that begins as she's stepping out hasn't taken her through.
   if not @is_pushing and not is_at_exit(tour.rotors[door], tour.party.lines[0]) {
-    if @doors_taken.get(door)?.held_at is not none { return Vector {} }
+    if @has_had_its_ride(door) { return Vector {} }
     @doors_taken[door] = Passage { exit: ride.exit, held_at: @pixel }
     @is_pushing = true
   }
 
   ride.exit.unit()
+}
+
+// Whether it pushed this door for an earlier ride, and has been held still ever since.
+fn Pointer.has_had_its_ride(self, door: Int) -> Bool {
+  not @is_pushing and @doors_taken.get(door)?.held_at is not none
 }
 
 // She stops short of a door that this press has taken, unless it's been dragged to the far side.

@@ -22,9 +22,15 @@ pub fn whereabouts(tour: Tour, line: Line) -> Text {
 }
 
 // The most useful thing to tell the player now. `cuts` is the forecast for the door ahead.
-pub fn advice(tour: Tour, cuts: [Cut], is_demonstration: Bool = false) -> Text {
+pub fn advice(
+  tour: Tour,
+  cuts: [Cut],
+  is_demonstration: Bool = false,
+  is_press_refused: Bool = false,
+) -> Text {
   if tour.ending is not none { return "It's time for the head count." }
   if has_door_to_push(tour) and not is_demonstration {
+    if is_press_refused { return "Lift and press again to push the door round." }
     return "Keep holding to push the door round."
   }
 
