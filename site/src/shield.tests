@@ -1,4 +1,4 @@
-import test_tabs { BrowserTab, css, role, wait }
+import test_tabs { BoundingBox, BrowserTab, css, role, wait }
 import ./page_helpers { line_of_guide, open_game, open_phone, position_of, win }
 import ./vector { Vector }
 
@@ -8,10 +8,11 @@ const dismiss = "Hide this and study the map"
 
 type Hand = mouse | finger
 
-fn middle_of(tab: BrowserTab, target: Str) -> Vector {
-  box = tab.bounding_box(target)
+fn middle(box: BoundingBox) -> Vector {
   Vector { x: box.x + box.width / 2.0, y: box.y + box.height / 2.0 }
 }
+
+fn middle_of(tab: BrowserTab, target: Str) -> Vector { middle(tab.bounding_box(target)) }
 
 // Presses a pixel of the window, whatever is there, and lets go.
 fn press(tab: BrowserTab, hand: Hand, spot: Vector, held_for: Duration = 0s) {
@@ -85,4 +86,93 @@ test "a press elsewhere sets off at once, and a double click sends or undoes twi
   expect line_of_guide(tab) == ["You", "Priya", "Mabel", "Walt", "Otto", "Kofi"]
   tab.double_click("Undo")
   expect line_of_guide(tab) == ["You", "Otto", "Kofi", "Priya", "Mabel", "Walt"]
+}
+
+type Screen = briefing | week | lost | won
+
+fn open_at(screen: Screen) -> BrowserTab {
+  tab = open_game()
+  tab.set_frame_rate(4)
+  match screen {
+    :briefing => {}
+    :week => {
+      tab.click("Monday: pick a day")
+      tab.type("Tour number", "10")
+    }
+    :lost => {
+      tab.press("up")
+      wait(65s)
+    }
+    :won => win(tab, :day(:monday))
+  }
+
+  tab
+}
+
+// The buttons are found on the page, so this also covers one that's added later.
+test "on any button that leads to a tour, a double click does just what one click does" {
+  set_time_limit(120s)
+  screen = each(Screen.all)
+  tab = open_at(screen)
+  layer = if screen == :briefing { ".briefing" } else { "dialog" }
+  others = ["Close", "All days"].filter(name => tab.is_visible(name)).map(it => middle_of(tab, it))
+  spots = tab.bounding_boxes(css("{layer} button")).map(middle)
+  spot = each(spots.filter(spot => not others.has(spot)))
+  press(tab, :mouse, spot)
+  after_one = tab.screen()
+  press(tab, :mouse, spot)
+  expect tab.screen() == after_one
+}
+
+// Whether the player's own tour has begun.
+fn has_set_off(tab: BrowserTab) -> Bool { tab.is_enabled("Pause") }
+
+test "a double press is one within half a second and 30 pixels, however long it's then held" {
+  set_time_limit(120s)
+  (hand, is_crowded) = each((Hand.mouse, false), (Hand.finger, false), (Hand.finger, true))
+  tab = open_game()
+  tab.set_frame_rate(4)
+  if is_crowded { tab.finger_down(css(".map"), 220.0, 300.0, finger: 2) }
+  for (delay, x, y, counts) in [
+    (490ms, 0.0, 0.0, false), (510ms, 0.0, 0.0, true), (0s, -29.0, 0.0, false),
+    (0s, -31.0, 0.0, true), (0s, 20.0, 20.0, false), (0s, 23.0, 23.0, true),
+  ] {
+    tab.press("r")
+    spot = middle_of(tab, dismiss)
+    press(tab, hand, spot)
+    wait(delay)
+    press(tab, hand, spot + Vector { x, y }, held_for: 1s)
+    expect (delay, x, y, has_set_off(tab)) == (delay, x, y, counts)
+  }
+}
+
+test "a key is no part of a double press, whether it comes first or second" {
+  tab = open_game()
+  tab.set_frame_rate(4)
+  spot = middle_of(tab, dismiss)
+  tab.press_in(dismiss, "enter")
+  press(tab, :mouse, spot)
+  expect has_set_off(tab)
+
+  tab.press("r")
+  press(tab, :mouse, spot)
+  tab.press("up")
+  expect has_set_off(tab)
+}
+
+test "the second half of a double tap doesn't work a button that the dialog was hiding" {
+  set_time_limit(120s)
+  tab = open_phone()
+  tab.resize(568, 320)
+  tab.set_frame_rate(4)
+  spot = middle_of(tab, css(".send-back"))
+  tab.tap("Monday: pick a day")
+  press(tab, :finger, spot)
+  expect tab.count(css("dialog")) == 0
+  after_one = tab.screen()
+  wait(300ms)
+  press(tab, :finger, spot, held_for: 300ms)
+  expect tab.screen() == after_one
+  press(tab, :finger, spot)
+  expect has_set_off(tab)
 }
