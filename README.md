@@ -78,6 +78,10 @@ could instead pass over that send, and undo the one before.
   steering finger in charge. The top bar's other buttons end the steering.
 - Starting over, or picking any day, always shows that day's briefing. Hiding it doesn't start the
   clock.
+- After a click or tap on a button that hides a briefing, starts a demonstration, or opens or
+  restarts a tour from a dialog, a press within half a second and 30 pixels of the screen does
+  nothing, however long it's held and whatever it lands on. Any other press, and any key, acts at
+  once, so a double click sends or undoes twice.
 - The clock starts at your first move. You win by reaching the stop with everyone in your line.
   Being in the line is what counts, so a win doesn't wait for its tail. When time is up, only your
   own line is counted, and only if you're at the stop. If you weren't, the result says so.
@@ -200,6 +204,8 @@ Everything else is **only tested**, including:
 - That a tap acts once. Every button is tapped beside a held finger, apart from those of a won day's
   result, and two are tapped while other fingers land, move and lift. That's in Chromium's emulation
   of touch, and not on a real phone.
+- That a double click does what one click does, on every button of the briefing, the week and a
+  result that leads to a tour. The half second and the 30 pixels are tried with a mouse and fingers.
 - The page: keys, the pointer and touch, pausing, the briefing, the roster, the clock, the results
   and the records.
 
@@ -220,7 +226,7 @@ All of the code is in site/src.
 | Sunday | `sundays` numbers the tours, which `planner` draws with `sketch`, `floor_plan` and `furnishing`. `timetable` has each one's draft and time, which must never change. An `outing` is a day or a Sunday tour |
 | Helping the player | `forecast`, `wording`, `autopilot` and `demonstration` |
 | The page's state | `game`, `steering`, `commands` and `sound` |
-| The views | `app` has the frame, and `stage` the map, which is made of `scenery` and `scene`. Every button is a `button.Button`, which hears a second finger |
+| The views | `app` has the frame, and `stage` the map, which is made of `scenery` and `scene`. Every button is a `button.Button`, which hears a second finger, and may raise the `shield` against a double click |
 
 The page uses Stet's look, icons, dialog, shortcuts and tooltips. It leaves out toasts, because
 advice has to stay for just as long as it's true, and remarks belong beside their speaker. It

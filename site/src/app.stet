@@ -7,6 +7,7 @@ import ./game
 import ./help { Help, Pause }
 import ./result { Result }
 import ./roster { Roster }
+import ./shield { Shield }
 import ./sound
 import ./stage { Stage }
 import ./steering
@@ -46,6 +47,7 @@ view Page() {
       <div class="reorder"><SendBackButton/><UndoButton/></div>
     </footer>
     <Dialogs/>
+    <Shield/>
     <tooltips.Tooltips/>
   </main>
 }

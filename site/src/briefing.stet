@@ -41,6 +41,7 @@ pub view Briefing() {
     <Button
       class="ghost icon small dismiss"
       aria-label="Hide this and study the map"
+      uncovers_map
       on.press={game.hide_briefing()}
     >
       <Icon name={icons.x}/>
@@ -61,7 +62,7 @@ pub view Briefing() {
     <p class="prompt touch">"Press and hold on the map to walk"</p>
     <footer>
       <small>"Three stars in {game.outing.par()} s"</small>
-      <Button class="small" on.press={game.demonstrate()}>"Show me how"</Button>
+      <Button class="small" uncovers_map on.press={game.demonstrate()}>"Show me how"</Button>
     </footer>
   </aside>
 }

@@ -70,6 +70,7 @@ test "a hidden briefing comes back on starting over, and on picking the same day
   tab.click("Hide this and study the map")
   tab.press("r")
   expect tab.is_visible("Show me how") and tab.texts(role(:timer)) == ["1:00"]
+  wait(500ms)
   tab.click("Hide this and study the map")
   expect not tab.is_visible("Show me how")
   tab.click("Monday: pick a day")

@@ -1,5 +1,6 @@
 // A button that a finger can press while other fingers are down, when a browser sends no click.
 import browser
+import ./shield
 
 // Whether two fingers have been down together, since the screen was last untouched.
 var is_crowded = false
@@ -7,10 +8,27 @@ var is_crowded = false
 // The page calls this for each finger that lands, wherever it is.
 pub fn count_fingers(handle: EventHandle) { @is_crowded = touch_event(handle).touches.size > 1 }
 
-// A lone finger's tap is left to the browser, which can tell it from the end of a scroll.
-pub view Button(on.press, disabled: Bool = false, children: view(), ...button) {
+// A lone finger's tap is left to the browser, which can tell it from the end of a scroll. One that
+// `uncovers_map` keeps the rest of a double click or tap from reaching that.
+pub view Button(
+  on.press,
+  disabled: Bool = false,
+  uncovers_map: Bool = false,
+  children: view(),
+  ...button,
+) {
   // The fingers that landed on it, each with whether it has stayed there.
   var fingers = Map<Int, Bool>()
+
+  fn press_at(x: F64, y: F64) {
+    if uncovers_map { shield.raise(x, y) }
+    on.press()
+  }
+
+  // A key's click has a count of 0, and no place on the screen.
+  fn click(event: PointerEvent) {
+    if event.click_count == 0 { on.press() } else { press_at(event.client_x, event.client_y) }
+  }
 
   fn land(event: TouchEvent) {
     for finger in event.changed_touches {
@@ -34,14 +52,14 @@ pub view Button(on.press, disabled: Bool = false, children: view(), ...button) {
 
       // No click can follow this, to press the button again or to close a dialog that it opens.
       event.prevent_default()
-      if is_tap and not disabled { on.press() }
+      if is_tap and not disabled { press_at(finger.client_x, finger.client_y) }
     }
   }
 
   // Pointer handlers for the same job would capture the mouse, which then couldn't slide off.
   <button
     disabled={disabled}
-    on.click={on.press()}
+    on.click={click(event)}
     on.touchstart={land(touch_event(event.handle))}
     on.touchmove={slide(touch_event(event.handle))}
     on.touchend={lift(touch_event(event.handle))}

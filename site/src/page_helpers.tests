@@ -100,8 +100,10 @@ pub fn win(tab: BrowserTab, outing: Outing, idle_seconds: Int = 0) {
   expect shown.is_near(tour.seconds, 0.051)
 }
 
+// This waits until a press near the button would no longer be half of a double click.
 pub fn pick_tour(tab: BrowserTab, number: Int) {
   tab.click(css(".day-picker"))
   tab.type("Tour number", "{number}")
   tab.click("Open tour")
+  wait(500ms)
 }

@@ -45,11 +45,13 @@ pub view Result(ending: Ending) {
         "All days"
       </Button>
       if ending != :all_aboard {
-        <Button class="primary" autofocus on.press={game.begin(game.outing)}>"Try again"</Button>
+        <Button class="primary" autofocus uncovers_map on.press={game.begin(game.outing)}>
+          "Try again"
+        </Button>
       } else {
-        <Button on.press={game.begin(game.outing)}>"Play again"</Button>
+        <Button uncovers_map on.press={game.begin(game.outing)}>"Play again"</Button>
         if @next is some(next) {
-          <Button class="primary" autofocus on.press={game.begin(next)}>
+          <Button class="primary" autofocus uncovers_map on.press={game.begin(next)}>
             {way_on(game.outing, next)}
           </Button>
         }

@@ -8,8 +8,9 @@ const dismiss = "Hide this and study the map"
 
 type Hand = mouse | finger
 
+// A click is reported in whole pixels.
 fn middle(box: BoundingBox) -> Vector {
-  Vector { x: box.x + box.width / 2.0, y: box.y + box.height / 2.0 }
+  Vector { x: (box.x + box.width / 2.0).round(), y: (box.y + box.height / 2.0).round() }
 }
 
 fn middle_of(tab: BrowserTab, target: Str) -> Vector { middle(tab.bounding_box(target)) }
@@ -114,10 +115,13 @@ test "on any button that leads to a tour, a double click does just what one clic
   set_time_limit(120s)
   screen = each(Screen.all)
   tab = open_at(screen)
-  layer = if screen == :briefing { ".briefing" } else { "dialog" }
-  others = ["Close", "All days"].filter(name => tab.is_visible(name)).map(it => middle_of(tab, it))
-  spots = tab.bounding_boxes(css("{layer} button")).map(middle)
-  spot = each(spots.filter(spot => not others.has(spot)))
+  buttons = css(if screen == :briefing { ".briefing button" } else { "dialog button" })
+  var spots = List<Vector>()
+  for i, name in tab.texts(buttons) {
+    if name is not "Close" | "All days" { spots.push(middle(tab.bounding_boxes(buttons)[i])) }
+  }
+
+  spot = each(spots)
   press(tab, :mouse, spot)
   after_one = tab.screen()
   press(tab, :mouse, spot)

@@ -1,0 +1,8 @@
+.shield {
+  position: fixed;
+  width: 60px;
+  height: 60px;
+  border-radius: 50%;
+  translate: -50% -50%;
+  cursor: pointer;
+}
