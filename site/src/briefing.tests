@@ -1,6 +1,8 @@
-import test_tabs { BrowserTab, becomes_true, css, open_tab, role, wait }
+import test_tabs { BoundingBox, BrowserTab, becomes_true, css, open_tab, role, wait }
 import ./days { Day }
-import ./page_helpers { open_game, hold, position_of, text_of }
+import ./page_helpers {
+  hold, line_of_guide, open_game, open_phone, overlap, pick_tour, position_of, text_of,
+}
 import ./vector { Vector }
 
 with test_tabs
@@ -122,5 +124,69 @@ test "whatever went before, a day that's begun again looks as it did at first" {
     }
 
     expect tab.screen() == at_first
+  }
+}
+
+fn bottom(box: BoundingBox) -> F64 { box.y + box.height }
+
+fn encloses(outer: BoundingBox, inner: BoundingBox) -> Bool {
+  outer.x <= inner.x
+    and outer.y <= inner.y
+    and inner.x + inner.width <= outer.x + outer.width
+    and bottom(inner) <= bottom(outer)
+}
+
+fn expect_card_to_fit(tab: BrowserTab, width: Int, height: Int) {
+  card = tab.bounding_box(css(".briefing"))
+  screen = BoundingBox { x: 0.0, y: 0.0, width: F64(width), height: F64(height) }
+  is_clear = not overlap(tab, ".briefing", "[role=timer], button:not(.briefing *)")
+  is_whole = tab.bounding_boxes(css(".briefing button")).all(button => encloses(card, button))
+  expect (width, height, is_clear, is_whole, encloses(screen, card))
+    == (width, height, true, true, true)
+}
+
+// The last of the words is the yellow prompt.
+fn shows_last_words(tab: BrowserTab) -> Bool {
+  bottom(tab.bounding_box(css(".prompt"))) <= tab.bounding_box(css(".briefing footer")).y
+}
+
+// Taps just inside the card's edge, wherever a button is right beyond it.
+fn tap_card_by_buttons(tab: BrowserTab) {
+  card = tab.bounding_box(css(".briefing"))
+  (line, muting) = (line_of_guide(tab), tab.attribute("Mute", "aria-pressed"))
+  for (button, y) in [("Mute", card.y + 2.0), (css(".send-back"), bottom(card) - 2.0)] {
+    box = tab.bounding_box(button)
+    x = box.x + box.width / 2.0
+    if x < card.x or x > card.x + card.width { continue }
+    tab.finger_down(css("main"), x, y)
+    tab.finger_up()
+    expect line_of_guide(tab) == line and tab.attribute("Mute", "aria-pressed") == muting
+    tab.press("r")
+  }
+}
+
+test "on a short screen the card hides no button, its words can be read, and its buttons work" {
+  set_time_limit(120s)
+  (width, height) = each((740, 280), (568, 270), (320, 256))
+  tab = open_phone()
+  tab.resize(width, height)
+  tab.set_frame_rate(4)
+  for is_sunday in [false, true] {
+    if is_sunday { pick_tour(tab, 10) }
+    expect_card_to_fit(tab, width, height)
+    expect encloses(tab.bounding_box(css(".briefing")), tab.bounding_box(css(".briefing h2")))
+    tab.finger_down(css(".story"), 20.0, 25.0)
+    tab.finger_move(css(".story"), 20.0, -75.0)
+    tab.finger_up()
+    expect shows_last_words(tab) and not tab.overflows_horizontally(css(".briefing"))
+
+    tap_card_by_buttons(tab)
+    tab.tap("Hide this and study the map")
+    expect tab.count(css(".briefing")) == 0
+    tab.press("r")
+    wait(500ms)
+    tab.tap("Show me how")
+    expect tab.count(css(".banner")) == 1
+    wait(500ms)
   }
 }
