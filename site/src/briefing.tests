@@ -150,6 +150,9 @@ fn shows_last_words(tab: BrowserTab) -> Bool {
   bottom(tab.bounding_box(css(".prompt"))) <= tab.bounding_box(css(".briefing footer")).y
 }
 
+// The browser only notices whether the words scroll as it paints, and a picture makes it do that.
+fn paint(tab: BrowserTab) { tab.screenshot("briefing") }
+
 // Taps just inside the card's edge, wherever a button is right beyond it.
 fn tap_card_by_buttons(tab: BrowserTab) {
   card = tab.bounding_box(css(".briefing"))
@@ -175,8 +178,10 @@ test "on a short screen the card hides no button, its words can be read, and its
     if is_sunday { pick_tour(tab, 10) }
     expect_card_to_fit(tab, width, height)
     expect encloses(tab.bounding_box(css(".briefing")), tab.bounding_box(css(".briefing h2")))
-    tab.finger_down(css(".story"), 20.0, 25.0)
-    tab.finger_move(css(".story"), 20.0, -75.0)
+    paint(tab)
+    (card, footer) = (tab.bounding_box(css(".briefing")), tab.bounding_box(css(".briefing footer")))
+    tab.finger_down(css("main"), card.x + 40.0, footer.y - 15.0)
+    tab.finger_move(css("main"), card.x + 40.0, 5.0)
     tab.finger_up()
     expect shows_last_words(tab) and not tab.overflows_horizontally(css(".briefing"))
 
@@ -189,4 +194,54 @@ test "on a short screen the card hides no button, its words can be read, and its
     expect tab.count(css(".banner")) == 1
     wait(500ms)
   }
+}
+
+// These have a size on each side of every change of layout, and the smallest that the game is for.
+const widths = [320, 399, 400, 499, 500, 699, 700, 1100]
+const heights = [256, 319, 320, 360, 420, 499, 500, 570]
+
+// The card's place goes by the corner that the guide starts in. These three start in different
+// ones.
+test "on any screen, the card is whole, and clear of the clock and every other button" {
+  set_time_limit(120s)
+  (is_phone, sunday) = (each(false, true), each(none, some(1), some(10)))
+  tab = if is_phone { open_phone() } else { open_game() }
+  if sunday is some(number) { pick_tour(tab, number) }
+  for width in widths {
+    for height in heights {
+      tab.resize(width, height)
+      expect_card_to_fit(tab, width, height)
+    }
+  }
+}
+
+test "on any screen, a tap on the card's edge doesn't work the button that's next to it" {
+  set_time_limit(120s)
+  tab = open_phone()
+  width = each(360, 740)
+  for height in heights {
+    tab.resize(width, height)
+    tap_card_by_buttons(tab)
+  }
+}
+
+test "words that don't fit scroll by the wheel or the keys, and those that do let a press through" {
+  set_time_limit(120s)
+  tab = open_game()
+  tab.resize(568, 256)
+  paint(tab)
+  expect not shows_last_words(tab)
+  tab.scroll_by(css(".briefing h2"), 0.0, 200.0)
+  expect shows_last_words(tab)
+  tab.focus("Hide this and study the map")
+  tab.press("tab")
+  tab.press("up")
+  expect becomes_true(2s, () => not shows_last_words(tab)) and tab.is_disabled("Pause")
+
+  tab.resize(1280, 800)
+  paint(tab)
+  story = tab.bounding_box(css(".story"))
+  tab.point_at(css("main"), story.x + 20.0, story.y + 20.0)
+  tab.pointer_down()
+  expect tab.count(css(".briefing")) == 0 and tab.is_enabled("Pause")
 }
