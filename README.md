@@ -78,6 +78,11 @@ could instead pass over that send, and undo the one before.
   steering finger in charge. The top bar's other buttons end the steering.
 - Starting over, or picking any day, always shows that day's briefing. Hiding it doesn't start the
   clock.
+- On any screen from 320 by 256 up, the briefing covers neither the clock nor a button, its own two
+  buttons are in view, and a tap on it works no other. A press goes through it to the map, except on
+  words that don't fit, which scroll by finger, wheel or keys. A browser that can't tell whether
+  they fit lets no press through them on a screen under 600 pixels high. On the smallest screens the
+  card may cover the guide and the roster.
 - After a click or tap on a button that hides a briefing, starts a demonstration, or opens or
   restarts a tour from a dialog, a press within half a second and 30 pixels of the screen does
   nothing, however long it's held and whatever it lands on. Any other press, and any key, acts at
@@ -206,6 +211,7 @@ Everything else is **only tested**, including:
   of touch, and not on a real phone.
 - That a double click does what one click does, on every button of the briefing, the week and a
   result that leads to a tour. The half second and the 30 pixels are tried with a mouse and fingers.
+- That the briefing fits. That's tried at 64 sizes, with a mouse and a touch screen, on three tours.
 - The page: keys, the pointer and touch, pausing, the briefing, the roster, the clock, the results
   and the records.
 

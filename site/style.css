@@ -91,7 +91,8 @@ body { margin: 0; background: var(--night) }
 .undo { flex: none; border: 0; padding-inline: 0.6rem; background: #ffffff14; color: var(--paper) }
 .undo:hover:enabled { background: #ffffff28 }
 
-.stage { position: relative }
+/* The briefing is placed by this one's size, and may lie over the roster. */
+.stage { position: relative; z-index: 1; container-type: size }
 
 .map {
   position: absolute;

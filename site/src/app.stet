@@ -32,11 +32,12 @@ view Page() {
     on.keydown={press(event)}
     on.keyup={steering.release_key(event)}
     on.touchstart={button.count_fingers(event.handle)}
+    on.touchend={briefing.keep_tap(event.handle)}
   >
     <TopBar/>
     <div class="stage">
       <Stage/>
-      if game.shows_briefing { <Briefing/> }
+      if game.shows_briefing { <Briefing key={game.outing.title()}/> }
       if game.is_demonstration {
         <p class="banner">"This is a demonstration. Start walking to have your own go."</p>
       }

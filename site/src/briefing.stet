@@ -1,6 +1,7 @@
 // The card that introduces a day. It goes away at the player's first move.
+import browser
 import icons { Icon }
-import ./button { Button }
+import ./button { Button, is_on, touch_event }
 import ./days { Day }
 import ./game
 import ./tour { Tour }
@@ -33,11 +34,21 @@ fn sunday_story(tour: Tour) -> Text {
   "{pieces.join(", and ")}. They were up early, so fetch them before the head count."
 }
 
+// A browser gives a tap that just misses a button to that button, even if the tap is on the card.
+// The page calls this for each finger that lifts, so that no such click follows.
+pub fn keep_tap(handle: EventHandle) {
+  card = document.query_selector(".briefing") else return
+  event = touch_event(handle)
+  if card.contains(event.target?.as<Node>()) { return }
+  for finger in event.changed_touches {
+    if is_on(card, finger) { event.prevent_default() }
+  }
+}
+
 pub view Briefing() {
   live start = game.tour.district.start
 
   <aside class="briefing light" class.above={@start.y > 320.0} class.west={@start.x > 600.0}>
-    <p class="day">"{game.outing.title()}: {game.tour.tourists.size} tourists"</p>
     <Button
       class="ghost icon small dismiss"
       aria-label="Hide this and study the map"
@@ -46,20 +57,30 @@ pub view Briefing() {
     >
       <Icon name={icons.x}/>
     </Button>
-    match game.outing {
-      :day(day) => {
-        <h2>{day.place}</h2>
-        <p class="story">{story(day)}</p>
-      }
-      :sunday(number) => {
-        <h2>"Tour {number}: {game.outing.place()}"</h2>
-        <p class="story">{sunday_story(game.tour)}</p>
-      }
-    }
-    <p class="prompt keys">
-      "Hold " <kbd>"←"</kbd><kbd>"↑"</kbd><kbd>"↓"</kbd><kbd>"→"</kbd> " to walk and push"
-    </p>
-    <p class="prompt touch">"Press and hold on the map to walk"</p>
+    // Tab stops here when the words are too long to fit, and then these keys scroll them.
+    <div
+      class="scroller"
+      on.keydown.up={event.stop_propagation()}
+      on.keydown.down={event.stop_propagation()}
+    >
+      <div class="words">
+        <p class="day">"{game.outing.title()}: {game.tour.tourists.size} tourists"</p>
+        match game.outing {
+          :day(day) => {
+            <h2>{day.place}</h2>
+            <p class="story">{story(day)}</p>
+          }
+          :sunday(number) => {
+            <h2>"Tour {number}: {game.outing.place()}"</h2>
+            <p class="story">{sunday_story(game.tour)}</p>
+          }
+        }
+        <p class="prompt keys">
+          "Hold " <kbd>"←"</kbd><kbd>"↑"</kbd><kbd>"↓"</kbd><kbd>"→"</kbd> " to walk and push"
+        </p>
+        <p class="prompt touch">"Press and hold on the map to walk"</p>
+      </div>
+    </div>
     <footer>
       <small>"Three stars in {game.outing.par()} s"</small>
       <Button class="small" uncovers_map on.press={game.demonstrate()}>"Show me how"</Button>

@@ -70,13 +70,16 @@ pub view Button(
   </button>
 }
 
-fn touch_event(handle: EventHandle) -> TouchEvent {
+pub fn touch_event(handle: EventHandle) -> TouchEvent {
   event_of(handle)?.as<TouchEvent>() else panic("the event isn't a touch")
 }
 
 // Whether a finger is over the element whose handler has the event.
 fn is_over(event: TouchEvent, finger: Touch) -> Bool {
-  element = event.current_target?.as<Element>() else panic("the event has no element")
+  is_on(event.current_target?.as<Element>() else panic("the event has no element"), finger)
+}
+
+pub fn is_on(element: Element, finger: Touch) -> Bool {
   box = element.get_bounding_client_rect()
   box.left <= finger.client_x <= box.right and box.top <= finger.client_y <= box.bottom
 }
