@@ -35,8 +35,10 @@ fn sunday_story(tour: Tour) -> Text {
 }
 
 // A browser gives a tap that just misses a button to that button, even if the tap is on the card.
-// The page calls this for each finger that lifts, so that no such click follows.
+// The page calls this for each finger that lifts, so that no such click follows. A dialog lies over
+// the card, so its taps are its own.
 pub fn keep_tap(handle: EventHandle) {
+  if game.dialog is not none { return }
   card = document.query_selector(".briefing") else return
   event = touch_event(handle)
   if card.contains(event.target?.as<Node>()) { return }
