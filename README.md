@@ -14,14 +14,6 @@ only been tried in Chromium.
     stet prove
     stet release        # writes the site to site/dist
 
-## An open question
-
-What should an undo do while the tourist who was sent is stranded? That's easy to come by, since a
-door cuts off the back of the line. The undo ticket has them stand behind the guide again, "however
-long ago" the send was. But SPEC.md lets nobody rejoin without a clear view of the umbrella, and
-that rule is kept. So the undo waits until they've rejoined, and earlier sends wait behind it. It
-could instead pass over that send, and undo the one before.
-
 ## How to play
 
 | To | Do this |
@@ -47,8 +39,9 @@ could instead pass over that send, and undo the one before.
   goes on back to the tour's first send, holding the key acts once, and there's no redo. It's
   silent, takes no time and gives none back, and never starts the clock or ends a demonstration.
 - An undo does nothing, and its button is disabled, with no send left, in a door, in a
-  demonstration, once the tour is over, or while the tourist who was sent is stranded. Starting over
-  or picking a day or tour forgets the sends, and pausing keeps them. On a phone the button takes no
+  demonstration, once the tour is over, or while the tourist who was sent is stranded. Earlier sends
+  then wait behind that one, since passing over it would move someone unexpected. Starting over or
+  picking a day or tour forgets the sends, and pausing keeps them. On a phone the button takes no
   room from the map.
 - A leader rejoins, at the end of your line, after about half a second in the pool of light around
   the umbrella. Tall things such as walls, doors, hedges and palms block the view, and water and
@@ -86,7 +79,8 @@ could instead pass over that send, and undo the one before.
 - After a click or tap on a button that hides a briefing, starts a demonstration, or opens or
   restarts a tour from a dialog, a press within half a second and 30 pixels of the screen does
   nothing, however long it's held and whatever it lands on. Any other press, and any key, acts at
-  once, so a double click sends or undoes twice.
+  once, so a double click sends or undoes twice. That includes a press after "Close", "Got it" or
+  "Carry on".
 - The clock starts at your first move. You win by reaching the stop with everyone in your line.
   Being in the line is what counts, so a win doesn't wait for its tail. When time is up, only your
   own line is counted, and only if you're at the stop. If you weren't, the result says so.
