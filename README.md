@@ -79,8 +79,8 @@ only been tried in Chromium.
 - After a click or tap on a button that hides a briefing, starts a demonstration, or opens or
   restarts a tour from a dialog, a press within half a second and 30 pixels of the screen does
   nothing, however long it's held and whatever it lands on. Any other press, and any key, acts at
-  once, so a double click sends or undoes twice. That includes a press after "Close", "Got it" or
-  "Carry on".
+  once. So a double click sends or undoes twice, and one on "Close", "Got it" or "Carry on" goes on
+  to press whatever the dialog was over.
 - The clock starts at your first move. You win by reaching the stop with everyone in your line.
   Being in the line is what counts, so a win doesn't wait for its tail. When time is up, only your
   own line is counted, and only if you're at the stop. If you weren't, the result says so.
