@@ -90,9 +90,13 @@ only been tried in Chromium.
 - A demonstration's banner keeps to the top of the map, clear of the bus. A speech bubble that would
   hide the umbrella goes below its speaker. A thought bubble may overlap the umbrella.
 
-One limit: R, P and M go by letter, as their buttons show them, while W, A, S and D go by their
-place on the keyboard. Where a layout puts one of those letters on a walking key, as Colemak does
-with R, it walks, and a layout without them has only the buttons.
+## Limits
+
+- A double click on "Close" or "Got it" can start the clock, since its second press lands on the map.
+- On a sideways screen under about 520 pixels wide, the top bar's last buttons can lie off the page.
+- R, P and M go by letter, as their buttons show them, while W, A, S and D go by their place on the
+  keyboard. Where a layout puts one of those letters on a walking key, as Colemak does with R, it
+  walks, and a layout without them has only the buttons.
 
 ## Sunday
 
