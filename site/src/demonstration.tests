@@ -1,4 +1,6 @@
+import test_tabs { becomes_true, css, role, wait }
 import ./days { Day }
+import ./page_helpers { line_of_guide, open_game, position_of }
 
 test "a demonstration earns three stars, and takes the very same time at any frame rate" {
   set_time_limit(120s)
@@ -15,4 +17,25 @@ test "a demonstration earns three stars, and takes the very same time at any fra
 
     expect tour.seconds == usual.seconds and tour.party == usual.party
   }
+}
+
+test "a demonstration can be paused, and Space ends it with a send of the player's own"
+    with test_tabs {
+  tab = open_game()
+  tab.set_frame_rate(20)
+  tab.click("Show me how")
+  wait(1s)
+  tab.press("p")
+  paused_at = position_of(tab, "guide")
+  expect not becomes_true(5s, () => position_of(tab, "guide") != paused_at)
+  tab.press("p")
+  wait(3s)
+  expect tab.count(css(".banner")) == 1 and position_of(tab, "guide").x > paused_at.x + 100.0
+
+  tab.press("space")
+  expect tab.count(css(".banner")) == 0 and tab.is_enabled("Undo")
+  expect position_of(tab, "guide") == Vector { x: 220.0, y: 300.0 }
+  expect line_of_guide(tab) == ["You", "Kofi", "Priya", "Mabel", "Walt", "Otto"]
+  wait(1500ms)
+  expect tab.texts(role(:timer)) == ["0:59"]
 }

@@ -1,6 +1,20 @@
 import test_tabs { css, wait }
 import ./page_helpers { hold, open_game, overlap }
 
+test "a remark outlasts a pause" with test_tabs {
+  tab = open_game()
+  tab.set_frame_rate(20)
+  hold(tab, "right", 2s)
+  expect tab.texts(css(".speech")) == ["Ooh, shoes!"]
+  tab.press("p")
+  wait(10s)
+  tab.click("Carry on")
+  wait(100ms)
+  expect tab.texts(css(".speech")) == ["Ooh, shoes!"]
+  wait(1500ms)
+  expect tab.count(css(".speech")) == 0
+}
+
 test "a greeting never hides the umbrella, as the guide walks past its speaker or away"
     with test_tabs {
   set_time_limit(120s)

@@ -1,4 +1,4 @@
-import test_tabs { css, role, wait }
+import test_tabs { becomes_true, css, role, wait }
 import ./page_helpers { open_game, bring_monday_to_the_bus, hold, text_of }
 
 with test_tabs
@@ -123,4 +123,27 @@ test "a slow win earns one star, and says what the second takes" {
   wait(3s)
   expect tab.count(css(".earned")) == 1
   expect text_of(tab, ".verdict") == "That's your best time. Two stars take 24 s."
+}
+
+test "starting over during the head count calls it off, and the win is still saved" {
+  set_time_limit(120s)
+  tab = open_game()
+  bring_monday_to_the_bus(tab)
+  wait(1s)
+  expect 0 < tab.count(css(".head-number")) < 5
+  tab.press("r")
+  expect tab.is_visible("Monday: 5 tourists") and tab.texts(role(:timer)) == ["1:00"]
+  expect not becomes_true(5s, () => tab.count(css(".head-number, dialog")) > 0)
+  tab.click("Monday: pick a day")
+  expect tab.texts(css(".day small"))[0] == "5 tourists, best 16.2 s"
+}
+
+test "Escape after a win goes back to the same day's briefing, and the clock waits" {
+  set_time_limit(120s)
+  tab = open_game()
+  bring_monday_to_the_bus(tab)
+  expect becomes_true(5s, () => tab.is_visible("All aboard!"))
+  tab.press("escape")
+  wait(2s)
+  expect tab.is_visible("Monday: 5 tourists") and tab.texts(role(:timer)) == ["1:00"]
 }

@@ -1,5 +1,6 @@
 import test_tabs { BrowserTab, becomes_true, css, wait }
 import ./page_helpers { open_game, hold, line_of_guide, position_of, text_of }
+import ./vector { Vector }
 
 with test_tabs
 
@@ -30,6 +31,32 @@ test "the roster, the count and the advice follow a cut and a splice" {
   wait(1s)
   expect line_of_guide(tab) == ["You", "Otto", "Kofi", "Priya", "Mabel", "Walt"]
   expect text_of(tab, ".following strong") == "5 of 5"
+}
+
+test "a leader is listed at a shop within 45 pixels, and stops there for a bag within 19" {
+  set_time_limit(120s)
+  (front, bag) = (Vector { x: 220.0, y: 106.0 }, css("[data-name=mabel] path[d^='M8-4']"))
+  tab = open_game()
+  hold(tab, "right", 3s)
+  var distance = position_of(tab, "mabel").distance_to(front)
+  expect distance > 45.0
+
+  // She's drawn to the nearest tenth of a pixel.
+  while distance > 19.1 {
+    expect text_of(tab, ".stranded h2")
+      == if distance < 45.0 { "At the shoe shop" } else { "Off to the shoe shop" }
+    expect tab.count(bag) == 0
+    wait(20ms)
+    nearer = position_of(tab, "mabel").distance_to(front)
+    expect nearer < distance
+    distance = nearer
+  }
+
+  // A frame's walk is under two pixels.
+  stopped_at = position_of(tab, "mabel")
+  wait(1s)
+  expect distance > 17.0 and position_of(tab, "mabel") == stopped_at
+  expect tab.count(bag) == 1 and text_of(tab, ".stranded h2") == "At the shoe shop"
 }
 
 test "the advice to keep holding ends just when the door has no more need of a push" {

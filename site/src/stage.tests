@@ -1,6 +1,6 @@
 import test_tabs { BrowserTab, becomes_true, css, open_tab, wait }
 import ./days { Day }
-import ./page_helpers { line_of_guide, open_game, open_phone, pick_tour, position_of, text_of }
+import ./page_helpers { hold, line_of_guide, open_game, open_phone, pick_tour, position_of, text_of }
 import ./vector { Vector }
 
 with test_tabs
@@ -63,6 +63,21 @@ test "a phone fits the page, follows the guide, and marks what's off the screen"
   expect tab.attribute(css(map), "viewBox") == "519.0 0.0 540.0 640.0"
   expect tab.count(css(".edge-marker")) == 1
   expect tab.attribute(css(".edge-marker .goods"), "data-interest") == "shoes"
+}
+
+test "the map follows a window that's made narrow and then wide, and the guide stays put" {
+  tab = open_game()
+  tab.resize(1280, 800)
+  hold(tab, "right", 1s)
+  here = position_of(tab, "guide")
+  expect here == Vector { x: 370.0, y: 300.0 }
+  tab.resize(390, 800)
+  expect tab.attribute(css(map), "viewBox") == "100.0 0.0 540.0 640.0"
+  expect tab.count(css(".edge-marker")) == 1 and tab.count(css(".edge-marker .goods")) == 0
+  expect tab.attribute(css(".edge-marker"), "transform") == "translate(616.0 520.0)"
+  tab.resize(1280, 800)
+  expect tab.attribute(css(map), "viewBox") == "0.0 0.0 1200.0 640.0"
+  expect tab.count(css(".edge-marker")) == 0 and position_of(tab, "guide") == here
 }
 
 // A phone asks for a context menu when a finger has been still for about half a second.

@@ -1,0 +1,34 @@
+import test_tabs { css, role, wait }
+import ./page_helpers { hold, open_game, position_of }
+import ./vector { Vector }
+
+with test_tabs
+
+test "opposite keys cancel out but start the clock, and two keys for one way count as one" {
+  tab = open_game()
+  tab.key_down("left")
+  tab.key_down("right")
+  wait(2500ms)
+  expect tab.count(css(".briefing")) == 0 and tab.texts(role(:timer)) == ["0:58"]
+  expect position_of(tab, "guide") == Vector { x: 220.0, y: 300.0 }
+
+  tab.key_up("left")
+  hold(tab, "d", 500ms)
+  expect position_of(tab, "guide") == Vector { x: 295.0, y: 300.0 }
+  wait(500ms)
+  expect position_of(tab, "guide") == Vector { x: 370.0, y: 300.0 }
+}
+
+test "neither a key with Ctrl or Alt nor a right click walks the guide or starts the clock" {
+  tab = open_game()
+  for (modifier, key) in [("ctrl", "d"), ("alt", "down")] {
+    tab.key_down(modifier)
+    hold(tab, key, 1s)
+    tab.key_up(modifier)
+  }
+
+  tab.right_click(css(".map"))
+  wait(2s)
+  expect position_of(tab, "guide") == Vector { x: 220.0, y: 300.0 }
+  expect tab.count(css(".briefing")) == 1 and tab.texts(role(:timer)) == ["1:00"]
+}
