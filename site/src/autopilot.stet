@@ -8,7 +8,7 @@ import ./vector { Vector }
 
 // The way that she would steer now.
 pub fn heading(tour: Tour) -> Vector {
-  if tour.party.lines[0].ride is some(ride) { return ride.exit.unit() }
+  if tour.party.guide_ride() is some(ride) { return ride.exit.unit() }
   here = tour.umbrella()
   if tour.walkers.any(walker => walker.gaze > 0.0) { return Vector {} }
 

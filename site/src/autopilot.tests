@@ -58,7 +58,7 @@ fn advance_checked(edit tour: Tour, edit lookout: Lookout, map: Str, way: Vector
   lookout.check(tour, seconds)
 
   // A door that she's in waits for her to push, whoever else is in it.
-  if way == Vector {} and tour.party.lines[0].ride is some(ride) {
+  if way == Vector {} and tour.party.guide_ride() is some(ride) {
     expect tour.rotors[ride.compartment.door].angle_of(0) == wings[ride.compartment.door]
   }
 

@@ -11,7 +11,7 @@ pub data Cut { leader: Int, errand: Errand, goes_through: Bool }
 
 // The nearest door that the guide could walk straight into, and doesn't have her back to.
 pub fn door_ahead(tour: Tour) -> Crossing? {
-  if tour.party.lines[0].ride is not none or tour.ending is not none { return none }
+  if tour.party.is_guide_in_door() or tour.ending is not none { return none }
   walker = tour.walkers[guide]
   ahead = crossings_of(tour.district).filter(way => {
     mouth = way.entrance(tour.district)

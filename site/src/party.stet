@@ -84,6 +84,11 @@ pub fn Party.strand_pair(edit self) -> Int {
 
 pub fn Party.is_with_guide(self, person: Int) -> Bool { @lines[0].people.has(person) }
 
+// The ride that the guide has, from when she starts into a door until her whole line is out.
+pub fn Party.guide_ride(self) -> read Ride? { @lines[0].ride }
+
+pub fn Party.is_guide_in_door(self) -> Bool { @lines[0].ride is not none }
+
 // Whether someone is at the front of a stranded line.
 pub spec fn Party.is_leader(self, person: Int) -> Bool {
   any index in 1..@lines.size { @lines[index].people[0] == person }
@@ -186,7 +191,7 @@ pub fn Party.splice(edit self, index: Int) {
 
 // The tourist whom `send_to_back` would move. It takes two of them, and there's no room in a door.
 pub fn Party.next_to_send_back(self) -> Int? {
-  if @lines[0].people.size < 3 or @lines[0].ride is not none { none } else { @lines[0].people[1] }
+  if @lines[0].people.size < 3 or @is_guide_in_door() { none } else { @lines[0].people[1] }
 }
 
 // Sends the tourist who is right behind the guide to the back of her line, and returns them.

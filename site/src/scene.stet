@@ -14,7 +14,7 @@ pub view Scene(tour: Tour, chatter: [Remark], heads_counted: [Int]) {
     .filled_by(tour.walkers.size, person => person)
     .sorted_by(person => tour.walkers[person].position.y.to_int_clamped())
 
-  if tour.party.lines[0].ride is none and tour.ending is none {
+  if not tour.party.is_guide_in_door() and tour.ending is none {
     <polygon class="sight" points={points(sight_outline(tour.district, tour.umbrella()))}/>
   }
   for i, door in tour.district.doors key i {

@@ -30,7 +30,7 @@ pub fn sees_umbrella(district: District, party: Party, walkers: [Walker], index:
   require 1 <= index < party.lines.size
   claim result == has_clear_view(district, party, walkers, index)
 
-  if party.lines[0].ride is not none or party.lines[index].ride is not none { return false }
+  if party.is_guide_in_door() or party.lines[index].ride is not none { return false }
   leader = walkers[party.lines[index].leader()]
   umbrella = walkers[guide].position
   leader.dizziness == 0.0

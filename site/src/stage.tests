@@ -1,6 +1,8 @@
 import test_tabs { BrowserTab, becomes_true, css, open_tab, wait }
 import ./days { Day }
-import ./page_helpers { hold, line_of_guide, open_game, open_phone, pick_tour, position_of, text_of }
+import ./page_helpers {
+  hold, line_of_guide, open_game, open_phone, pick_tour, position_of, text_of,
+}
 import ./vector { Vector }
 
 with test_tabs

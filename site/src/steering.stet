@@ -3,7 +3,7 @@ import ./camera { Camera }
 import ./compass { Compass }
 import ./district { District }
 import ./party { Ride, guide }
-import ./riding { is_at_door, is_at_exit }
+import ./riding { is_at_door }
 import ./routes { Crossing, can_walk, crossings_of, find_route, keep_clear, waypoint }
 import ./tile { Tile }
 import ./tour { Tour }
@@ -86,7 +86,7 @@ fn door_pressed(tour: Tour, point: Vector) -> Int? {
   way = try crossings_of(district).first_where(way => is_at_door(district, way, point))
 
   // While she's in a door, her own side is the one that she'll come out on.
-  here = match tour.party.lines[0].ride {
+  here = match tour.party.guide_ride() {
     some(ride) => district.doors[ride.compartment.door].mouth(ride.exit)
     none => tour.umbrella()
   }
@@ -113,13 +113,13 @@ pub fn heading(tour: Tour, camera: Camera) -> Vector {
 
 // Whether the press that steers is one that won't push the door that the guide is in.
 pub fn is_refused(tour: Tour) -> Bool {
-  ride = tour.party.lines[0].ride else return false
+  ride = tour.party.guide_ride() else return false
   @pointers.last() is some(press) and press.has_had_its_ride(ride.compartment.door)
 }
 
 fn by_latest(edit presses: List<Pointer>, tour: Tour, camera: Camera) -> Vector {
   latest = presses.size - 1
-  if tour.party.lines[0].ride is some(ride) {
+  if tour.party.guide_ride() is some(ride) {
     for edit press in presses { press.notice(tour, ride) }
     return presses[latest].push(tour, ride)
   }
@@ -131,9 +131,7 @@ fn by_latest(edit presses: List<Pointer>, tour: Tour, camera: Camera) -> Vector 
 // A press is done with its door once that's taking the guide round, whichever press led her in.
 fn Pointer.notice(edit self, tour: Tour, ride: Ride) {
   door = ride.compartment.door
-  if @door_meant == door and not is_at_exit(tour.rotors[door], tour.party.lines[0]) {
-    @door_meant = none
-  }
+  if @door_meant == door and tour.has_door_to_push() { @door_meant = none }
 }
 
 // A press that's held still pushes each door for one ride, even if another leads her back into it.
@@ -141,7 +139,7 @@ fn Pointer.push(edit self, tour: Tour, ride: Ride) -> Vector {
   door = ride.compartment.door
 
   // A press that begins as she's stepping out hasn't taken her through.
-  if not @is_pushing and not is_at_exit(tour.rotors[door], tour.party.lines[0]) {
+  if not @is_pushing and tour.has_door_to_push() {
     if @has_had_its_ride(door) { return Vector {} }
     @doors_taken[door] = Passage { exit: ride.exit, held_at: @pixel }
     @is_pushing = true

@@ -88,7 +88,7 @@ test "the guide comes to rest at any open ground that she can walk to" (
 
     walk_to(edit tour, goal)
     if tour.ending is not none { return }
-    if tour.party.lines[0].ride is some(ride) {
+    if tour.party.guide_ride() is some(ride) {
       // Only a press that's at a door takes her into it.
       expect goal.distance_to(district.doors[ride.compartment.door].area.center()) < 110.0
       return
@@ -104,7 +104,7 @@ test "the guide comes to rest at any open ground that she can walk to" (
 fn walk_to(edit tour: Tour, goal: Vector) {
   for _ in 0..750 {
     way = toward(tour.district, tour.umbrella(), goal)
-    if way == Vector {} or tour.party.lines[0].ride is not none { return }
+    if way == Vector {} or tour.party.is_guide_in_door() { return }
     _ = tour.advance(way, 0.02)
   }
 }
@@ -113,7 +113,7 @@ fn pass_through(edit tour: Tour, way: Crossing) {
   walk_to(edit tour, way.entrance(tour.district))
   while tour.ending is none {
     _ = tour.advance(way.exit.unit(), 0.02)
-    if tour.party.lines[0].ride is none { return }
+    if not tour.party.is_guide_in_door() { return }
   }
 }
 
@@ -123,7 +123,7 @@ test "a press beside the door that the guide has just left doesn't take her back
   pass_through(edit tour, Crossing { door: 1, exit: :east })
   goal = Vector { x: 873.0, y: 91.0 }
   walk_to(edit tour, goal)
-  expect tour.party.lines[0].ride is none and tour.umbrella().distance_to(goal) < 11.0
+  expect not tour.party.is_guide_in_door() and tour.umbrella().distance_to(goal) < 11.0
 }
 
 test "from the mouth of any door, the guide walks to all the ground near it without going in" {
@@ -150,7 +150,7 @@ test "from the mouth of any door, the guide walks to all the ground near it with
       if not find_route(district, start.umbrella(), goal).crossings.is_empty() { continue }
       var tour = copy start
       walk_to(edit tour, goal)
-      expect tour.party.lines[0].ride is none
+      expect not tour.party.is_guide_in_door()
       expect tour.ending is not none or tour.umbrella().distance_to(goal) < 26.0
     }
   }
@@ -195,9 +195,9 @@ fn hold(edit press: Pointer, edit tour: Tour, screen: Screen, seconds: F64) -> L
   var doors = List<Int>(), presses: List<Pointer> = [press]
   until = tour.seconds + seconds
   while tour.seconds < until and tour.ending is none {
-    was_outside = tour.party.lines[0].ride is none
+    was_inside = tour.party.is_guide_in_door()
     _ = tour.advance(by_latest(edit presses, tour, screen.camera(tour)), 0.025)
-    if was_outside and tour.party.lines[0].ride is some(ride) { doors.push(ride.compartment.door) }
+    if not was_inside and tour.party.guide_ride() is some(ride) { doors.push(ride.compartment.door) }
   }
 
   press = copy presses[0]
@@ -264,9 +264,9 @@ test "as other fingers come and go, a still one turns a door for just one ride" 
 
     for _ in 0..rng.below(80) {
       angle = tour.rotors[way.door].angle_of(0)
-      was_outside = tour.party.lines[0].ride is none
+      was_inside = tour.party.is_guide_in_door()
       _ = tour.advance(by_latest(edit presses, tour, Screen.large.camera(tour)), 0.025)
-      if was_outside and tour.party.lines[0].ride is not none { rides += 1 }
+      if not was_inside and tour.party.is_guide_in_door() { rides += 1 }
       if presses.size == 1 and tour.rotors[way.door].angle_of(0) != angle {
         rides_turned.add(rides)
       }
@@ -372,7 +372,7 @@ test "a new press takes her back if she was only stepping out, but not if it pus
   (handed_over_at, doors) = each((540.0, List<Int>()), (590.0, [0]))
   var tour = Tour(maps.monday, [], 60.0)
   while tour.umbrella().x < handed_over_at { _ = tour.advance(Vector { x: 1.0 }, 0.025) }
-  expect tour.party.lines[0].ride is not none
+  expect tour.party.is_guide_in_door()
   var press = Screen.large.press(tour, Vector { x: 540.0, y: 300.0 })
   expect hold(edit press, edit tour, :large, 6.0) == doors
 }
@@ -424,9 +424,9 @@ fn random_point_on(district: District, way: Crossing, edit rng: random.Rng) -> V
 fn first_crossing(take press: Pointer, take tour: Tour, screen: Screen) -> Crossing? {
   var presses: List<Pointer> = [press]
   for _ in 0..600 {
-    ride = copy tour.party.lines[0].ride
+    ride = copy tour.party.guide_ride()
     _ = tour.advance(by_latest(edit presses, tour, screen.camera(tour)), 0.025)
-    if ride is some(taken) and tour.party.lines[0].ride is none {
+    if ride is some(taken) and not tour.party.is_guide_in_door() {
       return Crossing { door: taken.compartment.door, exit: taken.exit }
     }
   }
@@ -670,7 +670,7 @@ test "wherever erratic play leaves her, a press takes her through a door in reac
     var outside = copy tour
     finish_ride(edit outside)
     ways = crossings_of(district).filter(way => {
-      way.door != tour.party.lines[0].ride?.compartment.door
+      way.door != tour.party.guide_ride()?.compartment.door
         and can_walk(district, outside.umbrella(), way.entrance(district))
     })
 
@@ -682,5 +682,5 @@ test "wherever erratic play leaves her, a press takes her through a door in reac
 }
 
 fn finish_ride(edit tour: Tour) {
-  while tour.party.lines[0].ride is some(ride) { _ = tour.advance(ride.exit.unit(), 0.025) }
+  while tour.party.guide_ride() is some(ride) { _ = tour.advance(ride.exit.unit(), 0.025) }
 }

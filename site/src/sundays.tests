@@ -17,7 +17,7 @@ test "every demonstration goes in and out of a dead end, and earns three stars" 
   dead_ends = dead_end_doors(plan_of(number).map, tour)
   while tour.ending is none {
     _ = demonstration.play(edit tour, 1.0 / 60.0)
-    if tour.party.lines[0].ride is some(ride) {
+    if tour.party.guide_ride() is some(ride) {
       ways.add(Crossing { door: ride.compartment.door, exit: ride.exit })
     }
   }

@@ -147,6 +147,12 @@ pub fn Tour.seconds_left(self) -> F64 { @time_allowed - @seconds }
 
 pub fn Tour.tourist(self, person: Int) -> Tourist { @tourists[person - 1] }
 
+// Whether the guide is in a door that has yet to bring her round. Stepping out takes no push.
+pub fn Tour.has_door_to_push(self) -> Bool {
+  ride = @party.guide_ride() else return false
+  not riding.is_at_exit(@rotors[ride.compartment.door], @party.lines[0])
+}
+
 pub fn Tour.advance(edit self, heading: Vector, seconds: F64) -> List<News> {
   require 0.0 <= seconds <= longest_step
 
@@ -225,7 +231,7 @@ pub fn Tour.send_to_back(edit self) -> News? {
 // A tourist who has since been cut off has to see the umbrella to rejoin, so their undo waits.
 pub fn Tour.can_undo(self) -> Bool {
   sent = @sends.last() else return false
-  @ending is none and @party.lines[0].ride is none and @party.is_with_guide(sent)
+  @ending is none and not @party.is_guide_in_door() and @party.is_with_guide(sent)
 }
 
 pub fn Tour.undo_send(edit self) {

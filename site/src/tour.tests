@@ -76,7 +76,7 @@ test "from either side of every door of the week, a leader gets to each of the d
         List.filled_by(district.shops.size, i => i).filter(i => i != goal)
       while tour.walkers[leader].souvenir is none and tour.ending is none {
         // The guide pushes on to the far side, and the leader is kept from seeing her.
-        is_through = tour.party.lines.size == 2 and tour.party.lines[0].ride is none
+        is_through = tour.party.lines.size == 2 and not tour.party.is_guide_in_door()
         tour.walkers[leader].dizziness = 1.0
         hold(edit tour, if is_through { Vector {} } else { way.exit.unit() }, step)
       }
@@ -94,7 +94,7 @@ test "the door turns only while the guide pushes" {
   hold(edit tour, Vector {}, 3.0)
   expect tour.rotors[0] == stalled
   hold(edit tour, Compass.north.unit(), 1.5)
-  expect tour.party.lines[0].ride is none and tour.umbrella().x > 480.0
+  expect not tour.party.is_guide_in_door() and tour.umbrella().x > 480.0
 }
 
 test "walking along the front of a door doesn't enter it" {
@@ -102,7 +102,7 @@ test "walking along the front of a door doesn't enter it" {
   hold(edit tour, Compass.north.unit(), 0.6)
   hold(edit tour, Compass.east.unit(), 0.8)
   hold(edit tour, Compass.south.unit(), 1.5)
-  expect tour.party.lines[0].ride is none and tour.umbrella().y > 300.0
+  expect not tour.party.is_guide_in_door() and tour.umbrella().y > 300.0
 }
 
 // Mabel is cut off with Walt, and she and the guide are then put down at the given places.
@@ -166,7 +166,7 @@ test "the guide can walk on open ground or into a door, and nowhere else" {
   var tour = Tour(map_with(symbol), [], 60.0)
   tour.walkers[0].position = at(21, 5)
   hold(edit tour, Compass.west.unit(), 0.4)
-  is_in_door = tour.party.lines[0].ride is not none
+  is_in_door = tour.party.is_guide_in_door()
   expect is_in_door == symbol.is_digit()
   expect is_in_door or (tour.umbrella().x < 840.0) == open_symbols.chars.has(symbol)
 }
@@ -184,7 +184,7 @@ test "a glimpse isn't enough, and two glimpses don't add up" {
 test "two pieces that notice her at once join the end one after the other, and both are reported" {
   var tour = sample_tour([:kofi, :ingrid, :otto, :priya, :walt, :mabel, :kofi])
   hold(edit tour, Compass.east.unit(), 3.5)
-  expect tour.party.lines[0].ride is none
+  expect not tour.party.is_guide_in_door()
   tour.walkers[0].position = at(28, 2)
   hold(edit tour, Vector {}, 12.0)
   expect tour.send_to_back() == :sent_back(1)
@@ -269,7 +269,7 @@ test "a leader who spots the umbrella while waiting for a door rejoins, and does
   hold(edit tour, Compass.east.unit(), 1.0)
 
   // Otto is cut off, and is held back until the guide is through.
-  while tour.party.lines[0].ride is not none {
+  while tour.party.is_guide_in_door() {
     tour.walkers[3].position = at(5, 5)
     hold(edit tour, Compass.east.unit(), step)
   }
@@ -350,7 +350,7 @@ test "an undo waits for a tourist who has been cut off, and earlier sends wait b
   hold(edit tour, Compass.east.unit(), 3.5)
   cut = lines(tour)
   expect cut == if followers == 0 { [[0, 1, 2], [3]] } else { [[0, 4, 1], [2, 3]] }
-  expect tour.party.lines[0].ride is none and not tour.can_undo()
+  expect not tour.party.is_guide_in_door() and not tour.can_undo()
   tour.undo_send()
   expect lines(tour) == cut and tour.sends == [1, 2, 3]
 
@@ -365,7 +365,7 @@ test "there's no undo in a door, or once the tour is over" {
   var tour = sample_tour([:otto, :mabel])
   _ = tour.send_to_back()
   hold(edit tour, Compass.east.unit(), 1.5)
-  expect tour.party.lines[0].ride is not none and not tour.can_undo()
+  expect tour.party.is_guide_in_door() and not tour.can_undo()
   tour.undo_send()
   hold(edit tour, Compass.east.unit(), 2.0)
   expect lines(tour) == [[0, 2, 1]] and tour.can_undo()

@@ -57,7 +57,7 @@ fn after_one_door(take tour: Tour, door: Vector, frame_rate: Int) -> Tour {
   var mouse = Mouse(tour, door), lookout = Lookout(tour), has_gone_in = false
   loop {
     for step in steps {
-      is_in_door = tour.party.lines[0].ride is not none
+      is_in_door = tour.party.is_guide_in_door()
       has_gone_in = has_gone_in or is_in_door
       is_through = has_gone_in and not is_in_door
       if is_through and not tour.party.lines.any(line => is_still_going(tour, line.leader())) {

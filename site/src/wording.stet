@@ -1,7 +1,6 @@
 // The sentences that describe a tour.
 import ./forecast { Cut }
 import ./party { Line }
-import ./riding { is_at_exit }
 import ./tour { Tour }
 
 // The time that's left, rounded up so that 0:00 only shows once it's gone.
@@ -29,7 +28,7 @@ pub fn advice(
   is_press_refused: Bool = false,
 ) -> Text {
   if tour.ending is not none { return "It's time for the head count." }
-  if has_door_to_push(tour) and not is_demonstration {
+  if tour.has_door_to_push() and not is_demonstration {
     if is_press_refused { return "Lift and press again to push the door round." }
     return "Keep holding to push the door round."
   }
@@ -48,11 +47,6 @@ pub fn advice(
     }
     else => "The group is in {tour.party.lines.size} pieces. Show your umbrella to each leader."
   }
-}
-
-fn has_door_to_push(tour: Tour) -> Bool {
-  line = tour.party.lines[0]
-  line.ride is some(ride) and not is_at_exit(tour.rotors[ride.compartment.door], line)
 }
 
 fn warning(tour: Tour, last_cut: Cut) -> Text {
