@@ -4,10 +4,10 @@ import ./compass { Compass }
 import ./district { District }
 import ./party { Ride, guide }
 import ./riding { is_at_door }
-import ./routes { Crossing, can_walk, crossings_of, find_route, keep_clear, waypoint }
-import ./tile { Tile }
+import ./routes { Crossing, can_walk, crossings_of, find_route }
 import ./tour { Tour }
 import ./vector { Vector }
+import ./wayfinding { into_door, straight_at, toward_ground }
 
 // These are physical keys, so W, A, S and D are in the same place on every layout.
 table direction_of(code: Str) -> Compass? {
@@ -17,9 +17,6 @@ table direction_of(code: Str) -> Compass? {
   "ArrowDown" or "KeyS"  => :south
   else                   => none
 }
-
-// The guide stops once she's this close to the pointer.
-const close_enough = 10.0
 
 // A press that has moved no more than this many pixels of the screen has only slipped.
 const longest_slip = 10.0
@@ -155,12 +152,15 @@ fn Pointer.has_had_its_ride(self, door: Int) -> Bool {
 
 // She stops short of a door that this press has taken, unless it's been dragged to the far side.
 fn Pointer.lead(self, tour: Tour, camera: Camera) -> Vector {
-  if @crossing_meant(tour) is some(meant) { return into(tour.district, tour.umbrella(), meant) }
+  if @crossing_meant(tour) is some(meant) {
+    return into_door(tour.district, tour.umbrella(), meant)
+  }
+
   pressed = camera.point_under(@pixel, @frame)
-  way = if is_on_a_sign(tour.district, pressed) {
-    straight_at(tour.umbrella(), pressed)
+  way = if is_ground(tour.district, pressed) {
+    toward_ground(tour.district, tour.umbrella(), pressed)
   } else {
-    toward(tour.district, tour.umbrella(), pressed)
+    straight_at(tour.umbrella(), pressed)
   }
 
   crossing = tour.crossing_wanted(guide, way) else return way
@@ -181,55 +181,19 @@ fn Pointer.crossing_meant(self, tour: Tour) -> Crossing? {
   if passage.held_at is none and passage.exit == crossing.exit { crossing } else { none }
 }
 
-// She finds her way to the door's mouth, and then walks squarely in.
-fn into(district: District, here: Vector, crossing: Crossing) -> Vector {
-  if is_at_door(district, crossing, here) { return crossing.exit.unit() }
-  toward(district, here, crossing.entrance(district))
-}
-
 // A sign's ends hang over open ground, but a press there is on the door and not on the ground.
-fn is_on_a_sign(district: District, point: Vector) -> Bool {
-  district.doors.any(door => door.sign().has(point))
+fn is_ground(district: District, point: Vector) -> Bool {
+  district.is_open(point) and not district.doors.any(door => door.sign().has(point))
 }
 
 // Whether a point is open ground that a door leads to, clear of its far doormat. That goes by the
 // way on foot and not by the compass, since a street may double back.
 fn is_ground_beyond(district: District, crossing: Crossing, point: Vector) -> Bool {
   back = crossing.reversed()
-  is_ground = district.is_open(point) and not is_on_a_sign(district, point)
-  if not is_ground or is_at_door(district, back, point) { return false }
+  if not is_ground(district, point) or is_at_door(district, back, point) { return false }
   (near, far) = (crossing.entrance(district), back.entrance(district))
   if can_walk(district, near, point) { return false }
   can_walk(district, far, point) or find_route(district, near, point).crossings.has(crossing)
-}
-
-// She finds her way round things to open ground, but walks straight at anything else.
-fn toward(district: District, here: Vector, pressed: Vector) -> Vector {
-  if not district.is_open(pressed) { return straight_at(here, pressed) }
-  goal = standing_room(district, pressed)
-  if here.distance_to(goal) <= close_enough { return Vector {} }
-  way = waypoint(district, here, goal) - here
-  door = door_being_passed(district, here, goal) else return way
-
-  // The door would take her if she leaned toward it, so she sidesteps until she's past its mouth.
-  inward = door.exit.unit()
-  way - inward * max(way.along(inward), 0.0)
-}
-
-fn straight_at(here: Vector, goal: Vector) -> Vector {
-  if here.distance_to(goal) <= close_enough { Vector {} } else { goal - here }
-}
-
-// The door that she's at, if her goal is neither at it nor on the far side of any door.
-fn door_being_passed(district: District, here: Vector, goal: Vector) -> Crossing? {
-  door = try crossings_of(district).first_where(way => is_at_door(district, way, here))
-  if is_at_door(district, door, goal) or not can_walk(district, here, goal) { none } else { door }
-}
-
-// The nearest place to a point of open ground where a body fits. A point that's exactly on a wall's
-// edge has no way out of it, so it's first moved a pixel into its own tile.
-fn standing_room(district: District, point: Vector) -> Vector {
-  keep_clear(district, point.moved_toward(Tile.under(point).center(), 1.0))
 }
 
 fn along_keys() -> Vector {

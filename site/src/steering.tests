@@ -1,13 +1,16 @@
 import random
 import test_tabs { css, wait }
-import ./cast { Tourist }
 import ./days { Day }
-import ./fixtures { map_of, open_symbols, sample_outings }
+import ./fixtures { map_of, sample_outings }
+import ./guide_helpers {
+  endless_tour, finish_ride, go_to, random_offset, random_open_point, take_doors_toward,
+  tour_before, walk_to,
+}
 import ./outing { Outing }
 import ./page_helpers { open_game, position_of }
-import ./routes { find_route }
 import ./maps
 import ./sundays { TourNumber }
+import ./tile { Tile }
 
 // Each finger has a place of its own in Monday's lobby, too far off to be reached.
 table Finger | place: Vector {
@@ -54,108 +57,6 @@ test "the guide follows the latest finger that's still held, or else the keys" w
   }
 }
 
-// A point of a tile that's anywhere from its very edge to its far side.
-fn random_open_point(district: District, edit rng: random.Rng) -> Vector {
-  offsets = [0.0, 0.5, 4.0, 7.0, 12.0, 20.0, 33.0, 39.5]
-  loop {
-    point = Vector {
-      x: F64(rng.below(30)) * 40.0 + offsets[rng.below(offsets.size)],
-      y: F64(rng.below(16)) * 40.0 + offsets[rng.below(offsets.size)],
-    }
-
-    if district.is_open(point) { return point }
-  }
-}
-
-test "the guide comes to rest at any open ground that she can walk to" (
-  day: Day,
-  number: TourNumber,
-  seed: u32,
-) {
-  set_time_limit(120s)
-  outing = each(Outing.day(day), Outing.sunday(number))
-  var rng = random.new(seed)
-  var tour = Tour(map_of(outing), [], 600.0)
-  district = copy tour.district
-
-  // She goes on from each press to the next, and through the doors if that's where it is.
-  for _ in 0..6 {
-    goal = random_open_point(district, edit rng)
-    if tour.ending is not none { return }
-    for way in find_route(district, tour.umbrella(), goal).crossings {
-      pass_through(edit tour, way)
-    }
-
-    walk_to(edit tour, goal)
-    if tour.ending is not none { return }
-    if tour.party.guide_ride() is some(ride) {
-      // Only a press that's at a door takes her into it.
-      expect goal.distance_to(district.doors[ride.compartment.door].area.center()) < 110.0
-      return
-    }
-
-    // She stops 10 pixels short, and her body keeps her up to 16 from the very corner of a room.
-    expect toward(district, tour.umbrella(), goal) == Vector {}
-    expect tour.umbrella().distance_to(goal) < 26.0
-  }
-}
-
-// This gives up after 15 seconds, or as soon as she's in a door.
-fn walk_to(edit tour: Tour, goal: Vector) {
-  for _ in 0..750 {
-    way = toward(tour.district, tour.umbrella(), goal)
-    if way == Vector {} or tour.party.is_guide_in_door() { return }
-    _ = tour.advance(way, 0.02)
-  }
-}
-
-fn pass_through(edit tour: Tour, way: Crossing) {
-  walk_to(edit tour, way.entrance(tour.district))
-  while tour.ending is none {
-    _ = tour.advance(way.exit.unit(), 0.02)
-    if not tour.party.is_guide_in_door() { return }
-  }
-}
-
-test "a press beside the door that the guide has just left doesn't take her back into it" {
-  var tour = Tour(maps.saturday, [], 60.0)
-  pass_through(edit tour, Crossing { door: 0, exit: :east })
-  pass_through(edit tour, Crossing { door: 1, exit: :east })
-  goal = Vector { x: 873.0, y: 91.0 }
-  walk_to(edit tour, goal)
-  expect not tour.party.is_guide_in_door() and tour.umbrella().distance_to(goal) < 11.0
-}
-
-test "from the mouth of any door, the guide walks to all the ground near it without going in" {
-  set_time_limit(120s)
-  var start = Tour(map_of(each(sample_outings())), [], 600.0)
-  district = copy start.district
-  way = each(crossings_of(district))
-  for earlier in find_route(district, start.umbrella(), way.entrance(district)).crossings {
-    pass_through(edit start, earlier)
-  }
-
-  pass_through(edit start, way)
-  hub = district.doors[way.door].area.center()
-  for x in -150..=150 by 20 {
-    for y in -150..=150 by 20 {
-      offset = Vector { x: F64(x), y: F64(y) }
-      (goal, outward) = (hub + offset, way.exit.unit())
-
-      // A press on the doormat does mean going in, and so does one on a neighboring door's.
-      others = crossings_of(district).filter(other => other.door != way.door)
-      if others.any(other => is_at_door(district, other, goal)) { continue }
-      is_on_mat = offset.along(outward) < 92.0 and offset.across(outward) < 48.0
-      if is_on_mat or not tile.bounds.has(goal) or not district.is_open(goal) { continue }
-      if not find_route(district, start.umbrella(), goal).crossings.is_empty() { continue }
-      var tour = copy start
-      walk_to(edit tour, goal)
-      expect not tour.party.is_guide_in_door()
-      expect tour.ending is not none or tour.umbrella().distance_to(goal) < 26.0
-    }
-  }
-}
-
 // A phone's map scrolls as the guide walks, so a press that's held still moves over it.
 table Screen | window: (Int, Int) | frame: Vector {
   large      | (1280, 800)        | Vector { x: 1280.0, y: 620.0 }
@@ -197,26 +98,13 @@ fn hold(edit press: Pointer, edit tour: Tour, screen: Screen, seconds: F64) -> L
   while tour.seconds < until and tour.ending is none {
     was_inside = tour.party.is_guide_in_door()
     _ = tour.advance(by_latest(edit presses, tour, screen.camera(tour)), 0.025)
-    if not was_inside and tour.party.guide_ride() is some(ride) { doors.push(ride.compartment.door) }
+    if not was_inside and tour.party.guide_ride() is some(ride) {
+      doors.push(ride.compartment.door)
+    }
   }
 
   press = copy presses[0]
   doors
-}
-
-// The guide stands a few steps short of a door, with nobody behind her.
-fn tour_before(outing: Outing, way: Crossing, aside: F64 = 0.0) -> Tour {
-  var tour = endless_tour(outing)
-  district = copy tour.district
-  spot = way.entrance(district)
-    - way.exit.unit() * 30.0
-    + Compass.all[(Int(way.exit) + 1) % 4].unit() * aside
-  go_to(edit tour, spot)
-  tour
-}
-
-fn random_offset(edit rng: random.Rng, reach: F64) -> Vector {
-  Vector { x: rng.float() * 2.0 - 1.0, y: rng.float() * 2.0 - 1.0 } * reach
 }
 
 test "a press that's still, or only trembles, never takes the guide into a door twice" (seed: u32) {
@@ -377,25 +265,6 @@ test "a new press takes her back if she was only stepping out, but not if it pus
   expect hold(edit press, edit tour, :large, 6.0) == doors
 }
 
-// A day's map with its stop moved into a nook of the north wall, so that no walk ends the tour.
-fn endless_tour(outing: Outing, tourists: [Tourist] = []) -> Tour {
-  map = map_of(outing).replace("_", ".")
-  var nook = tile.columns + 8
-  while map[nook] != '#' or not open_symbols.has(map[nook + tile.columns + 1]) { nook += 1 }
-  Tour(map[..nook] + "_" + map[nook + 1..], tourists, 3600.0)
-}
-
-fn take_doors_toward(edit tour: Tour, goal: Vector) {
-  for way in find_route(tour.district, tour.umbrella(), goal).crossings {
-    pass_through(edit tour, way)
-  }
-}
-
-fn go_to(edit tour: Tour, goal: Vector) {
-  take_doors_toward(edit tour, goal)
-  walk_to(edit tour, goal)
-}
-
 // A point of a door's sign as it's drawn. Each part of `share` is -1 at one edge and 1 at the
 // other.
 fn point_on_sign(district: District, way: Crossing, share: Vector) -> Vector {
@@ -449,7 +318,7 @@ test "from every square that leads to a door, a press on it takes the guide thro
     spot = square + random_offset(edit rng, 19.0)
     if not can_walk(district, tour.umbrella(), spot) { take_doors_toward(edit tour, spot) }
     loop {
-      step = toward(district, tour.umbrella(), spot)
+      step = toward_ground(district, tour.umbrella(), spot)
       if step == Vector {} or tour.crossing_wanted(guide, step) is not none { break }
       _ = tour.advance(step, 0.025)
     }
@@ -679,8 +548,4 @@ test "wherever erratic play leaves her, a press takes her through a door in reac
     press = screen.press(tour, random_point_on(district, way, edit rng))
     expect first_crossing(press, outside, screen) == way
   }
-}
-
-fn finish_ride(edit tour: Tour) {
-  while tour.party.guide_ride() is some(ride) { _ = tour.advance(ride.exit.unit(), 0.025) }
 }
