@@ -4,6 +4,7 @@ import ./briefing { Briefing }
 import ./button { Button }
 import ./commands { CommandButton }
 import ./game
+import ./held_keys
 import ./help { Help, Pause }
 import ./result { Result }
 import ./roster { Roster }
@@ -15,7 +16,7 @@ import ./week { Week }
 import ./wording
 
 fn press(key: KeyEvent) {
-  if steering.press_key(key) {
+  if held_keys.press(key) {
     Window.focus("game")
     game.set_off()
   } else {
@@ -30,7 +31,7 @@ view Page() {
     tabindex="-1"
     autofocus
     on.keydown={press(event)}
-    on.keyup={steering.release_key(event)}
+    on.keyup={held_keys.release(event)}
     on.touchstart={button.count_fingers(event.handle)}
     on.touchend={briefing.keep_tap(event.handle)}
   >

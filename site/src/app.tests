@@ -13,24 +13,6 @@ test "Monday is drawn with its shops, its door's number, the guide and five tour
   expect position_of(tab, "otto") == Vector { x: 193.0, y: 300.0 }
 }
 
-test "the guide walks while a key is held, and stops when it's let go" {
-  (key, way) = each(
-    ("right", Vector { x: 1.0 }),
-    ("left", Vector { x: -1.0 }),
-    ("up", Vector { y: -1.0 }),
-    ("down", Vector { y: 1.0 }),
-    ("d", Vector { x: 1.0 }),
-    ("a", Vector { x: -1.0 }),
-    ("w", Vector { y: -1.0 }),
-    ("s", Vector { y: 1.0 }),
-  )
-  tab = open_game()
-  start = position_of(tab, "guide")
-  hold(tab, key, 400ms)
-  wait(200ms)
-  expect position_of(tab, "guide").distance_to(start + way * 60.0) < 6.0
-}
-
 test "the door turns while she pushes it, and she comes out with the line cut in two" {
   tab = open_game()
   hold(tab, "right", 2400ms)

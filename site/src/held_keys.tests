@@ -4,6 +4,24 @@ import ./vector { Vector }
 
 with test_tabs
 
+test "the guide walks while a key is held, and stops when it's let go" {
+  (key, way) = each(
+    ("right", Vector { x: 1.0 }),
+    ("left", Vector { x: -1.0 }),
+    ("up", Vector { y: -1.0 }),
+    ("down", Vector { y: 1.0 }),
+    ("d", Vector { x: 1.0 }),
+    ("a", Vector { x: -1.0 }),
+    ("w", Vector { y: -1.0 }),
+    ("s", Vector { y: 1.0 }),
+  )
+  tab = open_game()
+  start = position_of(tab, "guide")
+  hold(tab, key, 400ms)
+  wait(200ms)
+  expect position_of(tab, "guide").distance_to(start + way * 60.0) < 6.0
+}
+
 test "opposite keys cancel out but start the clock, and two keys for one way count as one" {
   tab = open_game()
   tab.key_down("left")

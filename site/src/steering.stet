@@ -2,21 +2,13 @@
 import ./camera { Camera }
 import ./compass { Compass }
 import ./district { District }
+import ./held_keys
 import ./party { Ride, guide }
 import ./riding { is_at_door }
 import ./routes { Crossing, can_walk, crossings_of, find_route }
 import ./tour { Tour }
 import ./vector { Vector }
 import ./wayfinding { into_door, straight_at, toward_ground }
-
-// These are physical keys, so W, A, S and D are in the same place on every layout.
-table direction_of(code: Str) -> Compass? {
-  "ArrowRight" or "KeyD" => :east
-  "ArrowUp" or "KeyW"    => :north
-  "ArrowLeft" or "KeyA"  => :west
-  "ArrowDown" or "KeyS"  => :south
-  else                   => none
-}
 
 // A press that has moved no more than this many pixels of the screen has only slipped.
 const longest_slip = 10.0
@@ -99,13 +91,11 @@ fn doors_before(district: District, here: Vector, crossing: Crossing) -> Int {
   find_route(district, here, entrance).crossings.size
 }
 
-var held_keys = Set<Text>()
-
 // The presses that are being held, oldest first. The latest one steers.
 var pointers = List<Pointer>()
 
 pub fn heading(tour: Tour, camera: Camera) -> Vector {
-  if @pointers.is_empty() { along_keys() } else { by_latest(edit @pointers, tour, camera) }
+  if @pointers.is_empty() { held_keys.heading() } else { by_latest(edit @pointers, tour, camera) }
 }
 
 // Whether the press that steers is one that won't push the door that the guide is in.
@@ -196,25 +186,6 @@ fn is_ground_beyond(district: District, crossing: Crossing, point: Vector) -> Bo
   can_walk(district, far, point) or find_route(district, near, point).crossings.has(crossing)
 }
 
-fn along_keys() -> Vector {
-  var sum = Vector {}
-  for side in Compass.all {
-    if @held_keys.any(code => direction_of(code) == side) { sum += side.unit() }
-  }
-
-  sum
-}
-
-// Returns whether it was a key for walking.
-pub fn press_key(key: KeyEvent) -> Bool {
-  if direction_of(key.code) is none or key.ctrl or key.meta or key.alt { return false }
-  key.prevent_default()
-  @held_keys.add(key.code)
-  true
-}
-
-pub fn release_key(key: KeyEvent) { _ = @held_keys.swap_remove(key.code) }
-
 pub fn press_pointer(event: PointerEvent, tour: Tour, camera: Camera) {
   // It replaces any earlier press of the same mouse whose end was never reported.
   lift_pointer(event)
@@ -234,6 +205,6 @@ fn pixel_of(event: PointerEvent) -> Vector { Vector { x: event.x, y: event.y } }
 fn frame_of(event: PointerEvent) -> Vector { Vector { x: event.width, y: event.height } }
 
 pub fn let_go() {
-  @held_keys = Set<Text>()
+  held_keys.release_all()
   @pointers = []
 }
