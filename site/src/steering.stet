@@ -1,11 +1,10 @@
 // The keys or the pointer that the player is holding, and the direction that they ask for.
+import ./aim { door_pressed, is_ground, is_ground_beyond }
 import ./camera { Camera }
 import ./compass { Compass }
-import ./district { District }
 import ./held_keys
 import ./party { Ride, guide }
-import ./riding { is_at_door }
-import ./routes { Crossing, can_walk, crossings_of, find_route }
+import ./routes { Crossing, can_walk, crossings_of }
 import ./tour { Tour }
 import ./vector { Vector }
 import ./wayfinding { into_door, straight_at, toward_ground }
@@ -65,30 +64,6 @@ fn Pointer.track_drag(edit self, move: Vector, now: F64) -> Bool {
   if progress < 0.0 or now - drag.moved_at >= shortest_rest { return false }
   @drag = if progress > 0.0 { Drag { ..drag, moved_at: now } } else { drag }
   progress > 0.0
-}
-
-// The door that has this point in its square, on its sign, or on its far doormat.
-fn door_pressed(tour: Tour, point: Vector) -> Int? {
-  district = tour.district
-  touched = district.doors.find_where(door => door.area.has(point) or door.sign().has(point))
-  if touched is not none { return touched }
-  way = try crossings_of(district).first_where(way => is_at_door(district, way, point))
-
-  // While she's in a door, her own side is the one that she'll come out on.
-  here = match tour.party.guide_ride() {
-    some(ride) => district.doors[ride.compartment.door].mouth(ride.exit)
-    none => tour.umbrella()
-  }
-
-  is_far = doors_before(district, here, way) > doors_before(district, here, way.reversed())
-  if is_far { way.door } else { none }
-}
-
-// How many doors lie on the way to an entrance, not counting a short cut to one that's in reach.
-fn doors_before(district: District, here: Vector, crossing: Crossing) -> Int {
-  entrance = crossing.entrance(district)
-  if can_walk(district, here, entrance) { return 0 }
-  find_route(district, here, entrance).crossings.size
 }
 
 // The presses that are being held, oldest first. The latest one steers.
@@ -169,21 +144,6 @@ fn Pointer.crossing_meant(self, tour: Tour) -> Crossing? {
   // Dragging a press onto a door that it has taken isn't a way to go back.
   passage = @doors_taken.get(door) else return crossing
   if passage.held_at is none and passage.exit == crossing.exit { crossing } else { none }
-}
-
-// A sign's ends hang over open ground, but a press there is on the door and not on the ground.
-fn is_ground(district: District, point: Vector) -> Bool {
-  district.is_open(point) and not district.doors.any(door => door.sign().has(point))
-}
-
-// Whether a point is open ground that a door leads to, clear of its far doormat. That goes by the
-// way on foot and not by the compass, since a street may double back.
-fn is_ground_beyond(district: District, crossing: Crossing, point: Vector) -> Bool {
-  back = crossing.reversed()
-  if not is_ground(district, point) or is_at_door(district, back, point) { return false }
-  (near, far) = (crossing.entrance(district), back.entrance(district))
-  if can_walk(district, near, point) { return false }
-  can_walk(district, far, point) or find_route(district, near, point).crossings.has(crossing)
 }
 
 pub fn press_pointer(event: PointerEvent, tour: Tour, camera: Camera) {

@@ -1,14 +1,15 @@
 import random
 import test_tabs { css, wait }
 import ./days { Day }
+import ./district { District }
 import ./fixtures { map_of, sample_outings }
 import ./guide_helpers {
-  endless_tour, finish_ride, go_to, random_offset, random_open_point, take_doors_toward,
-  tour_before, walk_to,
+  endless_tour, finish_ride, go_to, random_offset, take_doors_toward, tour_before, walk_to,
 }
+import ./maps
 import ./outing { Outing }
 import ./page_helpers { open_game, position_of }
-import ./maps
+import ./riding { is_at_door }
 import ./sundays { TourNumber }
 import ./tile { Tile }
 
@@ -229,21 +230,6 @@ test "a street that doubles back behind a door isn't the side that she left" {
   expect hold(edit press, edit tour, :large, 3.0).is_empty()
 }
 
-// find_route panics if there's no way, so this also shows that no open ground is shut in.
-test "all the open ground of each day is beyond a door one way, or else the other" {
-  set_time_limit(120s)
-  district = District(map_of(each(sample_outings())))
-  way = each(crossings_of(district))
-  for index in 0..district.tiles.size {
-    point = Tile { column: index % tile.columns, row: index / tile.columns }.center()
-    sides = [way, way.reversed()]
-    is_clear = district.is_open(point) and not sides.any(side => is_at_door(district, side, point))
-    if is_clear {
-      expect sides.count(side => is_ground_beyond(district, side, point)) == 1
-    }
-  }
-}
-
 test "a slip off the glass or the doormat onto open ground isn't a drag" {
   (pressed, slipped) = each(
     (Vector { x: 526.0, y: 239.0 }, Vector { x: 517.0, y: 239.0 }),
@@ -345,21 +331,6 @@ test "a press that's dragged onto a door means it, and slips as the map scrolls 
   expect first_crossing(press, tour, screen) == Crossing { door: 0, exit: :east }
 }
 
-test "a press means a door just on its square, its sign and its far doormat, even two doors away" {
-  var tour = endless_tour(:day(:friday))
-  (stand, far_mat) = each((260.0, 456), (700.0, 304), (1000.0, 304))
-  go_to(edit tour, Vector { x: stand, y: 300.0 })
-  for x in 279..=481 by 2 {
-    for y in 71..=251 by 2 {
-      is_on_door = (320 <= x <= 440 and 120 <= y <= 240)
-        or (355 <= x <= 405 and 85 <= y <= 117)
-        or ((x - far_mat).abs() < 16 and 132 < y < 228)
-      meant = door_pressed(tour, Vector { x: F64(x), y: F64(y) })
-      expect meant == if is_on_door { 0 } else { none }
-    }
-  }
-}
-
 // A sign is wider than its wall, so its ends lie over open ground on both sides of the door.
 test "a press on any part of a sign takes her through once, and a drag onto it isn't a way back" {
   set_time_limit(120s)
@@ -379,41 +350,6 @@ test "a press on any part of a sign takes her through once, and a drag onto it i
       expect hold(edit dragged, edit later, :large, 2.0).is_empty()
       expect later.umbrella() == outside.umbrella()
     }
-  }
-}
-
-// A plain model, which spreads out from the guide by one door at a time.
-fn fewest_doors(district: District, from: Vector, to: Vector) -> Int {
-  var places: List<Vector> = [from], doors = 0
-  while not places.any(place => can_walk(district, place, to)) {
-    places = crossings_of(district)
-      .filter(way => places.any(place => can_walk(district, place, way.entrance(district))))
-      .map(way => way.reversed().entrance(district))
-    doors += 1
-  }
-
-  doors
-}
-
-test "wherever she stands, the far doormat is the one that takes more doors" (
-  day: Day,
-  number: TourNumber,
-  seed: u32,
-) {
-  set_time_limit(120s)
-  outing = each(Outing.day(day), Outing.sunday(number))
-  var rng = random.new(seed), tour = endless_tour(outing)
-  district = copy tour.district
-  go_to(edit tour, random_open_point(district, edit rng))
-
-  // If that has put her in a door, it goes by where she comes out.
-  var later = copy tour
-  finish_ride(edit later)
-  for way in crossings_of(district) {
-    (mat, other) = (way.entrance(district), way.reversed().entrance(district))
-    here = later.umbrella()
-    is_far = fewest_doors(district, here, mat) > fewest_doors(district, here, other)
-    expect door_pressed(tour, mat) == if is_far { way.door } else { none }
   }
 }
 
