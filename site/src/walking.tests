@@ -1,8 +1,9 @@
 import ./cast { Tourist }
 import ./days { Day }
 import ./outing { Outing }
+import ./press { Press }
+import ./press_helpers { Viewport }
 import ./routes { can_walk, crossings_of }
-import ./steering { Mouse }
 import ./sundays
 import ./tour { Tour, longest_step }
 
@@ -54,7 +55,8 @@ fn after_one_door(take tour: Tour, door: Vector, frame_rate: Int) -> Tour {
     [frame]
   }
 
-  var mouse = Mouse(tour, door), lookout = Lookout(tour), has_gone_in = false
+  var mouse: List<Press> = [Viewport.large.press(tour, door)]
+  var lookout = Lookout(tour), has_gone_in = false
   loop {
     for step in steps {
       is_in_door = tour.party.is_guide_in_door()
@@ -64,7 +66,8 @@ fn after_one_door(take tour: Tour, door: Vector, frame_rate: Int) -> Tour {
         return tour
       }
 
-      _ = tour.advance(if is_through { Vector {} } else { mouse.heading(tour) }, step)
+      heading = if is_through { Vector {} } else { Viewport.large.steer(edit mouse, tour) }
+      _ = tour.advance(heading, step)
       if tour.ending == :all_aboard { return tour }
       expect tour.ending is none
       lookout.check(tour, step)
