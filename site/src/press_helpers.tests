@@ -8,9 +8,9 @@ import ./vector { Vector }
 
 // A phone's map scrolls as the guide walks, so a press that's held still moves over it.
 pub table Viewport | window: (Int, Int) | frame: Vector {
-  large      | (1280, 800)        | Vector { x: 1280.0, y: 620.0 }
-  upright    | (390, 800)         | Vector { x: 390.0, y: 560.0 }
-  sideways   | (800, 390)         | Vector { x: 800.0, y: 270.0 }
+  large            | (1280, 800)        | Vector { x: 1280.0, y: 620.0 }
+  upright          | (390, 800)         | Vector { x: 390.0, y: 560.0 }
+  sideways         | (800, 390)         | Vector { x: 800.0, y: 270.0 }
 }
 
 pub fn Viewport.camera(self, tour: Tour) -> Camera { Camera.following(tour.umbrella(), @window) }
@@ -38,7 +38,12 @@ pub fn Viewport.steer(self, edit presses: List<Press>, tour: Tour) -> Vector {
 }
 
 // Holds a press, and returns the doors that it takes her into, in order.
-pub fn hold_press(edit press: Press, edit tour: Tour, viewport: Viewport, seconds: F64) -> List<Int> {
+pub fn hold_press(
+  edit press: Press,
+  edit tour: Tour,
+  viewport: Viewport,
+  seconds: F64,
+) -> List<Int> {
   var doors = List<Int>(), presses: List<Press> = [press]
   until = tour.seconds + seconds
   while tour.seconds < until and tour.ending is none {
