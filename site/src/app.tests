@@ -1,5 +1,5 @@
 import test_tabs { becomes_true, css, wait }
-import ./page_helpers { open_game, hold, position_of }
+import ./page_helpers { hold, open_game, position_of }
 import ./vector { Vector }
 
 with test_tabs

@@ -1,7 +1,8 @@
 import test_tabs { BoundingBox, BrowserTab, becomes_true, css, open_tab, role, wait }
 import ./days { Day }
 import ./page_helpers {
-  hold, line_of_guide, open_game, open_phone, overlap, pick_tour, position_of, text_of,
+  clock, hold, line_of_guide, open_game, open_phone, open_week, outlast_shield, overlap, pick_day,
+  pick_tour, position_of, text_of,
 }
 import ./vector { Vector }
 
@@ -24,7 +25,7 @@ test "a demonstration brings everyone to the bus, earns no record, and hands the
   expect becomes_true(20s, () => tab.count(css(".head-number")) == 5)
   wait(1s)
   expect tab.is_visible("Show me how") and tab.stored(:local, "records") is none
-  expect tab.texts(role(:timer)) == ["1:00"]
+  expect clock(tab) == "1:00"
 }
 
 test "a demonstration's banner is clear of the bus and its marker, on any day and screen" {
@@ -34,7 +35,7 @@ test "a demonstration's banner is clear of the bus and its marker, on any day an
   tab.resize(width, height)
   tab.set_frame_rate(4)
   for day in Day.all {
-    pick(tab, day)
+    pick_day(tab, day)
     tab.click("Show me how")
     banner = tab.bounding_box(css(".banner"))
     expect tab.bounding_boxes(css(".bus, .edge-marker")).all(it => banner.y + banner.height < it.y)
@@ -54,16 +55,15 @@ test "walking during a demonstration starts the player's own go from the beginni
   wait(200ms)
   expect tab.count(css(".banner")) == 0 and text_of(tab, ".following strong") == "5 of 5"
   expect position_of(tab, "guide").distance_to(Vector { x: 220.0, y: 375.0 }) < 10.0
-  expect tab.texts(role(:timer)) == ["1:00"]
+  expect clock(tab) == "1:00"
 }
 
 test "the briefing can be hidden without starting the clock, and the next day has its own" {
   tab = open_game()
   tab.click("Hide this and study the map")
   wait(2s)
-  expect tab.count(css(".briefing")) == 0 and tab.texts(role(:timer)) == ["1:00"]
-  tab.click("Monday: pick a day")
-  tab.click("Play Tuesday")
+  expect tab.count(css(".briefing")) == 0 and clock(tab) == "1:00"
+  pick_day(tab, :tuesday)
   expect tab.is_visible("Tuesday: 7 tourists")
 }
 
@@ -71,22 +71,16 @@ test "a hidden briefing comes back on starting over, and on picking the same day
   tab = open_game()
   tab.click("Hide this and study the map")
   tab.press("r")
-  expect tab.is_visible("Show me how") and tab.texts(role(:timer)) == ["1:00"]
-  wait(500ms)
+  expect tab.is_visible("Show me how") and clock(tab) == "1:00"
+  outlast_shield()
   tab.click("Hide this and study the map")
   expect not tab.is_visible("Show me how")
-  tab.click("Monday: pick a day")
-  tab.click("Play Monday")
+  pick_day(tab, :monday)
   expect tab.is_visible("Show me how") and tab.is_visible("Monday: 5 tourists")
 }
 
 type Doing = hide_briefing | walk | send_back | watch | look_at_week
 type Restart = by_key | by_button | by_picking
-
-fn pick(tab: BrowserTab, day: Day) {
-  tab.click(css(".day-picker"))
-  tab.click("Play {day.title}")
-}
 
 fn try_doing(tab: BrowserTab, doing: Doing) {
   has_briefing = tab.count(css(".briefing")) == 1
@@ -96,13 +90,13 @@ fn try_doing(tab: BrowserTab, doing: Doing) {
     :send_back => tab.press("space")
     :watch => if has_briefing { tab.click("Show me how") }
     :look_at_week => {
-      tab.click(css(".day-picker"))
+      open_week(tab)
       tab.click("Close")
       expect (tab.count(css(".briefing")) == 1) == has_briefing
     }
   }
 
-  wait(500ms)
+  outlast_shield()
 }
 
 test "whatever went before, a day that's begun again looks as it did at first" {
@@ -110,7 +104,7 @@ test "whatever went before, a day that's begun again looks as it did at first" {
   day = each(Day.monday, Day.saturday)
   tab = open_game()
   tab.set_frame_rate(4)
-  pick(tab, day)
+  pick_day(tab, day)
   at_first = tab.screen()
   expect tab.is_visible("Show me how")
   (first, restart) = (each(Doing.all), each(Restart.all))
@@ -120,7 +114,7 @@ test "whatever went before, a day that's begun again looks as it did at first" {
     match restart {
       :by_key => tab.press("r")
       :by_button => tab.click("Start the day over")
-      :by_picking => pick(tab, day)
+      :by_picking => pick_day(tab, day)
     }
 
     expect tab.screen() == at_first
@@ -189,10 +183,10 @@ test "on a short screen the card hides no button, its words can be read, and its
     tab.tap("Hide this and study the map")
     expect tab.count(css(".briefing")) == 0
     tab.press("r")
-    wait(500ms)
+    outlast_shield()
     tab.tap("Show me how")
     expect tab.count(css(".banner")) == 1
-    wait(500ms)
+    outlast_shield()
   }
 }
 

@@ -3,8 +3,6 @@ import ./page_helpers { line_of_guide, open_game, open_phone, position_of }
 
 with test_tabs
 
-const map = ".map"
-
 // The finger that taps. The others are on the map.
 const tapper = 9
 
@@ -15,7 +13,7 @@ fn open_with_finger_down(screen: Screen, browser: Str) -> BrowserTab {
   tab = open_tab("/", browser: browser)
   tab.store(:local, "muted", "true")
   tab.set_frame_rate(4)
-  tab.finger_down(css(map), 220.0, 300.0)
+  tab.finger_down(css(".map"), 220.0, 300.0)
   match screen {
     :briefing => tab.press("r")
     :pause => tab.press("p")
@@ -60,12 +58,12 @@ type Stroke = still | wobbles | slides_off | slides_off_and_back | slips_over_th
 
 // `off` is a height above or below the button, for a finger to slide to.
 fn touch(tab: BrowserTab, button: Str, off: F64, stroke: Stroke, company: Company) {
-  if company is :held | :two_held | :lifts | :moves { tab.finger_down(css(map), 220.0, 400.0) }
-  if company == :two_held { tab.finger_down(css(map), 220.0, 490.0, finger: 2) }
+  if company is :held | :two_held | :lifts | :moves { tab.finger_down(css(".map"), 220.0, 400.0) }
+  if company == :two_held { tab.finger_down(css(".map"), 220.0, 490.0, finger: 2) }
   tab.finger_down(button, 4.0, 15.0, finger: tapper)
-  if company is :lands | :brushes { tab.finger_down(css(map), 220.0, 400.0) }
+  if company is :lands | :brushes { tab.finger_down(css(".map"), 220.0, 400.0) }
   if company is :lifts | :brushes { tab.finger_up() }
-  if company == :moves { tab.finger_move(css(map), 100.0, 300.0) }
+  if company == :moves { tab.finger_move(css(".map"), 100.0, 300.0) }
   match stroke {
     :still => {}
     :wobbles => tab.finger_move(button, 10.0, 18.0, finger: tapper)
@@ -116,12 +114,12 @@ test "sending back and muting leave the steering finger in charge, and the other
   )
   tab = open_phone()
   tab.set_frame_rate(10)
-  tab.finger_down(css(map), 220.0, 490.0)
+  tab.finger_down(css(".map"), 220.0, 490.0)
   wait(200ms)
   tap_beside(tab, button)
   if way_back != "" { tap_beside(tab, way_back) }
   before = position_of(tab, "guide")
-  tab.finger_move(css(map), 100.0, 350.0)
+  tab.finger_move(css(".map"), 100.0, 350.0)
   wait(500ms)
   expect tab.count(css("dialog")) == 0
   expect (position_of(tab, "guide").x < before.x - 30.0) == goes_on
@@ -131,7 +129,7 @@ test "sending back and muting leave the steering finger in charge, and the other
 test "a disabled button ignores a tap beside another finger" {
   tab = open_phone()
   tab.set_frame_rate(10)
-  tab.finger_down(css(map), 220.0, 300.0)
+  tab.finger_down(css(".map"), 220.0, 300.0)
   tap_beside(tab, "Start the day over")
   tap_beside(tab, "Show me how")
   expect tab.is_disabled(css(".send-back"))
@@ -143,7 +141,7 @@ test "a disabled button ignores a tap beside another finger" {
 
 test "a touch that's interrupted presses nothing, and the next tap counts once" {
   tab = open_phone()
-  tab.finger_down(css(map), 220.0, 300.0)
+  tab.finger_down(css(".map"), 220.0, 300.0)
   tab.finger_down("Mute", 15.0, 15.0, finger: tapper)
   tab.cancel_touch()
   expect tab.attribute("Mute", "aria-pressed") == "false"

@@ -1,5 +1,5 @@
-import test_tabs { css, open_tab, role, wait }
-import ./page_helpers { open_game, open_phone, hold, line_of_guide, position_of, text_of }
+import test_tabs { css, open_tab, wait }
+import ./page_helpers { clock, hold, line_of_guide, open_game, open_phone, position_of, text_of }
 import ./vector { Vector }
 
 with test_tabs
@@ -50,10 +50,10 @@ test "a pause stops the clock and the guide, and forgets a key that was let go m
   paused_at = position_of(tab, "guide")
   tab.key_up("down")
   wait(10s)
-  expect tab.is_visible("Paused") and tab.texts(role(:timer)) == ["1:00"]
+  expect tab.is_visible("Paused") and clock(tab) == "1:00"
   tab.press("p")
   wait(1s)
-  expect not tab.is_visible("Paused") and tab.texts(role(:timer)) == ["0:59"]
+  expect not tab.is_visible("Paused") and clock(tab) == "0:59"
   expect position_of(tab, "guide") == paused_at
 }
 
@@ -74,7 +74,7 @@ test "starting over in the middle of a door puts everything back" {
   hold(tab, "right", 2400ms)
   tab.press("r")
   wait(2s)
-  expect position_of(tab, "guide") == start and tab.texts(role(:timer)) == ["1:00"]
+  expect position_of(tab, "guide") == start and clock(tab) == "1:00"
   expect line_of_guide(tab) == ["You", "Otto", "Kofi", "Priya", "Mabel", "Walt"]
 }
 
@@ -85,7 +85,7 @@ test "keys don't reach the game while the rules are open" {
   hold(tab, "right", 500ms)
   tab.click("Got it")
   wait(1s)
-  expect position_of(tab, "guide") == start and tab.texts(role(:timer)) == ["1:00"]
+  expect position_of(tab, "guide") == start and clock(tab) == "1:00"
 }
 
 test "muting is remembered, and M turns the sound back on" {
@@ -121,10 +121,10 @@ test "a second finger pauses the game, which stays paused when both are lifted" 
   tab.finger_up()
   paused_at = position_of(tab, "guide")
   wait(3s)
-  expect tab.is_visible("Paused") and tab.texts(role(:timer)) == ["1:00"]
+  expect tab.is_visible("Paused") and clock(tab) == "1:00"
   tab.tap("Carry on")
   wait(1s)
-  expect not tab.is_visible("Paused") and tab.texts(role(:timer)) == ["0:59"]
+  expect not tab.is_visible("Paused") and clock(tab) == "0:59"
   expect position_of(tab, "guide") == paused_at
   tab.finger_down(css(".map"), 220.0, 490.0)
   wait(300ms)

@@ -1,6 +1,6 @@
-import test_tabs { becomes_true, css, role, wait }
+import test_tabs { becomes_true, css, wait }
 import ./days { Day }
-import ./page_helpers { line_of_guide, open_game, position_of }
+import ./page_helpers { clock, line_of_guide, open_game, position_of }
 
 test "a demonstration earns three stars, and takes the very same time at any frame rate" {
   set_time_limit(120s)
@@ -37,5 +37,5 @@ test "a demonstration can be paused, and Space ends it with a send of the player
   expect position_of(tab, "guide") == Vector { x: 220.0, y: 300.0 }
   expect line_of_guide(tab) == ["You", "Kofi", "Priya", "Mabel", "Walt", "Otto"]
   wait(1500ms)
-  expect tab.texts(role(:timer)) == ["0:59"]
+  expect clock(tab) == "0:59"
 }

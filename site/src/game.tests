@@ -1,6 +1,7 @@
-import test_tabs { BrowserTab, becomes_true, css, open_blank_tab, role, wait }
+import test_tabs { BrowserTab, becomes_true, css, wait }
 import ./page_helpers {
-  bring_monday_to_the_bus, hold, line_of_guide, open_game, pick_tour, position_of, text_of,
+  bring_monday_to_the_bus, clock, hold, line_of_guide, open_game, open_phone, pick_day, pick_tour,
+  position_of, text_of,
 }
 import ./vector { Vector }
 
@@ -21,13 +22,13 @@ test "Backspace undoes a send, and neither starts the clock nor stops it" {
   expect tab.is_disabled("Undo")
   tab.press("backspace")
   wait(2s)
-  expect tab.is_visible("Show me how") and tab.texts(role(:timer)) == ["1:00"]
+  expect tab.is_visible("Show me how") and clock(tab) == "1:00"
   expect followers_after(tab, "space") == after_one_send and tab.is_enabled("Undo")
   wait(1500ms)
   expect followers_after(tab, "backspace") == starting_line and tab.is_disabled("Undo")
-  expect tab.texts(role(:timer)) == ["0:59"]
+  expect clock(tab) == "0:59"
   wait(1s)
-  expect tab.texts(role(:timer)) == ["0:58"]
+  expect clock(tab) == "0:58"
 }
 
 test "seven sends take seven presses to undo, however long one is held" {
@@ -117,10 +118,7 @@ test "starting over, or picking a day or a tour, forgets the sends" {
   tab.press("space")
   match each(FreshStart.all) {
     :start_over => tab.press("r")
-    :same_day => {
-      tab.click("Monday: pick a day")
-      tab.click("Play Monday")
-    }
+    :same_day => pick_day(tab, :monday)
     :sunday => pick_tour(tab, 10)
   }
 
@@ -167,10 +165,7 @@ test "on a phone, Undo takes no room from the map, and leaves a steering finger 
   set_time_limit(120s)
   (width, height, map_height) =
     each((390, 800, 540.5), (800, 390, 264.2), (320, 568, 304.2), (568, 320, 194.2))
-  tab = open_blank_tab()
-  tab.add_touch_screen()
-  tab.resize(width, height)
-  tab.visit("/")
+  tab = open_phone(width: width, height: height)
   tab.set_frame_rate(10)
   pick_tour(tab, 10)
   expect followers(tab) == "Yuki, Mabel, Zora, Amir, Ingrid, Bruno, Kofi, Walt"

@@ -1,5 +1,5 @@
-import test_tabs { css, role, wait }
-import ./page_helpers { hold, open_game, position_of }
+import test_tabs { css, wait }
+import ./page_helpers { clock, hold, open_game, position_of }
 import ./vector { Vector }
 
 with test_tabs
@@ -27,7 +27,7 @@ test "opposite keys cancel out but start the clock, and two keys for one way cou
   tab.key_down("left")
   tab.key_down("right")
   wait(2500ms)
-  expect tab.count(css(".briefing")) == 0 and tab.texts(role(:timer)) == ["0:58"]
+  expect tab.count(css(".briefing")) == 0 and clock(tab) == "0:58"
   expect position_of(tab, "guide") == Vector { x: 220.0, y: 300.0 }
 
   tab.key_up("left")
@@ -48,5 +48,5 @@ test "neither a key with Ctrl or Alt nor a right click walks the guide or starts
   tab.right_click(css(".map"))
   wait(2s)
   expect position_of(tab, "guide") == Vector { x: 220.0, y: 300.0 }
-  expect tab.count(css(".briefing")) == 1 and tab.texts(role(:timer)) == ["1:00"]
+  expect tab.count(css(".briefing")) == 1 and clock(tab) == "1:00"
 }

@@ -1,6 +1,6 @@
-import test_tabs { BrowserTab, becomes_true, css, role, wait }
+import test_tabs { BrowserTab, becomes_true, css, wait }
 import ./demonstration { demonstrated }
-import ./page_helpers { open_game, overlap, pick_tour, position_of, text_of, win }
+import ./page_helpers { clock, open_game, overlap, pick_day, pick_tour, position_of, text_of, win }
 import ./planner { dead_end_doors }
 
 with test_tabs
@@ -63,8 +63,7 @@ test "after wins of tours 1 and 3, the page opens on tour 2, and the six days ar
 test "with tours 1 and 3 won, Saturday leads on to tour 2, and that to tour 3" {
   set_time_limit(120s)
   tab = open_with(`"sunday 1":300,"sunday 3":300`)
-  tab.click("Monday: pick a day")
-  tab.click("Play Saturday")
+  pick_day(tab, :saturday)
   expect text_of(tab, ".story").starts_with("It's the weekend, and everybody has come.")
   win(tab, :day(:saturday))
   expect tab.count(css(".tour-number")) == 0
@@ -120,7 +119,7 @@ test "on tour 10 nobody rejoins a guide who stands still, and trying again puts 
   tab.set_frame_rate(5)
   pick_tour(tab, 10)
   at_first = tab.screen()
-  expect tab.is_visible("Three stars in 27 s") and tab.texts(role(:timer)) == ["0:54"]
+  expect tab.is_visible("Three stars in 27 s") and clock(tab) == "0:54"
   tab.press("space")
   wait(53500ms)
   expect text_of(tab, ".following strong") == "8 of 12" and tab.count(css(".departed")) == 0

@@ -1,6 +1,7 @@
-import test_tabs { BrowserTab, becomes_true, css, open_blank_tab, open_tab, wait }
+import test_tabs { BrowserTab, becomes_true, css, open_blank_tab, open_tab, role, wait }
 import ./autopilot
 import ./compass { Compass }
+import ./days { Day }
 import ./outing { Outing }
 import ./vector { Vector }
 
@@ -11,12 +12,30 @@ pub fn open_game() -> BrowserTab {
   tab
 }
 
-pub fn open_phone() -> BrowserTab {
-  tab = open_blank_tab()
+// A phone with another `browser` shares no storage with the test's other tabs.
+pub fn open_phone(width: Int = 390, height: Int = 800, browser: Str = "tab") -> BrowserTab {
+  tab = open_blank_tab(browser: browser)
   tab.add_touch_screen()
-  tab.resize(390, 800)
+  tab.resize(width, height)
   tab.visit("/")
   tab
+}
+
+// Waits until a press on the spot of the latest click would no longer be half of a double click.
+pub fn outlast_shield() { wait(500ms) }
+
+pub fn open_week(tab: BrowserTab) { tab.click(css(".day-picker")) }
+
+pub fn pick_day(tab: BrowserTab, day: Day) {
+  open_week(tab)
+  tab.click("Play {day.title}")
+}
+
+pub fn pick_tour(tab: BrowserTab, number: Int) {
+  open_week(tab)
+  tab.type("Tour number", "{number}")
+  tab.click("Open tour")
+  outlast_shield()
 }
 
 pub fn hold(tab: BrowserTab, key: Str, time: Duration) {
@@ -42,6 +61,8 @@ pub fn overlap(tab: BrowserTab, one: Str, other: Str) -> Bool {
     a.x < b.x + b.width and b.x < a.x + a.width and a.y < b.y + b.height and b.y < a.y + a.height
   }))
 }
+
+pub fn clock(tab: BrowserTab) -> Text { tab.texts(role(:timer)).join(" ") }
 
 pub fn line_of_guide(tab: BrowserTab) -> List<Text> { tab.texts(css(".line:not(.stranded) .name")) }
 
@@ -98,12 +119,4 @@ pub fn win(tab: BrowserTab, outing: Outing, idle_seconds: Int = 0) {
   expect becomes_true(6s, () => tab.is_visible("All aboard!"))
   shown = text_of(tab, ".time").replace(" s", "").to_float() else panic("no time is shown")
   expect shown.is_near(tour.seconds, 0.051)
-}
-
-// This waits until a press near the button would no longer be half of a double click.
-pub fn pick_tour(tab: BrowserTab, number: Int) {
-  tab.click(css(".day-picker"))
-  tab.type("Tour number", "{number}")
-  tab.click("Open tour")
-  wait(500ms)
 }

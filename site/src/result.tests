@@ -1,14 +1,14 @@
-import test_tabs { becomes_true, css, role, wait }
-import ./page_helpers { open_game, bring_monday_to_the_bus, hold, text_of }
+import test_tabs { becomes_true, css, wait }
+import ./page_helpers { bring_monday_to_the_bus, clock, hold, open_game, pick_day, text_of }
 
 with test_tabs
 
 test "the clock starts at the first move" {
   tab = open_game()
   wait(5s)
-  expect tab.texts(role(:timer)) == ["1:00"]
+  expect clock(tab) == "1:00"
   hold(tab, "up", 2500ms)
-  expect tab.texts(role(:timer)) == ["0:58"]
+  expect clock(tab) == "0:58"
 }
 
 test "a frame that stalls for a second costs only a quarter of one" {
@@ -16,7 +16,7 @@ test "a frame that stalls for a second costs only a quarter of one" {
   tab.set_frame_rate(1)
   tab.press("space")
   wait(19s)
-  expect tab.texts(role(:timer)) == ["0:56"]
+  expect clock(tab) == "0:56"
 }
 
 test "a win is counted head by head, earns its stars, and leads on to Tuesday" {
@@ -42,8 +42,7 @@ test "a win on Wednesday is saved as Wednesday's, and Monday is still to be won"
   set_time_limit(120s)
   tab = open_game()
   tab.set_frame_rate(20)
-  tab.click("Monday: pick a day")
-  tab.click("Play Wednesday")
+  pick_day(tab, :wednesday)
 
   // With Otto at the back, both pieces come through the small door and pass her at the canal.
   tab.press("space")
@@ -90,7 +89,7 @@ test "arriving without a piece names who is missing, and saves no time" {
   expect text_of(tab, ".missing small") == "at the shoe shop" and tab.count(css(".reason")) == 0
   expect tab.stored(:local, "records") is none and tab.count(css(".departed")) == 0
   tab.click("Try again")
-  expect tab.texts(role(:timer)) == ["1:00"] and text_of(tab, ".following strong") == "5 of 5"
+  expect clock(tab) == "1:00" and text_of(tab, ".following strong") == "5 of 5"
 }
 
 test "a guide who dawdles misses the bus, and a key held all along doesn't start the next try" {
@@ -108,7 +107,7 @@ test "a guide who dawdles misses the bus, and a key held all along doesn't start
   expect text_of(tab, ".reason") == "The guide had to be at the stop for anyone to be counted."
   tab.press("escape")
   wait(2s)
-  expect tab.texts(role(:timer)) == ["1:00"]
+  expect clock(tab) == "1:00"
 }
 
 test "a slow win earns one star, and says what the second takes" {
@@ -132,7 +131,7 @@ test "starting over during the head count calls it off, and the win is still sav
   wait(1s)
   expect 0 < tab.count(css(".head-number")) < 5
   tab.press("r")
-  expect tab.is_visible("Monday: 5 tourists") and tab.texts(role(:timer)) == ["1:00"]
+  expect tab.is_visible("Monday: 5 tourists") and clock(tab) == "1:00"
   expect not becomes_true(5s, () => tab.count(css(".head-number, dialog")) > 0)
   tab.click("Monday: pick a day")
   expect tab.texts(css(".day small"))[0] == "5 tourists, best 16.2 s"
@@ -145,5 +144,5 @@ test "Escape after a win goes back to the same day's briefing, and the clock wai
   expect becomes_true(5s, () => tab.is_visible("All aboard!"))
   tab.press("escape")
   wait(2s)
-  expect tab.is_visible("Monday: 5 tourists") and tab.texts(role(:timer)) == ["1:00"]
+  expect tab.is_visible("Monday: 5 tourists") and clock(tab) == "1:00"
 }

@@ -1,5 +1,5 @@
 import test_tabs { BrowserTab, becomes_true, css, wait }
-import ./page_helpers { open_game, hold, line_of_guide, position_of, text_of }
+import ./page_helpers { hold, line_of_guide, open_game, pick_day, position_of, text_of }
 import ./vector { Vector }
 
 with test_tabs
@@ -91,8 +91,7 @@ fn is_last_person_in_view(tab: BrowserTab) -> Bool {
 test "the arrow keys scroll a roster that's too long for the window, once it has the focus" {
   tab = open_game()
   tab.resize(800, 600)
-  tab.click("Monday: pick a day")
-  tab.click("Play Saturday")
+  pick_day(tab, :saturday)
   expect not is_last_person_in_view(tab)
   tab.press_in("Send Mabel to the back", "shift+tab")
   expect tab.is_focused(css(".roster"))
@@ -107,8 +106,7 @@ test "in any window, the keys can bring the last piece into view, and a click le
   tab = open_game()
   tab.resize(width, height)
   tab.set_frame_rate(4)
-  tab.click("Monday: pick a day")
-  tab.click("Play Saturday")
+  pick_day(tab, :saturday)
   hold(tab, "right", 8s)
   expect tab.count(css(".line")) == 3
   if not is_last_person_in_view(tab) {

@@ -1,5 +1,5 @@
 import test_tabs { BrowserTab, becomes_true, css }
-import ./page_helpers { hold, open_game, position_of, text_of }
+import ./page_helpers { hold, open_game, pick_day, position_of, text_of }
 
 with test_tabs
 
@@ -41,8 +41,7 @@ test "a leader comes out of a door seeing stars" {
 test "a door for two chops Friday's line into several pieces, and the advice counts them" {
   tab = open_game()
   tab.set_frame_rate(10)
-  tab.click("Monday: pick a day")
-  tab.click("Play Friday")
+  pick_day(tab, :friday)
   tab.press("space")
   hold(tab, "down", 400ms)
   tab.key_down("right")

@@ -1,5 +1,5 @@
-import test_tabs { BoundingBox, BrowserTab, css, role, wait }
-import ./page_helpers { line_of_guide, open_game, open_phone, position_of, win }
+import test_tabs { BoundingBox, BrowserTab, css, wait }
+import ./page_helpers { clock, line_of_guide, open_game, open_phone, position_of, win }
 import ./vector { Vector }
 
 with test_tabs
@@ -41,8 +41,6 @@ fn press_twice(tab: BrowserTab, hand: Hand, button: Str) -> Vector {
   wait(2s)
   spot
 }
-
-fn clock(tab: BrowserTab) -> Text { tab.texts(role(:timer)).join(" ") }
 
 test "a double click or tap shows the demonstration, or hides the briefing and leaves the clock" {
   set_time_limit(120s)

@@ -1,25 +1,23 @@
 import test_tabs { BrowserTab, becomes_true, css, open_tab, wait }
 import ./days { Day }
 import ./page_helpers {
-  hold, line_of_guide, open_game, open_phone, pick_tour, position_of, text_of,
+  hold, line_of_guide, open_game, open_phone, pick_day, pick_tour, position_of, text_of,
 }
 import ./vector { Vector }
 
 with test_tabs
 
-const map = ".map"
-
 test "the guide walks to a pointer that's held down, through the door, and ignores one that isn't" {
   tab = open_tab("/")
   tab.set_frame_rate(15)
-  tab.point_at(css(map), 720.0, 300.0)
+  tab.point_at(css(".map"), 720.0, 300.0)
   wait(300ms)
   expect position_of(tab, "guide") == Vector { x: 220.0, y: 300.0 }
   tab.pointer_down()
   wait(6s)
   expect position_of(tab, "guide").distance_to(Vector { x: 720.0, y: 300.0 }) < 11.0
   tab.pointer_up()
-  tab.point_at(css(map), 720.0, 400.0)
+  tab.point_at(css(".map"), 720.0, 400.0)
   wait(500ms)
   expect position_of(tab, "guide").y < 311.0
 }
@@ -27,7 +25,7 @@ test "the guide walks to a pointer that's held down, through the door, and ignor
 test "the guide finds her way round a sofa to the pointer" {
   tab = open_tab("/")
   tab.set_frame_rate(15)
-  tab.point_at(css(map), 60.0, 505.0)
+  tab.point_at(css(".map"), 60.0, 505.0)
   tab.pointer_down()
   wait(2500ms)
   expect position_of(tab, "guide").distance_to(Vector { x: 60.0, y: 505.0 }) < 11.0
@@ -36,17 +34,17 @@ test "the guide finds her way round a sofa to the pointer" {
 test "the guide follows a pointer that's dragged" {
   tab = open_tab("/")
   tab.set_frame_rate(15)
-  tab.point_at(css(map), 320.0, 300.0)
+  tab.point_at(css(".map"), 320.0, 300.0)
   tab.pointer_down()
   wait(300ms)
-  tab.point_at(css(map), 220.0, 420.0)
+  tab.point_at(css(".map"), 220.0, 420.0)
   wait(1500ms)
   expect position_of(tab, "guide").distance_to(Vector { x: 220.0, y: 420.0 }) < 11.0
 }
 
 test "an interrupted touch stops the guide" {
   tab = open_phone()
-  tab.finger_down(css(map), 220.0, 500.0)
+  tab.finger_down(css(".map"), 220.0, 500.0)
   wait(300ms)
   tab.cancel_touch()
   stopped_at = position_of(tab, "guide")
@@ -62,7 +60,7 @@ test "a phone fits the page, follows the guide, and marks what's off the screen"
   tab.key_down("right")
   wait(6s)
   expect position_of(tab, "guide").x == 789.0
-  expect tab.attribute(css(map), "viewBox") == "519.0 0.0 540.0 640.0"
+  expect tab.attribute(css(".map"), "viewBox") == "519.0 0.0 540.0 640.0"
   expect tab.count(css(".edge-marker")) == 1
   expect tab.attribute(css(".edge-marker .goods"), "data-interest") == "shoes"
 }
@@ -74,11 +72,11 @@ test "the map follows a window that's made narrow and then wide, and the guide s
   here = position_of(tab, "guide")
   expect here == Vector { x: 370.0, y: 300.0 }
   tab.resize(390, 800)
-  expect tab.attribute(css(map), "viewBox") == "100.0 0.0 540.0 640.0"
+  expect tab.attribute(css(".map"), "viewBox") == "100.0 0.0 540.0 640.0"
   expect tab.count(css(".edge-marker")) == 1 and tab.count(css(".edge-marker .goods")) == 0
   expect tab.attribute(css(".edge-marker"), "transform") == "translate(616.0 520.0)"
   tab.resize(1280, 800)
-  expect tab.attribute(css(map), "viewBox") == "0.0 0.0 1200.0 640.0"
+  expect tab.attribute(css(".map"), "viewBox") == "0.0 0.0 1200.0 640.0"
   expect tab.count(css(".edge-marker")) == 0 and position_of(tab, "guide") == here
 }
 
@@ -86,9 +84,9 @@ test "the map follows a window that's made narrow and then wide, and the guide s
 test "a long press goes on steering" {
   tab = open_phone()
   tab.set_frame_rate(15)
-  tab.finger_down(css(map), 220.0, 490.0)
+  tab.finger_down(css(".map"), 220.0, 490.0)
   wait(500ms)
-  tab.fire_event(css(map), "contextmenu")
+  tab.fire_event(css(".map"), "contextmenu")
   wait(1500ms)
   expect position_of(tab, "guide").distance_to(Vector { x: 220.0, y: 490.0 }) < 11.0
 }
@@ -96,9 +94,9 @@ test "a long press goes on steering" {
 test "a finger that's held goes on steering after another has brushed the map" {
   tab = open_phone()
   tab.set_frame_rate(15)
-  tab.finger_down(css(map), 220.0, 490.0)
+  tab.finger_down(css(".map"), 220.0, 490.0)
   wait(300ms)
-  tab.finger_down(css(map), 220.0, 120.0, finger: 2)
+  tab.finger_down(css(".map"), 220.0, 120.0, finger: 2)
   tab.finger_up(finger: 2)
   wait(2s)
   expect position_of(tab, "guide").distance_to(Vector { x: 220.0, y: 490.0 }) < 11.0
@@ -107,7 +105,7 @@ test "a finger that's held goes on steering after another has brushed the map" {
 test "the guide walks up to a press at the foot of a wall, and stands still there" {
   tab = open_tab("/")
   tab.set_frame_rate(15)
-  tab.point_at(css(map), 246.0, 83.0)
+  tab.point_at(css(".map"), 246.0, 83.0)
   tab.pointer_down()
   wait(2s)
   arrived_at = position_of(tab, "guide")
@@ -140,7 +138,7 @@ fn resting_place(tab: BrowserTab) -> Vector {
 
 fn press_at(tab: BrowserTab, x: F64, y: F64) {
   tab.set_frame_rate(10)
-  tab.point_at(css(map), x, y)
+  tab.point_at(css(".map"), x, y)
   tab.pointer_down()
 }
 
@@ -163,7 +161,7 @@ test "a slip of the mouse doesn't take the guide back through a door, but a new 
   press_at(tab, 540.0, 300.0)
   expect passes(tab, [540.0], 15) == [1]
   outside = resting_place(tab)
-  tab.point_at(css(map), 534.0, 305.0)
+  tab.point_at(css(".map"), 534.0, 305.0)
   expect resting_place(tab) == outside
   tab.pointer_up()
   press_at(tab, 540.0, 300.0)
@@ -179,7 +177,7 @@ test "a press that's dragged to the side that the guide left takes her back thro
 
   // She's still stepping out of the door at first, and has been standing outside it by the last.
   wait(each(0s, 500ms, 3s))
-  tab.point_at(css(map), 300.0, 300.0)
+  tab.point_at(css(".map"), 300.0, 300.0)
   expect passes(tab, [540.0], 6) == [1]
   expect resting_place(tab).distance_to(Vector { x: 300.0, y: 300.0 }) < 11.0
 }
@@ -196,10 +194,10 @@ test "a press on open ground two doors away takes the guide through each of them
 test "a finger that has taken the guide through a door doesn't again after another has steered" {
   tab = open_phone()
   tab.set_frame_rate(10)
-  tab.finger_down(css(map), 260.0, 300.0)
-  tab.finger_move(css(map), 500.0, 300.0)
+  tab.finger_down(css(".map"), 260.0, 300.0)
+  tab.finger_move(css(".map"), 500.0, 300.0)
   expect passes(tab, [540.0], 4) == [1]
-  tab.finger_down(css(map), position_of(tab, "guide").x - 250.0, 300.0, finger: 2)
+  tab.finger_down(css(".map"), position_of(tab, "guide").x - 250.0, 300.0, finger: 2)
   expect becomes_true(10s, () => position_of(tab, "guide").x < 400.0)
   tab.finger_up(finger: 2)
   expect passes(tab, [540.0], 4) == [0]
@@ -209,29 +207,24 @@ test "a finger that has taken the guide through a door doesn't again after anoth
 test "a still finger doesn't push its door again when another has led the guide into it" {
   tab = open_game()
   tab.set_frame_rate(10)
-  tab.finger_down(css(map), 540.0, 300.0)
+  tab.finger_down(css(".map"), 540.0, 300.0)
   expect becomes_true(5s, () => position_of(tab, "guide").x > 500.0)
 
   // A finger that brushes the map doesn't keep the first from finishing its own push.
-  tab.finger_down(css(map), 400.0, 400.0, finger: 2)
+  tab.finger_down(css(".map"), 400.0, 400.0, finger: 2)
   wait(100ms)
   tab.finger_up(finger: 2)
   expect becomes_true(3s, () => position_of(tab, "guide").x > 600.0)
   wait(1s)
 
-  tab.finger_down(css(map), 460.0, 300.0, finger: 2)
+  tab.finger_down(css(".map"), 460.0, 300.0, finger: 2)
   expect becomes_true(3s, () => tab.is_disabled(css(".send-back")))
   tab.finger_up(finger: 2)
   expect passes(tab, [540.0], 3) == [0]
 
   // Once it's dragged, it's no longer held still.
-  tab.finger_move(css(map), 400.0, 300.0)
+  tab.finger_move(css(".map"), 400.0, 300.0)
   expect passes(tab, [540.0], 3) == [1]
-}
-
-fn pick_day(tab: BrowserTab, day: Day) {
-  tab.click("Monday: pick a day")
-  tab.click("Play {day.title}")
 }
 
 // Lets time pass, and returns the number on each door that the guide goes into, in order.
@@ -293,7 +286,7 @@ test "a press that's dragged off a door gives it up" {
   pick_day(tab, :wednesday)
   press_at(tab, 580.0, 180.0)
   expect doors_entered(tab, :wednesday, 1).is_empty()
-  tab.point_at(css(map), 300.0, 500.0)
+  tab.point_at(css(".map"), 300.0, 500.0)
   expect doors_entered(tab, :wednesday, 5).is_empty()
   expect resting_place(tab).distance_to(Vector { x: 300.0, y: 500.0 }) < 11.0
   expect line_of_guide(tab).size == 9
@@ -306,7 +299,7 @@ test "a still finger goes on meaning its door as a phone's map scrolls under it"
   tab.resize(width, height)
   pick_day(tab, :tuesday)
   tab.set_frame_rate(10)
-  tab.finger_down(css(map), 380.0, 220.0)
+  tab.finger_down(css(".map"), 380.0, 220.0)
   expect doors_entered(tab, :tuesday, 5) == [4]
   expect position_of(tab, "guide").x > 400.0
   expect line_of_guide(tab) == ["You", "Priya", "Yuki", "Ingrid"]
@@ -345,7 +338,7 @@ test "a finger that ends a demonstration means the door that it was put on, thou
   tab.set_frame_rate(10)
   tab.click("Show me how")
   expect becomes_true(15s, () => position_of(tab, "guide").x > 600.0)
-  tab.finger_down(css(map), 580.0, 180.0)
+  tab.finger_down(css(".map"), 580.0, 180.0)
   expect doors_entered(tab, :wednesday, 10) == [5]
 }
 

@@ -1,6 +1,6 @@
-import test_tabs { BrowserTab, css, open_blank_tab, open_tab, role, wait }
+import test_tabs { BrowserTab, css, open_tab, role, wait }
 import ./page_helpers {
-  hold, line_of_guide, open_game, open_phone, overlap, pick_tour, position_of, text_of,
+  clock, hold, line_of_guide, open_game, open_phone, overlap, pick_tour, position_of, text_of,
 }
 
 with test_tabs
@@ -29,9 +29,9 @@ test "the clock stands still while the week is open, and goes on when it's close
   tab.click("Monday: pick a day")
   wait(10s)
   tab.click("Close")
-  expect tab.texts(role(:timer)) == ["0:59"]
+  expect clock(tab) == "0:59"
   wait(1s)
-  expect tab.texts(role(:timer)) == ["0:58"]
+  expect clock(tab) == "0:58"
 }
 
 test "records that can't be read count as none" {
@@ -87,7 +87,7 @@ test "the field refuses anything but a tour's number, and its keys do nothing to
   expect tab.is_focused("Tour number") and tab.stored(:local, "muted") == "true"
   tab.click("Close")
   wait(2s)
-  expect tab.texts(role(:timer)) == ["1:00"] and position_of(tab, "guide") == start
+  expect clock(tab) == "1:00" and position_of(tab, "guide") == start
 
   tab.click("Monday: pick a day")
   tab.type("Tour number", " 042 ")
@@ -117,10 +117,7 @@ test "a tour is the same after starting over, after another tour, and on a new p
   pick_tour(tab, 37)
   expect description(tab) == at_first
 
-  phone = open_blank_tab(browser: "phone")
-  phone.add_touch_screen()
-  phone.resize(390, 800)
-  phone.visit("/")
+  phone = open_phone(browser: "phone")
   pick_tour(phone, 37)
   expect description(phone) == at_first
 }

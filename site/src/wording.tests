@@ -4,7 +4,6 @@ import ./page_helpers { open_game, position_of, text_of }
 
 with test_tabs
 
-const map = ".map"
 const keep_holding = "Keep holding to push the door round."
 const press_again = "Lift and press again to push the door round."
 
@@ -12,9 +11,9 @@ const press_again = "Lift and press again to push the door round."
 fn open_in_door_again() -> BrowserTab {
   tab = open_game()
   tab.set_frame_rate(10)
-  tab.finger_down(css(map), 540.0, 300.0)
+  tab.finger_down(css(".map"), 540.0, 300.0)
   wait(5s)
-  tab.finger_down(css(map), 400.0, 300.0, finger: 2)
+  tab.finger_down(css(".map"), 400.0, 300.0, finger: 2)
   wait(600ms)
   tab.finger_up(finger: 2)
   wait(1s)
@@ -28,7 +27,7 @@ test "a still finger that won't push a door again is told to lift, and a new pre
   expect text_of(tab, ".advice") == press_again
 
   tab.finger_up()
-  tab.finger_down(css(map), 540.0, 300.0)
+  tab.finger_down(css(".map"), 540.0, 300.0)
   expect text_of(tab, ".advice") == keep_holding
   wait(2s)
   expect position_of(tab, "guide").x < 480.0
@@ -50,12 +49,12 @@ test "whatever fingers come and go, the advice is to keep holding just when that
     finger = 2 + Int(gesture)
     match gesture {
       :second_finger | :third_finger if was_held => tab.finger_up(finger: finger)
-      :second_finger | :third_finger => tab.finger_down(css(map), 400.0, 300.0, finger: finger)
+      :second_finger | :third_finger => tab.finger_down(css(".map"), 400.0, 300.0, finger: finger)
       :key => if was_held { tab.key_up("left") } else { tab.key_down("left") }
-      :slip => tab.finger_move(css(map), x, if was_held { 300.0 } else { 305.0 })
+      :slip => tab.finger_move(css(".map"), x, if was_held { 300.0 } else { 305.0 })
       :drag => {
         x -= 30.0
-        tab.finger_move(css(map), x, 300.0)
+        tab.finger_move(css(".map"), x, 300.0)
       }
     }
 
