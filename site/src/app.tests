@@ -1,5 +1,5 @@
 import test_tabs { becomes_true, css, wait }
-import ./page_helpers { hold, open_game, position_of }
+import ./page_helpers { hold_key, open_game, position_of }
 import ./vector { Vector }
 
 with test_tabs
@@ -15,12 +15,12 @@ test "Monday is drawn with its shops, its door's number, the guide and five tour
 
 test "the door turns while she pushes it, and she comes out with the line cut in two" {
   tab = open_game()
-  hold(tab, "right", 2400ms)
+  hold_key(tab, "right", 2400ms)
   wait(100ms)
   stalled = tab.attribute(css(".wings"), "transform")
   wait(1s)
   expect tab.attribute(css(".wings"), "transform") == stalled
-  hold(tab, "right", 2s)
+  hold_key(tab, "right", 2s)
   expect tab.attribute(css(".wings"), "transform") == "rotate(-180.0)"
   expect tab.count(css(".ribbon")) == 2
   expect position_of(tab, "priya").x > 600.0 and position_of(tab, "mabel").x < 480.0
@@ -29,9 +29,9 @@ test "the door turns while she pushes it, and she comes out with the line cut in
 test "a stranded leader thinks of their interest, until the guide comes back into view" {
   tab = open_game()
   expect tab.count(css(".thought")) == 0
-  hold(tab, "right", 3500ms)
+  hold_key(tab, "right", 3500ms)
   expect tab.attribute(css(".thought .goods"), "data-interest") == "shoes"
-  hold(tab, "left", 3500ms)
+  hold_key(tab, "left", 3500ms)
   tab.key_down("up")
   expect becomes_true(2s, () => tab.count(css(".noticing")) == 1)
   tab.key_up("up")
@@ -42,7 +42,7 @@ test "a stranded leader thinks of their interest, until the guide comes back int
 test "a tourist who is cut off says so, for a moment" {
   tab = open_game()
   tab.set_frame_rate(20)
-  hold(tab, "right", 2s)
+  hold_key(tab, "right", 2s)
   expect tab.texts(css(".speech")) == ["Ooh, shoes!"]
   wait(1500ms)
   expect tab.count(css(".speech")) == 0

@@ -146,15 +146,15 @@ test "nor does it with undos, which put the line in orders that sends alone can'
 }
 
 // A page's steps are a frame long, or else the longest step and then whatever is left of the frame.
-table Screen | steps: [F64] {
-  fast       | [0.007]
-  usual      | [0.0167]
-  slow       | [0.025, 0.0083]
-  uneven     | [0.025, 0.025, 0.0001, 0.011]
+table FrameRate | steps: [F64] {
+  fast          | [0.007]
+  usual         | [0.0167]
+  slow          | [0.025, 0.0083]
+  uneven        | [0.025, 0.025, 0.0001, 0.011]
 }
 
-test "nor does it at other frame rates" (day: Day, number: TourNumber, seed: u32, screen: Screen) {
+test "nor does it at other frame rates" (day: Day, number: TourNumber, seed: u32, rate: FrameRate) {
   set_time_limit(120s)
   outing = each(Outing.day(day), Outing.sunday(number))
-  expect blunder_and_recover(outing, seed, screen.steps).ending == :all_aboard
+  expect blunder_and_recover(outing, seed, rate.steps).ending == :all_aboard
 }

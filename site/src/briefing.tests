@@ -1,8 +1,8 @@
 import test_tabs { BoundingBox, BrowserTab, becomes_true, css, open_tab, role, wait }
 import ./days { Day }
 import ./page_helpers {
-  clock, hold, line_of_guide, open_game, open_phone, open_week, outlast_shield, overlap, pick_day,
-  pick_tour, position_of, text_of,
+  clock, hold_key, line_of_guide, open_game, open_phone, open_week, outlast_shield, overlap,
+  pick_day, pick_tour, position_of, text_of,
 }
 import ./vector { Vector }
 
@@ -11,7 +11,7 @@ with test_tabs
 test "the briefing gives the day's size and par, and goes at the first move" {
   tab = open_game()
   expect tab.is_visible("Monday: 5 tourists") and tab.is_visible("Three stars in 16 s")
-  hold(tab, "up", 100ms)
+  hold_key(tab, "up", 100ms)
   expect tab.count(css(".briefing")) == 0
 }
 
@@ -51,7 +51,7 @@ test "walking during a demonstration starts the player's own go from the beginni
   tab.click("Show me how")
   wait(4s)
   expect tab.count(css(".banner")) == 1 and text_of(tab, ".following strong") == "3 of 5"
-  hold(tab, "down", 500ms)
+  hold_key(tab, "down", 500ms)
   wait(200ms)
   expect tab.count(css(".banner")) == 0 and text_of(tab, ".following strong") == "5 of 5"
   expect position_of(tab, "guide").distance_to(Vector { x: 220.0, y: 375.0 }) < 10.0
@@ -86,7 +86,7 @@ fn try_doing(tab: BrowserTab, doing: Doing) {
   has_briefing = tab.count(css(".briefing")) == 1
   match doing {
     :hide_briefing => if has_briefing { tab.click("Hide this and study the map") }
-    :walk => hold(tab, "down", 500ms)
+    :walk => hold_key(tab, "down", 500ms)
     :send_back => tab.press("space")
     :watch => if has_briefing { tab.click("Show me how") }
     :look_at_week => {

@@ -6,15 +6,15 @@ with test_tabs
 // The finger that taps. The others are on the map.
 const tapper = 9
 
-type Screen = briefing | pause | help | week | result
+type Showing = briefing | pause | help | week | result
 
-// A finger is put on the guide, where it doesn't move her, and stays down as the screen appears.
-fn open_with_finger_down(screen: Screen, browser: Str) -> BrowserTab {
+// A finger is put on the guide, where it doesn't move her, and stays down as the buttons appear.
+fn open_with_finger_down(showing: Showing, browser: Str) -> BrowserTab {
   tab = open_tab("/", browser: browser)
   tab.store(:local, "muted", "true")
   tab.set_frame_rate(4)
   tab.finger_down(css(".map"), 220.0, 300.0)
-  match screen {
+  match showing {
     :briefing => tab.press("r")
     :pause => tab.press("p")
     :help => tab.press("?")
@@ -32,9 +32,9 @@ fn state_of(tab: BrowserTab) -> Text {
 // The buttons are found on the page, so this also covers one that's added later.
 test "with a finger on the map, a tap on any button does just what a click does" {
   set_time_limit(120s)
-  screen = each(Screen.all)
-  clicked = open_with_finger_down(screen, "mouse")
-  layer = if screen == :briefing { "main" } else { "dialog" }
+  showing = each(Showing.all)
+  clicked = open_with_finger_down(showing, "mouse")
+  layer = if showing == :briefing { "main" } else { "dialog" }
   corner = clicked.bounding_box(css(layer))
   box = each(clicked.bounding_boxes(css("{layer} button")))
   (x, y) = (box.x + box.width / 2.0 - corner.x, box.y + box.height / 2.0 - corner.y)
@@ -44,7 +44,7 @@ test "with a finger on the map, a tap on any button does just what a click does"
   expected = state_of(clicked)
   clicked.close()
 
-  tapped = open_with_finger_down(screen, "finger")
+  tapped = open_with_finger_down(showing, "finger")
   tapped.finger_down(css(layer), x, y, finger: tapper)
   tapped.finger_up(finger: tapper)
   tapped.finger_up()

@@ -1,5 +1,7 @@
 import test_tabs { css, open_tab, wait }
-import ./page_helpers { clock, hold, line_of_guide, open_game, open_phone, position_of, text_of }
+import ./page_helpers {
+  clock, hold_key, line_of_guide, open_game, open_phone, position_of, text_of,
+}
 import ./vector { Vector }
 
 with test_tabs
@@ -23,7 +25,7 @@ test "the button names who will go, and Space after a click sends just one more"
 
 test "reordering the line changes the forecast, and the trail leads to the right shop" {
   tab = open_game()
-  hold(tab, "right", 1s)
+  hold_key(tab, "right", 1s)
   expect text_of(tab, ".cut.wanders .name") == "Mabel"
   expect (tab.attribute(css(".wanders polyline"), "points") else "").ends_with(" 220.0,106.0")
   tab.press("space")
@@ -35,7 +37,7 @@ test "reordering the line changes the forecast, and the trail leads to the right
 
 test "there's no room to reorder the line inside a door" {
   tab = open_game()
-  hold(tab, "right", 2200ms)
+  hold_key(tab, "right", 2200ms)
   wait(1s)
   expect tab.is_disabled("Send someone to the back")
   tab.press("space")
@@ -62,7 +64,7 @@ test "leaving the window pauses a tour, but not one that hasn't started" {
   tab.hide()
   tab.show()
   expect not tab.is_visible("Paused")
-  hold(tab, "down", 200ms)
+  hold_key(tab, "down", 200ms)
   tab.hide()
   tab.show()
   expect tab.is_visible("Paused")
@@ -71,7 +73,7 @@ test "leaving the window pauses a tour, but not one that hasn't started" {
 test "starting over in the middle of a door puts everything back" {
   tab = open_game()
   start = position_of(tab, "guide")
-  hold(tab, "right", 2400ms)
+  hold_key(tab, "right", 2400ms)
   tab.press("r")
   wait(2s)
   expect position_of(tab, "guide") == start and clock(tab) == "1:00"
@@ -82,7 +84,7 @@ test "keys don't reach the game while the rules are open" {
   tab = open_game()
   start = position_of(tab, "guide")
   tab.click("How to play")
-  hold(tab, "right", 500ms)
+  hold_key(tab, "right", 500ms)
   tab.click("Got it")
   wait(1s)
   expect position_of(tab, "guide") == start and clock(tab) == "1:00"

@@ -1,7 +1,7 @@
 import test_tabs { BrowserTab, becomes_true, css, wait }
 import ./page_helpers {
-  bring_monday_to_the_bus, clock, hold, line_of_guide, open_game, open_phone, pick_day, pick_tour,
-  position_of, text_of,
+  bring_monday_to_the_bus, clock, hold_key, line_of_guide, open_game, open_phone, pick_day,
+  pick_tour, position_of, text_of,
 }
 import ./vector { Vector }
 
@@ -53,7 +53,7 @@ test "seven sends take seven presses to undo, however long one is held" {
 test "the advice and the scissors follow an undo at once" {
   warning = "This door will cut off Mabel, who will wander off to the shoe shop."
   tab = open_game()
-  hold(tab, "right", 1200ms)
+  hold_key(tab, "right", 1200ms)
   expect text_of(tab, ".advice") == warning
   tab.press("space")
   expect text_of(tab, ".advice") == "This door will cut the line, but they'll all come through."
@@ -64,14 +64,14 @@ test "the advice and the scissors follow an undo at once" {
 
 test "a send can't be undone in a door, but can after it, and after a splice" {
   tab = open_game()
-  hold(tab, "right", 4500ms)
+  hold_key(tab, "right", 4500ms)
   expect followers_after(tab, "space") == "Kofi, Priya, Otto"
   tab.key_down("left")
   expect becomes_true(3s, () => tab.has_text(css(".advice"), "Keep holding"))
   expect tab.is_disabled("Undo") and followers_after(tab, "backspace") == "Kofi, Priya, Otto"
   expect becomes_true(5s, () => position_of(tab, "guide").x < 300.0)
   tab.key_up("left")
-  hold(tab, "up", 1500ms)
+  hold_key(tab, "up", 1500ms)
   wait(1s)
   expect followers(tab) == "Kofi, Priya, Otto, Mabel, Walt"
   expect followers_after(tab, "backspace") == starting_line
@@ -80,11 +80,11 @@ test "a send can't be undone in a door, but can after it, and after a splice" {
 test "an undo doesn't fetch a tourist who has been cut off, and works again once they rejoin" {
   tab = open_game()
   tab.press("space")
-  hold(tab, "right", 4500ms)
+  hold_key(tab, "right", 4500ms)
   expect tab.is_enabled("Send Kofi to the back") and tab.is_disabled("Undo")
   expect followers_after(tab, "backspace") == "Kofi, Priya, Mabel"
   expect tab.texts(css(".stranded .name")) == ["Walt", "Otto"]
-  hold(tab, "up", 1s)
+  hold_key(tab, "up", 1s)
   wait(6500ms)
   expect followers(tab) == after_one_send
   expect followers_after(tab, "backspace") == starting_line

@@ -1,5 +1,5 @@
 import test_tabs { css, wait }
-import ./page_helpers { clock, hold, open_game, position_of }
+import ./page_helpers { clock, hold_key, open_game, position_of }
 import ./vector { Vector }
 
 with test_tabs
@@ -17,7 +17,7 @@ test "the guide walks while a key is held, and stops when it's let go" {
   )
   tab = open_game()
   start = position_of(tab, "guide")
-  hold(tab, key, 400ms)
+  hold_key(tab, key, 400ms)
   wait(200ms)
   expect position_of(tab, "guide").distance_to(start + way * 60.0) < 6.0
 }
@@ -31,7 +31,7 @@ test "opposite keys cancel out but start the clock, and two keys for one way cou
   expect position_of(tab, "guide") == Vector { x: 220.0, y: 300.0 }
 
   tab.key_up("left")
-  hold(tab, "d", 500ms)
+  hold_key(tab, "d", 500ms)
   expect position_of(tab, "guide") == Vector { x: 295.0, y: 300.0 }
   wait(500ms)
   expect position_of(tab, "guide") == Vector { x: 370.0, y: 300.0 }
@@ -41,7 +41,7 @@ test "neither a key with Ctrl or Alt nor a right click walks the guide or starts
   tab = open_game()
   for (modifier, key) in [("ctrl", "d"), ("alt", "down")] {
     tab.key_down(modifier)
-    hold(tab, key, 1s)
+    hold_key(tab, key, 1s)
     tab.key_up(modifier)
   }
 

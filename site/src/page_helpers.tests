@@ -38,7 +38,7 @@ pub fn pick_tour(tab: BrowserTab, number: Int) {
   outlast_shield()
 }
 
-pub fn hold(tab: BrowserTab, key: Str, time: Duration) {
+pub fn hold_key(tab: BrowserTab, key: Str, time: Duration) {
   tab.key_down(key)
   wait(time)
   tab.key_up(key)
@@ -69,12 +69,12 @@ pub fn line_of_guide(tab: BrowserTab) -> List<Text> { tab.texts(css(".line:not(.
 // Puts Walt at the cut, so that he brings the rest through, and meets him at the cake shop.
 pub fn bring_monday_to_the_bus(tab: BrowserTab) {
   tab.press("space")
-  hold(tab, "right", 4500ms)
-  hold(tab, "up", 1s)
+  hold_key(tab, "right", 4500ms)
+  hold_key(tab, "up", 1s)
   wait(6500ms)
-  hold(tab, "down", 2s)
-  hold(tab, "right", 2s)
-  hold(tab, "down", 600ms)
+  hold_key(tab, "down", 2s)
+  hold_key(tab, "right", 2s)
+  hold_key(tab, "down", 600ms)
 }
 
 table key_for(side: Compass) -> Str {

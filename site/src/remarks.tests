@@ -1,10 +1,10 @@
 import test_tabs { css, wait }
-import ./page_helpers { hold, open_game, overlap }
+import ./page_helpers { hold_key, open_game, overlap }
 
 test "a remark outlasts a pause" with test_tabs {
   tab = open_game()
   tab.set_frame_rate(20)
-  hold(tab, "right", 2s)
+  hold_key(tab, "right", 2s)
   expect tab.texts(css(".speech")) == ["Ooh, shoes!"]
   tab.press("p")
   wait(10s)
@@ -20,9 +20,9 @@ test "a greeting never hides the umbrella, as the guide walks past its speaker o
   set_time_limit(120s)
   tab = open_game()
   tab.set_frame_rate(10)
-  hold(tab, "right", 3500ms)
+  hold_key(tab, "right", 3500ms)
   wait(3s)
-  hold(tab, "left", 3500ms)
+  hold_key(tab, "left", 3500ms)
   tab.key_down("up")
   while tab.count(css(".speech")) == 0 { wait(100ms) }
   tab.key_up("up")

@@ -1,5 +1,5 @@
 import test_tabs { becomes_true, css, wait }
-import ./page_helpers { bring_monday_to_the_bus, clock, hold, open_game, pick_day, text_of }
+import ./page_helpers { bring_monday_to_the_bus, clock, hold_key, open_game, pick_day, text_of }
 
 with test_tabs
 
@@ -7,7 +7,7 @@ test "the clock starts at the first move" {
   tab = open_game()
   wait(5s)
   expect clock(tab) == "1:00"
-  hold(tab, "up", 2500ms)
+  hold_key(tab, "up", 2500ms)
   expect clock(tab) == "0:58"
 }
 
@@ -46,12 +46,12 @@ test "a win on Wednesday is saved as Wednesday's, and Monday is still to be won"
 
   // With Otto at the back, both pieces come through the small door and pass her at the canal.
   tab.press("space")
-  hold(tab, "right", 3200ms)
-  hold(tab, "up", 1200ms)
+  hold_key(tab, "right", 3200ms)
+  hold_key(tab, "up", 1200ms)
   wait(5s)
-  hold(tab, "down", 850ms)
-  hold(tab, "right", 2200ms)
-  hold(tab, "down", 800ms)
+  hold_key(tab, "down", 850ms)
+  hold_key(tab, "right", 2200ms)
+  hold_key(tab, "down", 800ms)
   wait(4s)
   expect text_of(tab, ".tally") == "8 of 8 counted at the bus" and tab.count(css(".earned")) == 3
   expect text_of(tab, ".verdict") == "That's your best time."
@@ -78,10 +78,10 @@ test "a slower win keeps the earlier best, and a reload opens the next day to be
 test "arriving without a piece names who is missing, and saves no time" {
   tab = open_game()
   tab.set_frame_rate(10)
-  hold(tab, "right", 4s)
-  hold(tab, "down", 800ms)
-  hold(tab, "right", 2s)
-  hold(tab, "down", 800ms)
+  hold_key(tab, "right", 4s)
+  hold_key(tab, "down", 800ms)
+  hold_key(tab, "right", 2s)
+  hold_key(tab, "down", 800ms)
   wait(56s)
   expect tab.is_visible("Somebody's missing")
     and text_of(tab, ".tally") == "3 of 5 counted at the bus"

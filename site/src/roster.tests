@@ -1,5 +1,5 @@
 import test_tabs { BrowserTab, becomes_true, css, wait }
-import ./page_helpers { hold, line_of_guide, open_game, pick_day, position_of, text_of }
+import ./page_helpers { hold_key, line_of_guide, open_game, pick_day, position_of, text_of }
 import ./vector { Vector }
 
 with test_tabs
@@ -10,24 +10,24 @@ test "the roster, the count and the advice follow a cut and a splice" {
   expect text_of(tab, ".following strong") == "5 of 5"
   expect text_of(tab, ".advice") == "Everyone is with you. Head for the bus!"
 
-  hold(tab, "right", 1s)
+  hold_key(tab, "right", 1s)
   expect text_of(tab, ".cut.wanders .name") == "Mabel"
   expect text_of(tab, ".advice")
     == "This door will cut off Mabel, who will wander off to the shoe shop."
 
-  hold(tab, "right", 1s)
+  hold_key(tab, "right", 1s)
   expect text_of(tab, ".advice") == "Keep holding to push the door round."
   expect line_of_guide(tab) == ["You", "Otto", "Kofi", "Priya"]
   expect tab.texts(css(".stranded .name")) == ["Mabel", "Walt"]
   expect text_of(tab, ".following strong") == "3 of 5"
   expect text_of(tab, ".stranded h2") == "Off to the shoe shop"
 
-  hold(tab, "right", 1500ms)
+  hold_key(tab, "right", 1500ms)
   wait(3s)
   expect text_of(tab, ".advice") == "Mabel is at the shoe shop. Go and show your umbrella."
 
-  hold(tab, "left", 3500ms)
-  hold(tab, "up", 1500ms)
+  hold_key(tab, "left", 3500ms)
+  hold_key(tab, "up", 1500ms)
   wait(1s)
   expect line_of_guide(tab) == ["You", "Otto", "Kofi", "Priya", "Mabel", "Walt"]
   expect text_of(tab, ".following strong") == "5 of 5"
@@ -37,7 +37,7 @@ test "a leader is listed at a shop within 45 pixels, and stops there for a bag w
   set_time_limit(120s)
   (front, bag) = (Vector { x: 220.0, y: 106.0 }, css("[data-name=mabel] path[d^='M8-4']"))
   tab = open_game()
-  hold(tab, "right", 3s)
+  hold_key(tab, "right", 3s)
   var distance = position_of(tab, "mabel").distance_to(front)
   expect distance > 45.0
 
@@ -62,7 +62,7 @@ test "a leader is listed at a shop within 45 pixels, and stops there for a bag w
 test "the advice to keep holding ends just when the door has no more need of a push" {
   tab = open_game()
   tab.set_frame_rate(20)
-  hold(tab, "right", 2s)
+  hold_key(tab, "right", 2s)
   tab.key_down("right")
   while tab.attribute(css(".wings"), "transform") != "rotate(-180.0)" {
     expect text_of(tab, ".advice") == "Keep holding to push the door round."
@@ -107,7 +107,7 @@ test "in any window, the keys can bring the last piece into view, and a click le
   tab.resize(width, height)
   tab.set_frame_rate(4)
   pick_day(tab, :saturday)
-  hold(tab, "right", 8s)
+  hold_key(tab, "right", 8s)
   expect tab.count(css(".line")) == 3
   if not is_last_person_in_view(tab) {
     tab.press_in(css(".send-back"), "shift+tab")
@@ -117,6 +117,6 @@ test "in any window, the keys can bring the last piece into view, and a click le
 
   tab.click(css(".roster"))
   before = position_of(tab, "guide")
-  hold(tab, "left", 500ms)
+  hold_key(tab, "left", 500ms)
   expect position_of(tab, "guide").x < before.x - 30.0
 }

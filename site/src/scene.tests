@@ -1,5 +1,5 @@
 import test_tabs { BrowserTab, becomes_true, css }
-import ./page_helpers { hold, open_game, pick_day, position_of, text_of }
+import ./page_helpers { hold_key, open_game, pick_day, position_of, text_of }
 
 with test_tabs
 
@@ -13,7 +13,7 @@ fn corners_of(tab: BrowserTab, selector: Str) -> List<Vector> {
 
 test "the pool of light moves with the guide, and is cut short by the shops" {
   tab = open_game()
-  hold(tab, "up", 1s)
+  hold_key(tab, "up", 1s)
   umbrella = position_of(tab, "guide")
   outline = corners_of(tab, ".sight")
   expect outline[0].distance_to(umbrella).is_near(165.0, 0.2)
@@ -23,7 +23,7 @@ test "the pool of light moves with the guide, and is cut short by the shops" {
 test "the ribbon joins the line in its present order" {
   tab = open_game()
   tab.press("space")
-  hold(tab, "down", 1s)
+  hold_key(tab, "down", 1s)
   order = ["guide", "kofi", "priya", "mabel", "walt", "otto"]
   expect corners_of(tab, ".ribbon") == order.map(name => position_of(tab, name))
 }
@@ -32,7 +32,7 @@ test "a leader comes out of a door seeing stars" {
   tab = open_game()
   tab.set_frame_rate(20)
   tab.press("space")
-  hold(tab, "right", 3s)
+  hold_key(tab, "right", 3s)
   expect tab.count(css(".dizzy")) == 0
   tab.key_down("right")
   expect becomes_true(3s, () => tab.count(css(".dizzy")) == 3)
@@ -43,7 +43,7 @@ test "a door for two chops Friday's line into several pieces, and the advice cou
   tab.set_frame_rate(10)
   pick_day(tab, :friday)
   tab.press("space")
-  hold(tab, "down", 400ms)
+  hold_key(tab, "down", 400ms)
   tab.key_down("right")
   expect becomes_true(6s, () => tab.has_text(css(".advice"), "pieces"))
   expect tab.count(css(".line")) == 3

@@ -87,12 +87,12 @@ test "a press elsewhere sets off at once, and a double click sends or undoes twi
   expect line_of_guide(tab) == ["You", "Otto", "Kofi", "Priya", "Mabel", "Walt"]
 }
 
-type Screen = briefing | week | lost | won
+type Card = briefing | week | lost | won
 
-fn open_at(screen: Screen) -> BrowserTab {
+fn open_at(card: Card) -> BrowserTab {
   tab = open_game()
   tab.set_frame_rate(4)
-  match screen {
+  match card {
     :briefing => {}
     :week => {
       tab.click("Monday: pick a day")
@@ -111,9 +111,9 @@ fn open_at(screen: Screen) -> BrowserTab {
 // The buttons are found on the page, so this also covers one that's added later.
 test "on any button that leads to a tour, a double click does just what one click does" {
   set_time_limit(120s)
-  screen = each(Screen.all)
-  tab = open_at(screen)
-  buttons = css(if screen == :briefing { ".briefing button" } else { "dialog button" })
+  card = each(Card.all)
+  tab = open_at(card)
+  buttons = css(if card == :briefing { ".briefing button" } else { "dialog button" })
   var spots = List<Vector>()
   for i, name in tab.texts(buttons) {
     if name is not "Close" | "All days" { spots.push(middle(tab.bounding_boxes(buttons)[i])) }

@@ -1,7 +1,7 @@
 import test_tabs { BrowserTab, becomes_true, css, open_tab, wait }
 import ./days { Day }
 import ./page_helpers {
-  hold, line_of_guide, open_game, open_phone, pick_day, pick_tour, position_of, text_of,
+  hold_key, line_of_guide, open_game, open_phone, pick_day, pick_tour, position_of, text_of,
 }
 import ./vector { Vector }
 
@@ -68,7 +68,7 @@ test "a phone fits the page, follows the guide, and marks what's off the screen"
 test "the map follows a window that's made narrow and then wide, and the guide stays put" {
   tab = open_game()
   tab.resize(1280, 800)
-  hold(tab, "right", 1s)
+  hold_key(tab, "right", 1s)
   here = position_of(tab, "guide")
   expect here == Vector { x: 370.0, y: 300.0 }
   tab.resize(390, 800)

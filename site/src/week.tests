@@ -1,6 +1,6 @@
 import test_tabs { BrowserTab, css, open_tab, role, wait }
 import ./page_helpers {
-  clock, hold, line_of_guide, open_game, open_phone, overlap, pick_tour, position_of, text_of,
+  clock, hold_key, line_of_guide, open_game, open_phone, overlap, pick_tour, position_of, text_of,
 }
 
 with test_tabs
@@ -25,7 +25,7 @@ test "the week lists each day's size, best time and stars" {
 
 test "the clock stands still while the week is open, and goes on when it's closed" {
   tab = open_tab("/")
-  hold(tab, "up", 1500ms)
+  hold_key(tab, "up", 1500ms)
   tab.click("Monday: pick a day")
   wait(10s)
   tab.click("Close")
@@ -83,7 +83,7 @@ test "the field refuses anything but a tour's number, and its keys do nothing to
     expect tab.is_visible("Pick a tour from 1 to 999.")
   }
 
-  for key in ["w", "a", "s", "d", "left", "space", "r", "p", "m", "?"] { hold(tab, key, 200ms) }
+  for key in ["w", "a", "s", "d", "left", "space", "r", "p", "m", "?"] { hold_key(tab, key, 200ms) }
   expect tab.is_focused("Tour number") and tab.stored(:local, "muted") == "true"
   tab.click("Close")
   wait(2s)
@@ -108,12 +108,12 @@ test "a tour is the same after starting over, after another tour, and on a new p
   tab.set_frame_rate(10)
   pick_tour(tab, 37)
   at_first = description(tab)
-  hold(tab, "down", 2s)
+  hold_key(tab, "down", 2s)
   expect description(tab) != at_first
   tab.press("r")
   expect description(tab) == at_first
   pick_tour(tab, 38)
-  hold(tab, "down", 1s)
+  hold_key(tab, "down", 1s)
   pick_tour(tab, 37)
   expect description(tab) == at_first
 
