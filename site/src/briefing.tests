@@ -1,10 +1,9 @@
-import test_tabs { BoundingBox, BrowserTab, becomes_true, css, open_tab, role, wait }
+import test_tabs { BoundingBox, BrowserTab, becomes_true, css, role, wait }
 import ./days { Day }
 import ./page_helpers {
   clock, hold_key, line_of_guide, open_game, open_phone, open_week, outlast_shield, overlap,
-  pick_day, pick_tour, position_of, text_of,
+  pick_day, pick_tour,
 }
-import ./vector { Vector }
 
 with test_tabs
 
@@ -13,49 +12,6 @@ test "the briefing gives the day's size and par, and goes at the first move" {
   expect tab.is_visible("Monday: 5 tourists") and tab.is_visible("Three stars in 16 s")
   hold_key(tab, "up", 100ms)
   expect tab.count(css(".briefing")) == 0
-}
-
-test "a demonstration brings everyone to the bus, earns no record, and hands the day back" {
-  set_time_limit(120s)
-
-  // The sound is left on here, so that a real browser plays a whole tour's notes.
-  tab = open_tab("/")
-  tab.set_frame_rate(10)
-  tab.click("Show me how")
-  expect becomes_true(20s, () => tab.count(css(".head-number")) == 5)
-  wait(1s)
-  expect tab.is_visible("Show me how") and tab.stored(:local, "records") is none
-  expect clock(tab) == "1:00"
-}
-
-test "a demonstration's banner is clear of the bus and its marker, on any day and screen" {
-  set_time_limit(120s)
-  (width, height) = each((1280, 800), (390, 800), (360, 560), (800, 390))
-  tab = open_game()
-  tab.resize(width, height)
-  tab.set_frame_rate(4)
-  for day in Day.all {
-    pick_day(tab, day)
-    tab.click("Show me how")
-    banner = tab.bounding_box(css(".banner"))
-    expect tab.bounding_boxes(css(".bus, .edge-marker")).all(it => banner.y + banner.height < it.y)
-
-    // However the map scrolls, the bus never comes up this far.
-    expect banner.y + banner.height < F64(height) / 3.0
-  }
-}
-
-test "walking during a demonstration starts the player's own go from the beginning" {
-  tab = open_game()
-  tab.set_frame_rate(20)
-  tab.click("Show me how")
-  wait(4s)
-  expect tab.count(css(".banner")) == 1 and text_of(tab, ".following strong") == "3 of 5"
-  hold_key(tab, "down", 500ms)
-  wait(200ms)
-  expect tab.count(css(".banner")) == 0 and text_of(tab, ".following strong") == "5 of 5"
-  expect position_of(tab, "guide").distance_to(Vector { x: 220.0, y: 375.0 }) < 10.0
-  expect clock(tab) == "1:00"
 }
 
 test "the briefing can be hidden without starting the clock, and the next day has its own" {
@@ -118,6 +74,17 @@ test "whatever went before, a day that's begun again looks as it did at first" {
     }
 
     expect tab.screen() == at_first
+  }
+}
+
+test "wherever a Sunday tour starts, its briefing is clear of the guide" {
+  set_time_limit(120s)
+  (width, height) = each((1280, 800), (390, 800), (800, 390))
+  tab = open_game()
+  tab.resize(width, height)
+  for number in [1, 2, 3, 4, 10, 999] {
+    pick_tour(tab, number)
+    expect tab.count(css(".briefing")) == 1 and not overlap(tab, ".briefing", "[data-name=guide]")
   }
 }
 

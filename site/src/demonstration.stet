@@ -41,10 +41,3 @@ pub fn Demonstration.play(edit self, edit tour: Tour, seconds: F64) -> List<News
 
   news
 }
-
-// A tour as its demonstration leaves it.
-pub fn demonstrated(take tour: Tour) -> Tour {
-  var demonstration = Demonstration()
-  while tour.ending is none { _ = demonstration.play(edit tour, step) }
-  tour
-}

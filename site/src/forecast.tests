@@ -18,7 +18,7 @@ test "the forecast stops at the first leader who stays on this side" {
   expect cuts == [(3, 1, true), (6, 0, false)]
 }
 
-test "the door then does just what was forecast" (likes_cake: List<Bool>) {
+test "a door cuts the line just as was forecast" (likes_cake: List<Bool>) {
   tourists =
     likes_cake[..min(likes_cake.size, 12)].map(is_so => if is_so { Tourist.otto } else { :mabel })
   var tour = Tour(sample_map, tourists, 60.0)

@@ -66,6 +66,9 @@ pub fn clock(tab: BrowserTab) -> Text { tab.texts(role(:timer)).join(" ") }
 
 pub fn line_of_guide(tab: BrowserTab) -> List<Text> { tab.texts(css(".line:not(.stranded) .name")) }
 
+// The tourists of the guide's line, as in "Otto, Kofi".
+pub fn followers(tab: BrowserTab) -> Text { line_of_guide(tab)[1..].join(", ") }
+
 // Puts Walt at the cut, so that he brings the rest through, and meets him at the cake shop.
 pub fn bring_monday_to_the_bus(tab: BrowserTab) {
   tab.press("space")

@@ -74,14 +74,6 @@ test "the advice to keep holding ends just when the door has no more need of a p
   expect text_of(tab, ".advice") == "Mabel is off to the shoe shop. Go and show your umbrella."
 }
 
-test "a demonstration never tells the player to keep holding" {
-  tab = open_game()
-  tab.set_frame_rate(10)
-  tab.click("Show me how")
-  expect not becomes_true(5s, () => tab.has_text(css(".advice"), "Keep holding"))
-  expect position_of(tab, "guide").x > 600.0
-}
-
 fn is_last_person_in_view(tab: BrowserTab) -> Bool {
   strip = tab.bounding_box(css(".roster"))
   last = tab.bounding_boxes(css(".person")).last() else panic("nobody is listed")

@@ -38,7 +38,7 @@ fn steps_to_each_tile(map: Str, from: Tile) -> Map<Tile, Int> {
   steps
 }
 
-test "each day's routes to the shops, from the doors and the bus, are as short as can be" {
+test "a tour's routes to the shops, from the doors and the bus, are as short as can be" {
   map = map_of(each(sample_outings()))
   district = District(map)
   starts = crossings_of(district).map(way => way.entrance(district)) + [district.stop.center()]

@@ -352,7 +352,7 @@ test "a press that's held on Monday's sign takes the guide through its door once
   expect tab.texts(css(".stranded .name")) == ["Mabel", "Walt"]
 }
 
-test "so does one on a sign that's to the side of its door" {
+test "a press that's held on a sign to the side of its door takes the guide through it" {
   set_time_limit(120s)
   tab = open_game()
   pick_tour(tab, 313)

@@ -54,7 +54,7 @@ test "a tour's number may have outer spaces and leading zeros" {
   expect read_number("\u{a0}" + "0".repeat(50) + "7\t") == 7
 }
 
-test "nothing else is a tour's number" {
+test "a blank, a sign, a fraction or a number outside 1 to 999 isn't a tour's number" {
   typed = each(
     "",
     " ",

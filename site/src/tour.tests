@@ -59,7 +59,7 @@ test "a leader whose shop is beyond the door takes their line through, and it's 
   expect is_at_shop(tour, 3, 1) and is_at_shop(tour, 6, 0)
 }
 
-test "from either side of every door of the week, a leader gets to each of the day's shops" {
+test "from either side of any door, a leader gets to each of the tour's shops" {
   set_time_limit(120s)
   map = map_of(each(sample_outings()))
   district = District(map)

@@ -1,7 +1,6 @@
-import test_tabs { BrowserTab, becomes_true, css, wait }
-import ./demonstration { demonstrated }
-import ./page_helpers { clock, open_game, overlap, pick_day, pick_tour, position_of, text_of, win }
-import ./planner { dead_end_doors }
+// Sunday's tours on the page: which one opens, winning and losing one, and what's saved.
+import test_tabs { BrowserTab, css, wait }
+import ./page_helpers { clock, open_game, pick_day, pick_tour, text_of, win }
 
 with test_tabs
 
@@ -87,32 +86,6 @@ test "a win of tour 999 offers no next tour" {
     and tab.is_focused("All days")
 }
 
-test "a Sunday demonstration visits the dead end, takes as long as it should, and saves nothing" {
-  set_time_limit(240s)
-  (number, frame_rate) = each((1, 60), (10, 10), (999, 10))
-  tour = sundays.tour_of(number)
-  door = tour.district.doors[dead_end_doors(sundays.plan_of(number).map, tour)[0]]
-  tab = open_game()
-  tab.set_frame_rate(frame_rate)
-  pick_tour(tab, number)
-  at_first = tab.screen()
-  tab.click("Show me how")
-  var tenths = 0, rides = 0, was_inside = false
-  while text_of(tab, ".advice") != "It's time for the head count." {
-    expect not tab.has_text(css(".advice"), "Keep holding")
-    wait(100ms)
-    tenths += 1
-    is_inside = door.area.has(position_of(tab, "guide"))
-    if is_inside and not was_inside { rides += 1 }
-    was_inside = is_inside
-  }
-
-  expect rides == 2 and (F64(tenths) / 10.0).is_near(demonstrated(tour).seconds, 0.11)
-  expect becomes_true(5s, () => tab.count(css(".head-number")) == tour.tourists.size)
-  wait(1s)
-  expect tab.screen() == at_first and tab.stored(:local, "records") is none
-}
-
 test "on tour 10 nobody rejoins a guide who stands still, and trying again puts them all back" {
   set_time_limit(120s)
   tab = open_game()
@@ -133,18 +106,4 @@ test "on tour 10 nobody rejoins a guide who stands still, and trying again puts 
   tab.click("Try again")
   expect tab.screen() == at_first
   expect text_of(tab, ".stranded h2") == "At the bookshop | At the bookshop"
-}
-
-test "wherever a Sunday tour starts, its briefing is clear of the guide, and its banner of the bus" {
-  set_time_limit(120s)
-  (width, height) = each((1280, 800), (390, 800), (800, 390))
-  tab = open_game()
-  tab.resize(width, height)
-  tab.set_frame_rate(4)
-  for number in [1, 2, 3, 4, 10, 999] {
-    pick_tour(tab, number)
-    expect tab.count(css(".briefing")) == 1 and not overlap(tab, ".briefing", "[data-name=guide]")
-    tab.click("Show me how")
-    expect tab.count(css(".banner")) == 1 and not overlap(tab, ".banner", ".bus")
-  }
 }

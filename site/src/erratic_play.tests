@@ -1,14 +1,19 @@
 // These play erratically, check the rules against where the bodies are on the map, and then have
 // the autopilot clear up the mess.
 import random
+import ./autopilot
 import ./days { Day }
 import ./district { District }
 import ./fixtures { map_of, sample_outings, tall_symbols }
 import ./outing { Outing }
+import ./party { guide }
+import ./riding { is_at_door }
+import ./routes { crossings_of, waypoint }
 import ./sight
 import ./sundays { TourNumber }
 import ./tile { Tile }
-import ./tour { longest_step }
+import ./tour { Tour, longest_step }
+import ./vector { Vector }
 import ./walking { Lookout }
 
 fn is_in_a_door(district: District, point: Vector) -> Bool {
@@ -79,7 +84,7 @@ fn advance_checked(edit tour: Tour, edit lookout: Lookout, map: Str, way: Vector
 
 // Half of the time the guide makes for some door, since a random walk would seldom find one.
 fn blunder(edit tour: Tour, edit lookout: Lookout, map: Str, edit rng: random.Rng, steps: [F64]) {
-  ways = routes.crossings_of(tour.district)
+  ways = crossings_of(tour.district)
   door = ways[rng.below(ways.size)]
   stagger = Vector.at_angle(F64(rng.below(8)) * 45.0)
   choice = rng.below(6)
@@ -120,26 +125,27 @@ fn blunder_and_recover(outing: Outing, seed: u32, steps: [F64], undoes: Bool = f
   }
 
   while tour.ending is none {
-    advance_checked(edit tour, edit lookout, map, heading(tour), steps[turn % steps.size])
+    advance_checked(edit tour, edit lookout, map, autopilot.heading(tour), steps[turn % steps.size])
     turn += 1
   }
 
   tour
 }
 
-test "no blundering breaks a rule, or leaves a tour that can't be finished" {
+test "from Monday to Saturday, erratic play breaks no rule, and the tour can still be won" {
   set_time_limit(120s)
   expect blunder_and_recover(:day(each(Day.all)), u32(each(0..10)), [longest_step]).ending
     == :all_aboard
 }
 
-test "nor does it on any of Sunday's tours" {
+test "on each of Sunday's tours, erratic play breaks no rule, and the tour can still be won" {
   set_time_limit(120s)
   number = each(1..=999)
   expect blunder_and_recover(:sunday(number), u32(number), [longest_step]).ending == :all_aboard
 }
 
-test "nor does it with undos, which put the line in orders that sends alone can't" {
+// Undos put the line in orders that sends alone can't.
+test "with undos, erratic play breaks no rule, and the tour can still be won" {
   set_time_limit(120s)
   (outing, seed) = (each(sample_outings()), u32(each(0..10)))
   expect blunder_and_recover(outing, seed, [longest_step], undoes: true).ending == :all_aboard
@@ -153,7 +159,12 @@ table FrameRate | steps: [F64] {
   uneven        | [0.025, 0.025, 0.0001, 0.011]
 }
 
-test "nor does it at other frame rates" (day: Day, number: TourNumber, seed: u32, rate: FrameRate) {
+test "at any frame rate, erratic play breaks no rule, and the tour can still be won" (
+  day: Day,
+  number: TourNumber,
+  seed: u32,
+  rate: FrameRate,
+) {
   set_time_limit(120s)
   outing = each(Outing.day(day), Outing.sunday(number))
   expect blunder_and_recover(outing, seed, rate.steps).ending == :all_aboard

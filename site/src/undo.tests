@@ -1,7 +1,8 @@
+// Undoing a send, on the page. tour.tests has the rule itself.
 import test_tabs { BrowserTab, becomes_true, css, wait }
 import ./page_helpers {
-  bring_monday_to_the_bus, clock, hold_key, line_of_guide, open_game, open_phone, pick_day,
-  pick_tour, position_of, text_of,
+  bring_monday_to_the_bus, clock, followers, hold_key, open_game, open_phone, pick_day, pick_tour,
+  position_of, text_of,
 }
 import ./vector { Vector }
 
@@ -9,8 +10,6 @@ with test_tabs
 
 const starting_line = "Otto, Kofi, Priya, Mabel, Walt"
 const after_one_send = "Kofi, Priya, Mabel, Walt, Otto"
-
-fn followers(tab: BrowserTab) -> Text { line_of_guide(tab)[1..].join(", ") }
 
 fn followers_after(tab: BrowserTab, key: Str) -> Text {
   tab.press(key)
@@ -124,16 +123,6 @@ test "starting over, or picking a day or a tour, forgets the sends" {
 
   line = followers(tab)
   expect tab.is_disabled("Undo") and followers_after(tab, "backspace") == line
-}
-
-test "a demonstration's own send can't be undone, during it or after it" {
-  tab = open_game()
-  tab.set_frame_rate(10)
-  tab.click("Show me how")
-  expect becomes_true(5s, () => tab.is_disabled("Undo") and followers(tab) == after_one_send)
-  expect followers_after(tab, "backspace") == after_one_send and tab.count(css(".banner")) == 1
-  tab.press("up")
-  expect tab.count(css(".banner")) == 0 and tab.is_disabled("Undo")
 }
 
 test "there's no undo once the tour is over" {
