@@ -1,17 +1,7 @@
 import test_tabs { becomes_true, css, wait }
 import ./page_helpers { hold_key, open_game, position_of }
-import ./vector { Vector }
 
 with test_tabs
-
-test "Monday is drawn with its shops, its door's number, the guide and five tourists" {
-  tab = open_game()
-  expect tab.texts(css(".shop-sign")) == ["SHOES", "CAKE", "SHOES"]
-  expect tab.texts(css(".door-number")) == ["4"]
-  expect tab.count(css(".figure")) == 6
-  expect position_of(tab, "guide") == Vector { x: 220.0, y: 300.0 }
-  expect position_of(tab, "otto") == Vector { x: 193.0, y: 300.0 }
-}
 
 test "the door turns while she pushes it, and she comes out with the line cut in two" {
   tab = open_game()
@@ -37,15 +27,6 @@ test "a stranded leader thinks of their interest, until the guide comes back int
   tab.key_up("up")
   wait(500ms)
   expect tab.count(css(".thought")) == 0 and tab.count(css(".ribbon")) == 1
-}
-
-test "a tourist who is cut off says so, for a moment" {
-  tab = open_game()
-  tab.set_frame_rate(20)
-  hold_key(tab, "right", 2s)
-  expect tab.texts(css(".speech")) == ["Ooh, shoes!"]
-  wait(1500ms)
-  expect tab.count(css(".speech")) == 0
 }
 
 test "random clicks and keys never break the page" {

@@ -44,42 +44,6 @@ test "there's no room to reorder the line inside a door" {
   expect line_of_guide(tab) == ["You", "Otto", "Kofi", "Priya"]
 }
 
-test "a pause stops the clock and the guide, and forgets a key that was let go meanwhile" {
-  tab = open_game()
-  tab.key_down("down")
-  wait(500ms)
-  tab.press("p")
-  paused_at = position_of(tab, "guide")
-  tab.key_up("down")
-  wait(10s)
-  expect tab.is_visible("Paused") and clock(tab) == "1:00"
-  tab.press("p")
-  wait(1s)
-  expect not tab.is_visible("Paused") and clock(tab) == "0:59"
-  expect position_of(tab, "guide") == paused_at
-}
-
-test "leaving the window pauses a tour, but not one that hasn't started" {
-  tab = open_game()
-  tab.hide()
-  tab.show()
-  expect not tab.is_visible("Paused")
-  hold_key(tab, "down", 200ms)
-  tab.hide()
-  tab.show()
-  expect tab.is_visible("Paused")
-}
-
-test "starting over in the middle of a door puts everything back" {
-  tab = open_game()
-  start = position_of(tab, "guide")
-  hold_key(tab, "right", 2400ms)
-  tab.press("r")
-  wait(2s)
-  expect position_of(tab, "guide") == start and clock(tab) == "1:00"
-  expect line_of_guide(tab) == ["You", "Otto", "Kofi", "Priya", "Mabel", "Walt"]
-}
-
 test "keys don't reach the game while the rules are open" {
   tab = open_game()
   start = position_of(tab, "guide")

@@ -1,6 +1,15 @@
 import test_tabs { css, wait }
 import ./page_helpers { hold_key, open_game, overlap }
 
+test "a tourist who is cut off says so, for a moment" with test_tabs {
+  tab = open_game()
+  tab.set_frame_rate(20)
+  hold_key(tab, "right", 2s)
+  expect tab.texts(css(".speech")) == ["Ooh, shoes!"]
+  wait(1500ms)
+  expect tab.count(css(".speech")) == 0
+}
+
 test "a remark outlasts a pause" with test_tabs {
   tab = open_game()
   tab.set_frame_rate(20)

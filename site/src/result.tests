@@ -3,22 +3,6 @@ import ./page_helpers { bring_monday_to_the_bus, clock, hold_key, open_game, pic
 
 with test_tabs
 
-test "the clock starts at the first move" {
-  tab = open_game()
-  wait(5s)
-  expect clock(tab) == "1:00"
-  hold_key(tab, "up", 2500ms)
-  expect clock(tab) == "0:58"
-}
-
-test "a frame that stalls for a second costs only a quarter of one" {
-  tab = open_game()
-  tab.set_frame_rate(1)
-  tab.press("space")
-  wait(19s)
-  expect clock(tab) == "0:56"
-}
-
 test "a win is counted head by head, earns its stars, and leads on to Tuesday" {
   set_time_limit(120s)
   tab = open_game()

@@ -1,6 +1,8 @@
 // Sunday's tours on the page: which one opens, winning and losing one, and what's saved.
 import test_tabs { BrowserTab, css, wait }
-import ./page_helpers { clock, open_game, pick_day, pick_tour, text_of, win }
+import ./page_helpers {
+  clock, hold_key, open_game, open_phone, pick_day, pick_tour, position_of, text_of, win,
+}
 
 with test_tabs
 
@@ -84,6 +86,33 @@ test "a win of tour 999 offers no next tour" {
   expect text_of(tab, ".tally") == "12 of 12 counted at the bus"
   expect tab.texts(css("dialog button")) == ["All days", "Play again"]
     and tab.is_focused("All days")
+}
+
+fn description(tab: BrowserTab) -> Text {
+  names = tab.texts(css(".name"))[1..]
+  places = names.map(name => position_of(tab, name.lower_ascii())).map(it => "{it.x} {it.y}")
+  words = text_of(tab, ".map text, .name, .briefing h2, .briefing small, [role=timer]")
+  "{words} {places.join(" ")} {tab.count(css(".map g:not(.edge-marker, .edge-marker *)"))}"
+}
+
+test "a tour is the same after starting over, after another tour, and on a new phone" {
+  set_time_limit(120s)
+  tab = open_game()
+  tab.set_frame_rate(10)
+  pick_tour(tab, 37)
+  at_first = description(tab)
+  hold_key(tab, "down", 2s)
+  expect description(tab) != at_first
+  tab.press("r")
+  expect description(tab) == at_first
+  pick_tour(tab, 38)
+  hold_key(tab, "down", 1s)
+  pick_tour(tab, 37)
+  expect description(tab) == at_first
+
+  phone = open_phone(browser: "phone")
+  pick_tour(phone, 37)
+  expect description(phone) == at_first
 }
 
 test "on tour 10 nobody rejoins a guide who stands still, and trying again puts them all back" {

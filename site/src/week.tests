@@ -1,4 +1,4 @@
-import test_tabs { BrowserTab, css, open_tab, role, wait }
+import test_tabs { css, open_tab, role, wait }
 import ./page_helpers {
   clock, hold_key, line_of_guide, open_game, open_phone, overlap, pick_tour, position_of, text_of,
 }
@@ -93,33 +93,6 @@ test "the field refuses anything but a tour's number, and its keys do nothing to
   tab.type("Tour number", " 042 ")
   tab.press("enter")
   expect text_of(tab, ".day-picker strong") == "Sunday 42" and tab.is_focused(css("main"))
-}
-
-fn description(tab: BrowserTab) -> Text {
-  names = tab.texts(css(".name"))[1..]
-  places = names.map(name => position_of(tab, name.lower_ascii())).map(it => "{it.x} {it.y}")
-  words = text_of(tab, ".map text, .name, .briefing h2, .briefing small, [role=timer]")
-  "{words} {places.join(" ")} {tab.count(css(".map g:not(.edge-marker, .edge-marker *)"))}"
-}
-
-test "a tour is the same after starting over, after another tour, and on a new phone" {
-  set_time_limit(120s)
-  tab = open_game()
-  tab.set_frame_rate(10)
-  pick_tour(tab, 37)
-  at_first = description(tab)
-  hold_key(tab, "down", 2s)
-  expect description(tab) != at_first
-  tab.press("r")
-  expect description(tab) == at_first
-  pick_tour(tab, 38)
-  hold_key(tab, "down", 1s)
-  pick_tour(tab, 37)
-  expect description(tab) == at_first
-
-  phone = open_phone(browser: "phone")
-  pick_tour(phone, 37)
-  expect description(phone) == at_first
 }
 
 test "Sunday's card totals every tour, and opens the first again once they're all won" {
