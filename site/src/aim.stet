@@ -1,7 +1,6 @@
 // What a point of the map means to a press: a door, open ground, or neither.
 import ./district { District }
-import ./riding { is_at_door }
-import ./routes { Crossing, can_walk, crossings_of, find_route }
+import ./routes { Crossing, can_walk, crossings_of, find_route, is_at_door }
 import ./tour { Tour }
 import ./vector { Vector }
 

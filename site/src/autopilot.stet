@@ -1,8 +1,7 @@
 // A guide who knows her job. She plays the demonstration, and shows that each day can be won.
 import ./forecast { cuts_at, door_ahead }
 import ./party { Line, guide }
-import ./riding { is_at_door }
-import ./routes { Crossing, find_route, waypoint }
+import ./routes { Crossing, find_route, is_at_door, waypoint }
 import ./tour { Tour }
 import ./vector { Vector }
 

@@ -23,6 +23,27 @@ pub fn Door.sides(self) -> List<Compass> { [@side, @side.opposite()] }
 // Where someone stands to go in on one side.
 pub fn Door.mouth(self, side: Compass) -> Vector { @area.center() + side.unit() * 76.0 }
 
+// A doormat is the ground from which a line can go in. It reaches this far out from the hub.
+const doormat_reach = 92.0
+const doormat_half_width = 48.0
+
+// The doorway is the strip down the middle of a doormat, from which a rider walks straight in.
+const doorway_half_width = 30.0
+
+pub fn Door.has_on_doormat(self, side: Compass, point: Vector) -> Bool {
+  @has_in_front(side, point, doormat_half_width)
+}
+
+pub fn Door.has_in_doorway(self, side: Compass, point: Vector) -> Bool {
+  @has_in_front(side, point, doorway_half_width)
+}
+
+fn Door.has_in_front(self, side: Compass, point: Vector, half_width: F64) -> Bool {
+  offset = point - @area.center()
+  outward = side.unit()
+  0.0 < offset.along(outward) < doormat_reach and offset.across(outward) < half_width
+}
+
 // The sign that has the door's number, with its outline. It hangs on the wall beside the door.
 pub fn Door.sign(self) -> Rect {
   offset = if @side == :east { Vector { y: -79.0 } } else { Vector { x: 86.0 } }

@@ -7,8 +7,7 @@ import ./district { District }
 import ./fixtures { map_of, sample_outings, tall_symbols }
 import ./outing { Outing }
 import ./party { guide }
-import ./riding { is_at_door }
-import ./routes { crossings_of, waypoint }
+import ./routes { crossings_of, is_at_door, waypoint }
 import ./sight
 import ./sundays { TourNumber }
 import ./tile { Tile }

@@ -6,8 +6,7 @@ import ./maps
 import ./outing { Outing }
 import ./press { Press }
 import ./press_helpers { Viewport, hold_press, point_on_sign }
-import ./riding { is_at_door }
-import ./routes { Crossing, can_walk, crossings_of }
+import ./routes { Crossing, can_walk, crossings_of, is_at_door }
 import ./tour { Tour }
 
 test "a press that's still, or only trembles, never takes the guide into a door twice" (seed: u32) {

@@ -2,7 +2,6 @@
 import ./district { District, Door }
 import ./party { Line, Party, Ride, guide }
 import ./rotor { Rotor }
-import ./routes { Crossing }
 import ./vector { Vector }
 import ./walker { Walker, keeps_minds }
 import ./walking { approach, guide_speed, hurry_speed }
@@ -12,13 +11,6 @@ const guide_push = 2.0
 const tourist_push = 1.4
 
 const exit_distance = 58.0
-
-// Whether someone is at a door's mouth, on the side that leads to `crossing.exit`.
-pub fn is_at_door(district: District, crossing: Crossing, position: Vector) -> Bool {
-  offset = position - district.doors[crossing.door].area.center()
-  outward = crossing.exit.opposite().unit()
-  0.0 < offset.along(outward) < 92.0 and offset.across(outward) < 48.0
-}
 
 // Moves everyone who has a ride, and turns each door whose riders are all ready.
 pub fn ride(
@@ -102,11 +94,8 @@ fn step_in_or_out(
   is_entering = rotor.compartment_facing(entrance) == ride_of(line).compartment.number
   for place, person in line.people {
     edit walker = walkers[person]
-    offset = walker.position - door.area.center()
-    is_in_doorway =
-      0.0 < offset.along(entrance.unit()) < 92.0 and offset.across(entrance.unit()) < 30.0
     step = (if is_leaving { guide_speed } else { hurry_speed }) * seconds
-    if is_entering and not is_in_doorway {
+    if is_entering and not door.has_in_doorway(entrance, walker.position) {
       approach(district, edit walker, door.mouth(entrance), step)
     } else {
       walker.step_toward(spot(door, rotor, line, place), step)

@@ -30,6 +30,11 @@ pub fn Crossing.entrance(self, district: District) -> Vector {
 
 pub fn Crossing.reversed(self) -> Crossing { Crossing { ..self, exit: @exit.opposite() } }
 
+// Whether someone is at a door's mouth, on the side that leads to `crossing.exit`.
+pub fn is_at_door(district: District, crossing: Crossing, position: Vector) -> Bool {
+  district.doors[crossing.door].has_on_doormat(crossing.exit.opposite(), position)
+}
+
 pub data Route { steps: Int, crossings: List<Crossing> }
 
 // The shortest way from one point to another, through whichever doors it takes.

@@ -2,8 +2,7 @@
 // is ever run, and it's kept apart from the code so that one slip can't change both.
 import ./errand { is_right_errand }
 import ./party { Line, Party, follower_is_no_leader }
-import ./riding { is_at_door }
-import ./routes { Crossing }
+import ./routes { Crossing, is_at_door }
 import ./sight { first_to_notice, has_clear_view }
 import ./tour { Tour, dizzy_seconds, longest_step }
 import ./walker { Walker, keeps_errands }

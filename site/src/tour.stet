@@ -358,7 +358,7 @@ pub fn Tour.crossing_wanted(self, leader: Int, heading: Vector) -> Crossing? {
     [try errand.crossings.first()]
   }
 
-  wanted.first_where(way => riding.is_at_door(@district, way, @walkers[leader].position))
+  wanted.first_where(way => routes.is_at_door(@district, way, @walkers[leader].position))
 }
 
 fn Tour.leave_door(edit self, index: Int) {

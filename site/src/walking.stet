@@ -1,8 +1,7 @@
 // How people move while they aren't in a door. Speeds are in pixels a second.
 import ./district { District }
 import ./party { Line, Party, guide }
-import ./riding { is_at_door }
-import ./routes { keep_clear, waypoint }
+import ./routes { is_at_door, keep_clear, waypoint }
 import ./vector { Vector }
 import ./walker { Holdup, Walker, keeps_minds }
 

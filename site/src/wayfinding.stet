@@ -1,7 +1,6 @@
 // The heading that takes the guide to a place that the player has pressed.
 import ./district { District }
-import ./riding { is_at_door }
-import ./routes { Crossing, can_walk, crossings_of, keep_clear, waypoint }
+import ./routes { Crossing, can_walk, crossings_of, is_at_door, keep_clear, waypoint }
 import ./tile { Tile }
 import ./vector { Vector }
 
