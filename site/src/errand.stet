@@ -1,11 +1,34 @@
 // Where a tourist goes once there's nobody in front to follow.
 import ./district { District }
 import ./interest { Interest }
-import ./routes { Crossing, Route, find_route }
+import ./routes { Crossing, Route, find_route, is_at_door }
 import ./vector { Vector }
 
 // A shop, and the doors that are still to be passed on the way there.
 pub data Errand { shop: Int, crossings: List<Crossing> }
+
+// How far a leader has got. One who is near their shop seems to be there, but is still walking.
+pub type Progress = on_the_way | at_door | near_shop | at_shop
+
+// These are distances from the shop's front.
+const near_shop_within = 45.0
+const at_shop_within = 19.0
+
+// Where the leader walks next: to the mouth of a door, or after the last one to the shop.
+pub fn Errand.next_stop(self, district: District) -> Vector {
+  if @crossings.first() is some(next) { return next.entrance(district) }
+  district.shops[@shop].front()
+}
+
+pub fn Errand.progress(self, district: District, position: Vector) -> Progress {
+  if @crossings.first() is some(next) {
+    return if is_at_door(district, next, position) { :at_door } else { :on_the_way }
+  }
+
+  distance = position.distance_to(district.shops[@shop].front())
+  if distance <= at_shop_within { return :at_shop }
+  if distance < near_shop_within { :near_shop } else { :on_the_way }
+}
 
 pub spec fn sells(district: District, shop: Int, interest: Interest) -> Bool {
   0 <= shop < district.shops.size and district.shops[shop].interest == interest

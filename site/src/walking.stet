@@ -1,20 +1,20 @@
 // How people move while they aren't in a door. Speeds are in pixels a second.
 import ./district { District }
 import ./party { Line, Party, guide }
-import ./routes { is_at_door, keep_clear, waypoint }
+import ./patience { has_lost_patience, note_holdup }
+import ./routes { keep_clear, waypoint }
 import ./vector { Vector }
-import ./walker { Holdup, Walker, keeps_minds }
+import ./walker { Walker, keeps_minds }
 
 pub const guide_speed = 150.0
 pub const hurry_speed = 215.0
 const stroll_speed = 100.0
 
 pub const gap_in_line = 27.0
-const elbow_room = 19.0
 const starting_row_size = 7
 
-// The seconds for which a leader lets other people hold them up.
-const patience = 0.5
+// Tourists who are closer together than this drift apart.
+const elbow_room = 19.0
 
 // The line starts folded in two behind the guide, so that it fits in a small room.
 pub fn line_up(start: Vector, people: Size) -> List<Walker> {
@@ -47,6 +47,7 @@ pub fn walk(
   }
 
   afoot = party.lines.filter(line => line.ride is none).flat_map(line => line.people)
+  for person in afoot { note_holdup(district, edit walkers[person], seconds) }
   make_room(district, afoot, edit walkers, seconds)
 }
 
@@ -80,16 +81,13 @@ fn steer(district: District, edit walker: Walker, heading: Vector, seconds: F64)
 
 fn run_errand(district: District, edit leader: Walker, seconds: F64) {
   errand = copy (leader.errand else return)
-  shop = district.shops[errand.shop]
   if leader.gaze > 0.0 {
     leader.stand()
-  } else if errand.crossings.first() is some(next) {
-    approach(district, edit leader, next.entrance(district), stroll_speed * seconds)
-  } else if leader.position.distance_to(shop.front()) > elbow_room {
-    approach(district, edit leader, shop.front(), stroll_speed * seconds)
-  } else {
+  } else if errand.progress(district, leader.position) == :at_shop {
     leader.stand()
-    leader.souvenir = shop.interest
+    leader.souvenir = district.shops[errand.shop].interest
+  } else {
+    approach(district, edit leader, errand.next_stop(district), stroll_speed * seconds)
   }
 }
 
@@ -111,7 +109,6 @@ fn follow(district: District, line: Line, edit walkers: List<Walker>, seconds: F
 // patience, since at a corner a crowd could push them back as fast as they walk.
 fn make_room(district: District, people: [Int], edit walkers: List<Walker>, seconds: F64) {
   for person in people {
-    note_holdup(district, edit walkers[person], seconds)
     if person == guide or has_lost_patience(walkers[person]) { continue }
     here = walkers[person].position
     var shove = Vector {}
@@ -122,30 +119,5 @@ fn make_room(district: District, people: [Int], edit walkers: List<Walker>, seco
 
     if shove == Vector {} { continue }
     walkers[person].position = keep_clear(district, here.moved_toward(here + shove, 60.0 * seconds))
-  }
-}
-
-// Patience that's lost stays lost as far as the next door or the shop, so no crowd gets another go.
-fn note_holdup(district: District, edit walker: Walker, seconds: F64) {
-  if not is_on_the_way(district, walker) {
-    walker.holdup = none
-  } else if edit walker.holdup is some(holdup)
-      and (holdup.seconds >= patience or walker.position.distance_to(holdup.spot) <= elbow_room) {
-    holdup.seconds += seconds
-  } else {
-    walker.holdup = Holdup { spot: walker.position }
-  }
-}
-
-fn has_lost_patience(walker: Walker) -> Bool {
-  walker.holdup is some(holdup) and holdup.seconds >= patience
-}
-
-// Whether someone is a stranded leader who is at neither their next door nor their shop.
-fn is_on_the_way(district: District, walker: Walker) -> Bool {
-  errand = walker.errand else return false
-  match errand.crossings.first() {
-    some(next) => not is_at_door(district, next, walker.position)
-    none => walker.position.distance_to(district.shops[errand.shop].front()) > elbow_room
   }
 }

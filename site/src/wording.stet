@@ -16,8 +16,10 @@ pub fn whereabouts(tour: Tour, line: Line) -> Text {
   leader = tour.walkers[line.leader()]
   errand = leader.errand else return "with you"
   shop = tour.district.shops[errand.shop]
-  has_arrived = errand.crossings.is_empty() and leader.position.distance_to(shop.front()) < 45.0
-  if has_arrived { "at {shop.interest.shop}" } else { "off to {shop.interest.shop}" }
+  match errand.progress(tour.district, leader.position) {
+    :on_the_way | :at_door => "off to {shop.interest.shop}"
+    :near_shop | :at_shop => "at {shop.interest.shop}"
+  }
 }
 
 // The most useful thing to tell the player now. `cuts` is the forecast for the door ahead.
