@@ -12,6 +12,7 @@ import ./shield { Shield }
 import ./sound
 import ./stage { Stage }
 import ./steering
+import ./touch
 import ./week { Week }
 import ./wording
 
@@ -24,6 +25,11 @@ fn press(key: KeyEvent) {
   }
 }
 
+// A dialog lies over the briefing, so its taps are its own.
+fn lift_finger(handle: EventHandle) {
+  if game.dialog is none { touch.stop_click_through(".briefing", handle) }
+}
+
 view Page() {
   <main
     id="game"
@@ -32,8 +38,8 @@ view Page() {
     autofocus
     on.keydown={press(event)}
     on.keyup={held_keys.release(event)}
-    on.touchstart={button.count_fingers(event.handle)}
-    on.touchend={briefing.keep_tap(event.handle)}
+    on.touchstart={touch.count_fingers(event.handle)}
+    on.touchend={lift_finger(event.handle)}
   >
     <TopBar/>
     <div class="stage">

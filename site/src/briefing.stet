@@ -1,7 +1,6 @@
 // The card that introduces a day. It goes away at the player's first move.
-import browser
 import icons { Icon }
-import ./button { Button, is_on, touch_event }
+import ./button { Button }
 import ./days { Day }
 import ./game
 import ./tour { Tour }
@@ -34,19 +33,6 @@ fn sunday_story(tour: Tour) -> Text {
   "{pieces.join(", and ")}. They were up early, so fetch them before the head count."
 }
 
-// A browser gives a tap that just misses a button to that button, even if the tap is on the card.
-// The page calls this for each finger that lifts, so that no such click follows. A dialog lies over
-// the card, so its taps are its own.
-pub fn keep_tap(handle: EventHandle) {
-  if game.dialog is not none { return }
-  card = document.query_selector(".briefing") else return
-  event = touch_event(handle)
-  if card.contains(event.target?.as<Node>()) { return }
-  for finger in event.changed_touches {
-    if is_on(card, finger) { event.prevent_default() }
-  }
-}
-
 pub view Briefing() {
   live start = game.tour.district.start
 
@@ -54,7 +40,7 @@ pub view Briefing() {
     <Button
       class="ghost icon small dismiss"
       aria-label="Hide this and study the map"
-      uncovers_map
+      raises_shield
       on.press={game.hide_briefing()}
     >
       <Icon name={icons.x}/>
@@ -85,7 +71,7 @@ pub view Briefing() {
     </div>
     <footer>
       <small>"Three stars in {game.outing.par()} s"</small>
-      <Button class="small" uncovers_map on.press={game.demonstrate()}>"Show me how"</Button>
+      <Button class="small" raises_shield on.press={game.demonstrate()}>"Show me how"</Button>
     </footer>
   </aside>
 }

@@ -1,19 +1,14 @@
 // A button that a finger can press while other fingers are down, when a browser sends no click.
 import browser
 import ./shield
-
-// Whether two fingers have been down together, since the screen was last untouched.
-var is_crowded = false
-
-// The page calls this for each finger that lands, wherever it is.
-pub fn count_fingers(handle: EventHandle) { @is_crowded = touch_event(handle).touches.size > 1 }
+import ./touch { is_over, touch_event }
 
 // A lone finger's tap is left to the browser, which can tell it from the end of a scroll. One that
-// `uncovers_map` keeps the rest of a double click or tap from reaching that.
+// `raises_shield` keeps the rest of a double click or tap from whatever its press uncovers.
 pub view Button(
   on.press,
   disabled: Bool = false,
-  uncovers_map: Bool = false,
+  raises_shield: Bool = false,
   children: view(),
   ...button,
 ) {
@@ -21,7 +16,7 @@ pub view Button(
   var fingers = Map<Int, Bool>()
 
   fn press_at(x: F64, y: F64) {
-    if uncovers_map { shield.raise(x, y) }
+    if raises_shield { shield.raise(x, y) }
     on.press()
   }
 
@@ -48,7 +43,7 @@ pub view Button(
     slide(event)
     for finger in event.changed_touches {
       is_tap = @fingers.swap_remove(finger.identifier) else continue
-      if is_tap and not @is_crowded { continue }
+      if is_tap and not touch.is_crowded { continue }
 
       // No click can follow this, to press the button again or to close a dialog that it opens.
       event.prevent_default()
@@ -68,18 +63,4 @@ pub view Button(
   >
     children()
   </button>
-}
-
-pub fn touch_event(handle: EventHandle) -> TouchEvent {
-  event_of(handle)?.as<TouchEvent>() else panic("the event isn't a touch")
-}
-
-// Whether a finger is over the element whose handler has the event.
-fn is_over(event: TouchEvent, finger: Touch) -> Bool {
-  is_on(event.current_target?.as<Element>() else panic("the event has no element"), finger)
-}
-
-pub fn is_on(element: Element, finger: Touch) -> Bool {
-  box = element.get_bounding_client_rect()
-  box.left <= finger.client_x <= box.right and box.top <= finger.client_y <= box.bottom
 }

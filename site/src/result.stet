@@ -45,13 +45,13 @@ pub view Result(ending: Ending) {
         "All days"
       </Button>
       if ending != :all_aboard {
-        <Button class="primary" autofocus uncovers_map on.press={game.begin(game.outing)}>
+        <Button class="primary" autofocus raises_shield on.press={game.begin(game.outing)}>
           "Try again"
         </Button>
       } else {
-        <Button uncovers_map on.press={game.begin(game.outing)}>"Play again"</Button>
+        <Button raises_shield on.press={game.begin(game.outing)}>"Play again"</Button>
         if @next is some(next) {
-          <Button class="primary" autofocus uncovers_map on.press={game.begin(next)}>
+          <Button class="primary" autofocus raises_shield on.press={game.begin(next)}>
             {way_on(game.outing, next)}
           </Button>
         }

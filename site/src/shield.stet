@@ -2,14 +2,18 @@
 // click, which would otherwise land on whatever the first half uncovered.
 import ./vector { Vector }
 
-// In pixels of the window. shield.css gives its size.
+// A second press is half of a double click if it's this soon, and within this many pixels.
+const double_click_time = 500ms
+const double_click_radius = 30
+
+// In pixels of the window.
 var center: Vector? = none
 
 pub action raise(x: F64, y: F64) {
   restart if running
 
   @center = Vector { x, y }
-  await sleep(500ms)
+  await sleep(double_click_time)
   @center = none
 }
 
@@ -20,6 +24,8 @@ pub view Shield() {
       class="shield"
       style.left="{center.x}px"
       style.top="{center.y}px"
+      style.width="{2 * double_click_radius}px"
+      style.height="{2 * double_click_radius}px"
       on.touchstart={event.prevent_default()}
     ></div>
   }

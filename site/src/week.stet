@@ -37,7 +37,7 @@ view DayCard(day: Day) {
     aria-label="Play {day.title}"
     aria-current={game.outing == :day(day)}
     autofocus={game.outing == :day(day)}
-    uncovers_map
+    raises_shield
     on.press={game.begin(:day(day))}
   >
     <Thumbnail tour={@tour} hotel={day.hotel}/>
@@ -62,7 +62,7 @@ view SundayCard() {
     aria-label="Play Sunday"
     aria-current={game.outing is :sunday(_)}
     autofocus={game.outing is :sunday(_)}
-    uncovers_map
+    raises_shield
     on.press={game.begin(@outing)}
   >
     <Thumbnail tour={@outing.tour()} hotel={@outing.hotel()}/>
@@ -113,6 +113,6 @@ view TourField() {
         on.input={@is_refused = false}
       />
     </label>
-    <Button type="button" uncovers_map on.press={open_tour()}>"Open tour"</Button>
+    <Button type="button" raises_shield on.press={open_tour()}>"Open tour"</Button>
   </form>
 }
