@@ -1,4 +1,4 @@
-// The week's six tours.
+// Monday to Saturday, which have one tour each. Sunday's are in sundays.stet.
 import ./cast { Tourist }
 import ./maps
 import ./tour { Tour }

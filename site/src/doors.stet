@@ -3,7 +3,7 @@ import ./district { Door }
 import ./figures { translate }
 import ./rotor { Rotor }
 
-pub view RevolvingDoor(door: Door, capacity: Int, rotor: Rotor) {
+pub view RevolvingDoor(door: Door, rotor: Rotor) {
   <g class="door" transform={translate(door.area.center())}>
     <g transform="rotate({Int(door.side) * 90})">
       <rect x="-60" y="-60" width="120" height="120" fill="#7a4f63"/>
@@ -28,19 +28,30 @@ pub view RevolvingDoor(door: Door, capacity: Int, rotor: Rotor) {
       <path d="M-37-37l74 74M-37 37l74-74" stroke="#9fdcec" stroke-width="2.5"/>
     </g>
     <circle r="6" fill="#d3a53c" stroke="#33264a" stroke-width="1.5"/>
-    <g transform={translate(door.sign().center() - door.area.center())}>
-      <rect
-        x="-24"
-        y="-15"
-        width="48"
-        height="30"
-        rx="8"
-        fill="#ffe08a"
-        stroke="#33264a"
-        stroke-width="2"
-      />
-      <path d="M-18 8q0-9 7-9t7 9zM-11-2a4 4 0 1 0-.1 0" fill="#33264a"/>
-      <text class="door-number" x="10" y="8">{capacity}</text>
-    </g>
+    <Sign door={door}/>
+  </g>
+}
+
+const outline_width = 2
+
+// With its outline, this just fills the area that takes a press.
+view Sign(door: Door) {
+  live area = door.sign()
+  live width = @area.width() - outline_width
+  live height = @area.height() - outline_width
+
+  <g transform={translate(@area.center() - door.area.center())}>
+    <rect
+      x={-@width / 2}
+      y={-@height / 2}
+      width={@width}
+      height={@height}
+      rx="8"
+      fill="#ffe08a"
+      stroke="#33264a"
+      stroke-width={outline_width}
+    />
+    <path d="M-18 8q0-9 7-9t7 9zM-11-2a4 4 0 1 0-.1 0" fill="#33264a"/>
+    <text class="door-number" x="10" y="8">{door.capacity}</text>
   </g>
 }

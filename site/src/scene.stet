@@ -18,7 +18,7 @@ pub view Scene(tour: Tour, chatter: [Remark], heads_counted: [Int]) {
     <polygon class="sight" points={points(sight_outline(tour.district, tour.umbrella()))}/>
   }
   for i, door in tour.district.doors key i {
-    <RevolvingDoor door={door} capacity={tour.party.capacities[i]} rotor={tour.rotors[i]}/>
+    <RevolvingDoor door={door} rotor={tour.rotors[i]}/>
   }
   if tour.ending is none {
     for line in tour.party.lines key line.leader() { <Ribbon tour={tour} line={line}/> }

@@ -21,15 +21,11 @@ table size_of(number: TourNumber) -> (Size, Size) {
 }
 
 // A number has any number of drafts, and the timetable says which one is played.
-pub fn draft_of(number: TourNumber, draft: Int) -> Plan? {
-  (tourists, pieces) = size_of(number)
-  var rng = random.stream(number, draft)
-  draw_plan(tourists, pieces, edit rng)
-}
-
 pub fn plan_of(number: TourNumber) -> Plan {
   (draft, _) = timetable.entries[number - 1]
-  draft_of(number, draft) else panic("the timetable is out of date")
+  (tourists, pieces) = size_of(number)
+  var rng = random.stream(number, draft)
+  draw_plan(tourists, pieces, edit rng) else panic("the timetable is out of date")
 }
 
 // The time, in seconds, that earns three stars.

@@ -78,7 +78,7 @@ view Thumbnail(tour: Tour, hotel: Str) {
   <svg class="drawing" viewBox="0 0 1200 640" aria-hidden="true">
     <Scenery district={tour.district} hotel={hotel}/>
     for i, door in tour.district.doors key i {
-      <RevolvingDoor door={door} capacity={tour.party.capacities[i]} rotor={tour.rotors[i]}/>
+      <RevolvingDoor door={door} rotor={tour.rotors[i]}/>
     }
   </svg>
 }
