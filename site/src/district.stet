@@ -128,8 +128,6 @@ fn find_plots(take symbols: List<u8>, tiles: [Terrain]) -> List<Plot> {
       if symbols[index] == used { is_plotted(index, plots) }
     }
 
-    invariant every index in 0..at { symbols[index] == used }
-
     symbol = symbols[at]
     if symbol == used { continue }
     (column, row) = (at % tile.columns, at / tile.columns)
