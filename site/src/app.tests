@@ -3,6 +3,31 @@ import ./page_helpers { hold_key, open_game, position_of }
 
 with test_tabs
 
+test "the README's first tour wins Monday, whether the player is quick or slow" {
+  set_time_limit(120s)
+  (door_time, thinking_time) = each((4500ms, 0s), (6s, 2s), (10s, 5s))
+  tab = open_game()
+  tab.set_frame_rate(10)
+  tab.press("space")
+  tab.point_at(css(".map"), 540.0, 300.0)
+  tab.pointer_down()
+  wait(door_time)
+  tab.pointer_up()
+  expect tab.texts(css(".stranded .name")) == ["Walt", "Otto"]
+
+  wait(thinking_time)
+  tab.point_at(css(".map"), 780.0, 140.0)
+  tab.pointer_down()
+  expect becomes_true(10s, () => tab.is_visible("5 of 5"))
+  tab.pointer_up()
+
+  wait(thinking_time)
+  tab.point_at(css(".map"), 960.0, 520.0)
+  tab.pointer_down()
+  expect becomes_true(10s, () => tab.is_visible("All aboard!"))
+  expect tab.is_visible("5 of 5 counted at the bus")
+}
+
 test "the door turns while she pushes it, and she comes out with the line cut in two" {
   tab = open_game()
   hold_key(tab, "right", 2400ms)
