@@ -110,13 +110,13 @@ fn leave_alone_after_each_first_door(outing: Outing, sends: Int, frame_rate: Int
   }
 }
 
-test "left alone after a first door from Monday to Saturday, every leader keeps going to their shop" {
+test "from Monday to Saturday, leaders left alone after a first door keep going to their shops" {
   set_time_limit(120s)
   leave_alone_after_each_first_door(:day(each(Day.all)), each(0..12), each(30, 60, 144))
 }
 
 // The tour's number picks who leads, and the frame rate.
-test "left alone after any Sunday tour's first door, every leader keeps going to their shop" {
+test "on each Sunday tour, leaders left alone after a first door keep going to their shops" {
   set_time_limit(120s)
   number = each(1..=999)
   leave_alone_after_each_first_door(:sunday(number), number % 7, [30, 60, 120, 144][number % 4])
